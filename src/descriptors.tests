@@ -1,0 +1,78 @@
+import ./kernel { Answer }
+
+fn sighting(link: Str, mode: u32, flags: Str = "01", major: u32 = 0, minor: u32 = 0) -> Sighting {
+  Sighting {
+    link: copy link.bytes,
+    is_deleted: false,
+    mode,
+    device: 8,
+    inode: 77,
+    major,
+    minor,
+    info: concat(["pos:\t0\nflags:\t{flags}\nmnt_id:\t3\nino:\t77\n"]),
+    handle_info: concat(["pos:\t0\nflags:\t010000000\nmnt_id:\t3\nino:\t77\n"]),
+  }
+}
+
+// Gives these answers in turn, and then the last one forever.
+type FakeKernel { answers: List<Answer> }
+
+FakeKernel is Kernel {
+  fn look(edit self, _pid: i32, _number: i32) -> Answer {
+    if @answers.size > 1 { @answers.remove(0) } else { @answers[0] }
+  }
+}
+
+fn access_for(flags: Str) -> Access { interpret(sighting("/a", 0o100644, flags), 1).access }
+
+test "flags give the direction and the append mode" {
+  expect access_for("0100000") == :read_only
+  expect access_for("0102000") == :read_only
+  expect access_for("0100001") == :write_only
+  expect access_for("02102001") == :append
+  expect access_for("0100002") == :read_write
+  expect access_for("0102002") == :read_append
+  expect access_for("010000000") == :neither
+  expect access_for("nonsense") == :unknown
+}
+
+test "a target's kind comes from its type and device numbers, and not from its name" {
+  expect kind_of(sighting("pipe:[77]", 0o010600)) == :pipe
+  expect kind_of(sighting("/tmp/pipe:[77]", 0o100600)) == :file
+  expect kind_of(sighting("/tmp/queue", 0o010600)) == :named_pipe
+  expect kind_of(sighting("socket:[77]", 0o140777)) == :socket
+  expect kind_of(sighting("anon_inode:[eventfd]", each(0o600, 0o100600))) == :kernel_object
+  expect kind_of(sighting("/dev/null", 0o100644)) == :file
+  expect kind_of(sighting("/jail/void", 0o020666, major: 1, minor: 3)) == :null
+  expect kind_of(sighting("/dev/pts/4", 0o020620, major: 136, minor: 4)) == :terminal
+  expect kind_of(sighting("/dev/ptmx", 0o020666, major: 5, minor: 2)) == :device
+}
+
+test "a terminal that's open both ways goes the way of its stream" {
+  terminal = sighting("/dev/pts/4", 0o020620, "02", major: 136, minor: 4)
+  expect [0, 1, 2, 3].map(number => interpret(terminal, number).access)
+    == [:read_only, :write_only, :write_only, :read_write]
+}
+
+test "only a deleted file loses the kernel's mark" {
+  marked = sighting("/a (deleted)", 0o100644)
+  expect interpret(marked, 1).target.name == "/a (deleted)"
+  expect interpret(Sighting { ..marked, is_deleted: true }, 1).target.name == "/a"
+}
+
+test "a descriptor that's reopened during a look is looked at again, and never guessed" {
+  steady = sighting("/a", 0o100644, "01")
+  torn = Sighting { ..steady, info: concat(["flags:\t02001\nmnt_id:\t3\nino:\t78\n"]) }
+  with Kernel = FakeKernel { answers: [:seen(torn), :seen(steady)] } {
+    expect examine(9, 1)?.access == :write_only
+  }
+
+  with Kernel = FakeKernel { answers: [each(:seen(torn), :failed)] } {
+    expect examine(9, 1) == Descriptor.unknown()
+  }
+}
+
+test "closed isn't confused with denied" with Kernel = FakeKernel { answers: [:closed, :denied] } {
+  expect examine(9, 1) is none
+  expect examine(9, 1) fails Denied {}
+}

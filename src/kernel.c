@@ -1,0 +1,86 @@
+// The C side of kernel.stet.
+// cc: -D_GNU_SOURCE
+#include "stet.h"
+#include <errno.h>
+#include <fcntl.h>
+#include <limits.h>
+#include <stdio.h>
+#include <string.h>
+#include <sys/stat.h>
+#include <sys/sysmacros.h>
+#include <unistd.h>
+
+// Uses cached attributes, so that a file on a dead network mount doesn't hang us.
+static bool get_status(int from, const char *path, struct statx *status) {
+  int flags = AT_EMPTY_PATH | AT_SYMLINK_NOFOLLOW | AT_STATX_DONT_SYNC;
+  return statx(from, path, flags, STATX_TYPE | STATX_INO, status) == 0;
+}
+
+static uint64_t device_of(const struct statx *status) {
+  return makedev(status->stx_dev_major, status->stx_dev_minor);
+}
+
+static bool is_deleted(const char *link, size_t size, const struct statx *file) {
+  const char mark[] = " (deleted)";
+  if (size < strlen(mark) || strcmp(link + size - strlen(mark), mark) != 0) return false;
+  struct statx named;
+  return !get_status(AT_FDCWD, link, &named) || named.stx_ino != file->stx_ino ||
+         device_of(&named) != device_of(file);
+}
+
+// The lines that we need are the first four, and they come from a single moment.
+static bool read_info(const char *process, int number, Bytes *info) {
+  char path[64], text[256];
+  snprintf(path, sizeof path, "%s/fdinfo/%d", process, number);
+  int file = open(path, O_RDONLY | O_CLOEXEC);
+  if (file < 0) return false;
+  ssize_t size = read(file, text, sizeof text);
+  close(file);
+  if (size < 0) return false;
+  *info = stet_bytes(text, size);
+  return true;
+}
+
+static Answer describe(int handle, const char *process, int number) {
+  const Answer failed = {.kind = Answer_failed};
+  Sighting seen = {0};
+  if (!read_info(process, number, &seen.info)) {
+    return errno == ENOENT || errno == ESRCH ? (Answer){.kind = Answer_closed} : failed;
+  }
+
+  char path[64], link[PATH_MAX + 1];
+  snprintf(path, sizeof path, "/proc/self/fd/%d", handle);
+  ssize_t size = readlink(path, link, PATH_MAX);
+  if (size < 0 || size == PATH_MAX) return failed;
+  link[size] = 0;
+
+  struct statx status;
+  if (!get_status(handle, "", &status)) return failed;
+  if (!read_info("/proc/self", handle, &seen.handle_info)) return failed;
+  seen.link = stet_bytes(link, size);
+  seen.is_deleted = is_deleted(link, size, &status);
+  seen.mode = status.stx_mode;
+  seen.device = device_of(&status);
+  seen.inode = status.stx_ino;
+  seen.major = status.stx_rdev_major;
+  seen.minor = status.stx_rdev_minor;
+  return (Answer){.kind = Answer_seen, .seen = seen};
+}
+
+static Answer kernel_look(int32_t pid, int32_t number) {
+  char process[32], path[64];
+  snprintf(process, sizeof process, "/proc/%d", pid);
+  snprintf(path, sizeof path, "%s/fd/%d", process, number);
+
+  // O_PATH pins the file without really opening it. Any other open would count as a reader or a
+  // writer of a pipe, and could wake the job or keep it from seeing the end of its input.
+  int handle = open(path, O_PATH | O_CLOEXEC);
+  if (handle < 0) {
+    if (errno == ENOENT || errno == ESRCH) return (Answer){.kind = Answer_closed};
+    return (Answer){.kind = errno == EACCES || errno == EPERM ? Answer_denied : Answer_failed};
+  }
+
+  Answer answer = describe(handle, process, number);
+  close(handle);
+  return answer;
+}

@@ -1,0 +1,24 @@
+// The system calls that the standard library doesn't make, since it won't read the links in
+// /proc/PID/fd. They're in kernel.c, which only gathers facts and leaves their meaning to us.
+
+pub data Sighting {
+  link: List<u8>,  // what /proc/PID/fd/N points to
+  // Whether the link ends in " (deleted)", and that isn't just part of the file's name.
+  is_deleted: Bool,
+  mode: u32,
+  device: u64,
+  inode: u64,
+  major: u32,  // of the device that a device file stands for
+  minor: u32,
+  info: List<u8>,  // the start of /proc/PID/fdinfo/N
+  // The same for our own handle on the file that the fields above describe. If the two name
+  // different files, the descriptor was reopened while we looked.
+  handle_info: List<u8>,
+}
+
+pub type Answer = seen(Sighting) | closed | denied | failed
+
+pub port Kernel {
+  // Examines a descriptor of another process, without opening its file for reading or writing.
+  look(pid: i32, number: i32) readonly -> Answer
+}

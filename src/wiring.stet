@@ -1,0 +1,47 @@
+// What was seen of running processes, as plain values.
+
+// Which way bytes can go through a descriptor.
+pub table Access | reads: Bool | writes: Bool | verb: Str {
+  read_only      | true        | false        | "reads"
+  write_only     | false       | true         | "writes to"
+  append         | false       | true         | "appends to"
+  read_write     | true        | true         | "reads and writes"
+  read_append    | true        | true         | "reads and appends to"
+  neither        | false       | false        | "only holds"
+  unknown        | false       | false        | "has"
+}
+
+pub table Kind  | noun: Str {
+  file          | "file"
+  folder        | "folder"
+  terminal      | "terminal"
+  null          | "discarded"
+  device        | "device"
+  pipe          | "pipe"
+  named_pipe    | "named pipe"
+  socket        | "socket"
+  kernel_object | "kernel object"
+  unknown       | "unknown"
+}
+
+// Ends are matched by this and never by name, since a named pipe can have several names, and a
+// name can be given to a new pipe while the old one is still open.
+pub data Identity { device: u64, inode: u64 }
+
+// What a descriptor is open on. The name is the kernel's, as `system.decode_file_name` gives it.
+pub data Target { kind: Kind, identity: Identity, name: Text, is_deleted: Bool = false }
+
+pub data Descriptor { access: Access, target: Target }
+
+// Stands for a descriptor that's open, but couldn't be examined.
+pub fn Descriptor.unknown() -> Descriptor {
+  target = Target { kind: :unknown, identity: Identity { device: 0, inode: 0 }, name: "" }
+  Descriptor { access: :unknown, target }
+}
+
+pub table stream_name(number: Int) -> Text {
+  0    => "stdin"
+  1    => "stdout"
+  2    => "stderr"
+  else => "fd {number}"
+}
