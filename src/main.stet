@@ -1,22 +1,25 @@
 import cli
 import io
-import ./descriptors
+import unix
+import ./processes
 import ./wiring
 
 // Shows where a running process's streams come from and end up.
-data Options { pid: i32 }
+data Options { pid: Int }
 
 Options is cli.Cli { pid as "PID" }
 
 fn main() -> u8 {
   options = cli.read<Options>("redraw") catch e { return cli.report(e) }
-  for number in 0..3 {
-    found = descriptors.examine(options.pid, i32(number)) catch _ {
-      return io.report(1, "redraw: permission denied")
-    }
+  snapshot = processes.snapshot(unix.Process.pid()) catch e { return io.report(1, "redraw: {e}") }
+  process = snapshot.get(options.pid) else return io.report(1, "redraw: no process {options.pid}")
+  if process.state is not :visible {
+    return io.report(1, "redraw: process {options.pid}: {process.state.name}")
+  }
 
+  for number in 0..3 {
     name = wiring.stream_name(number)
-    Console.print(match found {
+    Console.print(match process.descriptors.get(number) {
       some(open) => "{name} {open.access.verb} {open.target.name} ({open.target.kind.noun})"
       none => "{name} is closed"
     })

@@ -45,3 +45,17 @@ pub table stream_name(number: Int) -> Text {
   2    => "stderr"
   else => "fd {number}"
 }
+
+// Only a visible process has descriptors. A number that's missing from them is closed.
+pub type State = visible | hidden | exited
+
+pub data Process {
+  pid: Int,
+  parent: Int,
+  words: List<Text>,  // its arguments, or if it has none, the kernel's name for it
+  state: State = :visible,
+  descriptors: Map<Int, Descriptor> = Map(),  // by number, in order
+}
+
+// Every process that was seen, by its ID, in order.
+pub type Snapshot = Map<Int, Process>

@@ -1,0 +1,95 @@
+// Takes a snapshot of the machine's processes, which may start and end meanwhile.
+import io
+import system
+import ./descriptors
+import ./wiring { Descriptor, Process, Snapshot }
+
+// The parts of /proc/PID/stat that we use.
+data Status { name: Text, parent: Int, flags: Int, thread_count: Int }
+
+const exiting_flag = 0x4              // PF_EXITING, which a zombie keeps
+const kernel_thread_flag = 0x20_0000  // PF_KTHREAD
+
+// Leaves out the kernel's threads, and the process `own_pid`.
+pub fn snapshot(own_pid: Int) -> Snapshot {
+  var found: Snapshot = Map()
+  for pid in numbers(io.list_names("/proc")) {
+    if pid == own_pid { continue }
+    process = observe(pid) catch e {
+      if is_gone(e, pid) { continue }
+      if e.reason is not :denied { fail e }
+      Process { pid, parent: 0, words: [], state: :hidden }
+    }
+
+    if process is some(seen) { found[pid] = seen }
+  }
+
+  found
+}
+
+// A file that's read just as its process ends fails with ESRCH, which has no reason of its own.
+fn is_gone(e: io.Error, pid: i32) -> Bool { e.reason is :missing or not io.exists("/proc/{pid}") }
+
+fn observe(pid: i32) -> Process? {
+  status = read_status(pid)
+  if (status.flags & kernel_thread_flag) != 0 { return none }
+
+  thread = live_thread(pid, status)
+  arguments = io.read("/proc/{thread}/cmdline")
+  words = if arguments.is_empty() { [status.name] } else { split_arguments(arguments) }
+  process = Process { pid, parent: status.parent, words }
+  open = read_descriptors(thread)
+
+  // This is asked last, or the streams of a process that ended meanwhile would look closed.
+  if read_status(thread).is_exiting() { return Process { ..process, state: :exited } }
+  match open {
+    some(descriptors) => Process { ..process, descriptors }
+    none => Process { ..process, state: :hidden }
+  }
+}
+
+// A process whose first thread has ended looks like a zombie, but its other threads go on.
+fn live_thread(pid: i32, status: Status) -> i32 {
+  if not status.is_exiting() or status.thread_count <= 1 { return pid }
+  numbers(io.list_names("/proc/{pid}/task")).first_where(thread => thread != pid) else pid
+}
+
+// Returns none if we aren't allowed to see them.
+fn read_descriptors(pid: i32) -> Map<Int, Descriptor>? {
+  names = io.list_names("/proc/{pid}/fd") catch io.Error { reason: :denied, .. } { return none }
+  var open = Map<Int, Descriptor>()
+  for number in numbers(names) {
+    found = descriptors.examine(pid, number) catch _ { return none }
+    if found is some(descriptor) { open[number] = descriptor }
+  }
+
+  open
+}
+
+fn numbers(names: [Text]) -> List<i32> {
+  names.filter_map(name => i32.of(try name.parse_digits(10))).sorted()
+}
+
+fn read_status(pid: i32) -> Status {
+  path: Path = "/proc/{pid}/stat"
+  parse_status(io.read(path)) else fail io.error(path, :invalid)
+}
+
+// The name is in parentheses, and may have parentheses, spaces and line breaks of its own.
+fn parse_status(stat: [u8]) -> Status? {
+  (head, tail) = stat.cut_last(')')
+  fields = (try tail).words().list()
+  Status {
+    name: system.decode_file_name(try head.cut('(').1),
+    parent: try fields.get(1)?.to_int(),
+    flags: try fields.get(6)?.to_int(),
+    thread_count: try fields.get(17)?.to_int(),
+  }
+}
+
+fn Status.is_exiting(self) -> Bool { (@flags & exiting_flag) != 0 }
+
+// Each argument ends with a zero byte, unless the process has written over them.
+fn split_arguments(cmdline: [u8]) -> List<Text> {
+  (cmdline.strip_suffix([0]) else cmdline).split(0).map(word => system.decode_file_name(word))
+}

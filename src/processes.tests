@@ -1,0 +1,68 @@
+import system { FakeDisk }
+import ./kernel { Answer, Kernel }
+
+fn stat(name: Str, flags: Int = 0, threads: Int = 1) -> List<u8> {
+  concat(["7 ({name}) S 3 7 7 0 -1 {flags} 178 103 0 0 0 0 0 0 20 0 {threads} 0 60316\n"])
+}
+
+// A machine with one process, 7, which has a descriptor 1.
+fn machine() -> FakeDisk {
+  var disk = FakeDisk.new()
+  disk.files["/proc/uptime"] = []
+  disk.files["/proc/7/stat"] = stat("sort")
+  disk.files["/proc/7/cmdline"] = concat(["sort", [0], "-n", [0]])
+  disk.files["/proc/7/fd/1"] = []
+  disk
+}
+
+type FakeKernel { answer: Answer = :failed }
+
+FakeKernel is Kernel {
+  fn look(self, _pid: i32, _number: i32) -> Answer { @answer }
+}
+
+with Kernel = FakeKernel {}, Fs, Disk, FileInfo, FileControl = machine()
+
+test "a process has its parent, arguments and descriptors" {
+  descriptors = Map.of_pairs([(1, Descriptor.unknown())])
+  expect snapshot(99).values()
+    == [Process { pid: 7, parent: 3, words: ["sort", "-n"], descriptors }]
+}
+
+test "we and the kernel's threads are left out" {
+  expect snapshot(7).is_empty()
+  Fs.files["/proc/7/stat"] = stat("kworker", flags: kernel_thread_flag)
+  expect snapshot(99).is_empty()
+}
+
+test "a process that has just gone is left out" {
+  Fs.files.swap_remove(each("/proc/7/stat", "/proc/7/cmdline"))
+  expect snapshot(99).is_empty()
+}
+
+test "a process that we may not examine is hidden" {
+  match each(0..3) {
+    0 => Kernel.answer = :denied
+    1 => Fs.denied = ["/proc/7/fd"]
+    else => Fs.denied = ["/proc/7/stat"]
+  }
+
+  expect snapshot(99)[7].state == :hidden
+}
+
+test "a zombie has exited, and is known by the kernel's name for it" {
+  Fs.files["/proc/7/stat"] = stat("sort", flags: exiting_flag)
+  Fs.files["/proc/7/cmdline"] = []
+  expect snapshot(99)[7] == Process { pid: 7, parent: 3, words: ["sort"], state: :exited }
+}
+
+test "a name can't forge the fields after it" {
+  expect parse_status(stat("a) Z 9 (\n"))
+    == Status { name: "a) Z 9 (\n", parent: 3, flags: 0, thread_count: 1 }
+  expect parse_status("7 (sort) S 3") is none
+}
+
+test "empty arguments are kept" {
+  expect split_arguments([97, 0, 0, 98, 0, 0]) == ["a", "", "b", ""]
+  expect split_arguments("nginx: worker") == ["nginx: worker"]
+}
