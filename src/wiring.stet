@@ -39,6 +39,13 @@ pub fn Descriptor.unknown() -> Descriptor {
   Descriptor { access: :unknown, target }
 }
 
+pub fn Descriptor.is_pipe_end(self) -> Bool {
+  @target.kind is :pipe | :named_pipe and (@access.reads or @access.writes)
+}
+
+// Descriptors 0, 1 and 2 are the standard streams.
+pub fn is_standard(number: Int) -> Bool { 0 <= number <= 2 }
+
 pub table stream_name(number: Int) -> Text {
   0    => "stdin"
   1    => "stdout"

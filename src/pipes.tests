@@ -1,0 +1,38 @@
+import ./samples { from_pipe, open, pipe, process, snapshot, to_pipe }
+
+test "ends are matched by identity, whatever their names" {
+  writer = open(:write_only, :named_pipe, "/queue", 5)
+  pipes = Pipes.of(snapshot([
+    process(10, "a", [(1, writer)]),
+    process(11, "b", [(3, open(:read_only, :named_pipe, "/alias", 5))]),
+    process(12, "c", [(0, open(:read_only, :named_pipe, "/queue", 6))]),
+    process(13, "d", [(0, from_pipe(5))]),
+    process(14, "e", [(3, open(:neither, :named_pipe, "/queue", 5))]),
+  ]))
+
+  expect pipes.ends(writer).map(end => (end.pid, end.number)) == [(10, 1), (11, 3)]
+}
+
+fn gap_for(accesses: [Access]) -> Gap? {
+  gap(accesses.map(access => End { pid: 10, number: 3, access }))
+}
+
+test "a pipe is open-ended unless one end writes and another reads" {
+  expect gap_for([:write_only, :append]) == :no_reader
+  expect gap_for([:read_only, :read_only]) == :no_writer
+  expect gap_for([:read_write]) == :no_other_end
+  expect gap_for([:read_write, :read_only]) is none
+  expect gap_for([:read_only, :write_only]) is none
+}
+
+test "housekeeping is dropped, but not a pipe that leads anywhere else" {
+  events = open(:read_write, :kernel_object, "anon_inode:[eventfd]")
+  kept = without_housekeeping(snapshot([
+    process(10, "a", [(0, events), (3, events), (4, from_pipe(1)), (5, to_pipe(1))]),
+    process(11, "b", [(1, to_pipe(2)), (3, from_pipe(2)), (4, to_pipe(3))]),
+    process(12, "c", [(3, from_pipe(4)), (4, to_pipe(4))]),
+    process(13, "d", [(3, pipe(:read_write, 4))]),
+  ]))
+
+  expect kept.map((_, each) => each.descriptors.keys()) == [[0], [1, 3, 4], [3, 4], [3]]
+}

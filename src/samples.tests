@@ -1,0 +1,31 @@
+// Short ways to write snapshots in tests.
+import ./wiring { Access, Descriptor, Identity, Kind, Process, Snapshot, Target }
+
+pub fn open(access: Access, kind: Kind, name: Str, inode: u64 = 1) -> Descriptor {
+  identity = Identity { device: u64(Int(kind)), inode }
+  Descriptor { access, target: Target { kind, identity, name } }
+}
+
+pub fn pipe(access: Access, inode: u64) -> Descriptor {
+  open(access, :pipe, "pipe:[{inode}]", inode)
+}
+
+pub fn from_pipe(inode: u64) -> Descriptor { pipe(:read_only, inode) }
+
+pub fn to_pipe(inode: u64) -> Descriptor { pipe(:write_only, inode) }
+
+pub fn process(
+  pid: Int,
+  command: Str,
+  take open: List<(Int, Descriptor)>,
+  parent: Int = 1,
+) -> Process {
+  Process {
+    pid,
+    parent,
+    words: command.words().map(word => copy word),
+    descriptors: Map.of_pairs(open),
+  }
+}
+
+pub fn snapshot(processes: [Process]) -> Snapshot { Map.of(processes, each => (each.pid, each)) }
