@@ -1,0 +1,61 @@
+// Words for commands and targets. All text from other processes goes through `quote`.
+import shlex
+import system
+import ./wiring { Process, Target }
+
+// A shell wouldn't take these as the name of a program.
+const keywords: List<Text> = [
+  "case", "coproc", "do", "done", "elif", "else", "esac", "fi", "for", "function", "if", "in",
+  "select", "then", "time", "until", "while",
+]
+
+const plain = ascii_set_where(
+  c => c is 'a'..='z' | 'A'..='Z' | '0'..='9' | '-' | '_' | '=' | '.' | ',' | '/' | ':'
+)
+
+// Returns one shell word, on one line, that's safe to print and stands for the same bytes.
+pub fn quote(word: Str) -> Text {
+  // shlex would quote an option such as --key=2.
+  if word.starts_with("-") and word.trim_chars(plain).is_empty() { return word }
+  if not word.char_list().any(c => c.is_unsafe_to_print()) { return shlex.quote(word) }
+
+  var quoted = "$'"
+  for c in word.chars {
+    match c {
+      '\n' => quoted.add(`\n`)
+      '\t' => quoted.add(`\t`)
+      '\'' | '\\' => quoted.add("\\{c}")
+      _ if c.is_unsafe_to_print() => for byte in system.raw_name_bytes("{c}") {
+        quoted.add("\\{Int(byte).to_radix(8, 3)}")
+      }
+      else => quoted.push_char(c)
+    }
+  }
+
+  quoted + "'"
+}
+
+pub fn command(process: Process) -> Text {
+  var words = process.words.map(word => quote(word))
+  program = words.first() else return "?"
+  if keywords.has(program) { words[0] = "'{program}'" }
+  words.join(" ")
+}
+
+// Names a target and says what it is, with any further remarks.
+pub fn target(of: Target, remark: Str? = none) -> Text {
+  var remarks = List<Text>()
+  name = match of.kind {
+    :pipe | :socket => "{of.kind.noun} {of.identity.inode}"
+    :unknown => "something that couldn't be examined"
+    else => {
+      remarks.push(of.kind.noun)
+      quote(of.name)
+    }
+  }
+
+  if of.is_deleted { remarks.push("deleted") }
+  if of.kind is :socket { remarks.push("its far end isn't traced") }
+  if remark is some(text) { remarks.push(text) }
+  if remarks.is_empty() { name } else { "{name} ({remarks.join(", ")})" }
+}
