@@ -65,6 +65,8 @@ fn connected(parts: [Part]) -> List<Group> {
   sources = upstream_graph(parts)
   components = sources.connected_components()
   var found = List.filled(components.count, List<Part>())
+
+  // allow(slow-guard): it checks each start once, which costs less than the search.
   for node in sources.postorder(List.filled_by(parts.size, node => node)) {
     if parts.get(node) is some(part) { found[components.labels[node]].push(part) }
   }

@@ -1,29 +1,30 @@
 import cli
 import io
 import unix
+import ./diagram
+import ./job
+import ./pipes { Pipes }
 import ./processes
-import ./wiring
 
-// Shows where a running process's streams come from and end up.
-data Options { pid: Int }
+type Pid = Int where it > 0, "must be a process ID"
+type Pids = List<Pid> where it.size > 0, "name at least one process"
 
-Options is cli.Cli { pid as "PID" }
+// Shows where every stream of a running job comes from and ends up. Name any of its processes.
+data Options { pids: Pids }
+
+Options is cli.Cli { pids as "PID" }
 
 fn main() -> u8 {
   options = cli.read<Options>("redraw") catch e { return cli.report(e) }
-  snapshot = processes.snapshot(unix.Process.pid()) catch e { return io.report(1, "redraw: {e}") }
-  process = snapshot.get(options.pid) else return io.report(1, "redraw: no process {options.pid}")
-  if process.state is not :visible {
-    return io.report(1, "redraw: process {options.pid}: {process.state.name}")
+  seen = processes.snapshot(unix.Process.pid()) catch e { return io.report(1, "redraw: {e}") }
+  if options.pids.first_where(pid => not seen.has(pid)) is some(pid) {
+    return io.report(1, "redraw: there's no process {pid}")
   }
 
-  for number in 0..3 {
-    name = wiring.stream_name(number)
-    Console.print(match process.descriptors.get(number) {
-      some(open) => "{name} {open.access.verb} {open.target.name} ({open.target.kind.noun})"
-      none => "{name} is closed"
-    })
-  }
-
+  snapshot = pipes.without_housekeeping(seen)
+  index = Pipes.of(snapshot)
+  groups = job.groups(snapshot, index, options.pids.map(pid => Int(pid)))
+  text = groups.map(group => diagram.draw(group, index)).join("\n")
+  io.with_stdout(add => add(text)) catch e { return io.report(1, "redraw: {e}") }
   0
 }

@@ -1,7 +1,7 @@
 // Words for commands and targets. All text from other processes goes through `quote`.
 import shlex
 import system
-import ./wiring { Process, Target }
+import ./wiring { Descriptor, Process }
 
 // A shell wouldn't take these as the name of a program.
 const keywords: List<Text> = [
@@ -42,14 +42,17 @@ pub fn command(process: Process) -> Text {
   words.join(" ")
 }
 
-// Names a target and says what it is, with any further remarks.
-pub fn target(of: Target, remark: Str? = none) -> Text {
+// Names what a descriptor is open on and says what that is, with any further remark.
+pub fn target(descriptor: Descriptor, remark: Str? = none) -> Text {
+  of = descriptor.target
   var remarks = List<Text>()
   name = match of.kind {
     :pipe | :socket => "{of.kind.noun} {of.identity.inode}"
     :unknown => "something that couldn't be examined"
     else => {
-      remarks.push(of.kind.noun)
+      remarks.push(
+        if of.kind is :null and not descriptor.access.writes { "empty" } else { of.kind.noun }
+      )
       quote(of.name)
     }
   }

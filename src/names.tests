@@ -24,9 +24,13 @@ test "a program's name isn't mistaken for a keyword or an assignment" {
 }
 
 test "a target says what it is" {
-  log = open(:append, :file, "/my log").target
+  log = open(:append, :file, "/my log")
+  var deleted = copy log
+  deleted.target.is_deleted = true
   expect target(log) == "'/my log' (file)"
-  expect target(Target { ..log, is_deleted: true }) == "'/my log' (file, deleted)"
-  expect target(to_pipe(7).target) == "pipe 7"
-  expect target(to_pipe(7).target, "open-ended") == "pipe 7 (open-ended)"
+  expect target(deleted) == "'/my log' (file, deleted)"
+  expect target(open(:write_only, :null, "/dev/null")) == "/dev/null (discarded)"
+  expect target(open(:read_only, :null, "/dev/null")) == "/dev/null (empty)"
+  expect target(to_pipe(7)) == "pipe 7"
+  expect target(to_pipe(7), "open-ended") == "pipe 7 (open-ended)"
 }

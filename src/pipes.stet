@@ -27,13 +27,18 @@ pub fn Pipes.ends(self, descriptor: Descriptor) -> [End] {
 
 // What an open-ended pipe lacks.
 pub table Gap  | text: Str {
-  no_reader    | "no reader found"
-  no_writer    | "no writer found"
-  no_other_end | "no other end found"
+  no_reader    | "open-ended: no reader found"
+  no_writer    | "open-ended: no writer found"
+  no_other_end | "open-ended: no other end found"
+}
+
+// Returns none unless this is an end of an open-ended pipe.
+pub fn Pipes.gap(self, descriptor: Descriptor) -> Gap? {
+  if descriptor.is_pipe_end() { gap_among(@ends(descriptor)) } else { none }
 }
 
 // A lone descriptor that's open both ways isn't its own other end.
-pub fn gap(ends: [End]) -> Gap? {
+fn gap_among(ends: [End]) -> Gap? {
   if not ends.any(end => end.access.reads) { return :no_reader }
   if not ends.any(end => end.access.writes) { return :no_writer }
   if ends.size == 1 { :no_other_end } else { none }
@@ -61,5 +66,5 @@ fn Pipes.is_housekeeping(self, pid: Int, descriptor: Descriptor) -> Bool {
   ends = @ends(descriptor)
   descriptor.target.kind is :pipe
     and ends.all(end => end.pid == pid and not wiring.is_standard(end.number))
-    and gap(ends) is none
+    and gap_among(ends) is none
 }

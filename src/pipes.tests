@@ -14,7 +14,7 @@ test "ends are matched by identity, whatever their names" {
 }
 
 fn gap_for(accesses: [Access]) -> Gap? {
-  gap(accesses.map(access => End { pid: 10, number: 3, access }))
+  gap_among(accesses.map(access => End { pid: 10, number: 3, access }))
 }
 
 test "a pipe is open-ended unless one end writes and another reads" {

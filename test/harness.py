@@ -1,0 +1,91 @@
+"""Starts real jobs for the scripts in this folder, and runs the built program on them."""
+import contextlib
+import difflib
+import os
+import re
+import signal
+import subprocess
+import sys
+import textwrap
+import time
+
+
+def session_members(session):
+    """Returns (pid, name, state) for each process in a session."""
+    found = []
+    for pid in sorted(int(name) for name in os.listdir("/proc") if name.isdigit()):
+        with contextlib.suppress(FileNotFoundError, ProcessLookupError):
+            with open(f"/proc/{pid}/stat", errors="replace") as file:
+                head, _, tail = file.read().rpartition(")")
+            fields = tail.split()
+            if int(fields[3]) == session:
+                found.append((pid, head.partition("(")[2], fields[0]))
+    return found
+
+
+def wait_until(condition, what):
+    deadline = time.monotonic() + 40
+    while not (result := condition()):
+        assert time.monotonic() < deadline, f"gave up waiting for {what}"
+        time.sleep(0.02)
+    return result
+
+
+@contextlib.contextmanager
+def job(script, programs, **streams):
+    """Runs a bash script, and gives its process IDs once just these programs are waiting."""
+    for name in ("stdin", "stdout", "stderr"):
+        streams.setdefault(name, subprocess.DEVNULL)
+    with open("job.sh", "w") as file:
+        file.write(script)
+
+    def settled():
+        members = session_members(leader.pid)
+        is_ready = sorted(name for _, name, _ in members) == sorted(programs.split())
+        is_waiting = all(state in "SZ" for _, _, state in members)
+        return is_ready and is_waiting and [pid for pid, _, _ in members]
+
+    while True:
+        leader = subprocess.Popen(["bash", "job.sh"], start_new_session=True, **streams)
+        try:
+            pids = wait_until(settled, script[:200])
+            # The tests count on IDs in starting order, so start again if they wrapped around.
+            if pids[0] == leader.pid:
+                yield pids
+                return
+        finally:
+            os.killpg(leader.pid, signal.SIGKILL)
+            leader.wait()
+
+
+def run(*arguments):
+    command = [os.environ["PROGRAM"], *map(str, arguments)]
+    return subprocess.run(command, capture_output=True, text=True, timeout=50)
+
+
+def redraw(*arguments):
+    result = run(*arguments)
+    assert result.returncode == 0, result
+    return result.stdout
+
+
+def expect(output, pids, expected):
+    """Compares whole outputs. Processes are numbered from 1, pipes are lettered, and DIR is here."""
+    letters = {}
+    output = output.replace(os.getcwd(), "DIR")
+    output = re.sub(r"(?<=pipe )\d+", lambda m: letters.setdefault(m[0], chr(65 + len(letters))), output)
+    output = re.sub(r"(?<=pid )\d+", lambda m: str(pids.index(int(m[0])) + 1), output)
+    expected = textwrap.dedent(expected).lstrip("\n")
+    if output != expected:
+        sys.exit("".join(difflib.ndiff(expected.splitlines(True), output.splitlines(True))))
+
+
+def run_tests(namespace):
+    """Runs each function whose name begins with test_, in a folder of its own."""
+    top = os.getcwd()
+    for name, test in list(namespace.items()):
+        if name.startswith("test_"):
+            print(name, flush=True)
+            os.mkdir(f"{top}/{name}")
+            os.chdir(f"{top}/{name}")
+            test()
