@@ -1,10 +1,8 @@
 import cli
 import io
 import unix
-import ./diagram
-import ./job
-import ./pipes { Pipes }
 import ./processes
+import ./report
 
 type Pid = Int where it > 0, "must be a process ID"
 type Pids = List<Pid> where it.size > 0, "name at least one process"
@@ -21,10 +19,8 @@ fn main() -> u8 {
     return io.report(1, "redraw: there's no process {pid}")
   }
 
-  snapshot = pipes.without_housekeeping(seen)
-  index = Pipes.of(snapshot)
-  groups = job.groups(snapshot, index, options.pids.map(pid => Int(pid)))
-  text = groups.map(group => diagram.draw(group, index)).join("\n")
-  io.with_stdout(add => add(text)) catch e { return io.report(1, "redraw: {e}") }
-  0
+  result = report.wiring_of(seen, options.pids.map(pid => Int(pid)))
+  io.with_stdout(add => add(result.text)) catch e { return io.report(1, "redraw: {e}") }
+  if result.is_complete { return 0 }
+  io.report(1, "redraw: part of the job couldn't be examined. Try as its owner, or as root")
 }

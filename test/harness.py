@@ -75,6 +75,9 @@ def expect(output, pids, expected):
     output = output.replace(os.getcwd(), "DIR")
     output = re.sub(r"(?<=pipe )\d+", lambda m: letters.setdefault(m[0], chr(65 + len(letters))), output)
     output = re.sub(r"(?<=pid )\d+", lambda m: str(pids.index(int(m[0])) + 1), output)
+    # These depend on the machine: how long DIR is, and whether it has other users' processes.
+    output = re.sub(r" +# pid", "  # pid", output)
+    output = re.sub(r"\n# \d+ process(es)? on this machine couldn't be examined.*\n", "", output)
     expected = textwrap.dedent(expected).lstrip("\n")
     if output != expected:
         sys.exit("".join(difflib.ndiff(expected.splitlines(True), output.splitlines(True))))

@@ -1,0 +1,77 @@
+#!/usr/bin/env python3
+"""Real jobs that are simple chains."""
+import os
+import pty
+import re
+import subprocess
+
+from harness import expect, job, redraw, run_tests
+
+
+def test_script_and_its_pipeline():
+    script = "sleep 60 2>/dev/null | tr a-z A-Z 2>>errors | cat 2>&1 | sort >'clean data' 2>&-"
+    with job(script, "bash sleep tr cat sort") as pids:
+        expect(redraw(pids[0]), pids, """
+            bash job.sh </dev/null >/dev/null 2>&1  # pid 1
+            # /dev/null discards what's written to it
+            # pid 1 also reads DIR/job.sh (file) on fd 255
+
+            sleep 60 </dev/null 2>/dev/null |  # pid 2
+              tr a-z A-Z 2>>DIR/errors |  # pid 3
+              cat 2>&1 |  # pid 4
+              sort >'DIR/clean data' 2>&-  # pid 5
+            # /dev/null discards what's written to it
+            """)
+
+
+def test_terminal():
+    master, terminal = pty.openpty()
+    with job("cat | sort", "bash cat sort", stdin=terminal, stdout=terminal, stderr=terminal) as pids:
+        expect(redraw(pids[2]).replace(os.ttyname(terminal), "TTY"), pids, """
+            cat <TTY 2>TTY |  # pid 2
+              sort >TTY 2>&1  # pid 3
+            # TTY is a terminal
+            """)
+    os.close(master)
+
+
+def descriptors(pid):
+    """What the kernel says of a process, with no help from the program."""
+    with open(f"/proc/{pid}/cmdline", "rb") as file:
+        found = [file.read()]
+    for number in sorted(os.listdir(f"/proc/{pid}/fd")):
+        with open(f"/proc/{pid}/fdinfo/{number}") as file:
+            flags = int(re.search(r"flags:\s*(\d+)", file.read())[1], 8)
+        link = re.sub(r"^pipe:.*", "pipe", os.readlink(f"/proc/{pid}/fd/{number}"))
+        found.append((number, link, flags & (os.O_ACCMODE | os.O_APPEND)))
+    return found
+
+
+def test_a_shell_rebuilds_the_same_wiring_from_the_command_line():
+    for script in [
+        "sleep 60 2>&1 >>out | cat >out 2>out",
+        "sleep 60 <&- 2<>both | sort -t '\"' --key=2 >>out 2>&1",
+        "sleep 60 0>in 2<job.sh | grep -F $'it\\'s\\n\\e[2J\\xff7' >$'a\\n#b\\xfe' 2>>'x (deleted)'",
+    ]:
+        programs = "bash sleep " + script.split("| ")[1].split()[0]
+        # Python's own DEVNULL is open both ways, which a stdin is deliberately not shown as.
+        with open(os.devnull) as stdin, job(script, programs, stdin=stdin) as pids:
+            before = [descriptors(pid) for pid in pids[1:]]
+            line = redraw(pids[1])
+        # These differ from the first job's, so a stream that the line left out would show.
+        with open("job.sh") as stdin, open("other", "w") as stdout:
+            with job(line, programs, stdin=stdin, stdout=stdout, stderr=stdout) as pids:
+                after = [descriptors(pid) for pid in pids[1:]]
+        assert after == before, (line, before, after)
+
+
+def test_looking_takes_nothing_from_a_pipe():
+    reading, writing = os.pipe()
+    os.write(writing, b"waiting")
+    with job("exec sleep 60", "sleep", stdin=reading) as pids:
+        redraw(pids[0])
+    os.close(writing)
+    assert subprocess.run(["cat"], stdin=reading, capture_output=True).stdout == b"waiting"
+
+
+run_tests(globals())
