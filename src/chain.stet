@@ -44,9 +44,16 @@ fn fits(number: Int, descriptor: Descriptor, input: Identity?, output: Identity?
     :pipe => 1 <= number <= 2 and descriptor.access is :write_only and output == identity
     :named_pipe | :unknown => false
     :socket | :kernel_object => not wiring.is_standard(number)
-    :file | :folder | :terminal | :null | :device => not wiring.is_standard(number)
-      or (operator_for(descriptor.access) is not none and not descriptor.target.is_deleted)
+    :file | :folder | :terminal | :null | :device =>
+      not wiring.is_standard(number) or can_be_opened(descriptor)
   }
+}
+
+// Without a position, we can't choose between `>log 2>&1` and `>log 2>log`.
+fn can_be_opened(descriptor: Descriptor) -> Bool {
+  operator_for(descriptor.access) is not none
+    and not descriptor.target.is_deleted
+    and descriptor.position is not :unknown
 }
 
 pub table Operator | symbol: Str | default_number: Int {
@@ -87,10 +94,8 @@ fn redirect(process: Process, number: Int) -> Redirection {
   :open(number, operator, descriptor.target.name)
 }
 
-// `>log 2>&1` isn't the same as `>log 2>log`, in which each writes over the other.
+// This compares their positions too, since in `>log 2>log` each writes over the other.
 fn stderr_follows_stdout(process: Process) -> Bool {
   stdout = process.descriptors.get(1) else return false
-  process.descriptors.get(2) == stdout
-    and stdout.access.writes
-    and (stdout.access is :append or stdout.target.kind is :terminal | :null)
+  stdout.access.writes and process.descriptors.get(2) == stdout
 }

@@ -71,3 +71,11 @@ test "stderr follows stdout only if they're opened alike" {
     (2, open(:write_only, :file, "/log")),
   ]))
 }
+
+test "stderr follows stdout into a file only if they're known to share a position" {
+  first = Descriptor { ..open(:write_only, :file, "/log"), position: :numbered(0) }
+  second = Descriptor { ..first, position: :numbered(1) }
+  expect stderr_follows_stdout(process(10, "a", [(1, first), (2, first)]))
+  expect not stderr_follows_stdout(process(10, "a", [(1, first), (2, second)]))
+  expect not is_chain_of([[(1, first), (2, Descriptor { ..first, position: :unknown })]])
+}

@@ -21,6 +21,8 @@ FakeKernel is Kernel {
   fn look(edit self, _pid: i32, _number: i32) -> Answer {
     if @answers.size > 1 { @answers.remove(0) } else { @answers[0] }
   }
+
+  fn is_same_opening(self, _pid: i32, _number: i32, _other_pid: i32, _other: i32) -> Bool? { none }
 }
 
 fn access_for(flags: Str) -> Access { interpret(sighting("/a", 0o100644, flags), 1).access }

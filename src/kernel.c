@@ -4,9 +4,11 @@
 #include <errno.h>
 #include <fcntl.h>
 #include <limits.h>
+#include <linux/kcmp.h>
 #include <stdio.h>
 #include <string.h>
 #include <sys/stat.h>
+#include <sys/syscall.h>
 #include <sys/sysmacros.h>
 #include <unistd.h>
 
@@ -83,4 +85,11 @@ static Answer kernel_look(int32_t pid, int32_t number) {
   Answer answer = describe(handle, process, number);
   close(handle);
   return answer;
+}
+
+static BoolOrNone kernel_is_same_opening(int32_t pid, int32_t number, int32_t other_pid,
+                                         int32_t other_number) {
+  long order = syscall(SYS_kcmp, (long)pid, (long)other_pid, (long)KCMP_FILE, (long)number,
+                       (long)other_number);
+  return (BoolOrNone){.is_some = order >= 0, .value = order == 0};
 }

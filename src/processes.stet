@@ -2,6 +2,7 @@
 import io
 import system
 import ./descriptors
+import ./positions
 import ./wiring { Descriptor, Process, Snapshot }
 
 // The parts of /proc/PID/stat that we use.
@@ -24,6 +25,7 @@ pub fn snapshot(own_pid: Int) -> Snapshot {
     if process is some(seen) { found[pid] = seen }
   }
 
+  positions.find(edit found)
   found
 }
 

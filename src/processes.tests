@@ -19,6 +19,7 @@ type FakeKernel { answer: Answer = :failed }
 
 FakeKernel is Kernel {
   fn look(self, _pid: i32, _number: i32) -> Answer { @answer }
+  fn is_same_opening(self, _pid: i32, _number: i32, _other_pid: i32, _other: i32) -> Bool? { none }
 }
 
 with Kernel = FakeKernel {}, Fs, Disk, FileInfo, FileControl = machine()

@@ -35,6 +35,25 @@ def test_terminal():
     os.close(master)
 
 
+def test_a_log_that_was_opened_once():
+    with job("exec >log 2>&1; sleep 60 | sort", "bash sleep sort") as pids:
+        expect(redraw(pids[1]), pids, """
+            sleep 60 </dev/null 2>DIR/log |  # pid 2
+              sort >DIR/log 2>&1  # pid 3
+
+            # DIR/log was opened once for all these streams, so they don't overwrite each other.
+            """)
+
+
+def test_a_log_that_was_opened_twice():
+    with job("exec sleep 60 >log 2>log", "sleep") as pids:
+        expect(redraw(pids[0]), pids, """
+            sleep 60 </dev/null >DIR/log 2>DIR/log  # pid 1
+
+            # DIR/log was opened more than once, so its writers can overwrite each other.
+            """)
+
+
 def descriptors(pid):
     """What the kernel says of a process, with no help from the program."""
     with open(f"/proc/{pid}/cmdline", "rb") as file:
