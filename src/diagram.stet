@@ -78,12 +78,11 @@ fn box(part: Part, pipes: Pipes) -> List<Row> {
 fn stream_row(stream: Stream, pipes: Pipes) -> Row {
   name = wiring.stream_name(stream.number).pad_end(6)
   open = stream.descriptor else return Row { edge: :side, text: "{name} is closed" }
-  gap = pipes.gap(open)
-  target = names.target(open, gap.map(lack => lack.text))
-  wire = Wire { pipe: open.target.identity, access: open.access, is_open_ended: gap is not none }
+  is_open_ended = pipes.gap(open) is not none
+  wire = Wire { pipe: open.target.identity, access: open.access, is_open_ended }
   Row {
     edge: :side,
-    text: "{name} {open.access.verb.pad_end(10)} {target}",
+    text: "{name} {open.access.verb.pad_end(10)} {pipes.name(open)}",
     wire: if open.is_pipe_end() { wire } else { none },
   }
 }

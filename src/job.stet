@@ -14,14 +14,24 @@ pub fn groups(snapshot: Snapshot, pipes: Pipes, named: [Int]) -> List<Group> {
   connected(parts(snapshot, members(snapshot, pipes, named)))
 }
 
-pub fn members(snapshot: Snapshot, pipes: Pipes, named: [Int]) -> Set<Int> {
-  var children = Map<Int, List<Int>>()
-  for pid, process in snapshot { children.get_or_insert(process.parent, []).push(pid) }
-  graph.reachable(named, pid => {
-    var next = partners(snapshot, pipes, pid)
-    if children.get(pid) is some(own) { next.extend(own) }
-    next
-  })
+// The named processes and their descendants, in order.
+pub fn family(snapshot: Snapshot, named: [Int]) -> List<Int> {
+  children = children_in(snapshot)
+  graph.reachable(named, pid => children[pid]).keys().sorted()
+}
+
+fn members(snapshot: Snapshot, pipes: Pipes, named: [Int]) -> Set<Int> {
+  children = children_in(snapshot)
+  graph.reachable(named, pid => children[pid] + partners(snapshot, pipes, pid))
+}
+
+fn children_in(snapshot: Snapshot) -> Map<Int, List<Int>> {
+  var children = Map.of(snapshot.keys(), pid => (pid, List<Int>()))
+  for pid, process in snapshot {
+    if edit children.get(process.parent) is some(siblings) { siblings.push(pid) }
+  }
+
+  children
 }
 
 // Those at the far ends of a process's pipes. Its ancestors are left out, since one that collects

@@ -1,16 +1,25 @@
 import cli
 import io
 import unix
+import ./follow
 import ./processes
 import ./report
 
 type Pid = Int where it > 0, "must be a process ID"
 type Pids = List<Pid> where it.size > 0, "name at least one process"
 
-// Shows where every stream of a running job comes from and ends up. Name any of its processes.
-data Options { pids: Pids }
+type StreamName = Text
+  where follow.parse_stream(it) is not none, "expected stdin, stdout, stderr or a number"
 
-Options is cli.Cli { pids as "PID" }
+// Shows where every stream of a running job comes from and ends up. Name any of its processes.
+data Options {
+  pids: Pids,
+  // say where stdin, stdout, stderr or a numbered descriptor can end up, for these processes and
+  // their descendants
+  follow: StreamName?,
+}
+
+Options is cli.Cli { pids as "PID", follow as "-f --follow STREAM" }
 
 fn main() -> u8 {
   options = cli.read<Options>("redraw") catch e { return cli.report(e) }
@@ -19,7 +28,13 @@ fn main() -> u8 {
     return io.report(1, "redraw: there's no process {pid}")
   }
 
-  result = report.wiring_of(seen, options.pids.map(pid => Int(pid)))
+  named = options.pids.map(pid => Int(pid))
+  result = if options.follow is some(name) and follow.parse_stream(name) is some(number) {
+    report.destinations_of(seen, named, number)
+  } else {
+    report.wiring_of(seen, named)
+  }
+
   io.with_stdout(add => add(result.text)) catch e { return io.report(1, "redraw: {e}") }
   if result.is_complete { return 0 }
   io.report(1, "redraw: part of the job couldn't be examined. Try as its owner, or as root")

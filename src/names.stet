@@ -35,11 +35,15 @@ pub fn quote(word: Str) -> Text {
   quoted + "'"
 }
 
+pub fn program(process: Process) -> Text {
+  name = process.words.first() else return "?"
+  if keywords.has(name) { "'{name}'" } else { quote(name) }
+}
+
 pub fn command(process: Process) -> Text {
-  var words = process.words.map(word => quote(word))
-  program = words.first() else return "?"
-  if keywords.has(program) { words[0] = "'{program}'" }
-  words.join(" ")
+  var text = program(process)
+  for at in 1..process.words.size { text.add(" {quote(process.words[at])}") }
+  text
 }
 
 // Names what a descriptor is open on and says what that is, with any further remark.

@@ -1,4 +1,5 @@
 // Matches the ends of pipes across processes.
+import ./names
 import ./wiring { Access, Descriptor, Identity, Snapshot }
 
 // A descriptor that's open on a pipe.
@@ -23,6 +24,17 @@ pub fn Pipes.of(snapshot: Snapshot) -> Pipes {
 pub fn Pipes.ends(self, descriptor: Descriptor) -> [End] {
   if not descriptor.is_pipe_end() { return [] }
   @by_identity.get(descriptor.target.identity) else []
+}
+
+// The processes that read from a pipe.
+pub fn Pipes.readers(self, pipe: Identity) -> List<Int> {
+  ends = @by_identity.get(pipe) else return []
+  ends.filter(end => end.access.reads).map(end => end.pid)
+}
+
+// Names what a descriptor is open on, and says so if that's an open-ended pipe.
+pub fn Pipes.name(self, descriptor: Descriptor) -> Text {
+  names.target(descriptor, @gap(descriptor).map(gap => gap.text))
 }
 
 // What an open-ended pipe lacks.

@@ -2,6 +2,7 @@
 import ./chain
 import ./command_line
 import ./diagram
+import ./follow
 import ./job
 import ./pipes { Pipes }
 import ./positions
@@ -10,19 +11,35 @@ import ./wiring { Process, Snapshot }
 // A report is incomplete if it's about a process whose streams we aren't allowed to see.
 pub data Report { text: Text, is_complete: Bool }
 
+// Draws the job that the named processes belong to.
 pub fn wiring_of(take seen: Snapshot, named: [Int]) -> Report {
   snapshot = pipes.without_housekeeping(seen)
   index = Pipes.of(snapshot)
   groups = job.groups(snapshot, index, named)
-  var blocks = groups.map(group => {
+  blocks = groups.map(group => {
     if chain.is_chain(group) { command_line.write(group) } else { diagram.draw(group, index) }
   })
 
   shown = groups.flat_map(group => group.map(part => part.process))
-  var notes = positions.notes(shown)
-  if shown.any(process => has_pipe(process)) { notes.append(hidden_notes(snapshot)) }
-  if not notes.is_empty() { blocks.push(comments(notes)) }
+  finish(blocks, positions.notes(shown), shown, snapshot)
+}
 
+// Follows one stream of each named process, and of each of their descendants.
+pub fn destinations_of(snapshot: Snapshot, named: [Int], number: Int) -> Report {
+  index = Pipes.of(snapshot)
+  shown = job.family(snapshot, named).map(pid => snapshot[pid])
+  blocks = shown.map(process => follow.describe(snapshot, index, process, number))
+  finish(blocks, [], shown, snapshot)
+}
+
+fn finish(
+  take blocks: List<Text>,
+  take notes: List<Text>,
+  shown: [Process],
+  all: Snapshot,
+) -> Report {
+  if shown.any(process => has_pipe(process)) { notes.append(hidden_notes(all)) }
+  if not notes.is_empty() { blocks.push(notes.map(note => "# {note}\n").join("")) }
   Report {
     text: blocks.join("\n"),
     is_complete: shown.all(process => process.state is not :hidden),
@@ -30,8 +47,6 @@ pub fn wiring_of(take seen: Snapshot, named: [Int]) -> Report {
 }
 
 fn has_pipe(process: Process) -> Bool { process.descriptors.any((_, each) => each.is_pipe_end()) }
-
-fn comments(notes: [Text]) -> Text { notes.map(note => "# {note}\n").join("") }
 
 fn hidden_notes(snapshot: Snapshot) -> List<Text> {
   count = snapshot.count((_, process) => process.state is :hidden)

@@ -50,3 +50,31 @@ test "hidden processes matter only to a job that has pipes or includes them" {
   expect wiring_of(piped, [10]).is_complete
   expect not wiring_of(piped, [10, 20]).is_complete
 }
+
+test "following a script's stream follows that of each descendant" {
+  all = snapshot([
+    process(10, "sh", [(2, open(:append, :file, "/log"))]),
+    process(11, "a", [(2, to_pipe(1))], parent: 10),
+    process(12, "b", [(0, from_pipe(1)), (2, to_pipe(2))], parent: 10),
+    process(13, "c", [(2, to_pipe(3))], parent: 10),
+    process(14, "d", [(0, from_pipe(3))], parent: 13),
+    Process { ..process(15, "e", [], parent: 10), state: :exited },
+    process(16, "unrelated", []),
+  ])
+
+  expect destinations_of(all, [10], 2).text.trim_end() == """
+    stderr of sh (pid 10) appends to /log (file)
+
+    stderr of a (pid 11) writes to pipe 1, and can end up in:
+      pipe 2 (open-ended: no reader found)
+        via b (pid 12), whose stderr writes to it
+
+    stderr of b (pid 12) writes to pipe 2 (open-ended: no reader found)
+
+    stderr of c (pid 13) writes to pipe 3, and no way out was found from there
+
+    stderr of d (pid 14) is closed
+
+    stderr of e (pid 15) is gone: it has exited
+    """
+}

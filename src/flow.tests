@@ -1,0 +1,49 @@
+import ./samples { from_pipe, open, process, snapshot, to_pipe }
+import ./wiring { Process }
+
+// Each destination's name and route, for a stream of the first process.
+fn followed(processes: [Process], number: Int) -> List<(Text, List<Int>)> {
+  all = snapshot(processes)
+  found = exits(all, Pipes.of(all), processes[0].pid, processes[0].descriptors[number])
+  found.map(exit => (exit.descriptor.target.name, exit.route))
+}
+
+fn file(name: Str, inode: u64) -> Descriptor { open(:write_only, :file, name, inode) }
+
+test "a stream reaches every output of every reader, by the shortest route" {
+  processes = [
+    process(10, "a", [(0, from_pipe(9)), (1, file("/a", 1)), (2, to_pipe(1))]),
+    process(11, "tee", [
+      (0, from_pipe(1)),
+      (1, to_pipe(2)),
+      (3, to_pipe(3)),
+      (4, file("/copy", 2)),
+    ]),
+    process(12, "b", [(0, from_pipe(2)), (1, to_pipe(3)), (2, to_pipe(4))]),
+    process(13, "c", [
+      (0, from_pipe(3)),
+      (1, file("/c", 3)),
+      (3, open(:read_only, :file, "/in", 4)),
+    ]),
+    process(14, "beside", [(1, to_pipe(3)), (2, file("/beside", 5))]),
+  ]
+
+  expect followed(processes, 2) == [("/copy", [11]), ("pipe:[4]", [11, 12]), ("/c", [11, 13])]
+  expect followed(processes, 0).map(each => each.0) == ["/a", "/copy", "pipe:[4]", "/c"]
+  expect followed(processes, 1).is_empty()
+}
+
+test "a loop leads back to the first process's other outputs" {
+  expect followed(
+    [
+      process(10, "a", [(0, from_pipe(2)), (1, to_pipe(1)), (2, file("/a", 1))]),
+      process(11, "b", [(0, from_pipe(1)), (1, to_pipe(2))]),
+    ],
+    1,
+  ) == [("/a", [11, 10])]
+}
+
+test "a descriptor that couldn't be examined may be a way out" {
+  expect followed([process(10, "a", [(0, from_pipe(1)), (1, Descriptor.unknown())])], 0)
+    == [("", [10])]
+}

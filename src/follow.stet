@@ -1,0 +1,35 @@
+// Puts into words where a stream goes.
+import ./flow { Exit }
+import ./names
+import ./pipes { Pipes }
+import ./wiring { Process, Snapshot }
+
+pub fn describe(snapshot: Snapshot, pipes: Pipes, process: Process, number: Int) -> Text {
+  subject = "{wiring.stream_name(number)} of {names.command(process)} (pid {process.pid})"
+  match process.state {
+    :hidden => return "{subject} is unknown: permission denied\n"
+    :exited => return "{subject} is gone: it has exited\n"
+    :visible => {}
+  }
+
+  stream = process.descriptors.get(number) else return "{subject} is closed\n"
+  first_step = "{subject} {stream.access.verb} {pipes.name(stream)}"
+  goes_on = stream.access.reads or (stream.is_pipe_end() and pipes.gap(stream) is none)
+  if not goes_on { return "{first_step}\n" }
+
+  exits = flow.exits(snapshot, pipes, process.pid, stream)
+  if exits.is_empty() { return "{first_step}, and no way out was found from there\n" }
+  "{first_step}, and can end up in:\n"
+    + exits.map(exit => destination(snapshot, pipes, exit)).join("")
+}
+
+fn destination(snapshot: Snapshot, pipes: Pipes, exit: Exit) -> Text {
+  route = exit.route.map(pid => "{names.program(snapshot[pid])} (pid {pid})").join(" → ")
+  last_step = "whose {wiring.stream_name(exit.number)} {exit.descriptor.access.verb} it"
+  "  {pipes.name(exit.descriptor)}\n    via {route}, {last_step}\n"
+}
+
+// Returns the descriptor's number for a name such as stderr, or for a number.
+pub fn parse_stream(name: Str) -> Int? {
+  [0, 1, 2].find_where(number => wiring.stream_name(number) == name) else name.parse_digits(10)
+}
