@@ -1,4 +1,5 @@
 import ./samples { from_pipe, open, process, snapshot, to_pipe }
+import ./wiring { Access, Kind }
 
 fn text_of(processes: [Process]) -> Text {
   wiring_of(snapshot(processes), [processes[0].pid]).text.trim_end()
@@ -77,4 +78,233 @@ test "following a script's stream follows that of each descendant" {
 
     stderr of e (pid 15) is gone: it has exited
     """
+}
+
+// The rest of this file reads the printed text back, as a person or a shell would, and compares
+// it with generated wiring. That starts as a chain, or few of the jobs would be simple.
+type Stage = Int where 0 <= it <= 3
+type Number = Int where 0 <= it <= 3
+type Mode = read | write | append | both
+
+table Thing | kind: Kind  | path: Str | inode: u64 {
+  pipe_0    | :pipe       | "pipe"    | 0
+  pipe_1    | :pipe       | "pipe"    | 1
+  pipe_2    | :pipe       | "pipe"    | 2
+  queue     | :named_pipe | "/queue"  | 3
+  log       | :file       | "/log"    | 4
+  out       | :file       | "/out"    | 5
+  null      | :null       | "/null"   | 6
+}
+
+data Change { stage: Stage, number: Number, to: (Thing, Mode)? }
+
+fn generated(last: Stage, changes: [Change]) -> List<Process> {
+  var stages = List.filled_by(last + 1, at => process(10 + at, "p", [], parent: 10))
+  for at in 0..last {
+    stages[at].descriptors[1] = to_pipe(u64(at))
+    stages[at + 1].descriptors[0] = from_pipe(u64(at))
+  }
+
+  for change in changes {
+    edit descriptors = stages[change.stage % stages.size].descriptors
+    descriptors.swap_remove(change.number)
+    (thing, mode) = change.to else continue
+    access: Access = match mode {
+      :read => :read_only
+      :write => :write_only
+      :append => :append
+      :both => :read_write
+    }
+
+    descriptors[change.number] = open(access, thing.kind, thing.path, thing.inode)
+  }
+
+  stages
+}
+
+// What's said of a descriptor. A pipe is known by who has it open, as a command line names none.
+data Fact {
+  pid: Int,
+  number: Int,
+  verb: Text,
+  target: Text,
+  ends: List<(Int, Int)> = [],
+  is_open_ended: Bool = false,
+}
+
+fn facts_about(processes: [Process]) -> List<Fact> {
+  all = processes.flat_map(each => each.descriptors.map((number, held) => (each.pid, number, held)))
+  var facts = List<Fact>()
+  for each in processes {
+    for number in 0..4 {
+      held = each.descriptors.get(number) else {
+        if number < 3 {
+          facts.push(Fact { pid: each.pid, number, verb: "closed", target: "" })
+        }
+
+        continue
+      }
+
+      is_pipe = held.target.kind is :pipe | :named_pipe
+      ends = all.filter(end => is_pipe and end.2.target.identity == held.target.identity)
+      is_joined = ends.any(
+        writer => ends.any(
+          reader => writer != reader and writer.2.access.writes and reader.2.access.reads
+        )
+      )
+      facts.push(Fact {
+        pid: each.pid,
+        number,
+        verb: held.access.name,
+        target: if held.target.kind is :pipe { "pipe" } else { held.target.name },
+        ends: ends.map(end => (end.0, end.1)).sorted(),
+        is_open_ended: is_pipe and not is_joined,
+      })
+    }
+  }
+
+  facts
+}
+
+fn number_in(text: Str, after: Str) -> Int {
+  rest = text.cut_text(after).1 else panic("no {after} in {text}")
+  rest[..rest.skip(0, ascii_set("0123456789"))].to_int() else panic("no number in {text}")
+}
+
+// Reads words such as "appends to /log (file)".
+fn said(pid: Int, number: Int, text: Str) -> Fact {
+  if text.contains("is closed") { return Fact { pid, number, verb: "closed", target: "" } }
+  verbs = [
+    ("reads and writes", "read_write"),
+    ("appends to", "append"),
+    ("writes to", "write_only"),
+    ("reads", "read_only"),
+  ]
+  verb = verbs.first_where(each => text.contains(each.0)) else panic("no verb in {text}")
+  target = text.words().first_where(word => word.starts_with("/")) else "pipe"
+  Fact { pid, number, verb: verb.1, target, is_open_ended: text.contains("open-ended") }
+}
+
+// Gives each fact the others that are on the same line in the picture, or at the same | sign.
+fn joined(facts: [(Fact, Int?)]) -> List<Fact> {
+  facts.map(((fact, link)) => {
+    ends = facts.filter(other => link is not none and other.1 == link)
+    Fact { ..fact, ends: ends.map(end => (end.0.pid, end.0.number)).sorted() }
+  })
+}
+
+fn read_diagram(lines: [Str]) -> List<Fact> {
+  var facts = List<(Fact, Int?)>(), pid = 0
+  for at, line in lines {
+    if line.contains("┌") { pid = number_in(line, "(pid ") }
+    number =
+      ["stdin", "stdout", "stderr", "fd 3"].find_where(name => line.contains(name)) else continue
+    fact = said(pid, number, line)
+    column = line.char_list().find_where(c => c is '?' | '╭' | '├' | '╰') else {
+      facts.push((fact, none))
+      continue
+    }
+
+    expect line.contains("◄") == (fact.verb != "read_only")
+    expect line.contains("►") == fact.verb.starts_with("read")
+    var top = at
+    while lines[top].char_list()[column] is not '?' | '╭' {
+      top -= 1
+      expect lines[top].char_list()[column] is '?' | '╭' | '├' | '│'
+    }
+
+    expect (lines[top].char_list()[column] == '?') == fact.is_open_ended
+    facts.push((fact, top * 100 + column))
+  }
+
+  joined(facts)
+}
+
+fn read_command_line(lines: [Str]) -> List<Fact> {
+  var facts = List<(Fact, Int?)>()
+  for at, line in lines {
+    if line.contains(" also ") {
+      facts.push((said(number_in(line, "pid "), number_in(line, "fd "), line), none))
+    }
+
+    if line.starts_with("#") { continue }
+
+    pid = number_in(line, "# pid ")
+    var streams = Map<Int, (Fact, Int?)>()
+    if at > 0 { streams[0] = (said(pid, 0, "reads"), at - 1) }
+    if line.contains("|") { streams[1] = (said(pid, 1, "writes to"), at) }
+    for word in line.words() {
+      sign = word.find_in(ascii_set("<>")) else continue
+      number = word[..sign].to_int() else (if word[sign] == '<' { 0 } else { 1 })
+      (operator, path) = word[sign..].cut('/')
+      if operator == ">&1" {
+        streams[number] = (Fact { ..streams[1].0, number }, streams[1].1)
+        continue
+      }
+
+      verb = match operator {
+        "<" => "reads"
+        ">" => "writes to"
+        ">>" => "appends to"
+        "<>" => "reads and writes"
+        else => "is closed"
+      }
+
+      streams[number] = (said(pid, number, "{verb} /{path else ""}"), none)
+    }
+
+    facts.append(streams.values())
+  }
+
+  joined(facts)
+}
+
+test "the text says everything about the wiring, once, and nothing else" (
+  last: Stage,
+  changes: List<Change>,
+) {
+  processes = generated(last, changes)
+  var facts = List<Fact>()
+  for block in wiring_of(snapshot(processes), [10]).text.split_text("\n\n") {
+    lines = block.lines()
+    facts.append(if block.contains("┌") { read_diagram(lines) } else { read_command_line(lines) })
+  }
+
+  expect facts.sorted_by(fact => (fact.pid, fact.number)) == facts_about(processes)
+}
+
+test "a simple chain is always a command line" (last: Stage, errors: List<(Stage, Mode)>) {
+  changes = errors.map(((stage, mode)) => Change { stage, number: 2, to: (:log, mode) })
+  expect not wiring_of(snapshot(generated(last, changes)), [10]).text.contains("┌")
+}
+
+test "following finds the same destinations as a slow search" (last: Stage, changes: List<Change>) {
+  processes = generated(last, changes)
+  outputs =
+    facts_about(processes).filter(fact => fact.verb != "read_only" and fact.verb != "closed")
+  stream = outputs.first_where(fact => fact.pid == 10 and fact.number == 1) else return
+
+  var reached = Set<Int>()
+  if stream.verb == "read_write" { reached.add(10) }
+  for _ in 0..4 {
+    for output in outputs.filter(each => each == stream or reached.has(each.pid)) {
+      reached.extend(
+        output.ends
+          .filter(((pid, number)) => processes[pid - 10].descriptors[number].access.reads)
+          .map(end => end.0)
+      )
+    }
+  }
+
+  expected =
+    outputs.filter(each => reached.has(each.pid) and (each.ends.is_empty() or each.is_open_ended))
+  text = destinations_of(snapshot(processes), [10], 1).text
+  lines = text.cut_text("\n\n").0.lines()
+  var found = Set<(Text, Text)>()
+  for at in 1..lines.size by 2 {
+    fact = said(0, 0, lines[at] + lines[at + 1])
+    found.add((fact.target, fact.verb))
+  }
+
+  expect found == Set.of(expected.map(fact => (fact.target, fact.verb)))
 }
