@@ -4,8 +4,51 @@ import ./wiring { Access, Descriptor, Identity, Process }
 
 // The group has to have every end of its pipes, and writers before their readers.
 pub fn is_chain(group: [Part]) -> Bool {
+  // Every stage was seen in full, and can be given its streams by a shell.
+  claim if result {
+    every part in group { not part.is_outside and is_writable(part.process) }
+  }
+
+  // No pipe is named, and each has its other end in the neighboring stage.
+  claim if result {
+    every at in 0..group.size { pipes_lead_next_door(group, at) }
+  }
+
+  // There's no branch, merge or loop: two ends of a pipe are never further apart than a | is.
+  claim if result {
+    every i in 0..group.size {
+      every j in 0..group.size {
+        every m, a in group[i].process.descriptors {
+          every n, b in group[j].process.descriptors {
+            if a.target.kind is :pipe
+                and b.target.kind is :pipe
+                and a.target.identity == b.target.identity
+                and a.access.writes
+                and b.access.reads {
+              j == i + 1 and 1 <= m <= 2 and n == 0
+            }
+          }
+        }
+      }
+    }
+  }
+
+  // No | is made up.
+  claim if result {
+    every at in 1..group.size { feeds(group[at - 1].process, group[at].process) }
+  }
+
   var used = Set<Identity>()
   for at, part in group {
+    invariant every i in 0..at {
+      is_stage(group[i], pipe_into(group, i), pipe_into(group, i + 1))
+    }
+
+    invariant every i in 1..at { pipe_into(group, i) is some(pipe) and used.has(pipe) }
+    invariant every i in 1..at {
+      every j in 1..i { pipe_into(group, i) != pipe_into(group, j) }
+    }
+
     input = pipe_into(group, at)
     if not is_stage(part, input, pipe_into(group, at + 1)) { return false }
     if at == 0 { continue }
@@ -16,6 +59,47 @@ pub fn is_chain(group: [Part]) -> Bool {
   }
 
   true
+}
+
+spec fn is_writable(process: Process) -> Bool {
+  process.state is :visible and every number, descriptor in process.descriptors {
+    descriptor.target.kind is not :named_pipe | :unknown
+      and if 0 <= number <= 2 {
+        if descriptor.target.kind is :pipe {
+          descriptor.access == (if number == 0 { Access.read_only } else { Access.write_only })
+        } else {
+          descriptor.target.kind is not :socket | :kernel_object
+            and not descriptor.target.is_deleted
+            and descriptor.access is :read_only | :write_only | :append | :read_write
+        }
+      }
+  }
+}
+
+spec fn holds(process: Process, number: Int, pipe: Identity) -> Bool {
+  process.descriptors.get(number) is some(end)
+    and end.target.kind is :pipe
+    and end.target.identity == pipe
+}
+
+spec fn feeds(writer: Process, reader: Process) -> Bool {
+  reader.descriptors.get(0) is some(stdin)
+    and stdin.target.kind is :pipe
+    and (holds(writer, 1, stdin.target.identity) or holds(writer, 2, stdin.target.identity))
+}
+
+spec fn pipes_lead_next_door(group: [Part], at: Int) -> Bool {
+  0 <= at < group.size and every number, end in group[at].process.descriptors {
+    if end.target.kind is :pipe {
+      if number == 0 {
+        at > 0
+      } else {
+        1 <= number <= 2
+          and at + 1 < group.size
+          and holds(group[at + 1].process, 0, end.target.identity)
+      }
+    }
+  }
 }
 
 // The pipe that a | before this position would stand for.
@@ -75,6 +159,17 @@ pub type Redirection = open(Int, Operator, Text) | close(Int) | stderr_to_stdout
 
 // What to write after a stage of a chain, in order. A stream that's left out is on the pipe.
 pub fn redirections(process: Process) -> List<Redirection> {
+  // A shell that makes these redirections leaves each stream just as it was seen.
+  claim if is_writable(process) {
+    every number in 0..3 { after_shell(result, number) == as_seen(process, number) }
+  }
+
+  // Each stream is written once, unless it's the stdin or the stdout that a | stands for.
+  claim every number in 0..3 {
+    result.count(each => stream_of(each) == number)
+      == (if number < 2 and as_seen(process, number) is :piped(_) { 0 } else { 1 })
+  }
+
   var list = List<Redirection>()
   if not is_piped(process, 0) { list.push(redirect(process, 0)) }
 
@@ -86,6 +181,37 @@ pub fn redirections(process: Process) -> List<Redirection> {
   }
 
   list
+}
+
+// Where a stream leads. A pipe is the one before the stage, 0, or the one after it, 1.
+spec type Lead = piped(Int) | path(Text, Access) | closed | inherited
+
+spec fn as_seen(process: Process, number: Int) -> Lead {
+  descriptor = process.descriptors.get(number) else return :closed
+  if descriptor.target.kind is :pipe { return :piped(min(number, 1)) }
+  :path(descriptor.target.name, descriptor.access)
+}
+
+// A model of the shell, which connects the pipes and then applies redirections from left to right.
+spec fn after_shell(list: [Redirection], number: Int) -> Lead {
+  last = list.last() else return if number < 2 { :piped(number) } else { :inherited }
+  before = list[..list.size - 1]
+  if stream_of(last) != number { return after_shell(before, number) }
+  match last {
+    :open(_, :input, name) => :path(name, :read_only)
+    :open(_, :output, name) => :path(name, :write_only)
+    :open(_, :append, name) => :path(name, :append)
+    :open(_, :both, name) => :path(name, :read_write)
+    :close(_) => :closed
+    :stderr_to_stdout => after_shell(before, 1)
+  }
+}
+
+spec fn stream_of(redirection: Redirection) -> Int {
+  match redirection {
+    :open(number, _, _) | :close(number) => number
+    :stderr_to_stdout => 2
+  }
 }
 
 fn redirect(process: Process, number: Int) -> Redirection {
