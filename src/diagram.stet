@@ -47,6 +47,18 @@ pub fn draw(group: [Part], pipes: Pipes) -> Text {
 
 // The streams to show for a process. The job's own have all three standard ones, even if closed.
 fn streams(part: Part) -> List<Stream> {
+  // Each standard stream of the job is there exactly once, and as it was seen.
+  claim if part.process.state is :visible and not part.is_outside {
+    every number in 0..3 { result.count(stream => stream.number == number) == 1 }
+  }
+
+  claim every stream in result {
+    stream.descriptor == part.process.descriptors.get(stream.number)
+  }
+
+  // A stream that wasn't seen is never shown as closed.
+  claim if part.process.state is not :visible { result.is_empty() }
+
   var shown = List<Stream>()
   if part.process.state is not :visible { return shown }
   for number in 0..3 {

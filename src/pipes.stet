@@ -8,6 +8,16 @@ pub data End { pid: Int, number: Int, access: Access }
 pub type Pipes { by_identity: Map<Identity, List<End>> }
 
 pub fn Pipes.of(snapshot: Snapshot) -> Pipes {
+  // No end is missed.
+  claim every pid, process in snapshot {
+    every number, descriptor in process.descriptors { result.lists(pid, number, descriptor) }
+  }
+
+  // No end is made up, or put with the wrong pipe.
+  claim every identity, ends in result.by_identity {
+    every end in ends { is_held(snapshot, identity, end) }
+  }
+
   var by_identity = Map<Identity, List<End>>()
   for pid, process in snapshot {
     for number, descriptor in process.descriptors {
@@ -18,6 +28,22 @@ pub fn Pipes.of(snapshot: Snapshot) -> Pipes {
   }
 
   Pipes { by_identity }
+}
+
+spec fn Pipes.lists(self, pid: Int, number: Int, descriptor: Descriptor) -> Bool {
+  if descriptor.target.kind is :pipe | :named_pipe
+      and descriptor.access is not :neither | :unknown {
+    @by_identity.get(descriptor.target.identity) is some(ends)
+      and ends.has(End { pid, number, access: descriptor.access })
+  }
+}
+
+spec fn is_held(snapshot: Snapshot, pipe: Identity, end: End) -> Bool {
+  snapshot.get(end.pid) is some(process)
+    and process.descriptors.get(end.number) is some(descriptor)
+    and descriptor.target.kind is :pipe | :named_pipe
+    and descriptor.target.identity == pipe
+    and descriptor.access == end.access
 }
 
 // Every end of the pipe that this descriptor is an end of, including itself.
@@ -51,6 +77,21 @@ pub fn Pipes.gap(self, descriptor: Descriptor) -> Gap? {
 
 // A lone descriptor that's open both ways isn't its own other end.
 fn gap_among(ends: [End]) -> Gap? {
+  // A pipe is open-ended unless one end writes to it and another reads it.
+  claim if every end in ends { end.access.reads or end.access.writes } {
+    (result is none) == any w in 0..ends.size {
+      any r in 0..ends.size { w != r and ends[w].access.writes and ends[r].access.reads }
+    }
+  }
+
+  claim if result == :no_reader {
+    every end in ends { not end.access.reads }
+  }
+
+  claim if result == :no_writer {
+    every end in ends { not end.access.writes }
+  }
+
   if not ends.any(end => end.access.reads) { return :no_reader }
   if not ends.any(end => end.access.writes) { return :no_writer }
   if ends.size == 1 { :no_other_end } else { none }
