@@ -1,0 +1,75 @@
+#!/usr/bin/env python3
+"""Jobs that are large, or that change while they're looked at."""
+import concurrent.futures
+import os
+import re
+import shlex
+import sys
+
+from harness import job, redraw, run_tests, session_members, wait_until
+
+
+def python(code):
+    return f"exec {shlex.quote(sys.executable)} -c {shlex.quote(code)}"
+
+
+def test_long_chain():
+    with job("sleep 60" + " | cat" * 1000, "bash sleep" + " cat" * 1000) as pids:
+        stages = re.findall(r"  # pid (\d+)", redraw(pids[500]))
+        assert list(map(int, stages)) == pids[1:]
+        assert redraw("--follow", "stdout", pids[1]).count("can end up in") == 1
+
+
+def test_wide_merge():
+    script = "{ for _ in {1..1000}; do sleep 60 & done; wait; } | sort"
+    with job(script, "bash bash sort" + " sleep" * 1000) as pids:
+        picture = redraw(pids[0])
+        assert [picture.count(f" {name} ") for name in ("stdin", "stdout", "stderr")] == [1002] * 3
+        assert picture.count("├─◄──┤ stdout") == 1000
+
+
+def test_stage_that_has_exited():
+    with job("sleep 0.2 & exec sleep 60", "sleep sleep") as pids:
+        wait_until(lambda: session_members(pids[0])[1][2] == "Z", "a zombie")
+        assert redraw(pids[1]) == f"┌ sleep  (pid {pids[1]})\n└ has exited\n"
+
+
+def test_process_that_outlives_its_first_thread():
+    code = """import ctypes, threading, time
+threading.Thread(target=time.sleep, args=[60]).start()
+libc = ctypes.CDLL(None)
+libc.prctl(15, b"worker")
+libc.pthread_exit(None)"""
+    with job(python(code) + " 2>>log", "worker") as pids:
+        wait_until(lambda: session_members(pids[0])[0][2] == "Z", "the first thread to end")
+        assert re.search(r" 2>>\S+/log  # pid", redraw(pids[0]))
+
+
+def test_stream_that_keeps_being_reopened_never_gets_the_wrong_mode():
+    code = """import ctypes, os, threading
+files = [os.open("written", os.O_WRONLY | os.O_CREAT), os.open("appended", os.O_WRONLY | os.O_CREAT | os.O_APPEND)]
+os.dup2(files[0], 1)
+def flip():
+    while True:
+        for file in files:
+            os.dup2(file, 1)
+thread = threading.Thread(target=flip)
+thread.start()
+ctypes.CDLL(None).prctl(15, b"flipper")
+thread.join()"""
+    with job(python(code), "flipper") as pids:
+        for _ in range(50):
+            line = redraw("--follow", "stdout", pids[0])
+            assert re.search(r"\) (writes to \S+/written|appends to \S+/appended|has something) ", line), line
+
+
+def test_several_looks_at_once_while_processes_come_and_go():
+    script = "until [ -e go ]; do read -t 0.1 <>wake; done; while :; do true | /bin/cat; done"
+    os.mkfifo("wake")
+    with job(script, "bash") as pids, concurrent.futures.ThreadPoolExecutor(3) as pool:
+        open("go", "w").close()
+        for picture in pool.map(redraw, [pids[0]] * 100):
+            assert picture.count(f"pid {pids[0]}\n") + picture.count(f"(pid {pids[0]})") == 1, picture
+
+
+run_tests(globals())
