@@ -7,6 +7,8 @@
 - **Which way does a terminal's stream go?** A terminal or /dev/null is often opened for both
   reading and writing. There stdin is shown as reading, and stdout and stderr as writing.
   Anything else is shown just as it was opened.
+- **Does a stray pipe spoil a simple chain?** Some editors and CI runners leak a pipe to all that
+  they start, on a high descriptor. It can't be told from real wiring, so such a job is a diagram.
 
 ## Rules that must always hold
 1. I see each standard stream of each of the job's processes exactly once, with the right
@@ -18,3 +20,19 @@
 5. What couldn't be seen is said to be unknown. It's never shown as closed, or guessed.
 6. Looking doesn't disturb the job: nothing is read from its streams, and it isn't stopped.
 7. No file name or argument can forge a line of the picture, or control my terminal.
+
+## Other rules that a user would notice
+- Processes that no pipe connects, such as a script and its pipeline, are separate blocks.
+- A command line redirects every stream that isn't on a `|`, even an inherited terminal.
+- A diagram is also used for an open-ended pipe, a stream on a socket or a deleted file, one that
+  both reads and appends, and one whose sharing of a file position the kernel won't reveal.
+- A process outside the job that holds an end of its pipes is drawn with just those ends.
+- Files and sockets on descriptors above 2 are comments below a command line, or rows in a diagram.
+  Folders, event queues and a process's pipes to itself are left out there.
+- A note says if standard streams that write one file can overwrite each other, or share an opening.
+- Following a stream goes through pipes and named pipes, even beyond the job. It stops at files,
+  terminals and sockets, whoever reads those. Each destination has one shortest route.
+- Paths are the kernel's present names for files, so they're absolute and follow a rename.
+- Processes are looked at one after another, so a job that's changing may show a mix of moments.
+  A stream that's reopened during each of five looks is shown as something that couldn't be examined.
+- redraw leaves itself and the kernel's threads out.

@@ -1,3 +1,87 @@
 # redraw
 
-Shows where the streams of a running job come from and end up. See SPEC.md.
+Shows where every stream of a running Linux job comes from and ends up, from its processes'
+descriptors and not from its script. It only looks, and takes nothing from the job's streams.
+
+    redraw PID...                   # draw the job that these processes belong to
+    redraw --follow STREAM PID...   # say where stdin, stdout, stderr or a numbered descriptor
+                                    # can end up, for these processes and their descendants
+
+Name the job's script or any of its stages, as in `redraw $(pgrep -f cleanup.sh)`. Run it as the
+job's owner, or as root. It exits with 0, with 1 if a process is missing or couldn't be examined,
+or with 2 for a wrong argument.
+
+To build it, with a C compiler installed, run `stet release -o out/redraw`. Keep the folder out/
+together, and put it on your PATH.
+
+## Examples
+These were run in /tmp/job, on the terminal /dev/pts/0. A simple chain is a command line:
+
+    $ sleep 600 2>/dev/null | tr a-z A-Z 2>>errors.log | sort >clean.csv 2>&1 &
+    $ redraw $!
+    sleep 600 </dev/pts/0 2>/dev/null |    # pid 30481
+      tr a-z A-Z 2>>/tmp/job/errors.log |  # pid 30482
+      sort >/tmp/job/clean.csv 2>&1        # pid 30483
+    # /dev/pts/0 is a terminal
+    # /dev/null discards what's written to it
+
+Anything else is a diagram. Each line in the margin is a pipe, and a `?` marks an open-ended one.
+
+    $ mkfifo queue
+    $ sort <queue >>sorted.csv &
+    $ true | sleep 600 2>&1 | tee queue | wc -l >count &
+    $ redraw $!
+           ┌ sleep 600  (pid 30490)
+      ?───►┤ stdin  reads      pipe 427560 (open-ended: no writer found)
+      ╭─◄──┤ stdout writes to  pipe 427562
+      ├─◄──┴ stderr writes to  pipe 427562
+      │
+      │    ┌ tee queue  (pid 30491)
+      ╰───►┤ stdin  reads      pipe 427562
+      ╭─◄──┤ stdout writes to  pipe 427563
+      │    │ stderr writes to  /dev/pts/0 (terminal)
+    ╭─│─◄──┴ fd 3   writes to  /tmp/job/queue (named pipe)
+    │ │
+    │ │    ┌ sort  (pid 30488)
+    ╰─│───►┤ stdin  reads      /tmp/job/queue (named pipe)
+      │    │ stdout appends to /tmp/job/sorted.csv (file)
+      │    └ stderr writes to  /dev/pts/0 (terminal)
+      │
+      │    ┌ wc -l  (pid 30492)
+      ╰───►┤ stdin  reads      pipe 427563
+           │ stdout writes to  /tmp/job/count (file)
+           └ stderr writes to  /dev/pts/0 (terminal)
+
+What a process reads may come out of any of its outputs, so following a stream lists them all:
+
+    $ redraw --follow stderr $(pgrep -n -x sleep)
+    stderr of sleep 600 (pid 30490) writes to pipe 427562, and can end up in:
+      /dev/pts/0 (terminal)
+        via tee (pid 30491), whose stderr writes to it
+      /tmp/job/count (file)
+        via tee (pid 30491) → wc (pid 30492), whose stdout writes to it
+      /tmp/job/sorted.csv (file)
+        via tee (pid 30491) → sort (pid 30488), whose stdout appends to it
+
+A last line says so if other users' processes couldn't be examined, as they may hold pipe ends too.
+If a stream goes to a file that's marked `deleted`, you can still read it at /proc/PID/fd/NUMBER.
+
+## What's proved, and what's only tested
+These are proved, for any snapshot of the processes:
+- Matching lists every pipe end in the snapshot under its own pipe, and lists nothing else. Given
+  a pipe's ends, it's called open-ended unless one of them writes and another reads.
+- A group of processes is accepted as a command line only if each was seen in full, and each of
+  its pipes is unnamed and leads from one stage's stdout or stderr to the next one's stdin and
+  nowhere else in the group. Gathering all of a pipe's ends into one group is only tested, and so
+  is that simple chains are accepted.
+- In a model of the shell, a stage's redirections give each standard stream the path, direction and
+  append mode that were seen. Each is redirected once, unless a `|` stands for it.
+- The streams that a diagram lists for a running process of the job include each standard one
+  exactly once, as it was seen.
+
+The rest is only tested: reading /proc, choosing the job's processes, telling `>log 2>&1` from
+`>log 2>log`, following a stream, quoting, and turning all of it into text. The tests read that
+text back and compare it with generated wiring, have bash rebuild real jobs from it, and look at
+jobs of a thousand processes and jobs that keep changing. Being denied access is tested only against
+a fake. Two calls to the kernel are in C, in src/kernel.c, which the proofs and the limits in
+package.stet don't cover.
