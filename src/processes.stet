@@ -16,8 +16,9 @@ pub fn snapshot(own_pid: Int) -> Snapshot {
   var found: Snapshot = Map()
   for pid in numbers(io.list_names("/proc")) {
     if pid == own_pid { continue }
+    FileInfo.forget_causes()
     process = observe(pid) catch e {
-      if is_gone(e, pid) { continue }
+      if is_gone(e) { continue }
       if e.reason is not :denied { fail e }
       Process { pid, parent: 0, words: [], state: :hidden }
     }
@@ -30,7 +31,10 @@ pub fn snapshot(own_pid: Int) -> Snapshot {
 }
 
 // A file that's read just as its process ends fails with ESRCH, which has no reason of its own.
-fn is_gone(e: io.Error, pid: i32) -> Bool { e.reason is :missing or not io.exists("/proc/{pid}") }
+// The process's folder can outlast that by a moment, so looking for it wouldn't tell us.
+fn is_gone(e: io.Error) -> Bool {
+  e.reason is :missing or FileInfo.take_cause(e.reason)?.name() == "ESRCH"
+}
 
 fn observe(pid: i32) -> Process? {
   status = read_status(pid)

@@ -1,4 +1,5 @@
 import system { FakeDisk }
+import unix
 import ./kernel { Answer, Kernel }
 
 fn stat(name: Str, flags: Int = 0, threads: Int = 1) -> List<u8> {
@@ -39,6 +40,16 @@ test "we and the kernel's threads are left out" {
 test "a process that has just gone is left out" {
   Fs.files.swap_remove(each("/proc/7/stat", "/proc/7/cmdline"))
   expect snapshot(99).is_empty()
+}
+
+test "a read that fails because its process is ending isn't an error, but another one is" {
+  Fs.read.answer_next(:failed(:other))
+  FileInfo.take_cause.answer_next(unix.SystemError { number: 3 })
+  expect snapshot(99).is_empty()
+
+  Fs.read.answer_next(:failed(:other))
+  FileInfo.take_cause.answer_next(unix.SystemError { number: 5 })
+  expect snapshot(99) fails io.Error { reason: :other, .. }
 }
 
 test "a process that we may not examine is hidden" {
