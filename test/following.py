@@ -1,6 +1,7 @@
 #!/usr/bin/env python3
 """Follows the streams of real jobs."""
 import os
+import socket
 
 from harness import expect, job, redraw, run, run_tests
 
@@ -28,6 +29,84 @@ def test_errors_through_a_substitution_and_a_named_pipe():
                 via sort (pid 2), whose stdout appends to it
               /dev/null (discarded)
                 via sort (pid 2), whose stderr writes to it
+            """)
+
+
+def test_errors_on_a_socket():
+    near, far = socket.socketpair()
+    with near, far, job("sleep 60 | sort >clean.csv", "bash sleep sort", stderr=near) as pids:
+        for stream in ("stderr", 2):
+            expect(redraw("--follow", stream, pids[2]), pids, """
+                stderr of sort (pid 3) reads and writes socket A (its far end isn't traced)
+                """)
+
+
+def test_errors_in_a_log_that_is_open_for_reading_and_appending():
+    script = "sleep 60 | sort >clean.csv"
+    with open("errors.log", "a+") as log, job(script, "bash sleep sort", stderr=log) as pids:
+        expect(redraw("--follow", "stderr", pids[2]), pids, """
+            stderr of sort (pid 3) reads and appends to DIR/errors.log (file)
+            """)
+        os.remove("errors.log")
+        expect(redraw("--follow", "stderr", pids[2]), pids, """
+            stderr of sort (pid 3) reads and appends to DIR/errors.log (file, deleted)
+            """)
+
+
+def test_errors_in_a_log_from_the_middle_of_a_chain():
+    with job("sleep 60 | tr a b 2<>errors.log | sort >clean.csv", "bash sleep tr sort") as pids:
+        expect(redraw("--follow", "stderr", pids[2]), pids, """
+            stderr of tr a b (pid 3) reads and writes DIR/errors.log (file)
+            """)
+
+
+def test_output_on_a_socket():
+    near, far = socket.socketpair()
+    with near, far, job("sleep 60 | sort 2>>errors.log", "bash sleep sort", stdout=near) as pids:
+        for stream in ("stdout", 1):
+            expect(redraw("--follow", stream, pids[2]), pids, """
+                stdout of sort (pid 3) reads and writes socket A (its far end isn't traced)
+                """)
+
+
+def test_errors_through_a_pipe_to_a_socket():
+    near, far = socket.socketpair()
+    with near, far, job("sleep 60 2>&1 | sort >clean.csv", "bash sleep sort", stderr=near) as pids:
+        expect(redraw("--follow", "stderr", pids[1]), pids, """
+            stderr of sleep 60 (pid 2) writes to pipe A, and can end up in:
+              DIR/clean.csv (file)
+                via sort (pid 3), whose stdout writes to it
+              socket B (its far end isn't traced)
+                via sort (pid 3), whose stderr reads and writes it
+            """)
+
+
+def test_input_on_a_socket():
+    near, far = socket.socketpair()
+    with near, far, job("exec sort >clean.csv 2>>errors.log", "sort", stdin=near) as pids:
+        expect(redraw("--follow", "stdin", pids[0]), pids, """
+            stdin of sort (pid 1) reads and writes socket A (its far end isn't traced), and can end up in:
+              socket A (its far end isn't traced)
+                via sort (pid 1), whose stdin reads and writes it
+              DIR/clean.csv (file)
+                via sort (pid 1), whose stdout writes to it
+              DIR/errors.log (file)
+                via sort (pid 1), whose stderr appends to it
+            """)
+
+
+def test_errors_on_a_named_pipe_that_is_open_both_ways():
+    os.mkfifo("q")
+    script = "cat <q >>errors.log & sleep 60 | sort >clean.csv 2<>q"
+    with job(script, "bash cat sleep sort") as pids:
+        expect(redraw("--follow", "stderr", pids[3]), pids, """
+            stderr of sort (pid 4) reads and writes DIR/q (named pipe), and can end up in:
+              DIR/clean.csv (file)
+                via sort (pid 4), whose stdout writes to it
+              DIR/errors.log (file)
+                via cat (pid 2), whose stdout appends to it
+              /dev/null (discarded)
+                via cat (pid 2), whose stderr writes to it
             """)
 
 

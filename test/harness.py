@@ -70,10 +70,10 @@ def redraw(*arguments):
 
 
 def expect(output, pids, expected):
-    """Compares whole outputs. Processes are numbered from 1, pipes are lettered, and DIR is here."""
+    """Compares whole outputs. Processes count from 1, pipes and sockets from A, and DIR is here."""
     letters = {}
     output = output.replace(os.getcwd(), "DIR")
-    output = re.sub(r"(?<=pipe )\d+", lambda m: letters.setdefault(m[0], chr(65 + len(letters))), output)
+    output = re.sub(r"((?<=pipe )|(?<=socket ))\d+", lambda m: letters.setdefault(m[0], chr(65 + len(letters))), output)
     output = re.sub(r"(?<=pid )\d+", lambda m: str(pids.index(int(m[0])) + 1), output)
     # These depend on the machine: how long DIR is, and whether it has other users' processes.
     output = re.sub(r" +# pid", "  # pid", output)
