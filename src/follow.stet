@@ -5,6 +5,17 @@ import ./pipes { Pipes }
 import ./wiring { Process, Snapshot }
 
 pub fn describe(snapshot: Snapshot, pipes: Pipes, process: Process, number: Int) -> Text {
+  // If stdout or stderr writes straight to something, that place is named and no other.
+  claim if process.state is :visible
+      and number is 1 | 2
+      and process.descriptors.get(number) is some(output)
+      and output.access.writes
+      and output.target.kind is not :pipe | :named_pipe {
+    result
+      == "{wiring.stream_name(number)} of {names.command(process)} (pid {process.pid}) "
+        + "{output.access.verb} {names.target(output)}\n"
+  }
+
   subject = "{wiring.stream_name(number)} of {names.command(process)} (pid {process.pid})"
   match process.state {
     :hidden => return "{subject} is unknown: permission denied\n"

@@ -1,5 +1,6 @@
+import ./names
 import ./samples { from_pipe, open, process, snapshot, to_pipe }
-import ./wiring { Access, Kind }
+import ./wiring { Access, Descriptor, Kind }
 
 fn text_of(processes: [Process]) -> Text {
   wiring_of(snapshot(processes), [processes[0].pid]).text.trim_end()
@@ -78,6 +79,32 @@ test "following a script's stream follows that of each descendant" {
 
     stderr of e (pid 15) is gone: it has exited
     """
+}
+
+test "a stream is followed on only if it's an input or a pipe, whatever it's open on" {
+  number = each(0..=3)
+  stream = open(each(Access.all), each(Kind.all), "/it", 9)
+  all = snapshot([
+    process(10, "a", [(4, to_pipe(1)), (5, open(:append, :file, "/near", 1)), (number, stream)]),
+    process(11, "b", [(0, from_pipe(1)), (1, open(:append, :file, "/far", 2))]),
+    process(12, "c", [
+      (0, Descriptor { ..stream, access: :read_only }),
+      (1, open(:append, :file, "/reader", 3)),
+    ]),
+  ])
+
+  is_pipe = stream.target.kind is :pipe | :named_pipe
+  writes_straight = number is 1 | 2 and stream.access.writes and not is_pipe
+  text = destinations_of(all, [10], number).text
+  if writes_straight {
+    expect text
+      == "{wiring.stream_name(number)} of a (pid 10) {stream.access.verb} "
+        + "{names.target(stream)}\n"
+  } else {
+    expect text.contains("/near") == stream.access.reads
+    expect text.contains("/far") == stream.access.reads
+    expect text.contains("/reader") == (is_pipe and stream.access.writes)
+  }
 }
 
 // The rest of this file reads the printed text back, as a person or a shell would, and compares
@@ -280,12 +307,30 @@ test "a simple chain is always a command line" (last: Stage, errors: List<(Stage
 
 test "following finds the same destinations as a slow search" (last: Stage, changes: List<Change>) {
   processes = generated(last, changes)
+  for stream in facts_about(processes).filter(fact => fact.verb != "closed") {
+    text = destinations_of(snapshot(processes), [stream.pid], stream.number).text
+    lines = text.cut_text("\n\n").0.lines()
+    var found = Set<(Text, Text)>()
+    for at in 1..lines.size by 2 {
+      fact = said(0, 0, lines[at] + lines[at + 1])
+      found.add((fact.target, fact.verb))
+    }
+
+    expect found == slow_search(processes, stream)
+  }
+}
+
+// The targets and verbs of the outputs that a stream can end up in.
+fn slow_search(processes: [Process], stream: Fact) -> Set<(Text, Text)> {
+  // Following stops at once if stdout or stderr writes to anything but a pipe.
+  if stream.number is 1 | 2 and stream.verb != "read_only" and stream.ends.is_empty() {
+    return Set()
+  }
+
   outputs =
     facts_about(processes).filter(fact => fact.verb != "read_only" and fact.verb != "closed")
-  stream = outputs.first_where(fact => fact.pid == 10 and fact.number == 1) else return
-
   var reached = Set<Int>()
-  if stream.verb == "read_write" { reached.add(10) }
+  if stream.verb.starts_with("read") { reached.add(stream.pid) }
   for _ in 0..4 {
     for output in outputs.filter(each => each == stream or reached.has(each.pid)) {
       reached.extend(
@@ -298,13 +343,5 @@ test "following finds the same destinations as a slow search" (last: Stage, chan
 
   expected =
     outputs.filter(each => reached.has(each.pid) and (each.ends.is_empty() or each.is_open_ended))
-  text = destinations_of(snapshot(processes), [10], 1).text
-  lines = text.cut_text("\n\n").0.lines()
-  var found = Set<(Text, Text)>()
-  for at in 1..lines.size by 2 {
-    fact = said(0, 0, lines[at] + lines[at + 1])
-    found.add((fact.target, fact.verb))
-  }
-
-  expect found == Set.of(expected.map(fact => (fact.target, fact.verb)))
+  Set.of(expected.map(fact => (fact.target, fact.verb)))
 }
