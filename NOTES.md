@@ -20,6 +20,8 @@
 5. What couldn't be seen is said to be unknown. It's never shown as closed, or guessed.
 6. Looking doesn't disturb the job: nothing is read from its streams, and it isn't stopped.
 7. No file name or argument can forge a line of the picture, or control my terminal.
+8. When stdout or stderr writes straight to a file, a device, a terminal or a socket, following it
+   names that place and no other, even if it's open for reading too.
 
 ## Other rules that a user would notice
 - Processes that no pipe connects, such as a script and its pipeline, are separate blocks.
@@ -32,6 +34,8 @@
 - A note says if standard streams that write one file can overwrite each other, or share an opening.
 - Following a stream goes through pipes and named pipes, even beyond the job. It stops at files,
   terminals and sockets, whoever reads those. Each destination has one shortest route.
+- Following a stream that can read also leads to its own process's outputs. For a stdout or stderr
+  that can write too, that's so only on a pipe or a named pipe, which can carry bytes back.
 - Paths are the kernel's present names for files, so they're absolute and follow a rename.
 - Processes are looked at one after another, so a job that's changing may show a mix of moments.
   A stream that's reopened during each of five looks is shown as something that couldn't be examined.

@@ -63,6 +63,10 @@ What a process reads may come out of any of its outputs, so following a stream l
       /tmp/job/sorted.csv (file)
         via tee (pid 30491) → sort (pid 30488), whose stdout appends to it
 
+If stdout or stderr writes to anything but a pipe or a named pipe, the answer is just that place:
+
+    stderr of sort (pid 27291) reads and writes socket 185752 (its far end isn't traced)
+
 A last line says so if other users' processes couldn't be examined, as they may hold pipe ends too.
 If a stream goes to a file that's marked `deleted`, you can still read it at /proc/PID/fd/NUMBER.
 
@@ -78,10 +82,12 @@ These are proved, for any snapshot of the processes:
   append mode that were seen. Each is redirected once, unless a `|` stands for it.
 - The streams that a diagram lists for a running process of the job include each standard one
   exactly once, as it was seen.
+- If a process's stdout or stderr can write to something that's neither a pipe nor a named pipe,
+  following it gives just the place and how it was opened. The words for those are only tested.
 
 The rest is only tested: reading /proc, choosing the job's processes, telling `>log 2>&1` from
-`>log 2>log`, following a stream, quoting, and turning all of it into text. The tests read that
-text back and compare it with generated wiring, have bash rebuild real jobs from it, and look at
-jobs of a thousand processes and jobs that keep changing. Being denied access is tested only against
-a fake. Two calls to the kernel are in C, in src/kernel.c, which the proofs and the limits in
-package.stet don't cover.
+`>log 2>log`, following any other stream, quoting, and turning all of it into text. The tests read
+that text back and compare it with generated wiring, have bash rebuild real jobs from it, and look
+at jobs of a thousand processes and jobs that keep changing. Being denied access is tested only
+against a fake. Two calls to the kernel are in C, in src/kernel.c, which the proofs and the limits
+in package.stet don't cover.

@@ -10,11 +10,12 @@ type Place = process(Int) | pipe(Identity)
 // of them holds the descriptor.
 pub data Exit { route: List<Int>, number: Int, descriptor: Descriptor }
 
-// Where data can end up after it has gone through this descriptor of `pid`, nearest first. Each
-// destination is there once for each way in which it's opened.
-pub fn exits(snapshot: Snapshot, pipes: Pipes, pid: Int, stream: Descriptor) -> List<Exit> {
+// Where data can end up after it has gone through this stream of `pid`, nearest first.
+// Each destination is there once for each way in which it's opened.
+pub fn exits(snapshot: Snapshot, pipes: Pipes, pid: Int, stream_number: Int) -> List<Exit> {
+  stream = snapshot[pid].descriptors[stream_number]
   var starts = List<Place>()
-  if stream.access.reads { starts.push(:process(pid)) }
+  if is_input(stream_number, stream) { starts.push(:process(pid)) }
   if feeds_pipe(stream) { starts.push(:pipe(stream.target.identity)) }
 
   var came_from = Map.of(starts, start => (start, start))
@@ -31,6 +32,13 @@ pub fn exits(snapshot: Snapshot, pipes: Pipes, pid: Int, stream: Descriptor) -> 
   }
 
   found
+}
+
+// Whether following a stream leads into the process that holds it. A socket or a log is often open
+// for reading too, but only a pipe carries what stdout or stderr writes back to its holder.
+pub fn is_input(number: Int, stream: Descriptor) -> Bool {
+  is_output = number is 1 | 2 and stream.access.writes
+  stream.access.reads and (not is_output or stream.is_pipe_end())
 }
 
 fn feeds_pipe(descriptor: Descriptor) -> Bool {

@@ -4,7 +4,7 @@ import ./wiring { Process }
 // Each destination's name and route, for a stream of the first process.
 fn followed(processes: [Process], number: Int) -> List<(Text, List<Int>)> {
   all = snapshot(processes)
-  found = exits(all, Pipes.of(all), processes[0].pid, processes[0].descriptors[number])
+  found = exits(all, Pipes.of(all), processes[0].pid, number)
   found.map(exit => (exit.descriptor.target.name, exit.route))
 }
 
@@ -46,4 +46,11 @@ test "a loop leads back to the first process's other outputs" {
 test "a descriptor that couldn't be examined may be a way out" {
   expect followed([process(10, "a", [(0, from_pipe(1)), (1, Descriptor.unknown())])], 0)
     == [("", [10])]
+}
+
+test "a socket that's on every standard stream leads into its holder only as stdin" {
+  socket = open(:read_write, :socket, "socket:[1]")
+  server = process(10, "a", [(0, socket), (1, socket), (2, socket), (3, file("/log", 1))])
+  expect followed([server], 0) == [("socket:[1]", [10]), ("/log", [10])]
+  expect followed([server], each(1, 2)).is_empty()
 }

@@ -25,10 +25,10 @@ pub fn describe(snapshot: Snapshot, pipes: Pipes, process: Process, number: Int)
 
   stream = process.descriptors.get(number) else return "{subject} is closed\n"
   first_step = "{subject} {stream.access.verb} {pipes.name(stream)}"
-  goes_on = stream.access.reads or (stream.is_pipe_end() and pipes.gap(stream) is none)
+  goes_on = flow.is_input(number, stream) or (stream.is_pipe_end() and pipes.gap(stream) is none)
   if not goes_on { return "{first_step}\n" }
 
-  exits = flow.exits(snapshot, pipes, process.pid, stream)
+  exits = flow.exits(snapshot, pipes, process.pid, number)
   if exits.is_empty() { return "{first_step}, and no way out was found from there\n" }
   "{first_step}, and can end up in:\n"
     + exits.map(exit => destination(snapshot, pipes, exit)).join("")
