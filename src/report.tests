@@ -110,40 +110,57 @@ test "a stream is followed on only if it's an input or a pipe, whatever it's ope
 // The rest of this file reads the printed text back, as a person or a shell would, and compares
 // it with generated wiring. That starts as a chain, or few of the jobs would be simple.
 type Stage = Int where 0 <= it <= 3
-type Number = Int where 0 <= it <= 3
-type Mode = read | write | append | both
+type Number = Int where 0 <= it <= 4
+type Mode = Access where it is not :unknown
 
-table Thing | kind: Kind  | path: Str | inode: u64 {
-  pipe_0    | :pipe       | "pipe"    | 0
-  pipe_1    | :pipe       | "pipe"    | 1
-  pipe_2    | :pipe       | "pipe"    | 2
-  queue     | :named_pipe | "/queue"  | 3
-  log       | :file       | "/log"    | 4
-  out       | :file       | "/out"    | 5
-  null      | :null       | "/null"   | 6
+// A deleted thing has the same path as the one that replaced it.
+table Thing | kind: Kind     | path: Str | is_deleted: Bool {
+  pipe_0    | :pipe          | ""        | false
+  pipe_1    | :pipe          | ""        | false
+  pipe_2    | :pipe          | ""        | false
+  queue     | :named_pipe    | "/queue"  | false
+  old_queue | :named_pipe    | "/queue"  | true
+  log       | :file          | "/log"    | false
+  old_log   | :file          | "/log"    | true
+  out       | :file          | "/out"    | false
+  null      | :null          | "/null"   | false
+  terminal  | :terminal      | "/tty"    | false
+  disk      | :device        | "/disk"   | false
+  folder    | :folder        | "/home"   | false
+  socket    | :socket        | ""        | false
+  events    | :kernel_object | "/events" | false
+  unknown   | :unknown       | ""        | false
 }
 
-data Change { stage: Stage, number: Number, to: (Thing, Mode)? }
+type Pipe = Thing where it.kind is :pipe | :named_pipe
+
+// Pipes have a case of their own, or few jobs would have branches and loops.
+type Change =
+  | connect(Stage, Number, Pipe, Mode)
+  | redirect(Stage, Number, Thing, Mode)
+  | close(Stage, Number)
+
+fn Thing.opened(self, mode: Mode) -> Descriptor {
+  if self is :unknown { return Descriptor.unknown() }
+  var descriptor = open(mode, @kind, @path, u64(Int(self)))
+  descriptor.target.is_deleted = @is_deleted
+  descriptor
+}
 
 fn generated(last: Stage, changes: [Change]) -> List<Process> {
-  var stages = List.filled_by(last + 1, at => process(10 + at, "p", [], parent: 10))
+  count = last + 1
+  var stages = List.filled_by(count, at => process(10 + at, "p", [], parent: 10))
   for at in 0..last {
-    stages[at].descriptors[1] = to_pipe(u64(at))
-    stages[at + 1].descriptors[0] = from_pipe(u64(at))
+    stages[at].descriptors[1] = Thing.all[at].opened(:write_only)
+    stages[at + 1].descriptors[0] = Thing.all[at].opened(:read_only)
   }
 
   for change in changes {
-    edit descriptors = stages[change.stage % stages.size].descriptors
-    descriptors.swap_remove(change.number)
-    (thing, mode) = change.to else continue
-    access: Access = match mode {
-      :read => :read_only
-      :write => :write_only
-      :append => :append
-      :both => :read_write
+    match change {
+      :connect(at, number, pipe, mode) => stages[at % count].descriptors[number] = pipe.opened(mode)
+      :redirect(at, number, to, mode) => stages[at % count].descriptors[number] = to.opened(mode)
+      :close(at, number) => { stages[at % count].descriptors.swap_remove(number) }
     }
-
-    descriptors[change.number] = open(access, thing.kind, thing.path, thing.inode)
   }
 
   stages
@@ -153,44 +170,71 @@ fn generated(last: Stage, changes: [Change]) -> List<Process> {
 data Fact {
   pid: Int,
   number: Int,
-  verb: Text,
-  target: Text,
+  access: Access? = none,  // none if it's closed
+  kind: Kind? = none,
+  path: Text = "",
+  is_deleted: Bool = false,
   ends: List<(Int, Int)> = [],
   is_open_ended: Bool = false,
 }
 
-fn facts_about(processes: [Process]) -> List<Fact> {
-  all = processes.flat_map(each => each.descriptors.map((number, held) => (each.pid, number, held)))
-  var facts = List<Fact>()
-  for each in processes {
-    for number in 0..4 {
-      held = each.descriptors.get(number) else {
-        if number < 3 {
-          facts.push(Fact { pid: each.pid, number, verb: "closed", target: "" })
-        }
+fn Fact.reads(self) -> Bool { @access is some(:read_only | :read_write | :read_append) }
 
+fn Fact.writes(self) -> Bool {
+  @access is some(:write_only | :append | :read_write | :read_append)
+}
+
+fn Fact.is_pipe_end(self) -> Bool {
+  @kind is some(:pipe | :named_pipe) and (@reads() or @writes())
+}
+
+// A place and how it's opened, whoever holds it.
+fn Fact.place(self) -> Fact { Fact { ..self, pid: 0, number: 0, ends: [] } }
+
+fn facts_about(processes: [Process]) -> List<Fact> {
+  var linked = List<(Fact, Int?)>()
+  for each in processes {
+    for number in 0..=4 {
+      held = each.descriptors.get(number) else {
+        if number < 3 { linked.push((Fact { pid: each.pid, number }, none)) }
         continue
       }
 
-      is_pipe = held.target.kind is :pipe | :named_pipe
-      ends = all.filter(end => is_pipe and end.2.target.identity == held.target.identity)
-      is_joined = ends.any(
-        writer => ends.any(
-          reader => writer != reader and writer.2.access.writes and reader.2.access.reads
-        )
-      )
-      facts.push(Fact {
+      fact = Fact {
         pid: each.pid,
         number,
-        verb: held.access.name,
-        target: if held.target.kind is :pipe { "pipe" } else { held.target.name },
-        ends: ends.map(end => (end.0, end.1)).sorted(),
-        is_open_ended: is_pipe and not is_joined,
-      })
+        access: held.access,
+        kind: held.target.kind,
+        path: held.target.name,
+        is_deleted: held.target.is_deleted,
+      }
+
+      linked.push((fact, if fact.is_pipe_end() { Int(held.target.identity.inode) } else { none }))
     }
   }
 
-  facts
+  facts = joined(linked)
+  facts.map(fact => {
+    ends = ends_of(fact, facts)
+    is_joined = ends.any(
+      writer => ends.any(reader => writer != reader and writer.writes() and reader.reads())
+    )
+    Fact { ..fact, is_open_ended: fact.is_pipe_end() and not is_joined }
+  })
+}
+
+fn ends_of(fact: Fact, facts: [Fact]) -> List<Fact> {
+  facts.filter(other => fact.ends.has((other.pid, other.number)))
+}
+
+fn is_housekeeping(fact: Fact) -> Bool {
+  is_pipe_to_itself = fact.kind == :pipe
+    and not fact.is_open_ended
+    and fact.ends.all(((pid, number)) => pid == fact.pid and number > 2)
+  fact.number > 2
+    and (fact.access == :neither
+      or fact.kind is some(:folder | :kernel_object)
+      or is_pipe_to_itself)
 }
 
 fn number_in(text: Str, after: Str) -> Int {
@@ -198,18 +242,49 @@ fn number_in(text: Str, after: Str) -> Int {
   rest[..rest.skip(0, ascii_set("0123456789"))].to_int() else panic("no number in {text}")
 }
 
+// The first of these that's in a text is the one that it means.
+const verbs: List<(Text, Access)> = [
+  ("reads and writes", :read_write),
+  ("reads and appends to", :read_append),
+  ("appends to", :append),
+  ("writes to", :write_only),
+  ("reads", :read_only),
+  ("only holds", :neither),
+  (" has ", :unknown),
+]
+
+const nouns: List<(Text, Kind)> = [
+  ("(named pipe", :named_pipe),
+  ("pipe ", :pipe),
+  ("(file", :file),
+  ("(folder", :folder),
+  ("(terminal", :terminal),
+  ("(discarded", :null),
+  ("(empty", :null),
+  ("(device", :device),
+  ("socket ", :socket),
+  ("(kernel object", :kernel_object),
+  ("couldn't be examined", :unknown),
+]
+
 // Reads words such as "appends to /log (file)".
 fn said(pid: Int, number: Int, text: Str) -> Fact {
-  if text.contains("is closed") { return Fact { pid, number, verb: "closed", target: "" } }
-  verbs = [
-    ("reads and writes", "read_write"),
-    ("appends to", "append"),
-    ("writes to", "write_only"),
-    ("reads", "read_only"),
-  ]
+  if text.contains("is closed") { return Fact { pid, number } }
   verb = verbs.first_where(each => text.contains(each.0)) else panic("no verb in {text}")
-  target = text.words().first_where(word => word.starts_with("/")) else "pipe"
-  Fact { pid, number, verb: verb.1, target, is_open_ended: text.contains("open-ended") }
+  noun = nouns.first_where(each => text.contains(each.0)) else panic("no noun in {text}")
+  Fact {
+    pid,
+    number,
+    access: verb.1,
+    kind: noun.1,
+    path: text.words().first_where(word => word.starts_with("/")) else "",
+    is_deleted: text.contains("deleted"),
+    is_open_ended: text.contains("open-ended"),
+  }
+}
+
+fn stream_in(line: Str) -> Int? {
+  ["stdin", "stdout", "stderr", "fd 3", "fd 4"].find_where(name => line.contains(name))
 }
 
 // Gives each fact the others that are on the same line in the picture, or at the same | sign.
@@ -224,16 +299,15 @@ fn read_diagram(lines: [Str]) -> List<Fact> {
   var facts = List<(Fact, Int?)>(), pid = 0
   for at, line in lines {
     if line.contains("┌") { pid = number_in(line, "(pid ") }
-    number =
-      ["stdin", "stdout", "stderr", "fd 3"].find_where(name => line.contains(name)) else continue
+    number = stream_in(line) else continue
     fact = said(pid, number, line)
     column = line.char_list().find_where(c => c is '?' | '╭' | '├' | '╰') else {
       facts.push((fact, none))
       continue
     }
 
-    expect line.contains("◄") == (fact.verb != "read_only")
-    expect line.contains("►") == fact.verb.starts_with("read")
+    expect line.contains("◄") == fact.writes()
+    expect line.contains("►") == fact.reads()
     var top = at
     while lines[top].char_list()[column] is not '?' | '╭' {
       top -= 1
@@ -247,6 +321,14 @@ fn read_diagram(lines: [Str]) -> List<Fact> {
   joined(facts)
 }
 
+// A path is a file unless a comment says otherwise. An empty input needs no comment.
+fn explained(verb: Str, path: Str, lines: [Str]) -> Text {
+  if verb == "reads" and path == "/null" { return "reads /null (empty)" }
+  if lines.has("# {path} discards what's written to it") { return "{verb} {path} (discarded)" }
+  noun = lines.filter_map(line => line.strip_prefix("# {path} is a ")).first() else "file"
+  "{verb} {path} ({noun})"
+}
+
 fn read_command_line(lines: [Str]) -> List<Fact> {
   var facts = List<(Fact, Int?)>()
   for at, line in lines {
@@ -258,8 +340,8 @@ fn read_command_line(lines: [Str]) -> List<Fact> {
 
     pid = number_in(line, "# pid ")
     var streams = Map<Int, (Fact, Int?)>()
-    if at > 0 { streams[0] = (said(pid, 0, "reads"), at - 1) }
-    if line.contains("|") { streams[1] = (said(pid, 1, "writes to"), at) }
+    if at > 0 { streams[0] = (said(pid, 0, "reads pipe "), at - 1) }
+    if line.contains("|") { streams[1] = (said(pid, 1, "writes to pipe "), at) }
     for word in line.words() {
       sign = word.find_in(ascii_set("<>")) else continue
       number = word[..sign].to_int() else (if word[sign] == '<' { 0 } else { 1 })
@@ -277,7 +359,7 @@ fn read_command_line(lines: [Str]) -> List<Fact> {
         else => "is closed"
       }
 
-      streams[number] = (said(pid, number, "{verb} /{path else ""}"), none)
+      streams[number] = (said(pid, number, explained(verb, "/{path else ""}", lines)), none)
     }
 
     facts.append(streams.values())
@@ -286,62 +368,80 @@ fn read_command_line(lines: [Str]) -> List<Fact> {
   joined(facts)
 }
 
-test "the text says everything about the wiring, once, and nothing else" (
-  last: Stage,
-  changes: List<Change>,
-) {
-  processes = generated(last, changes)
+fn check_drawing(processes: [Process]) {
   var facts = List<Fact>()
   for block in wiring_of(snapshot(processes), [10]).text.split_text("\n\n") {
     lines = block.lines()
     facts.append(if block.contains("┌") { read_diagram(lines) } else { read_command_line(lines) })
   }
 
-  expect facts.sorted_by(fact => (fact.pid, fact.number)) == facts_about(processes)
+  expect facts.sorted_by(fact => (fact.pid, fact.number))
+    == facts_about(processes).filter(fact => not is_housekeeping(fact))
 }
 
-test "a simple chain is always a command line" (last: Stage, errors: List<(Stage, Mode)>) {
-  changes = errors.map(((stage, mode)) => Change { stage, number: 2, to: (:log, mode) })
+test "the text says everything about the wiring, once, and nothing else" (
+  last: Stage,
+  changes: List<Change>,
+) {
+  check_drawing(generated(last, changes))
+}
+
+type Openable = Thing where it is :log | :out | :null | :terminal | :disk
+type ShellMode = Access where it is :read_only | :write_only | :append | :read_write
+
+test "a simple chain is always a command line" (
+  last: Stage,
+  errors: List<(Stage, Openable, ShellMode)>,
+) {
+  changes = errors.map(((stage, thing, mode)) => Change.redirect(stage, 2, thing, mode))
   expect not wiring_of(snapshot(generated(last, changes)), [10]).text.contains("┌")
 }
 
-test "following finds the same destinations as a slow search" (last: Stage, changes: List<Change>) {
-  processes = generated(last, changes)
-  for stream in facts_about(processes).filter(fact => fact.verb != "closed") {
+fn check_following(processes: [Process]) {
+  facts = facts_about(processes)
+  for stream in facts {
     text = destinations_of(snapshot(processes), [stream.pid], stream.number).text
     lines = text.cut_text("\n\n").0.lines()
-    var found = Set<(Text, Text)>()
-    for at in 1..lines.size by 2 {
-      fact = said(0, 0, lines[at] + lines[at + 1])
-      found.add((fact.target, fact.verb))
-    }
+    expect said(0, 0, lines[0]) == stream.place()
 
-    expect found == slow_search(processes, stream)
+    var found = Set<Fact>()
+    for at in 1..lines.size by 2 { found.add(said(0, 0, lines[at] + lines[at + 1])) }
+    expect found == Set.of(slow_search(facts, stream).map(output => output.place()))
   }
 }
 
-// The targets and verbs of the outputs that a stream can end up in.
-fn slow_search(processes: [Process], stream: Fact) -> Set<(Text, Text)> {
-  // Following stops at once if stdout or stderr writes to anything but a pipe.
-  if stream.number is 1 | 2 and stream.verb != "read_only" and stream.ends.is_empty() {
-    return Set()
-  }
+test "following finds the same destinations as a slow search" (last: Stage, changes: List<Change>) {
+  check_following(generated(last, changes))
+}
 
-  outputs =
-    facts_about(processes).filter(fact => fact.verb != "read_only" and fact.verb != "closed")
+// The outputs that a stream can end up in.
+fn slow_search(facts: [Fact], stream: Fact) -> List<Fact> {
+  // Following stops at once if stdout or stderr writes to anything but a pipe.
+  if stream.number is 1 | 2 and stream.writes() and not stream.is_pipe_end() { return [] }
+
+  outputs = facts.filter(fact => fact.writes() or fact.access == :unknown)
   var reached = Set<Int>()
-  if stream.verb.starts_with("read") { reached.add(stream.pid) }
+  if stream.reads() { reached.add(stream.pid) }
   for _ in 0..4 {
     for output in outputs.filter(each => each == stream or reached.has(each.pid)) {
-      reached.extend(
-        output.ends
-          .filter(((pid, number)) => processes[pid - 10].descriptors[number].access.reads)
-          .map(end => end.0)
-      )
+      reached.extend(ends_of(output, facts).filter(end => end.reads()).map(end => end.pid))
     }
   }
 
-  expected =
-    outputs.filter(each => reached.has(each.pid) and (each.ends.is_empty() or each.is_open_ended))
-  Set.of(expected.map(fact => (fact.target, fact.verb)))
+  outputs.filter(
+    each => reached.has(each.pid)
+      and (each.number <= 2 or each.kind != :kernel_object)
+      and (not each.is_pipe_end() or each.is_open_ended)
+  )
+}
+
+test "a chain is drawn and followed rightly with anything on any descriptor of its middle stage" {
+  thing = each(Thing.all)
+  for mode in Access.all.filter(access => access is not :unknown) {
+    for number in 0..=3 {
+      processes = generated(2, [:redirect(1, number, thing, mode)])
+      check_drawing(processes)
+      check_following(processes)
+    }
+  }
 }
