@@ -1,6 +1,6 @@
 import ./names
 import ./samples { from_pipe, open, process, snapshot, to_pipe }
-import ./wiring { Access, Descriptor, Kind }
+import ./wiring { Access, Descriptor, Kind, State }
 
 fn text_of(processes: [Process]) -> Text {
   wiring_of(snapshot(processes), [processes[0].pid]).text.trim_end()
@@ -139,6 +139,8 @@ type Change =
   | connect(Stage, Number, Pipe, Mode)
   | redirect(Stage, Number, Thing, Mode)
   | close(Stage, Number)
+  | set_state(Stage, State)
+  | set_parent(Stage, Stage?)
 
 fn Thing.opened(self, mode: Mode) -> Descriptor {
   if self is :unknown { return Descriptor.unknown() }
@@ -160,7 +162,13 @@ fn generated(last: Stage, changes: [Change]) -> List<Process> {
       :connect(at, number, pipe, mode) => stages[at % count].descriptors[number] = pipe.opened(mode)
       :redirect(at, number, to, mode) => stages[at % count].descriptors[number] = to.opened(mode)
       :close(at, number) => { stages[at % count].descriptors.swap_remove(number) }
+      :set_state(at, state) => stages[at % count].state = state
+      :set_parent(at, parent) => stages[at % count].parent = parent.map(stage => 10 + stage) else 1
     }
+  }
+
+  for edit stage in stages {
+    if stage.state is not :visible { stage.descriptors.clear() }
   }
 
   stages
@@ -193,7 +201,7 @@ fn Fact.place(self) -> Fact { Fact { ..self, pid: 0, number: 0, ends: [] } }
 
 fn facts_about(processes: [Process]) -> List<Fact> {
   var linked = List<(Fact, Int?)>()
-  for each in processes {
+  for each in processes.filter(each => each.state is :visible) {
     for number in 0..=4 {
       held = each.descriptors.get(number) else {
         if number < 3 { linked.push((Fact { pid: each.pid, number }, none)) }
@@ -368,22 +376,82 @@ fn read_command_line(lines: [Str]) -> List<Fact> {
   joined(facts)
 }
 
-fn check_drawing(processes: [Process]) {
-  var facts = List<Fact>()
-  for block in wiring_of(snapshot(processes), [10]).text.split_text("\n\n") {
-    lines = block.lines()
-    facts.append(if block.contains("┌") { read_diagram(lines) } else { read_command_line(lines) })
+// What's said of a process as a whole.
+data Heading { pid: Int, state: State = :visible, is_outside: Bool = false }
+
+fn read_headings(lines: [Str]) -> List<Heading> {
+  var headings = List<Heading>()
+  for at, line in lines {
+    if line.contains("  # pid ") { headings.push(Heading { pid: number_in(line, "# pid ") }) }
+    if not line.contains("┌") { continue }
+
+    var heading = Heading { pid: number_in(line, "(pid "), is_outside: line.contains("outside") }
+    if lines[at + 1].ends_with("unknown: permission denied") { heading.state = :hidden }
+    if lines[at + 1].ends_with("has exited") { heading.state = :exited }
+    headings.push(heading)
   }
 
-  expect facts.sorted_by(fact => (fact.pid, fact.number))
-    == facts_about(processes).filter(fact => not is_housekeeping(fact))
+  headings.sorted_by(heading => heading.pid)
+}
+
+fn is_ancestor(processes: [Process], ancestor: Int, pid: Int) -> Bool {
+  var current = pid
+  for _ in processes {
+    current = processes.get(current - 10)?.parent else return false
+    if current == ancestor { return true }
+  }
+
+  false
+}
+
+// A job as NOTES.md defines it.
+fn slow_job(processes: [Process], facts: [Fact], named: Int) -> Set<Int> {
+  var members = Set.of([named])
+  for _ in processes {
+    members.extend(processes.filter(each => members.has(each.parent)).map(each => each.pid))
+    for near in facts.filter(fact => members.has(fact.pid)) {
+      for far in ends_of(near, facts) {
+        is_opposite = (near.writes() and far.reads()) or (near.reads() and far.writes())
+        if is_opposite and not is_ancestor(processes, far.pid, near.pid) { members.add(far.pid) }
+      }
+    }
+  }
+
+  members
+}
+
+fn check_drawing(processes: [Process], named: Int = 10) {
+  facts = facts_about(processes).filter(fact => not is_housekeeping(fact))
+  members = slow_job(processes, facts, named)
+  shown = facts.filter(fact => members.has(fact.pid) or fact.ends.any(end => members.has(end.0)))
+  headings = processes
+    .filter(each => members.has(each.pid) or shown.any(fact => fact.pid == each.pid))
+    .map(each => Heading {
+      pid: each.pid,
+      state: each.state,
+      is_outside: not members.has(each.pid),
+    })
+
+  report = wiring_of(snapshot(processes), [named])
+  var found = List<Fact>()
+  for block in report.text.split_text("\n\n") {
+    lines = block.lines()
+    found.append(if block.contains("┌") { read_diagram(lines) } else { read_command_line(lines) })
+  }
+
+  expect found.sorted_by(fact => (fact.pid, fact.number)) == shown
+  expect read_headings(report.text.lines()) == headings
+  expect report.is_complete == headings.all(heading => heading.state is not :hidden)
+  expect report.text.contains("a pipe may have ends that weren't found")
+    == (shown.any(fact => fact.is_pipe_end()) and processes.any(each => each.state is :hidden))
 }
 
 test "the text says everything about the wiring, once, and nothing else" (
   last: Stage,
   changes: List<Change>,
 ) {
-  check_drawing(generated(last, changes))
+  processes = generated(last, changes)
+  for named in processes { check_drawing(processes, named.pid) }
 }
 
 type Openable = Thing where it is :log | :out | :null | :terminal | :disk
@@ -401,7 +469,12 @@ fn check_following(processes: [Process]) {
   facts = facts_about(processes)
   for stream in facts {
     text = destinations_of(snapshot(processes), [stream.pid], stream.number).text
-    lines = text.cut_text("\n\n").0.lines()
+
+    // Its descendants have blocks too, and one of those may come first.
+    blocks = text.split_text("\n\n").list()
+    own = blocks.first_where(block => number_in(block, "(pid ") == stream.pid)
+      else panic("no block")
+    lines = own.lines()
     expect said(0, 0, lines[0]) == stream.place()
 
     var found = Set<Fact>()
@@ -444,4 +517,28 @@ test "a chain is drawn and followed rightly with anything on any descriptor of i
       check_following(processes)
     }
   }
+}
+
+test "a branch or a merge is drawn and followed rightly whoever holds its third end" {
+  end = each(
+    Change.connect(2, 0, :pipe_0, :read_only),
+    Change.connect(2, 1, :pipe_0, :write_only),
+    Change.connect(2, 3, :pipe_0, :read_write),
+  )
+  kinship: List<Change> = match each(0..3) {
+    0 => []                                            // a child
+    1 => [:set_parent(2, none)]                        // a stranger
+    else => [:set_parent(2, none), :set_parent(0, 2)]  // a supervisor
+  }
+
+  state = Change.set_state(each(0..3), each(State.all))
+  processes = generated(2, kinship + [:close(1, 1), :close(2, 0), end, state])
+  for named in processes { check_drawing(processes, named.pid) }
+  check_following(processes)
+}
+
+test "a hidden process's stream is unknown, and the report is incomplete" {
+  hidden = snapshot([Process { ..process(10, "a", []), state: :hidden }])
+  expect destinations_of(hidden, [10], 2)
+    == Report { text: "stderr of a (pid 10) is unknown: permission denied\n", is_complete: false }
 }
