@@ -3,14 +3,8 @@
 import concurrent.futures
 import os
 import re
-import shlex
-import sys
 
-from harness import job, redraw, run_tests, session_members, wait_until
-
-
-def python(code):
-    return f"exec {shlex.quote(sys.executable)} -c {shlex.quote(code)}"
+from harness import job, python, redraw, run_tests, session_members, wait_until
 
 
 def test_long_chain():

@@ -3,6 +3,7 @@ import contextlib
 import difflib
 import os
 import re
+import shlex
 import signal
 import subprocess
 import sys
@@ -56,6 +57,10 @@ def job(script, programs, **streams):
         finally:
             os.killpg(leader.pid, signal.SIGKILL)
             leader.wait()
+
+
+def python(code):
+    return f"exec {shlex.quote(sys.executable)} -c {shlex.quote(code)}"
 
 
 def run(*arguments):

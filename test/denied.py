@@ -1,0 +1,74 @@
+#!/usr/bin/env python3
+"""Real jobs with a process that the kernel won't let us examine."""
+import ctypes
+import os
+import re
+
+from harness import expect, job, python, redraw, run, run_tests
+
+PR_CAPBSET_READ, PR_CAPBSET_DROP = 23, 24
+CAP_SYS_PTRACE = 19
+
+# A process that isn't dumpable is closed even to its owner, as ssh-agent is.
+HIDING = python("import hide")
+HIDE_MODULE = """import ctypes, time
+PR_SET_DUMPABLE, PR_SET_NAME = 4, 15
+ctypes.CDLL(None).prctl(PR_SET_DUMPABLE, 0)
+ctypes.CDLL(None).prctl(PR_SET_NAME, b"hidden")
+time.sleep(60)"""
+
+CAVEAT = r"\n# \d+ process(es)? on this machine couldn't be examined, so a pipe may have ends that weren't found.\n$"
+
+
+def give_up_examining_everything():
+    """Root may examine any process, so the programs that this script starts go without that right."""
+    prctl = ctypes.CDLL(None).prctl
+    if os.geteuid() == 0 and prctl(PR_CAPBSET_READ, CAP_SYS_PTRACE):
+        assert prctl(PR_CAPBSET_DROP, CAP_SYS_PTRACE) == 0
+
+
+def hiding_job(script, programs):
+    with open("hide.py", "w") as file:
+        file.write(HIDE_MODULE)
+    return job(script, programs)
+
+
+def incomplete(*arguments):
+    result = run(*arguments)
+    complaint = "redraw: part of the job couldn't be examined. Try as its owner, or as root\n"
+    assert (result.returncode, result.stderr) == (1, complaint), result
+    return re.sub(r"\S+ -c 'import hide'", "HIDDEN", result.stdout)
+
+
+def test_hidden_stage_is_unknown_and_its_pipes_are_open_ended():
+    with hiding_job(f"sleep 60 | {HIDING} | sort", "bash sleep hidden sort") as pids:
+        picture = incomplete(*pids[1:])
+        assert re.search(CAVEAT, picture), picture
+        expect(picture, pids, """
+                 ┌ sleep 60  (pid 2)
+                 │ stdin  reads      /dev/null (empty)
+            ?─◄──┤ stdout writes to  pipe A (open-ended: no reader found)
+                 └ stderr writes to  /dev/null (discarded)
+
+            ┌ HIDDEN  (pid 3)
+            └ its streams are unknown: permission denied
+
+                 ┌ sort  (pid 4)
+            ?───►┤ stdin  reads      pipe B (open-ended: no writer found)
+                 │ stdout writes to  /dev/null (discarded)
+                 └ stderr writes to  /dev/null (discarded)
+            """)
+        expect(incomplete("--follow", "stderr", pids[2]), pids, """
+            stderr of HIDDEN (pid 3) is unknown: permission denied
+            """)
+
+
+def test_answer_that_a_hidden_reader_would_change_has_a_caveat():
+    script = f"sleep 60 | {{ {HIDING} <&0 & exec sort; }}"
+    with hiding_job(script, "bash sleep sort hidden") as pids:
+        for answer in (incomplete(pids[1]), redraw("--follow", "stdout", pids[1])):
+            assert re.search(CAVEAT, answer), answer
+
+
+give_up_examining_everything()
+run_tests(globals())
