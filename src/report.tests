@@ -1,3 +1,4 @@
+import system
 import ./names
 import ./samples { from_pipe, open, process, snapshot, to_pipe }
 import ./wiring { Access, Descriptor, Kind, State }
@@ -541,4 +542,30 @@ test "a hidden process's stream is unknown, and the report is incomplete" {
   hidden = snapshot([Process { ..process(10, "a", []), state: :hidden }])
   expect destinations_of(hidden, [10], 2)
     == Report { text: "stderr of a (pid 10) is unknown: permission denied\n", is_complete: false }
+}
+
+// All that can be printed about a job in which every name and argument is this one.
+fn printed_with_name(take processes: List<Process>, name: Str) -> Text {
+  for edit stage in processes {
+    stage.words = [name, name]
+    for _, edit descriptor in stage.descriptors { descriptor.target.name = name }
+  }
+
+  var text = wiring_of(snapshot(processes), [10]).text
+  for number in 0..=4 {
+    text.add(destinations_of(snapshot(processes), [10], number).text)
+  }
+
+  text
+}
+
+test "no name adds a line or controls the terminal, wherever it's printed" (
+  last: Stage,
+  changes: List<Change>,
+  bytes: List<u8>,
+) {
+  processes = generated(last, changes)
+  text = printed_with_name(processes, system.decode_file_name(bytes) + "\n# \u{1b}[2J")
+  expect text.count("\n") == printed_with_name(processes, "plain").count("\n")
+  expect text.char_list().all(c => c == '\n' or not c.is_unsafe_to_print())
 }

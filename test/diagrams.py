@@ -2,7 +2,7 @@
 """Real jobs whose wiring needs a diagram."""
 import os
 
-from harness import expect, job, redraw, run, run_tests
+from harness import expect, job, redraw, run, run_tests, session_members
 
 
 def test_branch_through_a_named_pipe():
@@ -56,6 +56,19 @@ def test_deleted_file_and_one_that_only_looks_it():
             │ stdout writes to  'DIR/kept (deleted)' (file)
             └ stderr appends to DIR/errors (file, deleted)
             """)
+
+
+def test_looking_does_not_count_as_opening_a_named_pipe():
+    """The last two commands wait to open a pipe, and would go on if its other end were opened."""
+    os.mkfifo("unread")
+    os.mkfifo("unwritten")
+    script = """sleep 60 3<>unread >unread 3<>unwritten <unwritten 3<&- & holder=$!
+until read name </proc/$holder/comm && [ $name = sleep ]; do :; done
+true >unread & true <unwritten & wait"""
+    with job(script, "bash sleep bash bash") as pids:
+        before = session_members(pids[0])
+        assert redraw(pids[1]).count("open-ended") == 2
+        assert session_members(pids[0]) == before
 
 
 def test_no_such_process():
