@@ -71,6 +71,13 @@ spec fn is_writable(process: Process) -> Bool {
           descriptor.target.kind is not :socket | :kernel_object
             and not descriptor.target.is_deleted
             and descriptor.access is :read_only | :write_only | :append | :read_write
+            and descriptor.position is not :unknown
+            and every other in 0..3 {
+              if seen_opening(process, other) is some(opening)
+                  and seen_opening(process, number) == opening {
+                process.descriptors.get(other) == descriptor
+              }
+            }
         }
       }
   }
@@ -115,6 +122,20 @@ fn is_stage(part: Part, input: Identity?, output: Identity?) -> Bool {
     and not part.is_outside
     and (output is none or is_piped(process, 1) or is_piped(process, 2))
     and process.descriptors.all((number, descriptor) => fits(number, descriptor, input, output))
+    and not (is_torn(process, 0, 1) or is_torn(process, 0, 2) or is_torn(process, 1, 2))
+}
+
+// One opening is seen under two names if its file is renamed as we look. No shell can write that.
+fn is_torn(process: Process, a: Int, b: Int) -> Bool {
+  shares_position(process, a, b) and process.descriptors.get(a) != process.descriptors.get(b)
+}
+
+fn shares_position(process: Process, a: Int, b: Int) -> Bool {
+  first = process.descriptors.get(a) else return false
+  second = process.descriptors.get(b) else return false
+  first.position is :numbered(_)
+    and first.position == second.position
+    and first.target.identity == second.target.identity
 }
 
 fn is_piped(process: Process, number: Int) -> Bool {
@@ -155,13 +176,28 @@ table operator_for(access: Access) -> Operator? {
   :read_append or :neither or :unknown => none
 }
 
-pub type Redirection = open(Int, Operator, Text) | close(Int) | stderr_to_stdout
+// `:duplicate(2, 1)` is `2>&1`.
+pub type Redirection = open(Int, Operator, Text) | close(Int) | duplicate(Int, Int)
 
 // What to write after a stage of a chain, in order. A stream that's left out is on the pipe.
 pub fn redirections(process: Process) -> List<Redirection> {
   // A shell that makes these redirections leaves each stream just as it was seen.
   claim if is_writable(process) {
     every number in 0..3 { after_shell(result, number) == as_seen(process, number) }
+  }
+
+  // Two streams that write in place get one opening from the shell just if they were seen to have
+  // one, so `>log 2>&1` and `>log 2>log` are never written for each other.
+  claim if is_writable(process) {
+    every later in 0..3 {
+      every earlier in 0..later {
+        if as_seen(process, later) is :path(_, _)
+            and seen_opening(process, earlier) is some(a)
+            and seen_opening(process, later) is some(b) {
+          (opened_by(result, earlier) == opened_by(result, later)) == (a == b)
+        }
+      }
+    }
   }
 
   // Each stream is written once, unless it's the stdin or the stdout that a | stands for.
@@ -174,10 +210,10 @@ pub fn redirections(process: Process) -> List<Redirection> {
   if not is_piped(process, 0) { list.push(redirect(process, 0)) }
 
   // This has to come first, while stdout is still the pipe.
-  if is_piped(process, 2) { list.push(:stderr_to_stdout) }
+  if is_piped(process, 2) { list.push(:duplicate(2, 1)) }
   if not is_piped(process, 1) { list.push(redirect(process, 1)) }
   if not is_piped(process, 2) {
-    list.push(if stderr_follows_stdout(process) { :stderr_to_stdout } else { redirect(process, 2) })
+    list.push(if stderr_follows_stdout(process) { :duplicate(2, 1) } else { redirect(process, 2) })
   }
 
   list
@@ -203,19 +239,39 @@ spec fn after_shell(list: [Redirection], number: Int) -> Lead {
     :open(_, :append, name) => :path(name, :append)
     :open(_, :both, name) => :path(name, :read_write)
     :close(_) => :closed
-    :stderr_to_stdout => after_shell(before, 1)
+    :duplicate(_, original) => after_shell(before, original)
+  }
+}
+
+// The file and the position in it that a stream writes at, if those matter.
+spec fn seen_opening(process: Process, number: Int) -> (Identity, Int)? {
+  descriptor = try process.descriptors.get(number)
+  :numbered(position) = descriptor.position else return none
+  (descriptor.target.identity, position)
+}
+
+// The index of the redirection that opened a stream's file. Each one that names a path opens it
+// anew.
+spec fn opened_by(list: [Redirection], number: Int) -> Int? {
+  last = try list.last()
+  before = list[..list.size - 1]
+  if stream_of(last) != number { return opened_by(before, number) }
+  match last {
+    :open(_, _, _) => before.size
+    :close(_) => none
+    :duplicate(_, original) => opened_by(before, original)
   }
 }
 
 spec fn stream_of(redirection: Redirection) -> Int {
   match redirection {
-    :open(number, _, _) | :close(number) => number
-    :stderr_to_stdout => 2
+    :open(number, _, _) | :close(number) | :duplicate(number, _) => number
   }
 }
 
 fn redirect(process: Process, number: Int) -> Redirection {
   descriptor = process.descriptors.get(number) else return :close(number)
+  if number > 0 and shares_position(process, number, 0) { return :duplicate(number, 0) }
   operator = operator_for(descriptor.access) else panic("a chain's streams all have operators")
   :open(number, operator, descriptor.target.name)
 }
@@ -223,5 +279,5 @@ fn redirect(process: Process, number: Int) -> Redirection {
 // This compares their positions too, since in `>log 2>log` each writes over the other.
 fn stderr_follows_stdout(process: Process) -> Bool {
   stdout = process.descriptors.get(1) else return false
-  stdout.access.writes and process.descriptors.get(2) == stdout
+  shares_position(process, 2, 1) or (stdout.access.writes and process.descriptors.get(2) == stdout)
 }

@@ -60,7 +60,7 @@ test "a process that wasn't seen in full isn't part of a chain" {
 
 test "stderr joins the pipe before stdout leaves it" {
   expect redirections(process(10, "a", [(1, open(:append, :file, "/log")), (2, to_pipe(1))]))
-    == [:close(0), :stderr_to_stdout, :open(1, :append, "/log")]
+    == [:close(0), :duplicate(2, 1), :open(1, :append, "/log")]
 }
 
 test "stderr follows stdout only if they're opened alike" {
@@ -78,4 +78,19 @@ test "stderr follows stdout into a file only if they're known to share a positio
   expect stderr_follows_stdout(process(10, "a", [(1, first), (2, first)]))
   expect not stderr_follows_stdout(process(10, "a", [(1, first), (2, second)]))
   expect not is_chain_of([[(1, first), (2, Descriptor { ..first, position: :unknown })]])
+}
+
+test "an output that shares stdin's position isn't opened again" {
+  first = Descriptor { ..open(:read_write, :file, "/log"), position: :numbered(0) }
+  second = Descriptor { ..first, position: :numbered(1) }
+  expect redirections(process(10, "a", [(0, first), (1, first), (2, second)]))
+    == [:open(0, :both, "/log"), :duplicate(1, 0), :open(2, :both, "/log")]
+  expect redirections(process(10, "a", [(0, first), (1, second), (2, first)]))
+    == [:open(0, :both, "/log"), :open(1, :both, "/log"), :duplicate(2, 0)]
+}
+
+test "one opening that was seen under two names isn't part of a chain" {
+  before = Descriptor { ..open(:write_only, :file, "/log"), position: :numbered(0) }
+  after = Descriptor { ..open(:write_only, :file, "/log.1"), position: :numbered(0) }
+  expect not is_chain_of([[(each(0, 1), before), (2, after)]])
 }

@@ -42,7 +42,8 @@ fn spelled(redirection: Redirection) -> Text {
     :close(0) => "<&-"
     :close(1) => ">&-"
     :close(number) => "{number}>&-"
-    :stderr_to_stdout => "2>&1"
+    :duplicate(1, original) => ">&{original}"
+    :duplicate(number, original) => "{number}>&{original}"
   }
 }
 

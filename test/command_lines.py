@@ -54,6 +54,20 @@ def test_a_log_that_was_opened_twice():
             """)
 
 
+def test_a_file_that_was_opened_once_for_input_and_output():
+    with job("exec sleep 60 <>data >&0 2<>data", "sleep") as pids:
+        expect(redraw(pids[0]), pids, """
+            sleep 60 <>DIR/data >&0 2<>DIR/data  # pid 1
+
+            # DIR/data was opened more than once, so its writers can overwrite each other.
+            """)
+    with job("exec sleep 60 <>data 2>&0", "sleep") as pids:
+        expect(redraw(pids[0]), pids, """
+            sleep 60 <>DIR/data >/dev/null 2>&0  # pid 1
+            # /dev/null discards what's written to it
+            """)
+
+
 def descriptors(pid):
     """What the kernel says of a process, with no help from the program."""
     with open(f"/proc/{pid}/cmdline", "rb") as file:
