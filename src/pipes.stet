@@ -100,22 +100,92 @@ fn gap_among(ends: [End]) -> Gap? {
 // Drops what programs keep for their own housekeeping, and no data leaves by: folders, event
 // queues, and pipes from a process to itself. A standard stream is never dropped.
 pub fn without_housekeeping(take snapshot: Snapshot) -> Snapshot {
-  pipes = Pipes.of(snapshot)
-  for pid, edit process in snapshot {
+  claim keeps_streams(old snapshot, result)
+  claim keeps_pipes_whole(old snapshot, result)
+  claim drops_only_housekeeping(old snapshot, result)
+
+  wired = wired_pipes(snapshot)
+  for _, edit process in snapshot {
     process.descriptors.retain(
-      (number, descriptor) => wiring.is_standard(number)
-        or not pipes.is_housekeeping(pid, descriptor)
+      (number, descriptor) => wiring.is_standard(number) or not is_housekeeping(descriptor, wired)
     )
   }
 
   snapshot
 }
 
-fn Pipes.is_housekeeping(self, pid: Int, descriptor: Descriptor) -> Bool {
-  if descriptor.access is :neither or descriptor.target.kind is :folder | :kernel_object {
-    return true
+// Every process is kept with its standard streams, and nothing is changed or made up.
+pub spec fn keeps_streams(seen: Snapshot, kept: Snapshot) -> Bool {
+  (every pid, _ in seen { kept.has(pid) }) and every pid, process in kept {
+    seen.get(pid) is some(whole) and process.is_part_of(whole) and process.has_streams_of(whole)
+  }
+}
+
+// A pipe that keeps one end keeps them all, so it can't lose a branch or come to look open-ended.
+pub spec fn keeps_pipes_whole(seen: Snapshot, kept: Snapshot) -> Bool {
+  every _, process in kept {
+    every _, near in process.descriptors {
+      every pid, holder in seen {
+        every number, far in holder.descriptors {
+          if near.shares_pipe_with(far) {
+            kept.get(pid) is some(same) and same.descriptors.get(number) == far
+          }
+        }
+      }
+    }
+  }
+}
+
+// What's dropped can't carry data anywhere else.
+pub spec fn drops_only_housekeeping(seen: Snapshot, kept: Snapshot) -> Bool {
+  every pid, process in seen {
+    every number, descriptor in process.descriptors {
+      (kept.get(pid) is some(same) and same.descriptors.has(number))
+        or descriptor.access is :neither
+        or descriptor.target.kind is :folder | :kernel_object
+        or is_pipe_to_itself(seen, pid, number, descriptor)
+    }
+  }
+}
+
+pub spec fn is_pipe_to_itself(seen: Snapshot, pid: Int, number: Int, end: Descriptor) -> Bool {
+  end.target.kind is :pipe and not (0 <= number <= 2) and every holder, process in seen {
+    every _, other in process.descriptors {
+      if end.shares_pipe_with(other) { holder == pid }
+    }
+  }
+}
+
+fn is_housekeeping(descriptor: Descriptor, wired: Set<Identity>) -> Bool {
+  descriptor.access is :neither
+    or descriptor.target.kind is :folder | :kernel_object
+    or (descriptor.is_pipe_end() and not wired.has(descriptor.target.identity))
+}
+
+// All the pipes but those from a process to itself.
+fn wired_pipes(snapshot: Snapshot) -> Set<Identity> {
+  claim every pid, process in snapshot {
+    every number, end in process.descriptors {
+      if end.is_pipe_end() and not is_pipe_to_itself(snapshot, pid, number, end) {
+        result.has(end.target.identity)
+      }
+    }
   }
 
+  pipes = Pipes.of(snapshot)
+  var wired = Set<Identity>()
+  for pid, process in snapshot {
+    for number, end in process.descriptors {
+      if not end.is_pipe_end() { continue }
+      prove if pipes.is_private(pid, end) { is_pipe_to_itself(snapshot, pid, number, end) }
+      if not pipes.is_private(pid, end) { wired.add(end.target.identity) }
+    }
+  }
+
+  wired
+}
+
+fn Pipes.is_private(self, pid: Int, descriptor: Descriptor) -> Bool {
   ends = @ends(descriptor)
   descriptor.target.kind is :pipe
     and ends.all(end => end.pid == pid and not wiring.is_standard(end.number))

@@ -47,6 +47,17 @@ pub fn Descriptor.is_pipe_end(self) -> Bool {
   @target.kind is :pipe | :named_pipe and (@access.reads or @access.writes)
 }
 
+// The claims' own definition of a pipe's end.
+pub spec fn Descriptor.is_end_of(self, pipe: Identity) -> Bool {
+  @target.kind is :pipe | :named_pipe
+    and @access is not :neither | :unknown
+    and @target.identity == pipe
+}
+
+pub spec fn Descriptor.shares_pipe_with(self, other: Descriptor) -> Bool {
+  @is_end_of(@target.identity) and other.is_end_of(@target.identity)
+}
+
 // Descriptors 0, 1 and 2 are the standard streams.
 pub fn is_standard(number: Int) -> Bool { 0 <= number <= 2 }
 
@@ -66,6 +77,20 @@ pub data Process {
   words: List<Text>,  // its arguments, or if it has none, the kernel's name for it
   state: State = :visible,
   descriptors: Map<Int, Descriptor> = Map(),  // by number, in order
+}
+
+// Whether this is the same process, perhaps with fewer of its descriptors.
+pub spec fn Process.is_part_of(self, whole: Process) -> Bool {
+  @pid == whole.pid
+    and @parent == whole.parent
+    and @words == whole.words
+    and @state == whole.state
+    and every number, descriptor in @descriptors { whole.descriptors.get(number) == descriptor }
+}
+
+// Whether each standard stream is the same in both, or closed in both.
+pub spec fn Process.has_streams_of(self, other: Process) -> Bool {
+  every number in 0..3 { @descriptors.get(number) == other.descriptors.get(number) }
 }
 
 // Every process that was seen, by its ID, in order.
