@@ -13,6 +13,8 @@ const kernel_thread_flag = 0x20_0000  // PF_KTHREAD
 
 // Leaves out the kernel's threads, and the process `own_pid`.
 pub fn snapshot(own_pid: Int) -> Snapshot {
+  claim if succeeds { wiring.is_keyed_by_pid(result) }
+
   var found: Snapshot = Map()
   for pid in numbers(io.list_names("/proc")) {
     if pid == own_pid { continue }

@@ -13,6 +13,8 @@ pub data Report { text: Text, is_complete: Bool }
 
 // Draws the job that the named processes belong to.
 pub fn wiring_of(take seen: Snapshot, named: [Int]) -> Report {
+  proved require wiring.is_keyed_by_pid(seen)
+
   snapshot = pipes.without_housekeeping(seen)
   index = Pipes.of(snapshot)
   groups = job.groups(snapshot, index, named)

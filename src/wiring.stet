@@ -95,3 +95,7 @@ pub spec fn Process.has_streams_of(self, other: Process) -> Bool {
 
 // Every process that was seen, by its ID, in order.
 pub type Snapshot = Map<Int, Process>
+
+pub spec fn is_keyed_by_pid(snapshot: Snapshot) -> Bool {
+  every pid, process in snapshot { process.pid == pid }
+}
