@@ -56,17 +56,36 @@ fn streams(part: Part) -> List<Stream> {
     stream.descriptor == part.process.descriptors.get(stream.number)
   }
 
+  // No end of a pipe is left out, whatever its number and whoever holds it.
+  claim if part.process.state is :visible {
+    every number, descriptor in part.process.descriptors {
+      result.has(Stream { number, descriptor })
+    }
+  }
+
   // A stream that wasn't seen is never shown as closed.
   claim if part.process.state is not :visible { result.is_empty() }
 
   var shown = List<Stream>()
   if part.process.state is not :visible { return shown }
   for number in 0..3 {
+    invariant every done in 0..number {
+      if part.process.descriptors.get(done) is some(open) {
+        shown.has(Stream { number: done, descriptor: open })
+      }
+    }
+
     descriptor = part.process.descriptors.get(number)
     if descriptor is not none or not part.is_outside { shown.push(Stream { number, descriptor }) }
   }
 
   for number, descriptor in part.process.descriptors {
+    invariant every done, open in part.process.descriptors {
+      if wiring.is_standard(done) or not _rest.has(done) {
+        shown.has(Stream { number: done, descriptor: open })
+      }
+    }
+
     if not wiring.is_standard(number) { shown.push(Stream { number, descriptor }) }
   }
 

@@ -1,6 +1,6 @@
 // Matches the ends of pipes across processes.
 import ./names
-import ./wiring { Access, Descriptor, Identity, Snapshot }
+import ./wiring { Access, Descriptor, Identity, Process, Snapshot }
 
 // A descriptor that's open on a pipe.
 pub data End { pid: Int, number: Int, access: Access }
@@ -18,9 +18,20 @@ pub fn Pipes.of(snapshot: Snapshot) -> Pipes {
     every end in ends { is_held(snapshot, identity, end) }
   }
 
+  // No end is listed twice, which would make it its own other end.
+  claim every _, ends in result.by_identity { are_distinct(ends) }
+
   var by_identity = Map<Identity, List<End>>()
   for pid, process in snapshot {
+    invariant every _, ends in by_identity {
+      are_distinct(ends) and every end in ends { not _rest.has(end.pid) }
+    }
+
     for number, descriptor in process.descriptors {
+      invariant every _, ends in by_identity {
+        are_distinct(ends) and every end in ends { end.pid != pid or not _rest.has(end.number) }
+      }
+
       if not descriptor.is_pipe_end() { continue }
       end = End { pid, number, access: descriptor.access }
       by_identity.get_or_insert(descriptor.target.identity, []).push(end)
@@ -30,9 +41,25 @@ pub fn Pipes.of(snapshot: Snapshot) -> Pipes {
   Pipes { by_identity }
 }
 
+// All that `Pipes.of` claims, for the modules that rely on it.
+pub spec fn Pipes.are_those_of(self, snapshot: Snapshot) -> Bool {
+  has_all = every pid, process in snapshot {
+    every number, descriptor in process.descriptors { @lists(pid, number, descriptor) }
+  }
+
+  has_all and every identity, ends in @by_identity {
+    are_distinct(ends) and every end in ends { is_held(snapshot, identity, end) }
+  }
+}
+
+spec fn are_distinct(ends: [End]) -> Bool {
+  every j in 0..ends.size {
+    every i in 0..j { ends[i] != ends[j] }
+  }
+}
+
 spec fn Pipes.lists(self, pid: Int, number: Int, descriptor: Descriptor) -> Bool {
-  if descriptor.target.kind is :pipe | :named_pipe
-      and descriptor.access is not :neither | :unknown {
+  if descriptor.is_end_of(descriptor.target.identity) {
     @by_identity.get(descriptor.target.identity) is some(ends)
       and ends.has(End { pid, number, access: descriptor.access })
   }
@@ -41,8 +68,7 @@ spec fn Pipes.lists(self, pid: Int, number: Int, descriptor: Descriptor) -> Bool
 spec fn is_held(snapshot: Snapshot, pipe: Identity, end: End) -> Bool {
   snapshot.get(end.pid) is some(process)
     and process.descriptors.get(end.number) is some(descriptor)
-    and descriptor.target.kind is :pipe | :named_pipe
-    and descriptor.target.identity == pipe
+    and descriptor.is_end_of(pipe)
     and descriptor.access == end.access
 }
 
@@ -73,6 +99,37 @@ pub table Gap  | text: Str {
 // Returns none unless this is an end of an open-ended pipe.
 pub fn Pipes.gap(self, descriptor: Descriptor) -> Gap? {
   if descriptor.is_pipe_end() { gap_among(@ends(descriptor)) } else { none }
+}
+
+// Whether one descriptor in the snapshot writes to this pipe, and another reads it.
+spec fn has_both_ends(snapshot: Snapshot, pipe: Identity) -> Bool {
+  any writer: End {
+    any reader: End {
+      is_held(snapshot, pipe, writer)
+        and is_held(snapshot, pipe, reader)
+        and writer.access.writes
+        and reader.access.reads
+        and writer != reader
+    }
+  }
+}
+
+// An end is called open-ended just if its pipe lacks a writer or a reader in the whole snapshot.
+pub proof fn gaps_are_real(
+  pipes: Pipes,
+  snapshot: Snapshot,
+  pid: Int,
+  number: Int,
+  end: Descriptor,
+) {
+  require pipes.are_those_of(snapshot)
+  require snapshot.get(pid) is some(process) and process.descriptors.get(number) == end
+
+  claim (pipes.gap(end) is not none) == is_open_ended(snapshot, end)
+}
+
+pub spec fn is_open_ended(snapshot: Snapshot, end: Descriptor) -> Bool {
+  end.is_end_of(end.target.identity) and not has_both_ends(snapshot, end.target.identity)
 }
 
 // A lone descriptor that's open both ways isn't its own other end.
@@ -136,19 +193,42 @@ pub spec fn keeps_pipes_whole(seen: Snapshot, kept: Snapshot) -> Bool {
   }
 }
 
-// What's dropped can't carry data anywhere else.
-pub spec fn drops_only_housekeeping(seen: Snapshot, kept: Snapshot) -> Bool {
-  every pid, process in seen {
-    every number, descriptor in process.descriptors {
-      (kept.get(pid) is some(same) and same.descriptors.has(number))
-        or descriptor.access is :neither
-        or descriptor.target.kind is :folder | :kernel_object
-        or is_pipe_to_itself(seen, pid, number, descriptor)
+// Dropping housekeeping doesn't change which of the remaining pipes are open-ended.
+pub proof fn gaps_are_kept(seen: Snapshot, kept: Snapshot, pid: Int, number: Int, end: Descriptor) {
+  require keeps_streams(seen, kept), keeps_pipes_whole(seen, kept)
+  require kept.get(pid) is some(process) and process.descriptors.get(number) == end
+
+  claim is_open_ended(kept, end) == is_open_ended(seen, end)
+
+  prove if end.is_end_of(end.target.identity) {
+    every other: End {
+      is_held(kept, end.target.identity, other) == is_held(seen, end.target.identity, other)
     }
   }
 }
 
-pub spec fn is_pipe_to_itself(seen: Snapshot, pid: Int, number: Int, end: Descriptor) -> Bool {
+pub spec fn drops_only_housekeeping(seen: Snapshot, kept: Snapshot) -> Bool {
+  every pid, whole in seen {
+    kept.get(pid) is some(process) and lacks_only_housekeeping(seen, pid, whole, process)
+  }
+}
+
+// What's dropped can't carry data anywhere else.
+pub spec fn lacks_only_housekeeping(
+  seen: Snapshot,
+  pid: Int,
+  whole: Process,
+  kept: Process,
+) -> Bool {
+  every number, descriptor in whole.descriptors {
+    kept.descriptors.has(number)
+      or descriptor.access is :neither
+      or descriptor.target.kind is :folder | :kernel_object
+      or is_pipe_to_itself(seen, pid, number, descriptor)
+  }
+}
+
+spec fn is_pipe_to_itself(seen: Snapshot, pid: Int, number: Int, end: Descriptor) -> Bool {
   end.target.kind is :pipe and not (0 <= number <= 2) and every holder, process in seen {
     every _, other in process.descriptors {
       if end.shares_pipe_with(other) { holder == pid }

@@ -1,9 +1,11 @@
 // Turns a snapshot into all that the program prints.
+part proofs/report
+
 import ./chain
 import ./command_line
 import ./diagram
 import ./follow
-import ./job
+import ./job { Part }
 import ./pipes { Pipes }
 import ./positions
 import ./wiring { Process, Snapshot }
@@ -15,15 +17,51 @@ pub data Report { text: Text, is_complete: Bool }
 pub fn wiring_of(take seen: Snapshot, named: [Int]) -> Report {
   proved require wiring.is_keyed_by_pid(seen)
 
+  // Nobody but its stages was seen to hold an end of a command line's pipes.
+  claim before command_line.write(group) { is_as_seen(old seen, group) and chain.is_chain(group) }
+
+  // A diagram is given the streams that were seen, and is told just which pipes are open-ended.
+  claim before diagram.draw(group, ends) {
+    is_as_seen(old seen, group) and has_real_gaps(old seen, group, ends)
+  }
+
+  spec whole = seen
   snapshot = pipes.without_housekeeping(seen)
   index = Pipes.of(snapshot)
   groups = job.groups(snapshot, index, named)
+  prove every group in groups {
+    is_as_seen(whole, group) and has_real_gaps(whole, group, index)
+  } by {
+    group_is_as_seen(whole, snapshot, group)
+    group_has_real_gaps(whole, snapshot, group, index)
+  }
+
   blocks = groups.map(group => {
     if chain.is_chain(group) { command_line.write(group) } else { diagram.draw(group, index) }
   })
 
   shown = groups.flat_map(group => group.map(part => part.process))
   finish(blocks, positions.notes(shown), shown, snapshot)
+}
+
+// The group's processes have their standard streams, and every end of their pipes is among them.
+// Nothing is made up, and those of the job lack only housekeeping.
+spec fn is_as_seen(seen: Snapshot, group: [Part]) -> Bool {
+  job.has_every_end(seen, group) and every part in group {
+    seen.get(part.process.pid) is some(whole)
+      and part.process.is_part_of(whole)
+      and (part.is_outside
+        or (part.process.has_streams_of(whole)
+          and pipes.lacks_only_housekeeping(seen, whole.pid, whole, part.process)))
+  }
+}
+
+spec fn has_real_gaps(seen: Snapshot, group: [Part], index: Pipes) -> Bool {
+  every part in group {
+    every _, end in part.process.descriptors {
+      (index.gap(end) is not none) == pipes.is_open_ended(seen, end)
+    }
+  }
 }
 
 // Follows one stream of each named process, and of each of their descendants.
