@@ -60,11 +60,11 @@ pub fn notes(processes: [Process]) -> List<Text> {
 
 fn note(writers: Writers) -> Text? {
   name = names.quote(writers.name)
-  if writers.positions.has(:unknown) { return none }
-  if writers.positions.size > 1 {
+  if writers.positions.count(position => position is not :unknown) > 1 {
     return "{name} was opened more than once, so its writers can overwrite each other."
   }
 
+  if writers.positions.has(:unknown) { return none }
   if writers.pids.size == 1 or writers.positions.has(:irrelevant) { return none }
   "{name} was opened once for all these streams, so they don't overwrite each other."
 }
