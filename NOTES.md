@@ -36,6 +36,7 @@
 - A note says if standard streams that write one file can overwrite each other, or share an opening.
 - Following a stream goes through pipes and named pipes, even beyond the job. It stops at files,
   terminals and sockets, whoever reads those. Each destination has one shortest route.
+- Outputs that couldn't be examined, and kernel objects, can't be told apart, so following lists each.
 - Following a stream that can read also leads to its own process's outputs. For a stdout or stderr
   that can write too, that's so only on a pipe or a named pipe, which can carry bytes back.
 - Paths are the kernel's present names for files, so they're absolute and follow a rename.

@@ -10,6 +10,9 @@ type Place = process(Int) | pipe(Identity)
 // of them holds the descriptor.
 pub data Exit { route: List<Int>, number: Int, descriptor: Descriptor }
 
+// What tells one exit from another: its target and how that's opened, or its process and number.
+type Destination = target(Identity, Access) | descriptor(Int, Int)
+
 // Where data can end up after it has gone through this stream of `pid`, nearest first.
 // Each destination is there once for each way in which it's opened.
 pub fn exits(snapshot: Snapshot, pipes: Pipes, pid: Int, stream_number: Int) -> List<Exit> {
@@ -19,12 +22,12 @@ pub fn exits(snapshot: Snapshot, pipes: Pipes, pid: Int, stream_number: Int) -> 
   if feeds_pipe(stream) { starts.push(:pipe(stream.target.identity)) }
 
   var came_from = Map.of(starts, start => (start, start))
-  var listed = Set<(Identity, Access)>(), found = List<Exit>()
+  var listed = Set<Destination>(), found = List<Exit>()
   for place in graph.reachable(starts, place => next_places(snapshot, pipes, place)) {
     for next in next_places(snapshot, pipes, place) { _ = came_from.get_or_insert(next, place) }
     :process(holder) = place else continue
     for number, descriptor in snapshot[holder].descriptors {
-      key = (descriptor.target.identity, descriptor.access)
+      key = destination_of(holder, number, descriptor)
       if not is_exit(pipes, number, descriptor) or listed.has(key) { continue }
       listed.add(key)
       found.push(Exit { route: route_to(place, came_from), number, descriptor })
@@ -39,6 +42,12 @@ pub fn exits(snapshot: Snapshot, pipes: Pipes, pid: Int, stream_number: Int) -> 
 pub fn is_input(number: Int, stream: Descriptor) -> Bool {
   is_output = number is 1 | 2 and stream.access.writes
   stream.access.reads and (not is_output or stream.is_pipe_end())
+}
+
+// What couldn't be examined has no identity, and most of the kernel's objects have the same one.
+fn destination_of(pid: Int, number: Int, output: Descriptor) -> Destination {
+  if output.target.kind is :unknown | :kernel_object { return :descriptor(pid, number) }
+  :target(output.target.identity, output.access)
 }
 
 fn feeds_pipe(descriptor: Descriptor) -> Bool {

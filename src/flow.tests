@@ -54,3 +54,13 @@ test "a socket that's on every standard stream leads into its holder only as std
   expect followed([server], 0) == [("socket:[1]", [10]), ("/log", [10])]
   expect followed([server], each(1, 2)).is_empty()
 }
+
+test "outputs that can't be told apart by their identities are all listed" {
+  output = each(Descriptor.unknown(), open(:read_write, :kernel_object, "anon_inode:[eventfd]"))
+  processes = [
+    process(10, "a", [(0, from_pipe(1)), (1, to_pipe(2)), (2, output)]),
+    process(11, "b", [(0, from_pipe(2)), (1, output)]),
+  ]
+
+  expect followed(processes, 0).map(exit => exit.1) == [[10], [10, 11]]
+}
