@@ -1,10 +1,15 @@
 // Puts into words where a stream goes.
+part proofs/follow
+
 import ./flow { Exit }
 import ./names
 import ./pipes { Pipes }
-import ./wiring { Process, Snapshot }
+import ./wiring { Descriptor, Process, Snapshot }
 
 pub fn describe(snapshot: Snapshot, pipes: Pipes, process: Process, number: Int) -> Text {
+  proved require pipes.are_those_of(snapshot)
+  proved require snapshot.get(process.pid) is some(seen) and identical(seen, process)
+
   // If stdout or stderr writes straight to something, that place is named and no other.
   claim if process.state is :visible
       and number is 1 | 2
@@ -16,6 +21,14 @@ pub fn describe(snapshot: Snapshot, pipes: Pipes, process: Process, number: Int)
         + "{output.access.verb} {names.target(output)}\n"
   }
 
+  // If the stream gets to any process at all, each of its exits is printed.
+  claim if process.state is :visible
+      and any route: List<Int> { flow.is_route(snapshot, process.pid, number, route) } {
+    every exit in flow.exits(snapshot, pipes, process.pid, number) {
+      result.contains(destination(snapshot, pipes, exit))
+    }
+  }
+
   subject = "{wiring.stream_name(number)} of {names.command(process)} (pid {process.pid})"
   match process.state {
     :hidden => return "{subject} is unknown: permission denied\n"
@@ -25,13 +38,36 @@ pub fn describe(snapshot: Snapshot, pipes: Pipes, process: Process, number: Int)
 
   stream = process.descriptors.get(number) else return "{subject} is closed\n"
   first_step = "{subject} {stream.access.verb} {pipes.name(stream)}"
-  goes_on = flow.is_input(number, stream) or (stream.is_pipe_end() and pipes.gap(stream) is none)
-  if not goes_on { return "{first_step}\n" }
+  proof routes_go_on(snapshot, pipes, process.pid, number, stream)
+  if not goes_on(pipes, number, stream) { return "{first_step}\n" }
 
   exits = flow.exits(snapshot, pipes, process.pid, number)
   if exits.is_empty() { return "{first_step}, and no way out was found from there\n" }
-  "{first_step}, and can end up in:\n"
-    + exits.map(exit => destination(snapshot, pipes, exit)).join("")
+  listing(
+    "{first_step}, and can end up in:\n",
+    exits.map(exit => destination(snapshot, pipes, exit)),
+  )
+}
+
+fn goes_on(pipes: Pipes, number: Int, stream: Descriptor) -> Bool {
+  flow.is_input(number, stream) or (stream.is_pipe_end() and pipes.gap(stream) is none)
+}
+
+fn listing(heading: Str, entries: [Text]) -> Text {
+  claim every entry in entries { result.contains(entry) }
+
+  var text = copy heading
+  for at, entry in entries {
+    invariant every done in 0..at { text.contains(entries[done]) }
+
+    spec before = text
+    text.add(entry)
+    prove every done in 0..=at { text.contains(entries[done]) } by {
+      adding_keeps_parts(before, entry, text, entries[done])
+    }
+  }
+
+  text
 }
 
 fn destination(snapshot: Snapshot, pipes: Pipes, exit: Exit) -> Text {

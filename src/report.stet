@@ -66,6 +66,8 @@ spec fn has_real_gaps(seen: Snapshot, group: [Part], index: Pipes) -> Bool {
 
 // Follows one stream of each named process, and of each of their descendants.
 pub fn destinations_of(snapshot: Snapshot, named: [Int], number: Int) -> Report {
+  proved require wiring.is_keyed_by_pid(snapshot)
+
   index = Pipes.of(snapshot)
   shown = job.family(snapshot, named).map(pid => snapshot[pid])
   blocks = shown.map(process => follow.describe(snapshot, index, process, number))
