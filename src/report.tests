@@ -479,9 +479,37 @@ fn check_following(processes: [Process]) {
     expect said(0, 0, lines[0]) == stream.place()
 
     var found = Set<Fact>()
-    for at in 1..lines.size by 2 { found.add(said(0, 0, lines[at] + lines[at + 1])) }
+    for at in 1..lines.size by 2 {
+      place = said(0, 0, lines[at] + lines[at + 1])
+      check_route(facts, stream, lines[at + 1], place)
+      found.add(place)
+    }
+
     expect found == Set.of(slow_search(facts, stream).map(output => output.place()))
   }
+}
+
+fn readers_of(outputs: [Fact], facts: [Fact]) -> List<Int> {
+  ends = outputs.filter(each => each.writes()).flat_map(output => ends_of(output, facts))
+  ends.filter(end => end.reads()).map(end => end.pid)
+}
+
+// Pipes lead along the route in a "via" line, by no detour, to a descriptor that's on the place.
+fn check_route(facts: [Fact], stream: Fact, line: Str, place: Fact) {
+  route = line.split_text("→").map(step => number_in(step, "(pid "))
+  var next = readers_of([stream], facts)
+  if stream.reads() { next.push(stream.pid) }
+
+  var nearer = Set<Int>(), reached = Set.of(next)
+  for pid in route {
+    expect next.has(pid) and not nearer.has(pid)
+    next = readers_of(facts.filter(fact => fact.pid == pid), facts)
+    nearer = reached
+    reached.extend(readers_of(facts.filter(fact => nearer.has(fact.pid)), facts))
+  }
+
+  output = facts.first_where(fact => fact.pid == route.last() and fact.number == stream_in(line))
+  expect output?.place() == place
 }
 
 test "following finds the same destinations as a slow search" (last: Stage, changes: List<Change>) {
@@ -497,9 +525,9 @@ fn slow_search(facts: [Fact], stream: Fact) -> List<Fact> {
   var reached = Set<Int>()
   if stream.reads() { reached.add(stream.pid) }
   for _ in 0..4 {
-    for output in outputs.filter(each => each == stream or reached.has(each.pid)) {
-      reached.extend(ends_of(output, facts).filter(end => end.reads()).map(end => end.pid))
-    }
+    reached.extend(
+      readers_of(outputs.filter(each => each == stream or reached.has(each.pid)), facts)
+    )
   }
 
   outputs.filter(
