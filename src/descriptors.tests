@@ -48,12 +48,27 @@ test "a target's kind comes from its type and device numbers, and not from its n
   expect kind_of(sighting("/jail/void", 0o020666, major: 1, minor: 3)) == :null
   expect kind_of(sighting("/dev/pts/4", 0o020620, major: 136, minor: 4)) == :terminal
   expect kind_of(sighting("/dev/ptmx", 0o020666, major: 5, minor: 2)) == :device
+  expect kind_of(sighting("/dev/tty", 0o020666, major: each(4, 5, 188), minor: 0)) == :terminal
+  expect kind_of(sighting("/dev/ram3", 0o060660, major: 1, minor: 3)) == :device
+  expect kind_of(sighting("/tmp", 0o040777)) == :folder
 }
 
 test "a terminal that's open both ways goes the way of its stream" {
   terminal = sighting("/dev/pts/4", 0o020620, "02", major: 136, minor: 4)
   expect [0, 1, 2, 3].map(number => interpret(terminal, number).access)
     == [:read_only, :write_only, :write_only, :read_write]
+}
+
+test "a terminal keeps its append mode, and nothing else changes its direction" {
+  terminal = sighting("/dev/pts/4", 0o020620, "02002", major: 136, minor: 4)
+  expect [0, 1, 2, 3].map(number => interpret(terminal, number).access)
+    == [:read_only, :append, :append, :read_append]
+
+  opened = each(Access.all)
+  kind = each(Kind.all)
+  if kind is not :terminal | :null or opened is not :read_write | :read_append {
+    expect [0, 1, 2].all(number => as_used(opened, kind, number) == opened)
+  }
 }
 
 test "only a deleted file loses the kernel's mark" {

@@ -39,6 +39,9 @@ fn is_gone(e: io.Error) -> Bool {
 }
 
 fn observe(pid: i32) -> Process? {
+  // Whether it has exited is asked again once its descriptors have been read.
+  claim after read_descriptors(_) returned _ { read_status called }
+
   status = read_status(pid)
   if (status.flags & kernel_thread_flag) != 0 { return none }
 
