@@ -80,12 +80,6 @@ fn streams(part: Part) -> List<Stream> {
   }
 
   for number, descriptor in part.process.descriptors {
-    invariant every done, open in part.process.descriptors {
-      if wiring.is_standard(done) or not _rest.has(done) {
-        shown.has(Stream { number: done, descriptor: open })
-      }
-    }
-
     if not wiring.is_standard(number) { shown.push(Stream { number, descriptor }) }
   }
 

@@ -57,16 +57,7 @@ fn listing(heading: Str, entries: [Text]) -> Text {
   claim every entry in entries { result.contains(entry) }
 
   var text = copy heading
-  for at, entry in entries {
-    invariant every done in 0..at { text.contains(entries[done]) }
-
-    spec before = text
-    text.add(entry)
-    prove every done in 0..=at { text.contains(entries[done]) } by {
-      adding_keeps_parts(before, entry, text, entries[done])
-    }
-  }
-
+  for entry in entries { text.add(entry) }
   text
 }
 

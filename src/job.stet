@@ -200,6 +200,8 @@ fn connected(parts: [Part]) -> List<Group> {
   grouped_indexes(parts).map(nodes => nodes.map(node => parts[node]))
 }
 
+// Groups are in the order of their lowest indexes, since the search for the order starts from each
+// in turn.
 fn grouped_indexes(parts: [Part]) -> List<List<Int>> {
   claim every nodes in result {
     every node in nodes { 0 <= node < parts.size }
@@ -228,7 +230,16 @@ fn grouped_indexes(parts: [Part]) -> List<List<Int>> {
   }
 
   labels = group_labels(parts)
-  flow_order(parts).group_by(node => labels[node]).values()
+  by_label = flow_order(parts).group_by(node => labels[node])
+
+  // An index comes once within its group, and no other group has its label.
+  prove every label, nodes in by_label {
+    every j, node in nodes {
+      labels[node] == label and every i in 0..j { nodes[i] != node }
+    }
+  }
+
+  by_label.values()
 }
 
 // Gives each part a number that it shares with those that pipes connect it to.
@@ -275,7 +286,6 @@ fn flow_order(parts: [Part]) -> List<Int> {
 
   // allow(slow-guard): it checks each start once, which costs less than the search.
   nodes = upstream_graph(parts).postorder(starts)
-  prove every node in 0..parts.size { starts[node] == node and nodes.has(u32(node)) }
 
   // The Set shows the proof that no part comes twice, which postorder's claims don't say.
   Set.of(nodes.map(node => Int(node)).filter(node => node < parts.size)).keys()

@@ -199,12 +199,6 @@ pub proof fn gaps_are_kept(seen: Snapshot, kept: Snapshot, pid: Int, number: Int
   require kept.get(pid) is some(process) and process.descriptors.get(number) == end
 
   claim is_open_ended(kept, end) == is_open_ended(seen, end)
-
-  prove if end.is_end_of(end.target.identity) {
-    every other: End {
-      is_held(kept, end.target.identity, other) == is_held(seen, end.target.identity, other)
-    }
-  }
 }
 
 pub spec fn drops_only_housekeeping(seen: Snapshot, kept: Snapshot) -> Bool {

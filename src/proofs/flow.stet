@@ -52,12 +52,9 @@ proof fn route_is_searched(
 
   claim came_from.has(:process(route[at]))
 
-  if at == 0 {
-    reader_is_searched(snapshot, snapshot[pid].descriptors[number], route[0], came_from)
-  } else {
+  if at > 0 {
     writer = route[at - 1]
     route_is_searched(snapshot, pid, number, route, came_from, at - 1)
-    prove pipes_into(snapshot, writer, route[at])
     prove every _, output in snapshot[writer].descriptors {
       if is_read_by(snapshot, output, route[at]) { came_from.has(:process(route[at])) }
     } by {
@@ -77,9 +74,5 @@ proof fn reader_is_searched(
 
   claim if is_read_by(snapshot, output, reader) and came_from.has(:pipe(output.target.identity)) {
     came_from.has(:process(reader))
-  }
-
-  prove if is_read_by(snapshot, output, reader) {
-    leads_to(snapshot, :pipe(output.target.identity), :process(reader))
   }
 }

@@ -10,14 +10,3 @@ proof fn routes_go_on(snapshot: Snapshot, pipes: Pipes, pid: Int, number: Int, s
     if flow.is_route(snapshot, pid, number, route) { goes_on(pipes, number, stream) }
   }
 }
-
-proof fn adding_keeps_parts(head: [u8], tail: [u8], whole: [u8], part: [u8]) {
-  require whole == head + tail, head.contains(part) or tail == part
-
-  claim whole.contains(part)
-
-  prove appears_at(whole, tail, head.size)
-  prove every at in 0..=head.size {
-    if appears_at(head, part, at) { appears_at(whole, part, at) }
-  }
-}
