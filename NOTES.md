@@ -9,6 +9,11 @@
   Anything else is shown just as it was opened.
 - **Does a stray pipe spoil a simple chain?** Some editors and CI runners leak a pipe to all that
   they start, on a high descriptor. It can't be told from real wiring, so such a job is a diagram.
+- **Is sharing an opening between stages part of the wiring?** Here it doesn't spoil a simple chain.
+  `{ a | b; } 2>log` is written `a 2>log | b 2>log`, and a note says that log was opened once. If
+  some of a file's writers share an opening and others don't, or may not, nothing says which do.
+- **Should a diagram show that one process's streams share an opening?** It warns of `>log 2>log`,
+  but has no note for `>log 2>&1` unless another process shares that opening too.
 
 ## Rules that must always hold
 1. I see each standard stream of each of the job's processes exactly once, with the right

@@ -71,23 +71,45 @@ A last line says so if other users' processes couldn't be examined, as they may 
 If a stream goes to a file that's marked `deleted`, you can still read it at /proc/PID/fd/NUMBER.
 
 ## What's proved, and what's only tested
-These are proved, for any snapshot of the processes:
-- Matching lists every pipe end in the snapshot under its own pipe, and lists nothing else. Given
-  a pipe's ends, it's called open-ended unless one of them writes and another reads.
-- A group of processes is accepted as a command line only if each was seen in full, and each of
-  its pipes is unnamed and leads from one stage's stdout or stderr to the next one's stdin and
-  nowhere else in the group. Gathering all of a pipe's ends into one group is only tested, and so
-  is that simple chains are accepted.
+The proofs start from a snapshot of the processes, and hold for any snapshot. They say nothing of
+what a process holds if it couldn't be examined, or of a run that panics.
+
+**Proved of a drawing,** up to the point where it's turned into text:
+- Each process that you name, and each other that's chosen for the job, is in exactly one block,
+  once, with its standard streams as they were seen. Its other descriptors are kept too, except for
+  folders, kernel objects, those that neither read nor write, and unnamed pipes to itself.
+- A block has every end of its pipes that any process was seen to hold, in the job or outside it.
+- A block is written as a command line only if each of its processes is in the job and was seen in
+  full, and each of its pipes is unnamed and leads from one stage's stdout or stderr to the next
+  one's stdin, and nowhere else in the snapshot.
 - In a model of the shell, a stage's redirections give each standard stream the path, direction and
   append mode that were seen. Each is redirected once, unless a `|` stands for it.
-- The streams that a diagram lists for a running process of the job include each standard one
-  exactly once, as it was seen.
-- If a process's stdout or stderr can write to something that's neither a pipe nor a named pipe,
-  following it gives just the place and how it was opened. The words for those are only tested.
+- In that model, two streams of a stage whose positions in a file were found share an opening just
+  if they were seen to, so `>log 2>&1` and `>log 2>log` are never confused. That leaves out streams
+  that append or only read, and sharing between stages.
+- A diagram lists each descriptor that its block has for a running process, as it was seen, and each
+  standard stream of one in the job exactly once. It lists none for a hidden or exited process.
+- A diagram is told that a pipe is open-ended just if the snapshot doesn't have one descriptor that
+  writes to it and another that reads it.
 
-The rest is only tested: reading /proc, choosing the job's processes, telling `>log 2>&1` from
-`>log 2>log`, following any other stream, quoting, and turning all of it into text. The tests read
-that text back and compare it with generated wiring, have bash rebuild real jobs from it, and look
-at jobs of a thousand processes and jobs that keep changing. Being denied access is tested only
-against a fake. Two calls to the kernel are in C, in src/kernel.c, which the proofs and the limits
-in package.stet don't cover.
+**Proved of following a stream:**
+- By whatever route pipes could carry it to a process, each of that process's ways out has an entry
+  in the answer. Those are its open-ended output pipes, all else that it can write to but pipes, and
+  whatever couldn't be examined. Kernel objects on descriptors above 2 don't count.
+- If stdout or stderr can write to something that's neither a pipe nor a named pipe, the answer is
+  just that place and how it was opened.
+
+**Only tested:**
+- Reading /proc, finding which streams share a position, and leaving the job undisturbed.
+- Choosing the job's processes, and that a simple chain does become a command line.
+- That following makes up no destination, and that each route is a real and shortest one.
+- Turning all of it into text: the words of an entry, a diagram's lines, quoting and the notes.
+
+The tests read that text back and compare it with generated wiring, which has every kind of target,
+and processes that are hidden, exited or outside the job. Scripts have bash rebuild real jobs from
+it, and look at jobs of a thousand processes, jobs that keep changing, and a stage whose descriptors
+the kernel won't show. Being denied a process's status is tested only against a fake, and so is
+being denied the list of its descriptors, if the tests run as root.
+
+Two calls to the kernel are in C, in src/kernel.c, which the proofs and the limits in package.stet
+don't cover.
