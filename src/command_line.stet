@@ -9,7 +9,7 @@ import ./wiring { Descriptor, Process }
 const widest_aligned = 100
 
 pub fn write(group: [Part]) -> Text {
-  require chain.is_chain(group)
+  proved require chain.is_chain(group)
 
   var stages = List<Text>()
   for at, part in group {
