@@ -3,6 +3,7 @@
 import concurrent.futures
 import os
 import re
+import signal
 
 from harness import job, python, redraw, run_tests, session_members, wait_until
 
@@ -28,15 +29,26 @@ def test_stage_that_has_exited():
         assert redraw(pids[1]) == f"┌ sleep  (pid {pids[1]})\n└ has exited\n"
 
 
-def test_process_that_outlives_its_first_thread():
-    code = """import ctypes, threading, time
+THREADED = python("""import ctypes, signal, threading, time
+signal.pthread_sigmask(signal.SIG_BLOCK, [signal.SIGUSR1])
 threading.Thread(target=time.sleep, args=[60]).start()
 libc = ctypes.CDLL(None)
 libc.prctl(15, b"worker")
-libc.pthread_exit(None)"""
-    with job(python(code) + " 2>>log", "worker") as pids:
-        wait_until(lambda: session_members(pids[0])[0][2] == "Z", "the first thread to end")
-        assert re.search(r" 2>>\S+/log  # pid", redraw(pids[0]))
+signal.sigwait([signal.SIGUSR1])
+libc.pthread_exit(None)""")
+
+
+def end_first_thread(pid):
+    os.kill(pid, signal.SIGUSR1)
+    wait_until(lambda: session_members(pid)[0][2] == "Z", "the first thread to end")
+
+
+def test_process_that_outlives_its_first_thread():
+    for written, shown in [("2>>log", r"2>>\S+/log"), (">log 2>&1", r">\S+/log 2>&1")]:
+        with job(f"{THREADED} {written}", "worker") as pids:
+            end_first_thread(pids[0])
+            picture = redraw(pids[0])
+            assert re.search(f" {shown}  # pid", picture), picture
 
 
 def test_stream_that_keeps_being_reopened_never_gets_the_wrong_mode():
