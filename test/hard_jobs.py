@@ -1,6 +1,7 @@
 #!/usr/bin/env python3
 """Jobs that are large, or that change while they're looked at."""
 import concurrent.futures
+import itertools
 import os
 import re
 import signal
@@ -49,6 +50,15 @@ def test_process_that_outlives_its_first_thread():
             end_first_thread(pids[0])
             picture = redraw(pids[0])
             assert re.search(f" {shown}  # pid", picture), picture
+
+
+def test_nothing_that_is_printed_changes_when_the_first_thread_ends():
+    for streams in itertools.product(["", "<>log"], ["", ">log", ">>log"], ["2>log", "2>>log", "2>&1", "2>&-"]):
+        with job(f"{THREADED} {' '.join(streams)}", "worker") as pids:
+            questions = [pids, ["--follow", "stdin", *pids]]
+            before = [redraw(*words) for words in questions]
+            end_first_thread(pids[0])
+            assert [redraw(*words) for words in questions] == before, streams
 
 
 def test_stream_that_keeps_being_reopened_never_gets_the_wrong_mode():
