@@ -9,7 +9,8 @@ data Holder { pid: i32, number: i32 }
 // Sets the position of every standard stream for which it matters.
 pub fn find(edit snapshot: Snapshot) {
   var holders = Map<Identity, List<Holder>>()
-  for pid, edit process in snapshot {
+  for _, edit process in snapshot {
+    pid = process.live_id()
     for number, edit descriptor in process.descriptors {
       if not wiring.is_standard(number) or not writes_in_place(descriptor) { continue }
       edit known = holders.get_or_insert(descriptor.target.identity, [])

@@ -48,7 +48,13 @@ fn observe(pid: i32) -> Process? {
   thread = live_thread(pid, status)
   arguments = io.read("/proc/{thread}/cmdline")
   words = if arguments.is_empty() { [status.name] } else { split_arguments(arguments) }
-  process = Process { pid, parent: status.parent, words }
+  process = Process {
+    pid,
+    parent: status.parent,
+    words,
+    thread: if thread == pid { none } else { thread },
+  }
+
   open = read_descriptors(thread)
 
   // This is asked last, or the streams of a process that ended meanwhile would look closed.

@@ -77,7 +77,11 @@ pub data Process {
   words: List<Text>,  // its arguments, or if it has none, the kernel's name for it
   state: State = :visible,
   descriptors: Map<Int, Descriptor> = Map(),  // by number, in order
+  thread: Int? = none,  // the one that stands in for it, if its first thread has ended
 }
+
+// The ID to give the kernel when asking about this process's descriptors.
+pub fn Process.live_id(self) -> Int { @thread else @pid }
 
 // Whether this is the same process, perhaps with fewer of its descriptors.
 pub spec fn Process.is_part_of(self, whole: Process) -> Bool {
