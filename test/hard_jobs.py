@@ -79,6 +79,20 @@ thread.join()"""
             assert re.search(r"\) (writes to \S+/written|appends to \S+/appended|has something) ", line), line
 
 
+def test_busy_script_is_never_shown_with_openings_that_it_never_had():
+    """For each echo, bash points its own streams elsewhere and then puts them back."""
+    os.mkfifo("wake")
+    for streams, echo, falsehood in [
+        (">log 2>&1", "echo >/dev/null", r"/log 2>\S+/log|more than once"),
+        (">log 2>log", "echo >/dev/null 2>&1", r"/log 2>&1"),
+    ]:
+        with job(f"exec {streams}; read <wake; while :; do {echo}; done", "bash") as pids:
+            open("wake", "w").close()
+            for _ in range(100):
+                picture = redraw(pids[0])
+                assert not re.search(falsehood, picture), picture
+
+
 def test_several_looks_at_once_while_processes_come_and_go():
     script = "until [ -e go ]; do read -t 0.1 <>wake; done; while :; do true | /bin/cat; done"
     os.mkfifo("wake")
