@@ -1,23 +1,78 @@
-import ./kernel { Answer }
+import ./kernel { Answer, Sighting }
 import ./samples { open, process, snapshot }
 import ./wiring { Access }
 
-// Processes in the same ten share what they have open, and the kernel won't say about 99.
-type FakeKernel {}
+// Descriptors with the same number here come from one call of open.
+data Held { descriptor: Descriptor, opening: Int }
+
+// Time is counted in calls to the kernel.
+type Tick = Int where 0 <= it <= 60
+type Pid = Int where 10 <= it < 40
+type Event = elsewhere(from: Tick, until: Tick) | exits(Tick)
+
+// It won't compare the descriptors of process 99.
+type FakeKernel { held: Map<(Int, Int), Held>, events: List<(Int, Event)>, now: Int = 0 }
+
+fn FakeKernel.current(self, pid: Int, number: Int) -> Held? {
+  var held = copy @held[(pid, number)]
+  for (_, event) in @events.filter(each => each.0 == pid) {
+    match event {
+      :exits(at) => if at <= @now { return none }
+      :elsewhere(from, until) => if from <= @now <= until {
+        held = Held { descriptor: open(:write_only, :file, "/elsewhere", 99), opening: -1 }
+      }
+    }
+  }
+
+  held
+}
+
+table flags_for(access: Access) -> Str {
+  :read_only   => "0"
+  :write_only  => "1"
+  :append      => "2001"
+  :read_write  => "2"
+  :read_append => "2002"
+  :neither     => "3"
+  :unknown     => ""
+}
 
 FakeKernel is Kernel {
-  fn look(self, _pid: i32, _number: i32) -> Answer { :failed }
-  fn is_same_opening(self, pid: i32, _number: i32, other_pid: i32, _other: i32) -> Bool? {
-    if pid == 99 { none } else { pid / 10 == other_pid / 10 }
+  fn look(edit self, pid: i32, number: i32) -> Answer {
+    @now += 1
+    Descriptor { access, target, .. } = @current(pid, number)?.descriptor else return :closed
+    :seen(Sighting {
+      link: copy target.name.bytes,
+      is_deleted: false,
+      mode: 0o100644,
+      device: target.identity.device,
+      inode: target.identity.inode,
+      major: 0,
+      minor: 0,
+      info: concat(["flags:\t{flags_for(access)}\n"]),
+      handle_info: [],
+    })
+  }
+
+  fn is_same_opening(edit self, pid: i32, number: i32, other_pid: i32, other: i32) -> Bool? {
+    @now += 1
+    if pid == 99 { return none }
+    (try @current(pid, number)).opening == (try @current(other_pid, other)).opening
   }
 }
 
-with Kernel = FakeKernel {}
-
-fn writing(streams: [(Int, Descriptor)]) -> List<Process> {
-  var all = snapshot(streams.map(((pid, stream)) => process(pid, "a", [(2, stream)])))
-  find(edit all)
+// The processes that hold these descriptors, with the positions that are found for them.
+fn positioned(held: Map<(Int, Int), Held>, events: List<(Int, Event)> = []) -> List<Process> {
+  var all = snapshot(held.keys().map(key => process(key.0, "a", [])))
+  for (pid, number), each in held { all[pid].descriptors[number] = each.descriptor }
+  with Kernel = FakeKernel { held, events } { find(edit all) }
   all.values()
+}
+
+// The same for stderrs alone. Processes in the same ten share what they have open.
+fn writing(streams: [(Int, Descriptor)], events: List<(Int, Event)> = []) -> List<Process> {
+  held = Map.of(streams, ((pid, descriptor)) => ((pid, 2), Held { descriptor, opening: pid / 10 }))
+  positioned(held, events)
 }
 
 const overwriting = "/log was opened more than once, so its writers can overwrite each other."
@@ -46,8 +101,6 @@ test "writers that are known to overwrite each other are warned of, even beside 
   expect notes(writing([(10, log), (20, log), (99, log)])) == [overwriting]
 }
 
-type Pid = Int where 10 <= it < 40
-
 test "streams get the same position just if they write in place through one opening" (
   streams: List<(Pid, Bool, Access)>,
 ) {
@@ -66,6 +119,24 @@ test "streams get the same position just if they write in place through one open
           and second.position is :numbered(n) {
         expect (m == n) == (a.pid / 10 == b.pid / 10)
       }
+    }
+  }
+}
+
+test "whatever streams do during the look, a position is true or unknown, and a steady one is known" (
+  pids: [Pid; 3],
+  changes: [(Bool, Event); 2],
+) {
+  events = changes.map(((is_first, event)) => (Int(pids[if is_first { 0 } else { 1 }]), event))
+  found = writing(pids.map(pid => (Int(pid), open(:write_only, :file, "/log"))), events)
+  for a in found {
+    :numbered(m) = a.descriptors[2].position else {
+      expect events.any(each => each.0 == a.pid)
+      continue
+    }
+
+    for b in found {
+      if b.descriptors[2].position is :numbered(n) { expect (m == n) == (a.pid / 10 == b.pid / 10) }
     }
   }
 }
