@@ -32,7 +32,7 @@
 - Processes that no pipe connects, such as a script and its pipeline, are separate blocks.
 - A command line redirects every stream that isn't on a `|`, even an inherited terminal.
 - A diagram is also used for an open-ended pipe, a stream on a socket or a deleted file, one that
-  both reads and appends, one whose sharing of a file position the kernel won't reveal, and two
+  both reads and appends, one whose sharing of a file position is unknown, and two
   that share a position but were seen under different names.
 - A stdout or stderr that writes at stdin's position in a file is written `>&0` or `2>&0`.
 - A process outside the job that holds an end of its pipes is drawn with just those ends.
@@ -47,4 +47,6 @@
 - Paths are the kernel's present names for files, so they're absolute and follow a rename.
 - Processes are looked at one after another, so a job that's changing may show a mix of moments.
   A stream that's reopened during each of five looks is shown as something that couldn't be examined.
+- Whether streams share a position is believed only if ten comparisons in a row agree. It's unknown
+  for a stream that's seen elsewhere meanwhile, as a busy script's often is.
 - redraw leaves itself and the kernel's threads out.

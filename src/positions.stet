@@ -1,42 +1,100 @@
 // Tells `>log 2>&1` from `>log 2>log`. They look alike in /proc, but the second loses output.
+import ./descriptors
 import ./kernel { Kernel }
 import ./names
-import ./wiring { Descriptor, Identity, Position, Process, Snapshot }
+import ./wiring { Access, Descriptor, Identity, Position, Process, Snapshot }
 
-// The first stream that was found to have a position.
-data Holder { pid: i32, number: i32 }
+// A shell points its own streams elsewhere for a moment whenever it redirects a builtin, and the
+// kernel compares whatever they're open on just then. Nothing can hold them still without stopping
+// the job, so an answer is believed only once this many surveys in a row have given it.
+const surveys_to_agree = 10
+const max_surveys = 50
+
+// A descriptor that writes in place, as it was seen.
+data Stream { pid: Int, live_id: i32, number: i32, file: Identity, access: Access }
+
+// The streams that come from one call of open.
+type Opening = List<Stream>
 
 // Sets the position of every standard stream for which it matters.
 pub fn find(edit snapshot: Snapshot) {
-  var holders = Map<Identity, List<Holder>>()
-  for _, edit process in snapshot {
-    pid = process.live_id()
-    for number, edit descriptor in process.descriptors {
-      if not wiring.is_standard(number) or not writes_in_place(descriptor) { continue }
-      edit known = holders.get_or_insert(descriptor.target.identity, [])
-      descriptor.position =
-        position_among(edit known, Holder { pid: i32(pid), number: i32(number) })
+  var found = Map<(Int, Int), Position>()
+  for _, streams in streams_in(snapshot).group_by(stream => stream.file) {
+    for stream in streams { found[(stream.pid, stream.number)] = :unknown }
+    for at, opening in steady_openings(streams) {
+      for stream in opening { found[(stream.pid, stream.number)] = :numbered(at) }
     }
   }
+
+  for (pid, number), position in found { snapshot[pid].descriptors[number].position = position }
+}
+
+fn streams_in(snapshot: Snapshot) -> List<Stream> {
+  var streams = List<Stream>()
+  for pid, process in snapshot {
+    for number, descriptor in process.descriptors {
+      if not wiring.is_standard(number) or not writes_in_place(descriptor) { continue }
+      streams.push(Stream {
+        pid,
+        live_id: i32(process.live_id()),
+        number: i32(number),
+        file: descriptor.target.identity,
+        access: descriptor.access,
+      })
+    }
+  }
+
+  streams
 }
 
 fn writes_in_place(descriptor: Descriptor) -> Bool {
   descriptor.target.kind is :file and descriptor.access is :write_only | :read_write
 }
 
-fn position_among(edit known: List<Holder>, stream: Holder) -> Position {
+// Sorts one file's streams by opening. It leaves out those that moved, or couldn't be compared.
+fn steady_openings(take streams: List<Stream>) -> List<Opening> {
+  if streams.size == 1 { return [streams] }
+
+  var openings = List<Opening>(), agreeing = 0
+  for _ in 0..max_surveys {
+    streams.retain(stream => stream.is_as_seen())
+    expected = restricted(openings, Set.of(streams))
+    openings = survey(streams)
+    agreeing = if Set.of(openings) == expected { agreeing + 1 } else { 1 }
+    if agreeing == surveys_to_agree { return openings }
+  }
+
+  []
+}
+
+fn Stream.is_as_seen(self) -> Bool {
+  now = descriptors.examine(@live_id, @number) catch _ { return false }
+  now?.target.identity == @file and now?.access == @access
+}
+
+fn restricted(openings: [Opening], kept: Set<Stream>) -> Set<Opening> {
+  remains = openings.map(opening => opening.filter(stream => kept.has(stream)))
+  Set.of(remains.filter(opening => not opening.is_empty()))
+}
+
+fn survey(streams: [Stream]) -> List<Opening> {
+  var openings = List<Opening>()
+  for stream in streams { place(edit openings, stream) }
+  openings
+}
+
+fn place(edit openings: List<Opening>, stream: Stream) {
   var is_new = true
-  for at, holder in known {
-    match Kernel.is_same_opening(stream.pid, stream.number, holder.pid, holder.number) {
-      some(true) => return :numbered(at)
+  for edit opening in openings {
+    first = opening[0]
+    match Kernel.is_same_opening(stream.live_id, stream.number, first.live_id, first.number) {
+      some(true) => return opening.push(stream)
       some(false) => {}
       none => is_new = false
     }
   }
 
-  if not is_new { return :unknown }
-  known.push(stream)
-  :numbered(known.size - 1)
+  if is_new { openings.push([stream]) }
 }
 
 // How the standard streams of a job write to one file.
