@@ -61,10 +61,15 @@ FakeKernel is Kernel {
   }
 }
 
-// The processes that hold these descriptors, with the positions that are found for them.
-fn positioned(held: Map<(Int, Int), Held>, events: List<(Int, Event)> = []) -> List<Process> {
+fn holders_of(held: Map<(Int, Int), Held>) -> Snapshot {
   var all = snapshot(held.keys().map(key => process(key.0, "a", [])))
   for (pid, number), each in held { all[pid].descriptors[number] = each.descriptor }
+  all
+}
+
+// The processes that hold these descriptors, with the positions that are found for them.
+fn positioned(held: Map<(Int, Int), Held>, events: List<(Int, Event)> = []) -> List<Process> {
+  var all = holders_of(held)
   with Kernel = FakeKernel { held, events } { find(edit all) }
   all.values()
 }
@@ -139,4 +144,20 @@ test "whatever streams do during the look, a position is true or unknown, and a 
       if b.descriptors[2].position is :numbered(n) { expect (m == n) == (a.pid / 10 == b.pid / 10) }
     }
   }
+}
+
+// How often the kernel is asked about a log with a writer for each of these openings.
+fn calls_for(openings: [Int]) -> Int {
+  descriptor = open(:write_only, :file, "/log")
+  var held = Map<(Int, Int), Held>()
+  for at, opening in openings { held[(100 + at, 2)] = Held { descriptor, opening } }
+  var all = holders_of(held)
+  with Kernel = FakeKernel { held, events: [] } {
+    find(edit all)
+    Kernel.now
+  }
+}
+
+test "twice as many writers of a log take little more than twice as many calls" {
+  expect calls_for(List.filled_by(200, at => at)) < calls_for(List.filled_by(100, at => at)) * 5 / 2
 }
