@@ -159,5 +159,8 @@ fn calls_for(openings: [Int]) -> Int {
 }
 
 test "twice as many writers of a log take little more than twice as many calls" {
-  expect calls_for(List.filled_by(200, at => at)) < calls_for(List.filled_by(100, at => at)) * 5 / 2
+  sharers = each(1, 2, 5, 200)
+  step = each(1, -1, 77)
+  openings = List.filled_by(200, at => (at / sharers * step).floor_mod(211))
+  expect calls_for(openings) < calls_for(openings[..100]) * 5 / 2
 }
