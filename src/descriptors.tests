@@ -1,4 +1,4 @@
-import ./kernel { Answer }
+import ./kernel { Answer, Order }
 
 fn sighting(link: Str, mode: u32, flags: Str = "01", major: u32 = 0, minor: u32 = 0) -> Sighting {
   Sighting {
@@ -22,7 +22,9 @@ FakeKernel is Kernel {
     if @answers.size > 1 { @answers.remove(0) } else { @answers[0] }
   }
 
-  fn is_same_opening(self, _pid: i32, _number: i32, _other_pid: i32, _other: i32) -> Bool? { none }
+  fn compare_openings(self, _pid: i32, _number: i32, _other_pid: i32, _other: i32) -> Order {
+    :unknown
+  }
 }
 
 fn access_for(flags: Str) -> Access { interpret(sighting("/a", 0o100644, flags), 1).access }

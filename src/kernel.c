@@ -87,9 +87,14 @@ static Answer kernel_look(int32_t pid, int32_t number) {
   return answer;
 }
 
-static BoolOrNone kernel_is_same_opening(int32_t pid, int32_t number, int32_t other_pid,
-                                         int32_t other_number) {
+static Order kernel_compare_openings(int32_t pid, int32_t number, int32_t other_pid,
+                                     int32_t other_number) {
   long order = syscall(SYS_kcmp, (long)pid, (long)other_pid, (long)KCMP_FILE, (long)number,
                        (long)other_number);
-  return (BoolOrNone){.is_some = order >= 0, .value = order == 0};
+  switch (order) {
+    case 0: return Order_same;
+    case 1: return Order_before;
+    case 2: return Order_after;
+    default: return Order_unknown;
+  }
 }

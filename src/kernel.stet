@@ -18,10 +18,13 @@ pub data Sighting {
 
 pub type Answer = seen(Sighting) | closed | denied | failed
 
+pub type Order = same | before | after | unknown
+
 pub port Kernel {
   // Examines a descriptor of another process, without opening its file for reading or writing.
   look(pid: i32, number: i32) readonly -> Answer
 
-  // Whether two descriptors come from one call of open. It's none if the kernel won't say.
-  is_same_opening(pid: i32, number: i32, other_pid: i32, other_number: i32) readonly -> Bool?
+  // Two descriptors are the same if they come from one call of open. The order of others means
+  // nothing, but they can be sorted by it.
+  compare_openings(pid: i32, number: i32, other_pid: i32, other_number: i32) readonly -> Order
 }

@@ -80,21 +80,24 @@ fn restricted(openings: [Opening], kept: Set<Stream>) -> Set<Opening> {
 fn survey(streams: [Stream]) -> List<Opening> {
   var openings = List<Opening>()
   for stream in streams { place(edit openings, stream) }
-  openings
+  openings.sorted_by(opening => (opening[0].pid, opening[0].number))
 }
 
+// A binary search, which keeps the openings in the kernel's order.
 fn place(edit openings: List<Opening>, stream: Stream) {
-  var is_new = true
-  for edit opening in openings {
-    first = opening[0]
-    match Kernel.is_same_opening(stream.live_id, stream.number, first.live_id, first.number) {
-      some(true) => return opening.push(stream)
-      some(false) => {}
-      none => is_new = false
+  var low = 0, high = openings.size
+  while low < high {
+    middle = (low + high) / 2
+    other = openings[middle][0]
+    match Kernel.compare_openings(stream.live_id, stream.number, other.live_id, other.number) {
+      :same => return openings[middle].push(stream)
+      :before => high = middle
+      :after => low = middle + 1
+      :unknown => return
     }
   }
 
-  if is_new { openings.push([stream]) }
+  openings.insert(low, [stream])
 }
 
 // How the standard streams of a job write to one file.

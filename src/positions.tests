@@ -1,4 +1,4 @@
-import ./kernel { Answer, Sighting }
+import ./kernel { Answer, Order, Sighting }
 import ./samples { open, process, snapshot }
 import ./wiring { Access }
 
@@ -54,10 +54,12 @@ FakeKernel is Kernel {
     })
   }
 
-  fn is_same_opening(edit self, pid: i32, number: i32, other_pid: i32, other: i32) -> Bool? {
+  fn compare_openings(edit self, pid: i32, number: i32, other_pid: i32, other: i32) -> Order {
     @now += 1
-    if pid == 99 { return none }
-    (try @current(pid, number)).opening == (try @current(other_pid, other)).opening
+    if pid == 99 { return :unknown }
+    a = @current(pid, number)?.opening else return :unknown
+    b = @current(other_pid, other)?.opening else return :unknown
+    if a == b { :same } else if a < b { :before } else { :after }
   }
 }
 

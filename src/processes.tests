@@ -1,6 +1,6 @@
 import system { FakeDisk }
 import unix
-import ./kernel { Answer, Kernel }
+import ./kernel { Answer, Kernel, Order }
 
 fn stat(name: Str, flags: Int = 0, threads: Int = 1) -> List<u8> {
   concat(["7 ({name}) S 3 7 7 0 -1 {flags} 178 103 0 0 0 0 0 0 20 0 {threads} 0 60316\n"])
@@ -20,7 +20,9 @@ type FakeKernel { answer: Answer = :failed }
 
 FakeKernel is Kernel {
   fn look(self, _pid: i32, _number: i32) -> Answer { @answer }
-  fn is_same_opening(self, _pid: i32, _number: i32, _other_pid: i32, _other: i32) -> Bool? { none }
+  fn compare_openings(self, _pid: i32, _number: i32, _other_pid: i32, _other: i32) -> Order {
+    :unknown
+  }
 }
 
 with Kernel = FakeKernel {}, Fs, Disk, FileInfo, FileControl = machine()
