@@ -54,6 +54,12 @@ def test_a_log_that_was_opened_twice():
             """)
 
 
+def test_a_log_that_a_stage_opens_again_for_itself():
+    with job("exec 2>log; sleep 60 | tee log", "bash sleep tee") as pids:
+        picture = redraw(pids[1])
+        assert "can overwrite" in picture and "don't overwrite" not in picture, picture
+
+
 def test_a_file_that_was_opened_once_for_input_and_output():
     with job("exec sleep 60 <>data >&0 2<>data", "sleep") as pids:
         expect(redraw(pids[0]), pids, """
