@@ -148,6 +148,42 @@ test "whatever streams do during the look, a position is true or unknown, and a 
   }
 }
 
+// The ways in which generated jobs have their log open.
+table Call        | access: Access {
+  first           | :write_only
+  second          | :write_only
+  both_ways       | :read_write
+  appending       | :append
+  appending_again | :read_append
+  reading         | :read_only
+}
+
+type Worker = Int where 10 <= it <= 12
+type Number = Int where 0 <= it <= 4
+
+fn notes_on(holders: Map<(Int, Int), Call>) -> List<Text> {
+  var held = Map<(Int, Int), Held>()
+  for key, call in holders {
+    held[key] = Held { descriptor: open(call.access, :file, "/log"), opening: Int(call) }
+  }
+
+  notes(positioned(held))
+}
+
+test "I'm warned just if a standard stream's file can be overwritten, through any descriptor" (
+  drawn: List<(Worker, Number, Call)>,
+) {
+  holders = Map.of(drawn, ((pid, number, call)) => ((Int(pid), Int(number)), call))
+  writers = holders.filter((_, call) => call.access.writes)
+  calls = Set.of(writers.values())
+  can_overwrite = calls.size > 1 and calls.any(call => call is :first | :second | :both_ways)
+  said = notes_on(holders)
+  expect said.has(overwriting) == (can_overwrite and writers.any((key, _) => key.1 <= 2))
+  if can_overwrite {
+    expect not said.any(note => note.contains("don't overwrite"))
+  }
+}
+
 // How often the kernel is asked about a log with a writer for each of these openings.
 fn calls_for(openings: [Int]) -> Int {
   descriptor = open(:write_only, :file, "/log")
