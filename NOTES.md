@@ -38,7 +38,8 @@
 - A process outside the job that holds an end of its pipes is drawn with just those ends.
 - Files and sockets on descriptors above 2 are comments below a command line, or rows in a diagram.
   Folders, event queues and a process's pipes to itself are left out there.
-- A note says if standard streams that write one file can overwrite each other, or share an opening.
+- If a standard stream writes to a file, a note says whether the job's writers of that file, on any
+  descriptor, can overwrite each other or share an opening.
 - Following a stream goes through pipes and named pipes, even beyond the job. It stops at files,
   terminals and sockets, whoever reads those. Each destination has one shortest route.
 - Outputs that couldn't be examined, and kernel objects, can't be told apart, so following lists each.

@@ -10,45 +10,47 @@ import ./wiring { Access, Descriptor, Identity, Position, Process, Snapshot }
 const surveys_to_agree = 10
 const max_surveys = 50
 
-// A descriptor that writes in place, as it was seen.
-data Stream { pid: Int, live_id: i32, number: i32, file: Identity, access: Access }
+// A descriptor that writes to a file.
+data Stream { pid: Int, live_id: i32, number: i32, seen: Descriptor }
 
 // The streams that come from one call of open.
 type Opening = List<Stream>
 
-// Sets the position of every standard stream for which it matters.
+// Sets the position of every descriptor for which it matters.
 pub fn find(edit snapshot: Snapshot) {
-  var found = Map<(Int, Int), Position>()
-  for _, streams in streams_in(snapshot).group_by(stream => stream.file) {
-    for stream in streams { found[(stream.pid, stream.number)] = :unknown }
+  for writers in writers_by_file(snapshot.values()) {
+    streams = writers.filter(stream => writes_in_place(stream.seen))
+    set_position(edit snapshot, streams, :unknown)
     for at, opening in steady_openings(streams) {
-      for stream in opening { found[(stream.pid, stream.number)] = :numbered(at) }
+      set_position(edit snapshot, opening, :numbered(at))
     }
   }
-
-  for (pid, number), position in found { snapshot[pid].descriptors[number].position = position }
 }
 
-fn streams_in(snapshot: Snapshot) -> List<Stream> {
+fn set_position(edit snapshot: Snapshot, streams: [Stream], position: Position) {
+  for stream in streams {
+    snapshot[stream.pid].descriptors[stream.number].position = position
+  }
+}
+
+// All the writers of each file that a standard stream writes to, whatever their numbers.
+fn writers_by_file(processes: [Process]) -> List<List<Stream>> {
   var streams = List<Stream>()
-  for pid, process in snapshot {
-    for number, descriptor in process.descriptors {
-      if not wiring.is_standard(number) or not writes_in_place(descriptor) { continue }
-      streams.push(Stream {
-        pid,
-        live_id: i32(process.live_id()),
-        number: i32(number),
-        file: descriptor.target.identity,
-        access: descriptor.access,
-      })
+  for process in processes {
+    live_id = i32(process.live_id())
+    for number, seen in process.descriptors {
+      if seen.target.kind is :file and seen.access.writes {
+        streams.push(Stream { pid: process.pid, live_id, number: i32(number), seen })
+      }
     }
   }
 
-  streams
+  by_file = streams.group_by(stream => stream.seen.target.identity).values()
+  by_file.filter(writers => writers.any(stream => wiring.is_standard(stream.number)))
 }
 
 fn writes_in_place(descriptor: Descriptor) -> Bool {
-  descriptor.target.kind is :file and descriptor.access is :write_only | :read_write
+  descriptor.access is :write_only | :read_write
 }
 
 // Sorts one file's streams by opening. It leaves out those that moved, or couldn't be compared.
@@ -69,7 +71,7 @@ fn steady_openings(take streams: List<Stream>) -> List<Opening> {
 
 fn Stream.is_as_seen(self) -> Bool {
   now = descriptors.examine(@live_id, @number) catch _ { return false }
-  now?.target.identity == @file and now?.access == @access
+  now?.target.identity == @seen.target.identity and now?.access == @seen.access
 }
 
 fn restricted(openings: [Opening], kept: Set<Stream>) -> Set<Opening> {
@@ -100,33 +102,19 @@ fn place(edit openings: List<Opening>, stream: Stream) {
   openings.insert(low, [stream])
 }
 
-// How the standard streams of a job write to one file.
-data Writers { name: Text, pids: Set<Int> = Set(), positions: Set<Position> = Set() }
-
 // What the redirections of single processes can't say about the files that they have in common.
 pub fn notes(processes: [Process]) -> List<Text> {
-  var files = Map<Identity, Writers>()
-  for process in processes {
-    for number, descriptor in process.descriptors {
-      target = descriptor.target
-      is_output = wiring.is_standard(number) and descriptor.access.writes
-      if not is_output or target.kind is not :file { continue }
-      edit writers = files.get_or_insert(target.identity, Writers { name: target.name })
-      writers.pids.add(process.pid)
-      writers.positions.add(descriptor.position)
-    }
-  }
-
-  files.filter_map((_, writers) => note(writers))
+  writers_by_file(processes).filter_map(writers => note(writers))
 }
 
-fn note(writers: Writers) -> Text? {
-  name = names.quote(writers.name)
-  if writers.positions.count(position => position is not :unknown) > 1 {
+fn note(writers: [Stream]) -> Text? {
+  name = names.quote(writers[0].seen.target.name)
+  positions = Set.of(writers.map(stream => stream.seen.position))
+  if positions.count(position => position is not :unknown) > 1 {
     return "{name} was opened more than once, so its writers can overwrite each other."
   }
 
-  if writers.positions.has(:unknown) { return none }
-  if writers.pids.size == 1 or writers.positions.has(:irrelevant) { return none }
+  if positions.has(:unknown) or positions.has(:irrelevant) { return none }
+  if writers.all(stream => stream.pid == writers[0].pid) { return none }
   "{name} was opened once for all these streams, so they don't overwrite each other."
 }

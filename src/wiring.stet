@@ -31,8 +31,9 @@ pub data Identity { device: u64, inode: u64 }
 // What a descriptor is open on. The name is the kernel's, as `system.decode_file_name` gives it.
 pub data Target { kind: Kind, identity: Identity, name: Text, is_deleted: Bool = false }
 
-// Where in a file the next write goes. Standard streams on one file share a position if they have
-// the same number here, as after `2>&1`. It doesn't matter if they append, or can't seek.
+// Where in a file the next write goes. Descriptors on one file share a position if they have the
+// same number here, as after `2>&1`. It doesn't matter if they append or can't seek, or if no
+// standard stream writes to the file.
 pub type Position = irrelevant | numbered(Int) | unknown
 
 pub data Descriptor { access: Access, target: Target, position: Position = :irrelevant }
