@@ -60,6 +60,19 @@ def test_a_log_that_a_stage_opens_again_for_itself():
         assert "can overwrite" in picture and "don't overwrite" not in picture, picture
 
 
+def test_a_log_that_only_some_stages_share():
+    with job("exec 2>log; sleep 60 | cat | sort 2>log", "bash sleep cat sort") as pids:
+        expect(redraw(pids[1]), pids, """
+            sleep 60 </dev/null 2>DIR/log |  # pid 2
+              cat 2>DIR/log |  # pid 3
+              sort >/dev/null 2>DIR/log  # pid 4
+            # /dev/null discards what's written to it
+
+            # DIR/log was opened more than once, so its writers can overwrite each other.
+            # One opening of DIR/log is shared by stderr of pid 2, stderr of pid 3.
+            """)
+
+
 def test_a_file_that_was_opened_once_for_input_and_output():
     with job("exec sleep 60 <>data >&0 2<>data", "sleep") as pids:
         expect(redraw(pids[0]), pids, """
