@@ -184,6 +184,37 @@ test "I'm warned just if a standard stream's file can be overwritten, through an
   }
 }
 
+// What a reader of the notes concludes about whether two writers share an opening.
+fn concluded(said: [Text], a: (Int, Int), b: (Int, Int)) -> Bool? {
+  both = [a, b].map(((pid, number)) => "{wiring.stream_name(number)} of pid {pid}")
+  if said.any(note => note.contains("unknown") and both.any(name => note.contains(name))) {
+    return none
+  }
+
+  if said.any(note => both.all(name => note.contains(name))) { return true }
+  not said.has(overwriting)
+}
+
+test "the notes say which writers share an opening, or that it's unknown" (
+  drawn: List<(Worker?, Number, Call)>,
+) {
+  entries =
+    drawn.map(((pid, number, call)) => ((pid.map(id => Int(id)) else 99, Int(number)), call))
+  holders = Map.of_pairs(entries.sorted_by(entry => entry.0))
+  said = notes_on(holders)
+  in_place = holders.filter((_, call) => call is :first | :second | :both_ways)
+  for a, first in in_place {
+    for b, second in in_place {
+      if a == b { continue }
+      if a.0 == 99 or b.0 == 99 {
+        expect concluded(said, a, b) is none
+      } else {
+        expect concluded(said, a, b) == (first == second)
+      }
+    }
+  }
+}
+
 // How often the kernel is asked about a log with a writer for each of these openings.
 fn calls_for(openings: [Int]) -> Int {
   descriptor = open(:write_only, :file, "/log")
