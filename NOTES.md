@@ -11,9 +11,9 @@
   they start, on a high descriptor. It can't be told from real wiring, so such a job is a diagram.
 - **Is sharing an opening between stages part of the wiring?** Here it doesn't spoil a simple chain.
   `{ a | b; } 2>log` is written `a 2>log | b 2>log`, and a note says that log was opened once. If
-  some of a file's writers share an opening and others don't, or may not, nothing says which do.
+  only some of a file's writers share an opening, a note names them. The alternative is a diagram.
 - **Should a diagram show that one process's streams share an opening?** It warns of `>log 2>log`,
-  but has no note for `>log 2>&1` unless another process shares that opening too.
+  and says if it can't tell, but has no note for `>log 2>&1` if the job has no other writer of log.
 
 ## Rules that must always hold
 1. I see each standard stream of each of the job's processes exactly once, with the right

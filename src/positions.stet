@@ -104,17 +104,34 @@ fn place(edit openings: List<Opening>, stream: Stream) {
 
 // What the redirections of single processes can't say about the files that they have in common.
 pub fn notes(processes: [Process]) -> List<Text> {
-  writers_by_file(processes).filter_map(writers => note(writers))
+  writers_by_file(processes).flat_map(writers => notes_on_file(writers))
 }
 
-fn note(writers: [Stream]) -> Text? {
+fn notes_on_file(writers: [Stream]) -> List<Text> {
   name = names.quote(writers[0].seen.target.name)
-  positions = Set.of(writers.map(stream => stream.seen.position))
-  if positions.count(position => position is not :unknown) > 1 {
-    return "{name} was opened more than once, so its writers can overwrite each other."
+  by_position = writers.group_by(stream => stream.seen.position)
+  if by_position.keys() is [:numbered(_)] {
+    if writers.all(stream => stream.pid == writers[0].pid) { return [] }
+    return ["{name} was opened once for all these streams, so they don't overwrite each other."]
   }
 
-  if positions.has(:unknown) or positions.has(:irrelevant) { return none }
-  if writers.all(stream => stream.pid == writers[0].pid) { return none }
-  "{name} was opened once for all these streams, so they don't overwrite each other."
+  var said = List<Text>()
+  if by_position.count((position, _) => position is not :unknown) > 1 {
+    said.push("{name} was opened more than once, so its writers can overwrite each other.")
+  }
+
+  for position, streams in by_position {
+    match position {
+      :numbered(_) if streams.size > 1 =>
+        said.push("One opening of {name} is shared by {listed(streams)}.")
+      :unknown => said.push("It's unknown what shares an opening of {name} with {listed(streams)}.")
+      :numbered(_) | :irrelevant => {}
+    }
+  }
+
+  said
+}
+
+fn listed(streams: [Stream]) -> Text {
+  streams.map(stream => "{wiring.stream_name(stream.number)} of pid {stream.pid}").join(", ")
 }

@@ -83,6 +83,7 @@ fn writing(streams: [(Int, Descriptor)], events: List<(Int, Event)> = []) -> Lis
 }
 
 const overwriting = "/log was opened more than once, so its writers can overwrite each other."
+const unsure = "It's unknown what shares an opening of /log with stderr of pid 99."
 
 test "streams from one opening share a number" {
   log = open(:write_only, :file, "/log")
@@ -99,13 +100,14 @@ test "a note says whether the writers of a file overwrite each other, if that's 
   expect notes(writing([(10, log), (11, log)]))
     == ["/log was opened once for all these streams, so they don't overwrite each other."]
   expect notes(writing([(10, appended), (20, appended)])).is_empty()
-  expect notes(writing([(10, log), (99, log)])).is_empty()
-  expect notes(writing([(10, log), (11, log), (99, log)])).is_empty()
+  expect notes(writing([(10, log), (99, log)])) == [unsure]
+  expect notes(writing([(10, log), (11, log), (99, log)]))
+    == ["One opening of /log is shared by stderr of pid 10, stderr of pid 11.", unsure]
 }
 
 test "writers that are known to overwrite each other are warned of, even beside an unknown one" {
   log = open(:write_only, :file, "/log")
-  expect notes(writing([(10, log), (20, log), (99, log)])) == [overwriting]
+  expect notes(writing([(10, log), (20, log), (99, log)])) == [overwriting, unsure]
 }
 
 test "streams get the same position just if they write in place through one opening" (
@@ -202,6 +204,11 @@ test "the notes say which writers share an opening, or that it's unknown" (
     drawn.map(((pid, number, call)) => ((pid.map(id => Int(id)) else 99, Int(number)), call))
   holders = Map.of_pairs(entries.sorted_by(entry => entry.0))
   said = notes_on(holders)
+  if not holders.any((key, call) => key.1 <= 2 and call.access.writes) {
+    expect said.is_empty()
+    return
+  }
+
   in_place = holders.filter((_, call) => call is :first | :second | :both_ways)
   for a, first in in_place {
     for b, second in in_place {

@@ -79,6 +79,7 @@ def test_a_file_that_was_opened_once_for_input_and_output():
             sleep 60 <>DIR/data >&0 2<>DIR/data  # pid 1
 
             # DIR/data was opened more than once, so its writers can overwrite each other.
+            # One opening of DIR/data is shared by stdin of pid 1, stdout of pid 1.
             """)
     with job("exec sleep 60 <>data 2>&0", "sleep") as pids:
         expect(redraw(pids[0]), pids, """
