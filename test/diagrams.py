@@ -1,6 +1,7 @@
 #!/usr/bin/env python3
 """Real jobs whose wiring needs a diagram."""
 import os
+import pty
 
 from harness import expect, job, redraw, run, run_tests, session_members
 
@@ -56,6 +57,19 @@ def test_deleted_file_and_one_that_only_looks_it():
             │ stdout writes to  'DIR/kept (deleted)' (file)
             └ stderr appends to DIR/errors (file, deleted)
             """)
+
+
+def test_outputs_that_feed_two_pseudo_terminals():
+    (first, _), (second, _) = pty.openpty(), pty.openpty()
+    name = os.readlink(f"/proc/self/fd/{first}")
+    with job("exec sleep 60", "sleep", stdout=first, stderr=second) as pids:
+        expect(redraw(pids[0]).replace(name, "PTMX"), pids, """
+            ┌ sleep 60  (pid 1)
+            │ stdin  reads      /dev/null (empty)
+            │ stdout reads and writes PTMX (pseudo-terminal master, its far end isn't traced)
+            └ stderr reads and writes PTMX (pseudo-terminal master, its far end isn't traced)
+            """)
+        assert redraw("--follow", "stdin", pids[0]).count(name) == 2
 
 
 def test_looking_does_not_count_as_opening_a_named_pipe():
