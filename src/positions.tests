@@ -1,9 +1,21 @@
 import ./kernel { Answer, Order, Sighting }
+import ./report
 import ./samples { open, process, snapshot }
 import ./wiring { Access }
 
-// Descriptors with the same number here come from one call of open.
-data Held { descriptor: Descriptor, opening: Int }
+// Kinds of file, as the kernel describes them. Two openings of one that isn't one place can lead to
+// different places.
+table Node | mode: u32 | major: u32 | minor: u32 | is_one_place: Bool {
+  file     | 0o100644  | 0          | 0          | true
+  disk     | 0o060660  | 8          | 0          | true
+  tunnel   | 0o020666  | 10         | 200        | false
+  tty      | 0o020666  | 5          | 0          | false
+  tty0     | 0o020620  | 4          | 0          | false
+  ptmx     | 0o020666  | 5          | 2          | false
+}
+
+// Descriptors with the same opening here come from one call of open.
+data Held { descriptor: Descriptor, opening: Int, node: Node = :file }
 
 // Time is counted in calls to the kernel.
 type Tick = Int where 0 <= it <= 60
@@ -40,15 +52,16 @@ table flags_for(access: Access) -> Str {
 FakeKernel is Kernel {
   fn look(edit self, pid: i32, number: i32) -> Answer {
     @now += 1
-    Descriptor { access, target, .. } = @current(pid, number)?.descriptor else return :closed
+    held = @current(pid, number) else return :closed
+    Descriptor { access, target, .. } = held.descriptor
     :seen(Sighting {
       link: copy target.name.bytes,
       is_deleted: false,
-      mode: 0o100644,
+      mode: held.node.mode,
       device: target.identity.device,
       inode: target.identity.inode,
-      major: 0,
-      minor: 0,
+      major: held.node.major,
+      minor: held.node.minor,
       info: concat(["flags:\t{flags_for(access)}\n"]),
       handle_info: [],
     })
@@ -219,6 +232,29 @@ test "the notes say which writers share an opening, or that it's unknown" (
         expect concluded(said, a, b) == (first == second)
       }
     }
+  }
+}
+
+test "two openings of any kind of file are never shown as one, if that matters" {
+  node = each(Node.all)
+  opened = open(each(:write_only, :read_write, :append), :file, "/it")
+  first = Held { descriptor: opened, opening: 0, node }
+  seen = with Kernel = FakeKernel { held: Map.of_pairs([((10, 1), first)]), events: [] } {
+    descriptors.examine(10, 1) else panic("it's open")
+  }
+
+  is_shared = each(true, false)
+  all = snapshot(positioned(Map.of_pairs([
+    ((10, 0), Held { descriptor: open(:read_only, :file, "/in", 2), opening: 2 }),
+    ((10, 1), Held { descriptor: seen, opening: 0, node }),
+    ((10, 2), Held { descriptor: seen, opening: if is_shared { 0 } else { 1 }, node }),
+  ])))
+
+  // No shell can open a pseudo-terminal's master again.
+  are_alike = is_shared or (node is :file and opened.access is :append)
+  expect report.wiring_of(all, [10]).text.contains("2>&1") == (are_alike and node is not :ptmx)
+  if not is_shared and not node.is_one_place {
+    expect report.destinations_of(all, [10], 0).text.count("/it") == 2
   }
 }
 
