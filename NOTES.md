@@ -31,9 +31,9 @@
 ## Other rules that a user would notice
 - Processes that no pipe connects, such as a script and its pipeline, are separate blocks.
 - A command line redirects every stream that isn't on a `|`, even an inherited terminal.
-- A diagram is also used for an open-ended pipe, a stream on a socket or a deleted file, one that
-  both reads and appends, one whose sharing of a file position is unknown, and two
-  that share a position but were seen under different names.
+- A diagram is also used for an open-ended pipe, a stream on a socket, a pseudo-terminal's master or
+  a deleted file, one that both reads and appends, one whose sharing of an opening is unknown, and
+  two that share a position but were seen under different names.
 - A stdout or stderr that writes at stdin's position in a file is written `>&0` or `2>&0`.
 - A process outside the job that holds an end of its pipes is drawn with just those ends.
 - Files and sockets on descriptors above 2 are comments below a command line, or rows in a diagram.
@@ -43,6 +43,7 @@
 - Following a stream goes through pipes and named pipes, even beyond the job. It stops at files,
   terminals and sockets, whoever reads those. Each destination has one shortest route.
 - Outputs that couldn't be examined, and kernel objects, can't be told apart, so following lists each.
+  So it does for /dev/tty, /dev/ptmx and unfamiliar character devices, where one name can be many places.
 - Following a stream that can read also leads to its own process's outputs. For a stdout or stderr
   that can write too, that's so only on a pipe or a named pipe, which can carry bytes back.
 - Paths are the kernel's present names for files, so they're absolute and follow a rename.

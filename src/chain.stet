@@ -68,7 +68,7 @@ spec fn is_writable(process: Process) -> Bool {
         if descriptor.target.kind is :pipe {
           descriptor.access == (if number == 0 { Access.read_only } else { Access.write_only })
         } else {
-          descriptor.target.kind is not :socket | :kernel_object
+          descriptor.target.kind is not :socket | :pty_master | :kernel_object
             and not descriptor.target.is_deleted
             and descriptor.access is :read_only | :write_only | :append | :read_write
             and descriptor.position is not :unknown
@@ -148,7 +148,7 @@ fn fits(number: Int, descriptor: Descriptor, input: Identity?, output: Identity?
     :pipe if number == 0 => descriptor.access is :read_only and input == identity
     :pipe => 1 <= number <= 2 and descriptor.access is :write_only and output == identity
     :named_pipe | :unknown => false
-    :socket | :kernel_object => not wiring.is_standard(number)
+    :socket | :pty_master | :kernel_object => not wiring.is_standard(number)
     :file | :folder | :terminal | :null | :device =>
       not wiring.is_standard(number) or can_be_opened(descriptor)
   }

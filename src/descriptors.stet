@@ -48,6 +48,7 @@ fn interpret(sighting: Sighting, number: Int) -> Descriptor {
     identity: Identity { device: sighting.device, inode: sighting.inode },
     name: if sighting.is_deleted { link.trim_suffix(" (deleted)") } else { link },
     is_deleted: sighting.is_deleted,
+    is_gateway: is_gateway(sighting),
   }
 
   Descriptor { access: as_used(access_of(flags), target.kind, number), target }
@@ -86,11 +87,22 @@ fn kind_of(sighting: Sighting) -> Kind {
   }
 }
 
+// A driver that we don't know may make a new channel for each opening, as /dev/net/tun does.
+fn is_gateway(sighting: Sighting) -> Bool {
+  match kind_of(sighting) {
+    :pty_master => true
+    :terminal => sighting.major is 4 | 5 and sighting.minor == 0  // /dev/tty0 and /dev/tty
+    :device => (sighting.mode & 0o170000) == 0o020000
+    else => false
+  }
+}
+
 // The numbers are from the kernel's Documentation/admin-guide/devices.txt. They hold wherever the
 // device's file is, and whatever it's called.
 table character_device(major: u32, minor: u32) -> Kind {
   1                        | 3     => :null
   5                        | 0..=1 => :terminal  // /dev/tty and /dev/console
+  5                        | 2     => :pty_master
   4 or 136..=143           | _     => :terminal  // consoles, serial ports and pseudo-terminals
   166 or 188 or 204 or 229 | _     => :terminal  // other serial ports, and hypervisors' consoles
   _                        | _     => :device

@@ -49,7 +49,7 @@ test "a target's kind comes from its type and device numbers, and not from its n
   expect kind_of(sighting("/dev/null", 0o100644)) == :file
   expect kind_of(sighting("/jail/void", 0o020666, major: 1, minor: 3)) == :null
   expect kind_of(sighting("/dev/pts/4", 0o020620, major: 136, minor: 4)) == :terminal
-  expect kind_of(sighting("/dev/ptmx", 0o020666, major: 5, minor: 2)) == :device
+  expect kind_of(sighting("/dev/ptmx", 0o020666, major: 5, minor: 2)) == :pty_master
   expect kind_of(sighting("/dev/tty", 0o020666, major: each(4, 5, 188), minor: 0)) == :terminal
   expect kind_of(sighting("/dev/ram3", 0o060660, major: 1, minor: 3)) == :device
   expect kind_of(sighting("/tmp", 0o040777)) == :folder

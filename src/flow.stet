@@ -96,7 +96,7 @@ spec fn is_way_out(snapshot: Snapshot, number: Int, output: Descriptor) -> Bool 
 spec fn Exit.stands_for(self, pid: Int, number: Int, output: Descriptor) -> Bool {
   @descriptor.target.identity == output.target.identity
     and @descriptor.access == output.access
-    and if output.target.kind is :unknown | :kernel_object {
+    and if output.target.kind is :unknown | :kernel_object or output.target.is_gateway {
       @route.last() == pid and @number == number
     }
 }
@@ -171,8 +171,12 @@ pub fn is_input(number: Int, stream: Descriptor) -> Bool {
 }
 
 // What couldn't be examined has no identity, and most of the kernel's objects have the same one.
+// A gateway has one identity for all the places that it leads to.
 fn destination_of(pid: Int, number: Int, output: Descriptor) -> Destination {
-  if output.target.kind is :unknown | :kernel_object { return :descriptor(pid, number) }
+  if output.target.kind is :unknown | :kernel_object or output.target.is_gateway {
+    return :descriptor(pid, number)
+  }
+
   :target(output.target.identity, output.access)
 }
 

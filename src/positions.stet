@@ -10,7 +10,7 @@ import ./wiring { Access, Descriptor, Identity, Position, Process, Snapshot }
 const surveys_to_agree = 10
 const max_surveys = 50
 
-// A descriptor that writes to a file.
+// A descriptor that writes to a file or a device.
 data Stream { pid: Int, live_id: i32, number: i32, seen: Descriptor }
 
 // The streams that come from one call of open.
@@ -39,7 +39,7 @@ fn writers_by_file(processes: [Process]) -> List<List<Stream>> {
   for process in processes {
     live_id = i32(process.live_id())
     for number, seen in process.descriptors {
-      if seen.target.kind is :file and seen.access.writes {
+      if seen.access.writes and (seen.target.kind is :file | :device or seen.target.is_gateway) {
         streams.push(Stream { pid: process.pid, live_id, number: i32(number), seen })
       }
     }
@@ -49,8 +49,9 @@ fn writers_by_file(processes: [Process]) -> List<List<Stream>> {
   by_file.filter(writers => writers.any(stream => wiring.is_standard(stream.number)))
 }
 
+// Append mode means nothing to a device.
 fn writes_in_place(descriptor: Descriptor) -> Bool {
-  descriptor.access is :write_only | :read_write
+  descriptor.target.kind is not :file or descriptor.access is :write_only | :read_write
 }
 
 // Sorts one file's streams by opening. It leaves out those that moved, or couldn't be compared.
@@ -108,7 +109,10 @@ pub fn notes(processes: [Process]) -> List<Text> {
 }
 
 fn notes_on_file(writers: [Stream]) -> List<Text> {
-  name = names.quote(writers[0].seen.target.name)
+  target = writers[0].seen.target
+  if target.is_gateway { return [] }
+
+  name = names.quote(target.name)
   by_position = writers.group_by(stream => stream.seen.position)
   if by_position.keys() is [:numbered(_)] {
     if writers.all(stream => stream.pid == writers[0].pid) { return [] }

@@ -127,6 +127,7 @@ table Thing | kind: Kind     | path: Str | is_deleted: Bool {
   null      | :null          | "/null"   | false
   terminal  | :terminal      | "/tty"    | false
   disk      | :device        | "/disk"   | false
+  master    | :pty_master    | "/ptmx"   | false
   folder    | :folder        | "/home"   | false
   socket    | :socket        | ""        | false
   events    | :kernel_object | "/events" | false
@@ -268,6 +269,7 @@ const nouns: List<(Text, Kind)> = [
   ("(file", :file),
   ("(folder", :folder),
   ("(terminal", :terminal),
+  ("(pseudo-terminal master", :pty_master),
   ("(discarded", :null),
   ("(empty", :null),
   ("(device", :device),

@@ -15,6 +15,7 @@ pub table Kind  | noun: Str {
   file          | "file"
   folder        | "folder"
   terminal      | "terminal"
+  pty_master    | "pseudo-terminal master"
   null          | "discarded"
   device        | "device"
   pipe          | "pipe"
@@ -29,11 +30,18 @@ pub table Kind  | noun: Str {
 pub data Identity { device: u64, inode: u64 }
 
 // What a descriptor is open on. The name is the kernel's, as `system.decode_file_name` gives it.
-pub data Target { kind: Kind, identity: Identity, name: Text, is_deleted: Bool = false }
+pub data Target {
+  kind: Kind,
+  identity: Identity,
+  name: Text,
+  is_deleted: Bool = false,
+  // Whether each opening may lead to a different place, as those of /dev/tty do.
+  is_gateway: Bool = false,
+}
 
 // Where in a file the next write goes. Descriptors on one file share a position if they have the
-// same number here, as after `2>&1`. It doesn't matter if they append or can't seek, or if no
-// standard stream writes to the file.
+// same number here, as after `2>&1`. A gateway's openings are numbered in the same way. Otherwise
+// it doesn't matter if they append or can't seek, or if no standard stream writes to the file.
 pub type Position = irrelevant | numbered(Int) | unknown
 
 pub data Descriptor { access: Access, target: Target, position: Position = :irrelevant }
