@@ -110,6 +110,13 @@ def test_errors_on_a_named_pipe_that_is_open_both_ways():
             """)
 
 
+def test_errors_discarded_by_dev_zero():
+    with job("exec sleep 60 2>/dev/zero", "sleep") as pids:
+        expect(redraw("--follow", "stderr", pids[0]), pids, """
+            stderr of sleep 60 (pid 1) writes to /dev/zero (discarded)
+            """)
+
+
 def test_no_such_stream():
     result = run("--follow", "errors", os.getpid())
     assert result.returncode == 2 and "expected stdin, stdout, stderr" in result.stderr, result
