@@ -1,4 +1,6 @@
 import ./kernel { Answer, Order }
+import ./report
+import ./samples { process, snapshot }
 
 fn sighting(link: Str, mode: u32, flags: Str = "01", major: u32 = 0, minor: u32 = 0) -> Sighting {
   Sighting {
@@ -70,6 +72,22 @@ test "a terminal keeps its append mode, and nothing else changes its direction" 
   kind = each(Kind.all)
   if kind is not :terminal | :null or opened is not :read_write | :read_append {
     expect [0, 1, 2].all(number => as_used(opened, kind, number) == opened)
+  }
+}
+
+// By null(4), those are the character devices 1,3 and 1,5.
+test "a stream is called discarded just if it writes to a device that throws its bytes away" {
+  minor = u32(each(1..=11))
+  is_character = each(true, false)
+  flags = each("00", "01", "02", "02001", "02002")
+  device =
+    sighting("/it", if is_character { 0o020666 } else { 0o060666 }, flags, major: 1, minor: minor)
+  for number in 0..=3 {
+    stream = interpret(device, number)
+    is_discarded = is_character and minor is 3 | 5 and stream.access.writes
+    all = snapshot([process(10, "a", [(number, stream)])])
+    expect report.wiring_of(all, [10]).text.contains("discard") == is_discarded
+    expect report.destinations_of(all, [10], number).text.contains("discard") == is_discarded
   }
 }
 
