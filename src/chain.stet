@@ -149,7 +149,7 @@ fn fits(number: Int, descriptor: Descriptor, input: Identity?, output: Identity?
     :pipe => 1 <= number <= 2 and descriptor.access is :write_only and output == identity
     :named_pipe | :unknown => false
     :socket | :pty_master | :kernel_object => not wiring.is_standard(number)
-    :file | :folder | :terminal | :null | :device =>
+    :file | :folder | :terminal | :null | :zeros | :device =>
       not wiring.is_standard(number) or can_be_opened(descriptor)
   }
 }

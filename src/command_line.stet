@@ -66,9 +66,9 @@ fn notes(group: [Part]) -> List<Text> {
 }
 
 fn explanation(descriptor: Descriptor) -> Text? {
+  if descriptor.is_discarded() { return "discards what's written to it" }
   match descriptor.target.kind {
-    :file | :pipe => none
-    :null => if descriptor.access.writes { "discards what's written to it" } else { none }
+    :file | :pipe | :null => none
     else => "is a {descriptor.target.kind.noun}"
   }
 }

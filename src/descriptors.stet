@@ -101,6 +101,7 @@ fn is_gateway(sighting: Sighting) -> Bool {
 // device's file is, and whatever it's called.
 table character_device(major: u32, minor: u32) -> Kind {
   1                        | 3     => :null
+  1                        | 5     => :zeros
   5                        | 0..=1 => :terminal  // /dev/tty and /dev/console
   5                        | 2     => :pty_master
   4 or 136..=143           | _     => :terminal  // consoles, serial ports and pseudo-terminals

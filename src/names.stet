@@ -54,9 +54,7 @@ pub fn target(descriptor: Descriptor, remark: Str? = none) -> Text {
     :pipe | :socket => "{of.kind.noun} {of.identity.inode}"
     :unknown => "something that couldn't be examined"
     else => {
-      remarks.push(
-        if of.kind is :null and not descriptor.access.writes { "empty" } else { of.kind.noun }
-      )
+      remarks.push(if descriptor.is_discarded() { "discarded" } else { of.kind.noun })
       quote(of.name)
     }
   }

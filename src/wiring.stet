@@ -16,7 +16,8 @@ pub table Kind  | noun: Str {
   folder        | "folder"
   terminal      | "terminal"
   pty_master    | "pseudo-terminal master"
-  null          | "discarded"
+  null          | "empty"
+  zeros         | "device"
   device        | "device"
   pipe          | "pipe"
   named_pipe    | "named pipe"
@@ -51,6 +52,8 @@ pub fn Descriptor.unknown() -> Descriptor {
   target = Target { kind: :unknown, identity: Identity { device: 0, inode: 0 }, name: "" }
   Descriptor { access: :unknown, target }
 }
+
+pub fn Descriptor.is_discarded(self) -> Bool { @target.kind is :null | :zeros and @access.writes }
 
 pub fn Descriptor.is_pipe_end(self) -> Bool {
   @target.kind is :pipe | :named_pipe and (@access.reads or @access.writes)
