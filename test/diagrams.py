@@ -48,6 +48,17 @@ def test_open_ended_pipes():
             """)
 
 
+def test_named_pipe_that_nobody_else_has_opened():
+    os.mkfifo("q")
+    with job("exec sleep 60 1<>q 2>&1", "sleep") as pids:
+        expect(redraw(pids[0]), pids, """
+                 ┌ sleep 60  (pid 1)
+                 │ stdin  reads      /dev/null (empty)
+            ?─◄►─┤ stdout reads and writes DIR/q (named pipe, open-ended: no other end found)
+            ╰─◄►─┴ stderr reads and writes DIR/q (named pipe, open-ended: no other end found)
+            """)
+
+
 def test_deleted_file_and_one_that_only_looks_it():
     script = "exec >'kept (deleted)' 2>>errors; rm errors; exec sleep 60"
     with job(script, "sleep") as pids:
