@@ -25,6 +25,21 @@ test "a pipe is open-ended unless one end writes and another reads" {
   expect gap_for([:read_only, :write_only]) is none
 }
 
+type Number = Int where 0 <= it <= 4
+type Mode = Access where it.reads or it.writes
+
+test "copies of one end leave a pipe open-ended, unless they lead from an output back to stdin" (
+  mode: Mode,
+  first: Number,
+  copies: List<Number>,
+) {
+  end = open(mode, :named_pipe, "/queue")
+  numbers = copies + [first]
+  pipes = Pipes.of(snapshot([process(10, "a", numbers.map(number => (Int(number), end)))]))
+  is_loop = mode.reads and mode.writes and numbers.has(0) and (numbers.has(1) or numbers.has(2))
+  expect (pipes.gap(end) is none) == is_loop
+}
+
 test "housekeeping is dropped, but not a pipe that leads anywhere else" {
   events = open(:read_write, :kernel_object, "anon_inode:[eventfd]")
   kept = without_housekeeping(snapshot([
