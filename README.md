@@ -89,8 +89,9 @@ what a process holds if it couldn't be examined, or of a run that panics.
   that append or only read, and sharing between stages.
 - A diagram lists each descriptor that its block has for a running process, as it was seen, and each
   standard stream of one in the job exactly once. It lists none for a hidden or exited process.
-- A diagram is told that a pipe is open-ended just if the snapshot doesn't have one descriptor that
-  writes to it and another that reads it.
+- A diagram is told that a pipe is open-ended just if the snapshot doesn't have one end that
+  writes to it and another that reads it. A process's descriptors that are open both ways count as
+  one end, unless they lead from its stdout or stderr to its stdin.
 
 **Proved of following a stream:**
 - By whatever route pipes could carry it to a process, each of that process's ways out has an entry

@@ -18,7 +18,7 @@ pub fn Pipes.of(snapshot: Snapshot) -> Pipes {
     every end in ends { is_held(snapshot, identity, end) }
   }
 
-  // No end is listed twice, which would make it its own other end.
+  // No end is listed twice.
   claim every _, ends in result.by_identity { are_distinct(ends) }
 
   var by_identity = Map<Identity, List<End>>()
@@ -101,15 +101,23 @@ pub fn Pipes.gap(self, descriptor: Descriptor) -> Gap? {
   if descriptor.is_pipe_end() { gap_among(@ends(descriptor)) } else { none }
 }
 
-// Whether one descriptor in the snapshot writes to this pipe, and another reads it.
+// One process's descriptors that are open both ways count as a single end, unless they lead from
+// its stdout or stderr back to its stdin.
+spec fn are_opposite(writer: End, reader: End) -> Bool {
+  writer.access.writes
+    and reader.access.reads
+    and if writer.pid == reader.pid and writer.access.reads and reader.access.writes {
+      writer.number is 1 | 2 and reader.number == 0
+    }
+}
+
+// Whether one end in the snapshot writes to this pipe, and another reads it.
 spec fn has_both_ends(snapshot: Snapshot, pipe: Identity) -> Bool {
   any writer: End {
     any reader: End {
       is_held(snapshot, pipe, writer)
         and is_held(snapshot, pipe, reader)
-        and writer.access.writes
-        and reader.access.reads
-        and writer != reader
+        and are_opposite(writer, reader)
     }
   }
 }
@@ -132,12 +140,11 @@ pub spec fn is_open_ended(snapshot: Snapshot, end: Descriptor) -> Bool {
   end.is_end_of(end.target.identity) and not has_both_ends(snapshot, end.target.identity)
 }
 
-// A lone descriptor that's open both ways isn't its own other end.
 fn gap_among(ends: [End]) -> Gap? {
   // A pipe is open-ended unless one end writes to it and another reads it.
   claim if every end in ends { end.access.reads or end.access.writes } {
     (result is none) == any w in 0..ends.size {
-      any r in 0..ends.size { w != r and ends[w].access.writes and ends[r].access.reads }
+      any r in 0..ends.size { are_opposite(ends[w], ends[r]) }
     }
   }
 
@@ -151,7 +158,9 @@ fn gap_among(ends: [End]) -> Gap? {
 
   if not ends.any(end => end.access.reads) { return :no_reader }
   if not ends.any(end => end.access.writes) { return :no_writer }
-  if ends.size == 1 { :no_other_end } else { none }
+  are_copies = ends.all(end => end.pid == ends[0].pid and end.access.reads and end.access.writes)
+  is_loop = ends.any(end => end.number == 0) and ends.any(end => end.number is 1 | 2)
+  if are_copies and not is_loop { :no_other_end } else { none }
 }
 
 // Drops what programs keep for their own housekeeping, and no data leaves by: folders, event

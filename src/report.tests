@@ -198,6 +198,12 @@ fn Fact.is_pipe_end(self) -> Bool {
   @kind is some(:pipe | :named_pipe) and (@reads() or @writes())
 }
 
+// Whether these are the two ends of their pipe, as README.md defines that.
+fn Fact.feeds(self, reader: Fact) -> Bool {
+  are_copies = @pid == reader.pid and @reads() and reader.writes()
+  @writes() and reader.reads() and (not are_copies or (@number is 1 | 2 and reader.number == 0))
+}
+
 // A place and how it's opened, whoever holds it.
 fn Fact.place(self) -> Fact { Fact { ..self, pid: 0, number: 0, ends: [] } }
 
@@ -226,9 +232,7 @@ fn facts_about(processes: [Process]) -> List<Fact> {
   facts = joined(linked)
   facts.map(fact => {
     ends = ends_of(fact, facts)
-    is_joined = ends.any(
-      writer => ends.any(reader => writer != reader and writer.writes() and reader.reads())
-    )
+    is_joined = ends.any(writer => ends.any(reader => writer.feeds(reader)))
     Fact { ..fact, is_open_ended: fact.is_pipe_end() and not is_joined }
   })
 }
