@@ -29,7 +29,8 @@ fn main() -> u8 {
   }
 
   named = options.pids.map(pid => Int(pid))
-  result = if options.follow is some(name) and follow.parse_stream(name) is some(number) {
+  result = if options.follow is some(name) {
+    number = follow.parse_stream(name) else panic("a StreamName names a stream")
     report.destinations_of(seen, named, number)
   } else {
     report.wiring_of(seen, named)
