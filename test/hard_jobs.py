@@ -61,6 +61,21 @@ def test_nothing_that_is_printed_changes_when_the_first_thread_ends():
             assert [redraw(*words) for words in questions] == before, streams
 
 
+def test_process_whose_threads_keep_handing_over_is_still_running():
+    code = """import ctypes, threading, time
+def hand_over():
+    time.sleep(0.001)
+    threading.Thread(target=hand_over).start()
+hand_over()
+libc = ctypes.CDLL(None)
+libc.prctl(15, b"relay")
+libc.pthread_exit(None)"""
+    with job(python(code), "relay") as pids:
+        for _ in range(100):
+            picture = redraw(pids[0])
+            assert not re.search("has exited|is closed|&-", picture), picture
+
+
 def test_stream_that_keeps_being_reopened_never_gets_the_wrong_mode():
     code = """import ctypes, os, threading
 files = [os.open("written", os.O_WRONLY | os.O_CREAT), os.open("appended", os.O_WRONLY | os.O_CREAT | os.O_APPEND)]
