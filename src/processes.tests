@@ -70,6 +70,27 @@ test "a zombie has exited, and is known by the kernel's name for it" {
   expect snapshot(99)[7] == Process { pid: 7, parent: 3, words: ["sort"], state: :exited }
 }
 
+type Fate = running | exiting | gone
+
+test "a process is seen through any thread that's running, and isn't gone while it has threads" {
+  fates = [each(Fate.running, Fate.exiting), each(Fate.all), each(Fate.all)]
+  for at, fate in fates {
+    thread = 7 + at
+    Fs.files["/proc/7/task/{thread}"] = []
+    if fate is :gone { continue }
+    Fs.files["/proc/{thread}/stat"] =
+      stat("sort", if fate is :exiting { exiting_flag } else { 0 }, 3)
+    Fs.files["/proc/{thread}/cmdline"] = []
+    Fs.files["/proc/{thread}/fd/1"] = []
+  }
+
+  seen = snapshot(99)[7]
+  expect seen.state == :visible
+
+  // If no thread could be caught running, no standard stream is known to be closed.
+  expect seen.descriptors.size == if fates.has(:running) { 1 } else { 3 }
+}
+
 test "a name can't forge the fields after it" {
   expect parse_status(stat("a) Z 9 (\n"))
     == Status { name: "a) Z 9 (\n", parent: 3, flags: 0, thread_count: 1 }
