@@ -49,6 +49,7 @@
 - Paths are the kernel's present names for files, so they're absolute and follow a rename.
 - Processes are looked at one after another, so a job that's changing may show a mix of moments.
   A stream that's reopened during each of five looks is shown as something that couldn't be examined.
+  So are the standard streams of a process that has threads left, if none is caught running.
 - Whether streams share a position is believed only if ten comparisons in a row agree. It's unknown
   for a stream that's seen elsewhere meanwhile, as a busy script's often is.
 - redraw leaves itself and the kernel's threads out.

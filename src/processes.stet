@@ -11,6 +11,9 @@ data Status { name: Text, parent: Int, flags: Int, thread_count: Int }
 const exiting_flag = 0x4              // PF_EXITING, which a zombie keeps
 const kernel_thread_flag = 0x20_0000  // PF_KTHREAD
 
+// How many of a process's other threads may end as we look, before we call its streams unknown.
+const threads_to_try = 5
+
 // Leaves out the kernel's threads, and the process `own_pid`.
 pub fn snapshot(own_pid: Int) -> Snapshot {
   claim if succeeds { wiring.is_keyed_by_pid(result) }
@@ -38,37 +41,49 @@ fn is_gone(e: io.Error) -> Bool {
   e.reason is :missing or FileInfo.take_cause(e.reason)?.name() == "ESRCH"
 }
 
+// A process whose first thread has ended looks like a zombie, but its other threads go on.
 fn observe(pid: i32) -> Process? {
-  // Whether it has exited is asked again once its descriptors have been read.
-  claim after read_descriptors(_) returned _ { read_status called }
+  claim if succeeds and result is some(process) { process.pid == pid }
 
   status = read_status(pid)
   if (status.flags & kernel_thread_flag) != 0 { return none }
 
-  thread = live_thread(pid, status)
-  arguments = io.read("/proc/{thread}/cmdline")
-  words = if arguments.is_empty() { [status.name] } else { split_arguments(arguments) }
-  process = Process {
-    pid,
-    parent: status.parent,
-    words,
-    thread: if thread == pid { none } else { thread },
+  outline = Process { pid, parent: status.parent, words: [status.name] }
+  if filled_in(outline) is some(process) { return process }
+
+  var ended = Set.of([pid])
+  for _ in 0..threads_to_try {
+    if read_status(pid).thread_count <= 1 { return Process { ..outline, state: :exited } }
+    threads = numbers(io.list_names("/proc/{pid}/task"))
+    thread = threads.first_where(id => not ended.has(id)) else continue
+    found = filled_in(Process { ..outline, thread }) catch e {
+      if is_gone(e) { none } else { fail e }
+    }
+
+    if found is not none { return found }
+    ended.add(thread)
   }
 
-  open = read_descriptors(thread)
-
-  // This is asked last, or the streams of a process that ended meanwhile would look closed.
-  if read_status(thread).is_exiting() { return Process { ..process, state: :exited } }
-  match open {
-    some(descriptors) => Process { ..process, descriptors }
-    none => Process { ..process, state: :hidden }
-  }
+  Process { ..outline, descriptors: Map.of([0, 1, 2], number => (number, Descriptor.unknown())) }
 }
 
-// A process whose first thread has ended looks like a zombie, but its other threads go on.
-fn live_thread(pid: i32, status: Status) -> i32 {
-  if not status.is_exiting() or status.thread_count <= 1 { return pid }
-  numbers(io.list_names("/proc/{pid}/task")).first_where(thread => thread != pid) else pid
+// Adds a process's arguments and descriptors. Returns none if the thread that we ask is exiting.
+fn filled_in(take process: Process) -> Process? {
+  claim if succeeds and result is some(filled) { filled.pid == old process.pid }
+
+  // Whether it has exited is asked again once its descriptors have been read.
+  claim after read_descriptors(_) returned _ { read_status called }
+
+  thread = i32(process.live_id())
+  arguments = io.read("/proc/{thread}/cmdline")
+  if not arguments.is_empty() { process.words = split_arguments(arguments) }
+  match read_descriptors(thread) {
+    some(open) => process.descriptors = open
+    none => process.state = :hidden
+  }
+
+  // This is asked last, or the streams of a process that ended meanwhile would look closed.
+  if read_status(thread).is_exiting() { none } else { process }
 }
 
 // Returns none if we aren't allowed to see them.
