@@ -163,6 +163,15 @@ test "whatever streams do during the look, a position is true or unknown, and a 
   }
 }
 
+test "a stream that has since been reopened on the same file in another mode has no position" {
+  log = Held { descriptor: open(:write_only, :file, "/log"), opening: 0 }
+  var held = Map.of_pairs([((10, 1), log), ((10, 2), log)])
+  var all = holders_of(held)
+  held[(10, 1)] = Held { descriptor: open(:append, :file, "/log"), opening: 1 }
+  with Kernel = FakeKernel { held, events: [] } { find(edit all) }
+  expect all[10].descriptors.map((_, stream) => stream.position) == [:unknown, :numbered(0)]
+}
+
 // The ways in which generated jobs have their log open.
 table Call        | access: Access {
   first           | :write_only
