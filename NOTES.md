@@ -14,6 +14,16 @@
   only some of a file's writers share an opening, a note names them. The alternative is a diagram.
 - **Should a diagram show that one process's streams share an opening?** It warns of `>log 2>log`,
   and says if it can't tell, but has no note for `>log 2>&1` if the job has no other writer of log.
+- **Should readers that share a position be noted?** Two processes that inherit one `<data` each get
+  part of it, but are written just as if each had opened it. A note would also appear for every
+  script that passes its stdin on to its first stage.
+- **Is an inherited end of a named pipe its other end?** After `exec 2<>q`, a script and its children
+  can all read and write q, so it isn't called open-ended, though probably none of them reads it.
+  The alternative is to count an end that's open both ways on stdout or stderr only as a writer.
+- **Should one stream that couldn't be examined make the exit code 1?** Only a whole process does. A
+  file whose path is over 4,095 bytes is such a stream, and its direction isn't shown either.
+- **Whose streams and paths are meant?** A thread with descriptors of its own is passed over, and
+  nothing says if a path belongs to a container, where it may name another file than it does for you.
 
 ## Rules that must always hold
 1. I see each standard stream of each of the job's processes exactly once, with the right
@@ -43,7 +53,7 @@
 - Following a stream goes through pipes and named pipes, even beyond the job. It stops at files,
   terminals and sockets, whoever reads those. Each destination has one shortest route.
 - Outputs that couldn't be examined, and kernel objects, can't be told apart, so following lists each.
-  So it does for /dev/tty, /dev/ptmx and unfamiliar character devices, where one name can be many places.
+  So it does for /dev/tty, /dev/ptmx and unfamiliar character devices, which can be many places.
 - Following a stream that can read also leads to its own process's outputs. For a stdout or stderr
   that can write too, that's so only on a pipe or a named pipe, which can carry bytes back.
 - Paths are the kernel's present names for files, so they're absolute and follow a rename.

@@ -96,12 +96,15 @@ what a process holds if it couldn't be examined, or of a run that panics.
 **Proved of following a stream:**
 - By whatever route pipes could carry it to a process, each of that process's ways out has an entry
   in the answer. Those are its open-ended output pipes, all else that it can write to but pipes, and
-  whatever couldn't be examined. Kernel objects on descriptors above 2 don't count.
+  whatever couldn't be examined. Kernel objects on descriptors above 2 don't count. Outputs that are
+  opened alike on one place share an entry.
 - If stdout or stderr can write to something that's neither a pipe nor a named pipe, the answer is
   just that place and how it was opened.
 
 **Only tested:**
-- Reading /proc, finding which streams share a position, and leaving the job undisturbed.
+- Reading /proc, telling which devices can be many places, and leaving the job undisturbed.
+- Finding which streams share a position. For a process that keeps redirecting its own streams,
+  repeated comparisons make a wrong answer unlikely, but not impossible.
 - Choosing the job's processes, and that a simple chain does become a command line.
 - That following makes up no destination, and that each route is a real and shortest one.
 - Turning all of it into text: the words of an entry, a diagram's lines, quoting and the notes.
