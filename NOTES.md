@@ -23,7 +23,7 @@
 - **Should one stream that couldn't be examined make the exit code 1?** Only a whole process does. A
   file whose path is over 4,095 bytes is such a stream, and its direction isn't shown either.
 - **Whose streams and paths are meant?** A thread with descriptors of its own is passed over, and
-  nothing says if a path belongs to a container, where it may name another file than it does for you.
+  nothing says if a path is a container's, so that it names a different file for you.
 
 ## Rules that must always hold
 1. I see each standard stream of each of the job's processes exactly once, with the right

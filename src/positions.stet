@@ -2,7 +2,7 @@
 import ./descriptors
 import ./kernel { Kernel }
 import ./names
-import ./wiring { Access, Descriptor, Identity, Position, Process, Snapshot }
+import ./wiring { Descriptor, Position, Process, Snapshot }
 
 // A shell points its own streams elsewhere for a moment whenever it redirects a builtin, and the
 // kernel compares whatever they're open on just then. Nothing can hold them still without stopping
