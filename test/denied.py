@@ -17,7 +17,7 @@ ctypes.CDLL(None).prctl(PR_SET_DUMPABLE, 0)
 ctypes.CDLL(None).prctl(PR_SET_NAME, b"hidden")
 time.sleep(60)"""
 
-CAVEAT = r"\n# \d+ process(es)? on this machine couldn't be examined, so a pipe may have ends that weren't found.\n$"
+CAVEAT = r"\n# \d{1,3}(,\d{3})* process(es)? on this machine couldn't be examined, so a pipe may have ends that weren't found.\n$"
 
 
 def give_up_examining_everything():

@@ -82,7 +82,7 @@ def expect(output, pids, expected):
     output = re.sub(r"(?<=pid )\d+", lambda m: str(pids.index(int(m[0])) + 1), output)
     # These depend on the machine: how long DIR is, and whether it has other users' processes.
     output = re.sub(r" +# pid", "  # pid", output)
-    output = re.sub(r"# \d+ process(es)? on this machine couldn't be examined.*\n", "", output)
+    output = re.sub(r"# \d{1,3}(,\d{3})* process(es)? on this machine couldn't be examined.*\n", "", output)
     output = output.removesuffix("\n") if output.endswith("\n\n") else output
     expected = textwrap.dedent(expected).lstrip("\n")
     if output != expected:
