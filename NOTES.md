@@ -1,29 +1,12 @@
 # Notes
 
 ## Open questions about the spec
-- **What is a job?** The spec doesn't say. Here it's the processes that the user names, their
-  descendants, and whatever is at the far end of their pipes, and so on from those. A pipe never
-  brings in its holder's own ancestor, or a supervisor would bring in all that it runs.
-- **Which way does a terminal's stream go?** A terminal or /dev/null is often opened for both
-  reading and writing. There stdin is shown as reading, and stdout and stderr as writing.
-  Anything else is shown just as it was opened.
-- **Does a stray pipe spoil a simple chain?** Some editors and CI runners leak a pipe to all that
-  they start, on a high descriptor. It can't be told from real wiring, so such a job is a diagram.
-- **Is sharing an opening between stages part of the wiring?** Here it doesn't spoil a simple chain.
-  `{ a | b; } 2>log` is written `a 2>log | b 2>log`, and a note says that log was opened once. If
-  only some of a file's writers share an opening, a note names them. The alternative is a diagram.
-- **Should a diagram show that one process's streams share an opening?** It warns of `>log 2>log`,
-  and says if it can't tell, but has no note for `>log 2>&1` if the job has no other writer of log.
 - **Should readers that share a position be noted?** Two processes that inherit one `<data` each get
   part of it, but are written just as if each had opened it. A note would also appear for every
   script that passes its stdin on to its first stage.
 - **Is an inherited end of a named pipe its other end?** After `exec 2<>q`, a script and its children
   can all read and write q, so it isn't called open-ended, though probably none of them reads it.
   The alternative is to count an end that's open both ways on stdout or stderr only as a writer.
-- **Should one stream that couldn't be examined make the exit code 1?** Only a whole process does. A
-  file whose path is over 4,095 bytes is such a stream, and its direction isn't shown either.
-- **Whose streams and paths are meant?** A thread with descriptors of its own is passed over, and
-  nothing says if a path is a container's, so that it names a different file for you.
 
 ## Rules that must always hold
 1. I see each standard stream of each of the job's processes exactly once, with the right
@@ -39,6 +22,17 @@
    names that place and no other, even if it's open for reading too.
 
 ## Other rules that a user would notice
+- A job is the processes that the user names, their descendants, and whatever is at the far end of
+  their pipes, and so on from those. A pipe never brings in its holder's own ancestor, or a
+  supervisor would bring in all that it runs.
+- On a terminal or /dev/null that's open both ways, stdin is shown as reading, and stdout and stderr
+  as writing. Anything else is shown just as it was opened.
+- A stray pipe on a high descriptor, as some editors and CI runners leak, can't be told from real
+  wiring, so it makes the job a diagram.
+- An opening that stages share doesn't spoil a simple chain. `{ a | b; } 2>log` is written
+  `a 2>log | b 2>log`, and a note says that log was opened once. If only some of a file's writers
+  share an opening, a note names them.
+- A diagram has no note for one process's `>log 2>&1`, if the job has no other writer of log.
 - Processes that no pipe connects, such as a script and its pipeline, are separate blocks.
 - A command line redirects every stream that isn't on a `|`, even an inherited terminal.
 - A diagram is also used for an open-ended pipe, a stream on a socket, a pseudo-terminal's master or
@@ -57,6 +51,12 @@
 - Following a stream that can read also leads to its own process's outputs. For a stdout or stderr
   that can write too, that's so only on a pipe or a named pipe, which can carry bytes back.
 - Paths are the kernel's present names for files, so they're absolute and follow a rename.
+- If an answer names processes whose mount namespace isn't redraw's, even along a route or outside
+  the job, one closing note lists them, once each and by rising pid. It leaves out a process whose
+  namespace can't be seen.
+- A stream that couldn't be examined, such as a file whose path is over 4,095 bytes, is shown with
+  no direction, and leaves the exit code at 0.
+- A thread's own descriptors are passed over.
 - Processes are looked at one after another, so a job that's changing may show a mix of moments.
   A stream that's reopened during each of five looks is shown as something that couldn't be examined.
   So are the standard streams of a process that has threads left, if none is caught running.

@@ -70,6 +70,11 @@ If stdout or stderr writes to anything but a pipe or a named pipe, the answer is
 A last line says so if other users' processes couldn't be examined, as they may hold pipe ends too.
 If a stream goes to a file that's marked `deleted`, you can still read it at /proc/PID/fd/NUMBER.
 
+## Limits
+- One stream that couldn't be examined leaves the exit code at 0, since the answer says so. Only a
+  whole process makes it 1.
+- If a thread has descriptors of its own, apart from its process's, they're passed over.
+
 ## What's proved, and what's only tested
 The proofs start from a snapshot of the processes, and hold for any snapshot. They say nothing of
 what a process holds if it couldn't be examined, or of a run that panics.
