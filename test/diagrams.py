@@ -54,8 +54,19 @@ def test_named_pipe_that_nobody_else_has_opened():
         expect(redraw(pids[0]), pids, """
                  ┌ sleep 60  (pid 1)
                  │ stdin  reads      /dev/null (empty)
-            ?─◄►─┤ stdout reads and writes DIR/q (named pipe, open-ended: no other end found)
-            ╰─◄►─┴ stderr reads and writes DIR/q (named pipe, open-ended: no other end found)
+            ?─◄►─┤ stdout reads and writes DIR/q (named pipe, open-ended: no reader found)
+            ╰─◄►─┴ stderr reads and writes DIR/q (named pipe, open-ended: no reader found)
+            """)
+
+
+def test_loop_through_a_named_pipe():
+    os.mkfifo("q")
+    with job("exec cat <>q >&0", "cat") as pids:
+        expect(redraw(pids[0]), pids, """
+                 ┌ cat  (pid 1)
+            ╭─◄►─┤ stdin  reads and writes DIR/q (named pipe)
+            ╰─◄►─┤ stdout reads and writes DIR/q (named pipe)
+                 └ stderr writes to  /dev/null (discarded)
             """)
 
 

@@ -101,12 +101,56 @@ def test_errors_on_a_named_pipe_that_is_open_both_ways():
     with job(script, "bash cat sleep sort") as pids:
         expect(redraw("--follow", "stderr", pids[3]), pids, """
             stderr of sort (pid 4) reads and writes DIR/q (named pipe), and can end up in:
-              DIR/clean.csv (file)
-                via sort (pid 4), whose stdout writes to it
               DIR/errors.log (file)
                 via cat (pid 2), whose stdout appends to it
               /dev/null (discarded)
                 via cat (pid 2), whose stderr writes to it
+            """)
+
+
+def test_errors_that_are_stuck_in_a_named_pipe():
+    os.mkfifo("q")
+    with job("exec 2<>q; seq 100000 >&2; true", "bash seq") as pids:
+        expect(redraw("--follow", "stderr", pids[0]), pids, """
+            stderr of bash job.sh (pid 1) reads and writes DIR/q (named pipe, open-ended: no reader found)
+
+            stderr of seq 100000 (pid 2) reads and writes DIR/q (named pipe, open-ended: no reader found)
+            """)
+    with job("exec 2<>q; sleep 60 | cat >out", "bash sleep cat") as pids:
+        row = f"stderr reads and writes {os.getcwd()}/q (named pipe, open-ended: no reader found)\n"
+        assert redraw(pids[0]).count(row) == 3
+        expect(redraw("--follow", "stderr", pids[1]), pids, """
+            stderr of sleep 60 (pid 2) reads and writes DIR/q (named pipe, open-ended: no reader found)
+            """)
+
+
+def test_errors_that_are_read_only_by_another_process():
+    os.mkfifo("q")
+    with job("cat <q >errors & sleep 60 2<>q >out & wait", "bash cat sleep") as pids:
+        assert "open-ended" not in redraw(pids[0])
+        expect(redraw("--follow", "stderr", pids[2]), pids, """
+            stderr of sleep 60 (pid 3) reads and writes DIR/q (named pipe), and can end up in:
+              DIR/errors (file)
+                via cat (pid 2), whose stdout writes to it
+              /dev/null (discarded)
+                via cat (pid 2), whose stderr writes to it
+            """)
+
+
+def test_two_way_end_on_a_higher_descriptor_may_be_read():
+    os.mkfifo("q")
+    with job("exec 3<>q; sleep 60 2>&3 | cat >out", "bash sleep cat") as pids:
+        assert "open-ended" not in redraw(pids[0])
+        entry = f"/out (file)\n    via cat (pid {pids[2]}), whose stdout"
+        assert entry in redraw("--follow", "stderr", pids[1])
+    with job("exec sleep 60 3<>q 2>&3", "sleep") as pids:
+        assert redraw(pids[0]).count("no other end found") == 2
+        expect(redraw("--follow", "stderr", pids[0]), pids, """
+            stderr of sleep 60 (pid 1) reads and writes DIR/q (named pipe, open-ended: no other end found), and can end up in:
+              /dev/null (discarded)
+                via sleep (pid 1), whose stdout writes to it
+              DIR/q (named pipe, open-ended: no other end found)
+                via sleep (pid 1), whose stderr reads and writes it
             """)
 
 
