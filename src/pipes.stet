@@ -140,6 +140,26 @@ pub spec fn is_open_ended(snapshot: Snapshot, end: Descriptor) -> Bool {
   end.is_end_of(end.target.identity) and not has_both_ends(snapshot, end.target.identity)
 }
 
+// Output that's stuck in a pipe is never shown as going on, however many processes add to it.
+pub proof fn outputs_alone_are_open_ended(
+  pipes: Pipes,
+  snapshot: Snapshot,
+  pid: Int,
+  number: Int,
+  end: Descriptor,
+) {
+  require pipes.are_those_of(snapshot)
+  require snapshot.get(pid) is some(process) and process.descriptors.get(number) == end
+  require end.is_end_of(end.target.identity)
+  require every _, holder in snapshot {
+    every held_as, other in holder.descriptors {
+      if end.shares_pipe_with(other) { held_as is 1 | 2 and other.access.writes }
+    }
+  }
+
+  claim pipes.gap(end) == :no_reader
+}
+
 fn gap_among(ends: [End]) -> Gap? {
   // A pipe is open-ended unless one end writes to it and another reads it.
   claim if every end in ends { end.access.reads or end.access.writes } {

@@ -95,15 +95,15 @@ test "a stream is followed on only if it's an input or a pipe, whatever it's ope
   ])
 
   is_pipe = stream.target.kind is :pipe | :named_pipe
-  writes_straight = number is 1 | 2 and stream.access.writes and not is_pipe
+  is_output = number is 1 | 2 and stream.access.writes
   text = destinations_of(all, [10], number).text
-  if writes_straight {
+  if is_output and not is_pipe {
     expect text
       == "{wiring.stream_name(number)} of a (pid 10) {stream.access.verb} "
         + "{names.target(stream)}\n"
   } else {
-    expect text.contains("/near") == stream.access.reads
-    expect text.contains("/far") == stream.access.reads
+    expect text.contains("/near") == (stream.access.reads and not is_output)
+    expect text.contains("/far") == (stream.access.reads and not is_output)
     expect text.contains("/reader") == (is_pipe and stream.access.writes)
   }
 }
@@ -198,10 +198,15 @@ fn Fact.is_pipe_end(self) -> Bool {
   @kind is some(:pipe | :named_pipe) and (@reads() or @writes())
 }
 
+// Whether bytes can come into its process through it.
+fn Fact.takes_in(self) -> Bool {
+  if @number is 1 | 2 { @access == :read_only } else { @reads() }
+}
+
 // Whether these are the two ends of their pipe, as README.md defines that.
 fn Fact.feeds(self, reader: Fact) -> Bool {
   are_copies = @pid == reader.pid and @reads() and reader.writes()
-  @writes() and reader.reads() and (not are_copies or (@number is 1 | 2 and reader.number == 0))
+  @writes() and reader.takes_in() and (not are_copies or (@number is 1 | 2 and reader.number == 0))
 }
 
 // A place and how it's opened, whoever holds it.
@@ -497,14 +502,14 @@ fn check_following(processes: [Process]) {
 
 fn readers_of(outputs: [Fact], facts: [Fact]) -> List<Int> {
   ends = outputs.filter(each => each.writes()).flat_map(output => ends_of(output, facts))
-  ends.filter(end => end.reads()).map(end => end.pid)
+  ends.filter(end => end.takes_in()).map(end => end.pid)
 }
 
 // Pipes lead along the route in a "via" line, by no detour, to a descriptor that's on the place.
 fn check_route(facts: [Fact], stream: Fact, line: Str, place: Fact) {
   route = line.split_text("→").map(step => number_in(step, "(pid "))
   var next = readers_of([stream], facts)
-  if stream.reads() { next.push(stream.pid) }
+  if stream.takes_in() { next.push(stream.pid) }
 
   var nearer = Set<Int>(), reached = Set.of(next)
   for pid in route {
@@ -529,7 +534,7 @@ fn slow_search(facts: [Fact], stream: Fact) -> List<Fact> {
 
   outputs = facts.filter(fact => fact.writes() or fact.access == :unknown)
   var reached = Set<Int>()
-  if stream.reads() { reached.add(stream.pid) }
+  if stream.takes_in() { reached.add(stream.pid) }
   for _ in 0..4 {
     reached.extend(
       readers_of(outputs.filter(each => each == stream or reached.has(each.pid)), facts)
@@ -570,6 +575,28 @@ test "a branch or a merge is drawn and followed rightly whoever holds its third 
   processes = generated(2, kinship + [:close(1, 1), :close(2, 0), end, state])
   for named in processes { check_drawing(processes, named.pid) }
   check_following(processes)
+}
+
+test "any two ends of a pipe, in one process or two, are drawn and followed rightly" {
+  pipe = each(Thing.pipe_2, Thing.queue)
+  first = Change.connect(0, each(0..=3), pipe, each(:read_only, :write_only, :read_write))
+  holder = each(0, 1)
+  modes: List<Mode> = [:read_only, :write_only, :read_write, :read_append]
+  for number in 0..=3 {
+    for mode in modes {
+      processes = generated(1, [
+        :close(0, 1),
+        :close(1, 0),
+        :redirect(0, 4, :log, :append),
+        :redirect(1, 4, :out, :append),
+        first,
+        :connect(holder, number, pipe, mode),
+      ])
+
+      check_drawing(processes)
+      check_following(processes)
+    }
+  }
 }
 
 test "a hidden process's stream is unknown, and the report is incomplete" {
