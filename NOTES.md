@@ -4,17 +4,16 @@
 - **Should readers that share a position be noted?** Two processes that inherit one `<data` each get
   part of it, but are written just as if each had opened it. A note would also appear for every
   script that passes its stdin on to its first stage.
-- **Is an inherited end of a named pipe its other end?** After `exec 2<>q`, a script and its children
-  can all read and write q, so it isn't called open-ended, though probably none of them reads it.
-  The alternative is to count an end that's open both ways on stdout or stderr only as a writer.
 
 ## Rules that must always hold
 1. I see each standard stream of each of the job's processes exactly once, with the right
    direction and append mode.
-2. A pipe whose other end wasn't found is shown as open-ended, and no other pipe is.
+2. A pipe whose other end wasn't found is shown as open-ended, and no other pipe is. One that only
+   stdouts and stderrs hold, all of them open for writing, is always open-ended.
 3. If I'm shown a command line, the job really is wired that way. A branch, a merge, a loop or a
    named pipe is never flattened into one.
-4. When I follow a stream, no place that its pipes could carry it to is left out.
+4. When I follow a stream, no place is left out that it could reach through ends that count as
+   readers.
 5. What couldn't be seen is said to be unknown. It's never shown as closed, or guessed.
 6. Looking doesn't disturb the job: nothing is read from its streams, and it isn't stopped.
 7. No file name or argument can forge a line of the picture, or control my terminal.
@@ -48,8 +47,13 @@
   terminals and sockets, whoever reads those. Each destination has one shortest route.
 - Outputs that couldn't be examined, and kernel objects, can't be told apart, so following lists each.
   So it does for /dev/tty, /dev/ptmx and unfamiliar character devices, which can be many places.
-- Following a stream that can read also leads to its own process's outputs. For a stdout or stderr
-  that can write too, that's so only on a pipe or a named pipe, which can carry bytes back.
+- A stdout or stderr that's open both ways on a pipe or a named pipe counts only as a writer, for
+  open ends and for following. Its row keeps both arrows and the words "reads and writes", and it
+  still brings the pipe's other holders into the job. Any other end that can read is a reader.
+- Following a stream that can read also leads to its own process's outputs, unless it's a stdout or
+  stderr that can write too.
+- With `3<>q 2>&3`, q has "no other end found", but following stderr still leads to that process's
+  outputs, since fd 3 counts as a reader.
 - Paths are the kernel's present names for files, so they're absolute and follow a rename.
 - If an answer names processes whose mount namespace isn't redraw's, even along a route or outside
   the job, one closing note lists them, once each and by rising pid. It leaves out a process whose

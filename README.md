@@ -71,6 +71,9 @@ A last line says so if other users' processes couldn't be examined, as they may 
 If a stream goes to a file that's marked `deleted`, you can still read it at /proc/PID/fd/NUMBER.
 
 ## Limits
+- Nothing can tell whether a pipe's end that's open both ways is really read. On stdout or stderr it
+  counts only as a writer. On stdin or a descriptor above 2 it counts as a reader too, so after
+  `exec 3<>q`, errors that are stuck in q may be said to go on through whoever inherited fd 3.
 - One stream that couldn't be examined leaves the exit code at 0, since the answer says so. Only a
   whole process makes it 1.
 - If a thread has descriptors of its own, apart from its process's, they're passed over.
@@ -95,14 +98,15 @@ what a process holds if it couldn't be examined, or of a run that panics.
 - A diagram lists each descriptor that its block has for a running process, as it was seen, and each
   standard stream of one in the job exactly once. It lists none for a hidden or exited process.
 - A diagram is told that a pipe is open-ended just if the snapshot doesn't have one end that
-  writes to it and another that reads it. A process's descriptors that are open both ways count as
-  one end, unless they lead from its stdout or stderr to its stdin.
+  writes to it and another that counts as its reader. A process's descriptors that are open both
+  ways count as one end, unless they lead from its stdout or stderr to its stdin.
+- A pipe that only stdouts and stderrs hold, all of them open for writing, is found to lack a reader.
 
 **Proved of following a stream:**
-- By whatever route pipes could carry it to a process, each of that process's ways out has an entry
-  in the answer. Those are its open-ended output pipes, all else that it can write to but pipes, and
-  whatever couldn't be examined. Kernel objects on descriptors above 2 don't count. Outputs that are
-  opened alike on one place share an entry.
+- By whatever route pipes could carry it to a process, through ends that count as readers, each of
+  that process's ways out has an entry in the answer. Those are its open-ended output pipes, all else
+  that it can write to but pipes, and whatever couldn't be examined. Kernel objects on descriptors
+  above 2 don't count. Outputs that are opened alike on one place share an entry.
 - If stdout or stderr can write to something that's neither a pipe nor a named pipe, the answer is
   just that place and how it was opened.
 

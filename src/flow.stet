@@ -24,7 +24,7 @@ pub fn exits(snapshot: Snapshot, pipes: Pipes, pid: Int, stream_number: Int) -> 
 
   stream = snapshot[pid].descriptors[stream_number]
   var starts = List<Place>()
-  if is_input(stream_number, stream) { starts.push(:process(pid)) }
+  if wiring.is_input(stream_number, stream.access) { starts.push(:process(pid)) }
   if feeds_pipe(stream) { starts.push(:pipe(stream.target.identity)) }
 
   came_from = search(snapshot, pipes, starts)
@@ -52,10 +52,8 @@ spec fn misses_nothing(snapshot: Snapshot, pid: Int, number: Int, found: [Exit])
 pub spec fn is_route(snapshot: Snapshot, pid: Int, number: Int, route: [Int]) -> Bool {
   process = snapshot.get(pid) else return false
   stream = process.descriptors.get(number) else return false
-  writes_straight =
-    number is 1 | 2 and stream.access.writes and stream.target.kind is not :pipe | :named_pipe
   route.size > 0
-    and ((route[0] == pid and stream.access.reads and not writes_straight)
+    and ((route[0] == pid and wiring.counts_as_reader(number, stream.access))
       or is_read_by(snapshot, stream, route[0]))
     and every at in 1..route.size { pipes_into(snapshot, route[at - 1], route[at]) }
 }
@@ -68,8 +66,8 @@ spec fn pipes_into(snapshot: Snapshot, writer: Int, reader: Int) -> Bool {
 spec fn is_read_by(snapshot: Snapshot, output: Descriptor, reader: Int) -> Bool {
   output.access.writes
     and snapshot.get(reader) is some(process)
-    and any _, input in process.descriptors {
-      input.access.reads and output.shares_pipe_with(input)
+    and any number, input in process.descriptors {
+      wiring.counts_as_reader(number, input.access) and output.shares_pipe_with(input)
     }
 }
 
@@ -161,13 +159,6 @@ fn exits_among(snapshot: Snapshot, pipes: Pipes, came_from: Map<Place, Place>) -
   }
 
   found.values()
-}
-
-// Whether following a stream leads into the process that holds it. A socket or a log is often open
-// for reading too, but only a pipe carries what stdout or stderr writes back to its holder.
-pub fn is_input(number: Int, stream: Descriptor) -> Bool {
-  is_output = number is 1 | 2 and stream.access.writes
-  stream.access.reads and (not is_output or stream.is_pipe_end())
 }
 
 // What couldn't be examined has no identity, and most of the kernel's objects have the same one.

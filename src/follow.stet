@@ -49,8 +49,10 @@ pub fn describe(snapshot: Snapshot, pipes: Pipes, process: Process, number: Int)
   )
 }
 
+// A pipe with no other end still leads on, since its holder may read it on another descriptor.
 fn goes_on(pipes: Pipes, number: Int, stream: Descriptor) -> Bool {
-  flow.is_input(number, stream) or (stream.is_pipe_end() and pipes.gap(stream) is none)
+  wiring.is_input(number, stream.access)
+    or (stream.is_pipe_end() and pipes.gap(stream) != :no_reader)
 }
 
 fn listing(heading: Str, entries: [Text]) -> Text {

@@ -5,6 +5,8 @@ import ./wiring { Access, Descriptor, Identity, Process, Snapshot }
 // A descriptor that's open on a pipe.
 pub data End { pid: Int, number: Int, access: Access }
 
+fn End.is_reader(self) -> Bool { wiring.is_input(@number, @access) }
+
 pub type Pipes { by_identity: Map<Identity, List<End>> }
 
 pub fn Pipes.of(snapshot: Snapshot) -> Pipes {
@@ -81,7 +83,7 @@ pub fn Pipes.ends(self, descriptor: Descriptor) -> [End] {
 // The processes that read from a pipe.
 pub fn Pipes.readers(self, pipe: Identity) -> List<Int> {
   ends = @by_identity.get(pipe) else return []
-  ends.filter(end => end.access.reads).map(end => end.pid)
+  ends.filter(end => end.is_reader()).map(end => end.pid)
 }
 
 // Names what a descriptor is open on, and says so if that's an open-ended pipe.
@@ -105,7 +107,7 @@ pub fn Pipes.gap(self, descriptor: Descriptor) -> Gap? {
 // its stdout or stderr back to its stdin.
 spec fn are_opposite(writer: End, reader: End) -> Bool {
   writer.access.writes
-    and reader.access.reads
+    and wiring.counts_as_reader(reader.number, reader.access)
     and if writer.pid == reader.pid and writer.access.reads and reader.access.writes {
       writer.number is 1 | 2 and reader.number == 0
     }
@@ -169,14 +171,14 @@ fn gap_among(ends: [End]) -> Gap? {
   }
 
   claim if result == :no_reader {
-    every end in ends { not end.access.reads }
+    every end in ends { not wiring.counts_as_reader(end.number, end.access) }
   }
 
   claim if result == :no_writer {
     every end in ends { not end.access.writes }
   }
 
-  if not ends.any(end => end.access.reads) { return :no_reader }
+  if not ends.any(end => end.is_reader()) { return :no_reader }
   if not ends.any(end => end.access.writes) { return :no_writer }
   are_copies = ends.all(end => end.pid == ends[0].pid and end.access.reads and end.access.writes)
   is_loop = ends.any(end => end.number == 0) and ends.any(end => end.number is 1 | 2)

@@ -73,6 +73,19 @@ pub spec fn Descriptor.shares_pipe_with(self, other: Descriptor) -> Bool {
 // Descriptors 0, 1 and 2 are the standard streams.
 pub fn is_standard(number: Int) -> Bool { 0 <= number <= 2 }
 
+// Whether bytes can come into a process through this descriptor. A stdout or stderr that's open
+// both ways is only written to.
+pub fn is_input(number: Int, access: Access) -> Bool {
+  claim result == counts_as_reader(number, access)
+
+  access.reads and not (number is 1 | 2 and access.writes)
+}
+
+// The claims' own definition of that.
+pub spec fn counts_as_reader(number: Int, access: Access) -> Bool {
+  access is :read_only or (access is :read_write | :read_append and number is not 1 | 2)
+}
+
 pub table stream_name(number: Int) -> Text {
   0    => "stdin"
   1    => "stdout"

@@ -6,7 +6,9 @@ spec fn leads_to(snapshot: Snapshot, place: Place, next: Place) -> Bool {
     (:process(pid), :pipe(pipe)) => snapshot.get(pid) is some(process)
       and any _, end in process.descriptors { end.is_end_of(pipe) and end.access.writes }
     (:pipe(pipe), :process(pid)) => snapshot.get(pid) is some(process)
-      and any _, end in process.descriptors { end.is_end_of(pipe) and end.access.reads }
+      and any number, end in process.descriptors {
+        end.is_end_of(pipe) and wiring.counts_as_reader(number, end.access)
+      }
     else => false
   }
 }
@@ -46,7 +48,7 @@ proof fn route_is_searched(
   require is_route(snapshot, pid, number, route), 0 <= at < route.size
   require snapshot.get(pid) is some(process)
     and process.descriptors.get(number) is some(stream)
-    and (not is_input(number, stream) or came_from.has(:process(pid)))
+    and (not wiring.is_input(number, stream.access) or came_from.has(:process(pid)))
     and (not feeds_pipe(stream) or came_from.has(:pipe(stream.target.identity)))
   require is_finished(snapshot, came_from)
 
