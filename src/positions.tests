@@ -1,7 +1,7 @@
 import ./kernel { Answer, Order, Sighting }
 import ./report
 import ./samples { open, process, snapshot }
-import ./wiring { Access }
+import ./wiring { Access, Kind }
 
 // Kinds of file, as the kernel describes them. Two openings of one that isn't one place can lead to
 // different places.
@@ -284,4 +284,88 @@ test "twice as many writers of a log take little more than twice as many calls" 
   step = each(1, -1, 77)
   openings = List.filled_by(200, at => (at / sharers * step).floor_mod(211))
   expect calls_for(openings) < calls_for(openings[..100]) * 5 / 2
+}
+
+// The openings that generated jobs take their input from. The deleted file had the list's name.
+table Source | access: Access | kind: Kind | inode: u64 {
+  first      | :read_only     | :file      | 1
+  second     | :read_only     | :file      | 1
+  both_ways  | :read_write    | :file      | 1
+  appending  | :read_append   | :file      | 1
+  writing    | :write_only    | :file      | 1
+  deleted    | :read_only     | :file      | 2
+  disk       | :read_only     | :device    | 3
+}
+
+fn Source.held(self) -> Held {
+  var descriptor = open(@access, @kind, "/list", @inode)
+  descriptor.target.is_deleted = self is :deleted
+  Held { descriptor, opening: Int(self), node: if self is :disk { :disk } else { :file } }
+}
+
+// The drawing of all these holders but process 13.
+fn drawing(held: Map<(Int, Int), Held>, events: List<(Int, Event)> = []) -> Text {
+  all = snapshot(positioned(held))
+  with Kernel = FakeKernel { held, events } {
+    report.wiring_of(all, all.keys().filter(pid => pid != 13)).text
+  }
+}
+
+fn closing_notes(text: Str) -> List<Text> {
+  notes = text.lines().filter_map(line => line.strip_prefix("# "))
+  notes.filter(note => note.contains("position") or note.contains("open")).map(note => copy note)
+}
+
+fn spelled_out(streams: [(Int, Int)]) -> Text {
+  streams.map(((pid, number)) => "{wiring.stream_name(number)} of pid {pid}").join(", ")
+}
+
+fn one_position(streams: [(Int, Int)]) -> Text {
+  "One position in /list is shared by {spelled_out(streams)}, so what one reads, the others miss."
+}
+
+fn has_stdin_and_a_stranger(streams: [(Int, Int)]) -> Bool {
+  streams.any(stdin => stdin.1 == 0 and streams.any(other => other.0 != stdin.0))
+}
+
+type Reader = Int where 10 <= it <= 13
+
+test "I'm told just which drawn readers share a position with a stdin, or that it's unknown" (
+  holdings: List<(Reader?, Number, Source)>,
+) {
+  entries =
+    holdings.map(((pid, number, source)) => ((pid.map(id => Int(id)) else 99, Int(number)), source))
+  holders = Map.of_pairs(entries.sorted_by(entry => entry.0))
+  held = Map.of_pairs(holders.map((key, source) => (key, source.held())))
+  readers = holders.filter((key, source) => key.0 != 13 and source is not :writing | :disk)
+
+  var expected = notes(positioned(held).filter(each => each.pid != 13))
+  for source in Source.all {
+    sharers = readers.filter((key, each) => each == source and key.0 != 99).keys()
+    if has_stdin_and_a_stranger(sharers) { expected.push(one_position(sharers)) }
+
+    of_file = readers.filter((_, each) => each.inode == source.inode).keys()
+    unknown = of_file.filter(key => key.0 == 99)
+    if has_stdin_and_a_stranger(of_file) and not unknown.is_empty() {
+      expected.push_unique(
+        "It's unknown what shares an opening of /list with {spelled_out(unknown)}."
+      )
+    }
+  }
+
+  expect closing_notes(drawing(held)).sorted() == expected.sorted()
+}
+
+test "whatever inputs do during the look, false sharing is never noted, and true sharing isn't missed" (
+  is_shared: Bool,
+  events: [Event; 2],
+) {
+  second = if is_shared { Source.first } else { Source.second }
+  held = Map.of_pairs([((10, 0), Source.first.held()), ((11, 0), second.held())])
+  said = closing_notes(drawing(held, [(10, events[0]), (11, events[1])]))
+  if said.any(note => note.starts_with("It's unknown what shares an opening of /list with stdin")) {
+    expect said.size == 1
+  } else {
+    expect said == if is_shared { [one_position([(10, 0), (11, 0)])] } else { [] }
+  }
 }
