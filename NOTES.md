@@ -1,9 +1,7 @@
 # Notes
 
 ## Open questions about the spec
-- **Should readers that share a position be noted?** Two processes that inherit one `<data` each get
-  part of it, but are written just as if each had opened it. A note would also appear for every
-  script that passes its stdin on to its first stage.
+None.
 
 ## Rules that must always hold
 1. I see each standard stream of each of the job's processes exactly once, with the right
@@ -19,6 +17,8 @@
 7. No file name or argument can forge a line of the picture, or control my terminal.
 8. When stdout or stderr writes straight to a file, a device, a terminal or a socket, following it
    names that place and no other, even if it's open for reading too.
+9. I'm told that readers share a position only if they do, and a stdin that shares one with another
+   drawn reader is always noted.
 
 ## Other rules that a user would notice
 - A job is the processes that the user names, their descendants, and whatever is at the far end of
@@ -43,6 +43,11 @@
   Folders, event queues and a process's pipes to itself are left out there.
 - If a standard stream writes to a file, a note says whether the job's writers of that file, on any
   descriptor, can overwrite each other or share an opening.
+- Each opening of a regular file, deleted or not, gets a note if several drawn processes can read
+  through it, one as stdin. It lists all their descriptors on it, by process as drawn and then by
+  number. If several read the file, one as stdin, and their sharing can't be found out, a note says
+  that it's unknown. Neither note makes a diagram.
+- A process outside the job is drawn without its files, so no note counts it as a reader or a writer.
 - Following a stream goes through pipes and named pipes, even beyond the job. It stops at files,
   terminals and sockets, whoever reads those. Each destination has one shortest route.
 - Outputs that couldn't be examined, and kernel objects, can't be told apart, so following lists each.

@@ -52,6 +52,15 @@ Anything else is a diagram. Each line in the margin is a pipe, and a `?` marks a
            │ stdout writes to  /tmp/job/count (file)
            └ stderr writes to  /dev/pts/0 (terminal)
 
+A note says if processes share one input, as when a command can swallow the lines of its loop:
+
+    $ while read x; do sleep 600; done <list &
+    $ redraw $!
+    ...
+    # One position in /tmp/job/list is shared by stdin of pid 30501, stdin of pid 30502, so what one reads, the others miss.
+
+Only the job's own processes are compared, so name the loop's script and not just its command.
+
 What a process reads may come out of any of its outputs, so following a stream lists them all:
 
     $ redraw --follow stderr $(pgrep -n -x sleep)
@@ -112,8 +121,8 @@ what a process holds if it couldn't be examined, or of a run that panics.
 
 **Only tested:**
 - Reading /proc, telling which devices can be many places, and leaving the job undisturbed.
-- Finding which streams share a position. For a process that keeps redirecting its own streams,
-  repeated comparisons make a wrong answer unlikely, but not impossible.
+- Finding which writers and which readers share a position. For a process that keeps redirecting its
+  own streams, repeated comparisons make a wrong answer unlikely, but not impossible.
 - Choosing the job's processes, and that a simple chain does become a command line.
 - That following makes up no destination, and that each route is a real and shortest one.
 - Turning all of it into text: the words of an entry, a diagram's lines, quoting and the notes.

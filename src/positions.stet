@@ -1,4 +1,5 @@
 // Tells `>log 2>&1` from `>log 2>log`. They look alike in /proc, but the second loses output.
+// Likewise for an input that processes share, so that each gets only part of it.
 import ./descriptors
 import ./kernel { Kernel }
 import ./names
@@ -10,13 +11,13 @@ import ./wiring { Descriptor, Position, Process, Snapshot }
 const surveys_to_agree = 10
 const max_surveys = 50
 
-// A descriptor that writes to a file or a device.
+// A descriptor that's open on a file or a device.
 data Stream { pid: Int, live_id: i32, number: i32, seen: Descriptor }
 
 // The streams that come from one call of open.
 type Opening = List<Stream>
 
-// Sets the position of every descriptor for which it matters.
+// Sets the position of every writer for which it matters.
 pub fn find(edit snapshot: Snapshot) {
   for writers in writers_by_file(snapshot.values()) {
     streams = writers.filter(stream => writes_in_place(stream.seen))
@@ -35,18 +36,25 @@ fn set_position(edit snapshot: Snapshot, streams: [Stream], position: Position) 
 
 // All the writers of each file that a standard stream writes to, whatever their numbers.
 fn writers_by_file(processes: [Process]) -> List<List<Stream>> {
+  by_file = streams_by_file(processes, seen => {
+    seen.access.writes and (seen.target.kind is :file | :device or seen.target.is_gateway)
+  })
+
+  by_file.filter(writers => writers.any(stream => wiring.is_standard(stream.number)))
+}
+
+fn streams_by_file(processes: [Process], is_wanted: fn(Descriptor) -> Bool) -> List<List<Stream>> {
   var streams = List<Stream>()
   for process in processes {
     live_id = i32(process.live_id())
     for number, seen in process.descriptors {
-      if seen.access.writes and (seen.target.kind is :file | :device or seen.target.is_gateway) {
+      if is_wanted(seen) {
         streams.push(Stream { pid: process.pid, live_id, number: i32(number), seen })
       }
     }
   }
 
-  by_file = streams.group_by(stream => stream.seen.target.identity).values()
-  by_file.filter(writers => writers.any(stream => wiring.is_standard(stream.number)))
+  streams.group_by(stream => stream.seen.target.identity).values()
 }
 
 // Append mode means nothing to a device.
@@ -105,10 +113,17 @@ fn place(edit openings: List<Opening>, stream: Stream) {
 
 // What the redirections of single processes can't say about the files that they have in common.
 pub fn notes(processes: [Process]) -> List<Text> {
-  writers_by_file(processes).flat_map(writers => notes_on_file(writers))
+  on_writers = writer_notes(processes)
+
+  // Streams that are open both ways can be unknown both as writers and as readers.
+  on_writers + reader_notes(processes).filter(note => not on_writers.has(note))
 }
 
-fn notes_on_file(writers: [Stream]) -> List<Text> {
+fn writer_notes(processes: [Process]) -> List<Text> {
+  writers_by_file(processes).flat_map(writers => notes_on_output(writers))
+}
+
+fn notes_on_output(writers: [Stream]) -> List<Text> {
   target = writers[0].seen.target
   if target.is_gateway { return [] }
 
@@ -128,12 +143,44 @@ fn notes_on_file(writers: [Stream]) -> List<Text> {
     match position {
       :numbered(_) if streams.size > 1 =>
         said.push("One opening of {name} is shared by {listed(streams)}.")
-      :unknown => said.push("It's unknown what shares an opening of {name} with {listed(streams)}.")
+      :unknown => said.push(unknown_note(name, streams))
       :numbered(_) | :irrelevant => {}
     }
   }
 
   said
+}
+
+// Readers' positions change nothing but these notes, so they aren't in the snapshot. The kernel is
+// asked about them here, and only for the processes that are drawn.
+fn reader_notes(processes: [Process]) -> List<Text> {
+  by_file = streams_by_file(processes, seen => seen.access.reads and seen.target.kind is :file)
+  by_file.filter(readers => can_split_stdin(readers)).flat_map(readers => notes_on_input(readers))
+}
+
+// Whether these readers are in several processes, and one is a stdin.
+fn can_split_stdin(readers: [Stream]) -> Bool {
+  readers.any(stream => stream.number == 0) and readers.any(stream => stream.pid != readers[0].pid)
+}
+
+fn notes_on_input(readers: [Stream]) -> List<Text> {
+  openings = steady_openings(readers)
+  var said = openings.filter(opening => can_split_stdin(opening)).map(opening => {
+    name = names.quote(opening[0].seen.target.name)
+    "One position in {name} is shared by {listed(opening)}, so what one reads, the others miss."
+  })
+
+  known = Set.of(openings.join([]))
+  unknown = readers.filter(stream => not known.has(stream))
+  if unknown.first() is some(first) {
+    said.push(unknown_note(names.quote(first.seen.target.name), unknown))
+  }
+
+  said
+}
+
+fn unknown_note(name: Str, streams: [Stream]) -> Text {
+  "It's unknown what shares an opening of {name} with {listed(streams)}."
 }
 
 fn listed(streams: [Stream]) -> Text {

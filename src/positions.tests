@@ -1,6 +1,6 @@
 import ./kernel { Answer, Order, Sighting }
 import ./report
-import ./samples { open, process, snapshot }
+import ./samples { from_pipe, open, process, snapshot, to_pipe }
 import ./wiring { Access, Kind }
 
 // Kinds of file, as the kernel describes them. Two openings of one that isn't one place can lead to
@@ -69,7 +69,7 @@ FakeKernel is Kernel {
 
   fn compare_openings(edit self, pid: i32, number: i32, other_pid: i32, other: i32) -> Order {
     @now += 1
-    if pid == 99 { return :unknown }
+    if pid == 99 or other_pid == 99 { return :unknown }
     a = @current(pid, number)?.opening else return :unknown
     b = @current(other_pid, other)?.opening else return :unknown
     if a == b { :same } else if a < b { :before } else { :after }
@@ -109,18 +109,18 @@ test "streams from one opening share a number" {
 test "a note says whether the writers of a file overwrite each other, if that's known" {
   log = open(:write_only, :file, "/log")
   appended = open(:append, :file, "/log")
-  expect notes(writing([(10, log), (20, each(log, appended))])) == [overwriting]
-  expect notes(writing([(10, log), (11, log)]))
+  expect writer_notes(writing([(10, log), (20, each(log, appended))])) == [overwriting]
+  expect writer_notes(writing([(10, log), (11, log)]))
     == ["/log was opened once for all these streams, so they don't overwrite each other."]
-  expect notes(writing([(10, appended), (20, appended)])).is_empty()
-  expect notes(writing([(10, log), (99, log)])) == [unsure]
-  expect notes(writing([(10, log), (11, log), (99, log)]))
+  expect writer_notes(writing([(10, appended), (20, appended)])).is_empty()
+  expect writer_notes(writing([(10, log), (99, log)])) == [unsure]
+  expect writer_notes(writing([(10, log), (11, log), (99, log)]))
     == ["One opening of /log is shared by stderr of pid 10, stderr of pid 11.", unsure]
 }
 
 test "writers that are known to overwrite each other are warned of, even beside an unknown one" {
   log = open(:write_only, :file, "/log")
-  expect notes(writing([(10, log), (20, log), (99, log)])) == [overwriting, unsure]
+  expect writer_notes(writing([(10, log), (20, log), (99, log)])) == [overwriting, unsure]
 }
 
 test "streams get the same position just if they write in place through one opening" (
@@ -191,7 +191,7 @@ fn notes_on(holders: Map<(Int, Int), Call>) -> List<Text> {
     held[key] = Held { descriptor: open(call.access, :file, "/log"), opening: Int(call) }
   }
 
-  notes(positioned(held))
+  writer_notes(positioned(held))
 }
 
 test "I'm warned just if a standard stream's file can be overwritten, through any descriptor" (
@@ -339,7 +339,7 @@ test "I'm told just which drawn readers share a position with a stdin, or that i
   held = Map.of_pairs(holders.map((key, source) => (key, source.held())))
   readers = holders.filter((key, source) => key.0 != 13 and source is not :writing | :disk)
 
-  var expected = notes(positioned(held).filter(each => each.pid != 13))
+  var expected = writer_notes(positioned(held).filter(each => each.pid != 13))
   for source in Source.all {
     sharers = readers.filter((key, each) => each == source and key.0 != 99).keys()
     if has_stdin_and_a_stranger(sharers) { expected.push(one_position(sharers)) }
@@ -367,5 +367,41 @@ test "whatever inputs do during the look, false sharing is never noted, and true
     expect said.size == 1
   } else {
     expect said == if is_shared { [one_position([(10, 0), (11, 0)])] } else { [] }
+  }
+}
+
+test "readers are listed in the order drawn, and stay a command line whatever is found" {
+  list = Source.first.held()
+  first = each(11, 99)
+  held = Map.of_pairs([
+    ((10, 0), Held { descriptor: from_pipe(1), opening: -2 }),
+    ((10, 3), list),
+    ((first, 0), list),
+    ((first, 1), Held { descriptor: to_pipe(1), opening: -3 }),
+  ])
+
+  note = if first == 11 {
+    one_position([(11, 0), (10, 3)])
+  } else {
+    "It's unknown what shares an opening of /list with fd 3 of pid 10."
+  }
+
+  expect drawing(held).trim_end() == """
+    a </list 2>&- |  # pid {first}
+      a >&- 2>&-     # pid 10
+    # pid 10 also reads /list (file) on fd 3
+
+    # {note}
+    """
+}
+
+test "readers cost no calls to the kernel unless they're drawn together" {
+  held = Map.of([10, 11, 12], pid => ((pid, 0), Source.first.held()))
+  var all = holders_of(held)
+  with Kernel = FakeKernel { held, events: [] } {
+    find(edit all)
+    _ = report.wiring_of(all, [10])
+    _ = report.destinations_of(all, [10, 11, 12], 0)
+    expect Kernel.now == 0
   }
 }

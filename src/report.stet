@@ -1,4 +1,4 @@
-// Turns a snapshot into all that the program prints.
+// Turns a snapshot into all that the program prints. Only the notes on readers ask the kernel more.
 part proofs/report
 
 import ./chain

@@ -1,7 +1,21 @@
 import system
+import ./kernel { Answer, Kernel, Order }
 import ./names
 import ./samples { from_pipe, open, process, snapshot, to_pipe }
 import ./wiring { Access, Descriptor, Kind, State }
+
+// Nothing can be found out about readers' positions here. positions.tests has a kernel that
+// answers.
+type SilentKernel {}
+
+SilentKernel is Kernel {
+  fn look(self, _pid: i32, _number: i32) -> Answer { :failed }
+  fn compare_openings(self, _pid: i32, _number: i32, _other_pid: i32, _other: i32) -> Order {
+    :unknown
+  }
+}
+
+with Kernel = SilentKernel {}
 
 fn text_of(processes: [Process]) -> Text {
   wiring_of(snapshot(processes), [processes[0].pid]).text.trim_end()
