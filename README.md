@@ -79,6 +79,11 @@ If stdout or stderr writes to anything but a pipe or a named pipe, the answer is
 A last line says so if other users' processes couldn't be examined, as they may hold pipe ends too.
 If a stream goes to a file that's marked `deleted`, you can still read it at /proc/PID/fd/NUMBER.
 
+Paths are printed as each process sees them. If one has another mount namespace, as in a container
+or a service with a private /tmp, a note names it:
+
+    # Paths are as seen by pid 41, pid 42, and may name other files for you. Try /proc/PID/fd/NUMBER.
+
 ## Limits
 - Nothing can tell whether a pipe's end that's open both ways is really read. On stdout or stderr it
   counts only as a writer. On stdin or a descriptor above 2 it counts as a reader too, so after
@@ -120,7 +125,8 @@ what a process holds if it couldn't be examined, or of a run that panics.
   just that place and how it was opened.
 
 **Only tested:**
-- Reading /proc, telling which devices can be many places, and leaving the job undisturbed.
+- Reading /proc, telling which devices can be many places and which processes have another mount
+  namespace, and leaving the job undisturbed.
 - Finding which writers and which readers share a position. For a process that keeps redirecting its
   own streams, repeated comparisons make a wrong answer unlikely, but not impossible.
 - Choosing the job's processes, and that a simple chain does become a command line.
@@ -131,7 +137,8 @@ The tests read that text back and compare it with generated wiring, which has ev
 and processes that are hidden, exited or outside the job. Scripts have bash rebuild real jobs from
 it, and look at jobs of a thousand processes, jobs that keep changing, and a stage whose descriptors
 the kernel won't show. Being denied a process's status is tested only against a fake, and so is
-being denied the list of its descriptors, if the tests run as root.
+being denied the list of its descriptors, if the tests run as root. Another mount namespace is
+tested only against fakes too, since no real one could be had where the tests were written.
 
-Two calls to the kernel are in C, in src/kernel.c, which the proofs and the limits in package.stet
+Three calls to the kernel are in C, in src/kernel.c, which the proofs and the limits in package.stet
 don't cover.

@@ -1,4 +1,4 @@
-import ./kernel { Answer, Order }
+import ./kernel { Answer, Namespace, Order }
 import ./report
 import ./samples { process, snapshot }
 
@@ -27,6 +27,8 @@ FakeKernel is Kernel {
   fn compare_openings(self, _pid: i32, _number: i32, _other_pid: i32, _other: i32) -> Order {
     :unknown
   }
+
+  fn mount_namespace(self, _pid: i32) -> Namespace { :unknown }
 }
 
 fn access_for(flags: Str) -> Access { interpret(sighting("/a", 0o100644, flags), 1).access }

@@ -98,3 +98,13 @@ static Order kernel_compare_openings(int32_t pid, int32_t number, int32_t other_
     default: return Order_unknown;
   }
 }
+
+static Namespace kernel_mount_namespace(int32_t pid) {
+  char path[64];
+  snprintf(path, sizeof path, "/proc/%d/ns/mnt", pid);
+  struct statx theirs, ours;
+  if (statx(AT_FDCWD, path, 0, STATX_INO, &theirs) != 0) return Namespace_unknown;
+  if (statx(AT_FDCWD, "/proc/self/ns/mnt", 0, STATX_INO, &ours) != 0) return Namespace_unknown;
+  bool is_ours = theirs.stx_ino == ours.stx_ino && device_of(&theirs) == device_of(&ours);
+  return is_ours ? Namespace_ours : Namespace_other;
+}

@@ -1,5 +1,5 @@
 // The system calls that the standard library doesn't make, since it won't read the links in
-// /proc/PID/fd. They're in kernel.c, which only gathers facts and leaves their meaning to us.
+// /proc/PID. They're in kernel.c, which only gathers facts and leaves their meaning to us.
 
 pub data Sighting {
   link: List<u8>,  // what /proc/PID/fd/N points to
@@ -20,6 +20,8 @@ pub type Answer = seen(Sighting) | closed | denied | failed
 
 pub type Order = same | before | after | unknown
 
+pub type Namespace = ours | other | unknown
+
 pub port Kernel {
   // Examines a descriptor of another process, without opening its file for reading or writing.
   look(pid: i32, number: i32) readonly -> Answer
@@ -27,4 +29,7 @@ pub port Kernel {
   // Two descriptors are the same if they come from one call of open. The order of others means
   // nothing, but they can be sorted by it.
   compare_openings(pid: i32, number: i32, other_pid: i32, other_number: i32) readonly -> Order
+
+  // Compares a process's mount namespace with our own.
+  mount_namespace(pid: i32) readonly -> Namespace
 }

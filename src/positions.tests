@@ -1,4 +1,4 @@
-import ./kernel { Answer, Order, Sighting }
+import ./kernel { Answer, Namespace, Order, Sighting }
 import ./report
 import ./samples { from_pipe, open, process, snapshot, to_pipe }
 import ./wiring { Access, Kind }
@@ -74,6 +74,8 @@ FakeKernel is Kernel {
     b = @current(other_pid, other)?.opening else return :unknown
     if a == b { :same } else if a < b { :before } else { :after }
   }
+
+  fn mount_namespace(self, _pid: i32) -> Namespace { :unknown }
 }
 
 fn holders_of(held: Map<(Int, Int), Held>) -> Snapshot {

@@ -2,6 +2,7 @@
 import io
 import system
 import ./descriptors
+import ./kernel { Kernel }
 import ./positions
 import ./wiring { Descriptor, Process, Snapshot }
 
@@ -67,7 +68,8 @@ fn observe(pid: i32) -> Process? {
   Process { ..outline, descriptors: Map.of([0, 1, 2], number => (number, Descriptor.unknown())) }
 }
 
-// Adds a process's arguments and descriptors. Returns none if the thread that we ask is exiting.
+// Adds a process's arguments, namespace and descriptors. Returns none if the thread that we ask is
+// exiting.
 fn filled_in(take process: Process) -> Process? {
   claim if succeeds and result is some(filled) { filled.pid == old process.pid }
 
@@ -77,6 +79,7 @@ fn filled_in(take process: Process) -> Process? {
   thread = i32(process.live_id())
   arguments = io.read("/proc/{thread}/cmdline")
   if not arguments.is_empty() { process.words = split_arguments(arguments) }
+  process.has_other_mounts = Kernel.mount_namespace(thread) is :other
   match read_descriptors(thread) {
     some(open) => process.descriptors = open
     none => process.state = :hidden

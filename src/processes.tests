@@ -1,6 +1,6 @@
 import system { FakeDisk }
 import unix
-import ./kernel { Answer, Kernel, Order }
+import ./kernel { Answer, Kernel, Namespace, Order }
 
 fn stat(name: Str, flags: Int = 0, threads: Int = 1) -> List<u8> {
   concat(["7 ({name}) S 3 7 7 0 -1 {flags} 178 103 0 0 0 0 0 0 20 0 {threads} 0 60316\n"])
@@ -16,13 +16,16 @@ fn machine() -> FakeDisk {
   disk
 }
 
-type FakeKernel { answer: Answer = :failed }
+type FakeKernel { answer: Answer = :failed, namespaces: Map<i32, Namespace> = Map() }
 
 FakeKernel is Kernel {
   fn look(self, _pid: i32, _number: i32) -> Answer { @answer }
+
   fn compare_openings(self, _pid: i32, _number: i32, _other_pid: i32, _other: i32) -> Order {
     :unknown
   }
+
+  fn mount_namespace(self, pid: i32) -> Namespace { @namespaces.get(pid) else :unknown }
 }
 
 with Kernel = FakeKernel {}, Fs, Disk, FileInfo, FileControl = machine()
@@ -31,6 +34,12 @@ test "a process has its parent, arguments and descriptors" {
   descriptors = Map.of_pairs([(1, Descriptor.unknown())])
   expect snapshot(99).values()
     == [Process { pid: 7, parent: 3, words: ["sort", "-n"], descriptors }]
+}
+
+test "a process has other mounts only if its namespace is seen not to be ours" {
+  namespace = each(Namespace.all)
+  Kernel.namespaces[7] = namespace
+  expect snapshot(99)[7].has_other_mounts == (namespace is :other)
 }
 
 test "we and the kernel's threads are left out" {
@@ -82,10 +91,12 @@ test "a process is seen through any thread that's running, and isn't gone while 
       stat("sort", if fate is :exiting { exiting_flag } else { 0 }, 3)
     Fs.files["/proc/{thread}/cmdline"] = []
     Fs.files["/proc/{thread}/fd/1"] = []
+    if fate is :running { Kernel.namespaces[i32(thread)] = :other }
   }
 
   seen = snapshot(99)[7]
   expect seen.state == :visible
+  expect seen.has_other_mounts == fates.has(:running)
 
   // If no thread could be caught running, no standard stream is known to be closed.
   expect seen.descriptors.size == if fates.has(:running) { 1 } else { 3 }

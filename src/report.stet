@@ -41,7 +41,7 @@ pub fn wiring_of(take seen: Snapshot, named: [Int]) -> Report {
   })
 
   shown = groups.flat_map(group => group.map(part => part.process))
-  finish(blocks, positions.notes(shown), shown, snapshot)
+  finish(blocks, positions.notes(shown) + path_notes(shown), shown, snapshot)
 }
 
 // The group's processes have their standard streams, and every end of their pipes is among them.
@@ -89,6 +89,13 @@ fn finish(
 }
 
 fn has_pipe(process: Process) -> Bool { process.descriptors.any((_, each) => each.is_pipe_end()) }
+
+fn path_notes(named: [Process]) -> List<Text> {
+  pids = named.filter(process => process.has_other_mounts).map(process => process.pid).sorted()
+  if pids.is_empty() { return [] }
+  listed = pids.map(pid => "pid {pid}").join(", ")
+  ["Paths are as seen by {listed}, and may name other files for you. Try /proc/PID/fd/NUMBER."]
+}
 
 fn hidden_notes(snapshot: Snapshot) -> List<Text> {
   count = snapshot.count((_, process) => process.state is :hidden)

@@ -1,5 +1,5 @@
 import system
-import ./kernel { Answer, Kernel, Order }
+import ./kernel { Answer, Kernel, Namespace, Order }
 import ./names
 import ./samples { from_pipe, open, process, snapshot, to_pipe }
 import ./wiring { Access, Descriptor, Kind, State }
@@ -10,9 +10,12 @@ type SilentKernel {}
 
 SilentKernel is Kernel {
   fn look(self, _pid: i32, _number: i32) -> Answer { :failed }
+
   fn compare_openings(self, _pid: i32, _number: i32, _other_pid: i32, _other: i32) -> Order {
     :unknown
   }
+
+  fn mount_namespace(self, _pid: i32) -> Namespace { :unknown }
 }
 
 with Kernel = SilentKernel {}
@@ -66,6 +69,21 @@ test "hidden processes matter only to a job that has pipes or includes them" {
   )
   expect wiring_of(piped, [10]).is_complete
   expect not wiring_of(piped, [10, 20]).is_complete
+}
+
+test "a note lists a drawing's processes that see other mounts, by rising pid" {
+  expect text_of([
+    Process { ..process(11, "a", [(1, to_pipe(1))]), has_other_mounts: true },
+    Process { ..process(9, "b", [(0, from_pipe(1)), (1, to_pipe(2))]), has_other_mounts: true },
+    process(10, "c", [(0, from_pipe(2))]),
+    Process { ..process(12, "unrelated", []), has_other_mounts: true },
+  ]) == """
+    a <&- 2>&- |  # pid 11
+      b 2>&- |    # pid 9
+      c >&- 2>&-  # pid 10
+
+    # Paths are as seen by pid 9, pid 11, and may name other files for you. Try /proc/PID/fd/NUMBER.
+    """
 }
 
 test "following a script's stream follows that of each descendant" {
@@ -157,6 +175,7 @@ type Change =
   | close(Stage, Number)
   | set_state(Stage, State)
   | set_parent(Stage, Stage?)
+  | contain(Stage)
 
 fn Thing.opened(self, mode: Mode) -> Descriptor {
   if self is :unknown { return Descriptor.unknown() }
@@ -180,6 +199,7 @@ fn generated(last: Stage, changes: [Change]) -> List<Process> {
       :close(at, number) => { stages[at % count].descriptors.swap_remove(number) }
       :set_state(at, state) => stages[at % count].state = state
       :set_parent(at, parent) => stages[at % count].parent = parent.map(stage => 10 + stage) else 1
+      :contain(at) => stages[at % count].has_other_mounts = true
     }
   }
 
@@ -446,6 +466,19 @@ fn slow_job(processes: [Process], facts: [Fact], named: Int) -> Set<Int> {
   members
 }
 
+// One note lists just the contained processes that the rest of the text names, by rising pid.
+fn check_path_note(processes: [Process], text: Str) {
+  named = processes.filter(
+    each => each.has_other_mounts
+      and text.lines().any(line => not line.starts_with("#") and line.contains("pid {each.pid}"))
+  )
+
+  pids = named.map(each => "pid {each.pid}").join(", ")
+  note = "# Paths are as seen by {pids}, and may name other files for you. Try /proc/PID/fd/NUMBER."
+  found = text.lines().filter(line => line.contains("Paths"))
+  expect found.join("\n") == if named.is_empty() { "" } else { note }
+}
+
 fn check_drawing(processes: [Process], named: Int = 10) {
   facts = facts_about(processes).filter(fact => not is_housekeeping(fact))
   members = slow_job(processes, facts, named)
@@ -467,6 +500,7 @@ fn check_drawing(processes: [Process], named: Int = 10) {
 
   expect found.sorted_by(fact => (fact.pid, fact.number)) == shown
   expect read_headings(report.text.lines()) == headings
+  check_path_note(processes, report.text)
   expect report.is_complete == headings.all(heading => heading.state is not :hidden)
   expect report.text.contains("a pipe may have ends that weren't found")
     == (shown.any(fact => fact.is_pipe_end()) and processes.any(each => each.state is :hidden))

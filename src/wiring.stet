@@ -103,6 +103,7 @@ pub data Process {
   state: State = :visible,
   descriptors: Map<Int, Descriptor> = Map(),  // by number, in order
   thread: Int? = none,  // the one that stands in for it, if its first thread has ended
+  has_other_mounts: Bool = false,  // whether its mount namespace was seen not to be ours
 }
 
 // The ID to give the kernel when asking about this process's descriptors.
@@ -114,6 +115,7 @@ pub spec fn Process.is_part_of(self, whole: Process) -> Bool {
     and @parent == whole.parent
     and @words == whole.words
     and @state == whole.state
+    and @has_other_mounts == whole.has_other_mounts
     and every number, descriptor in @descriptors { whole.descriptors.get(number) == descriptor }
 }
 

@@ -1,0 +1,49 @@
+#!/usr/bin/env python3
+"""Real jobs with a process that seems to be in a container. No namespace is made."""
+import os
+import subprocess
+import unittest.mock
+
+from harness import expect, job, redraw, run_tests
+
+# Sends a look at one process's mount namespace to another of its entries in /proc/PID/ns.
+FAKE = """#include <dlfcn.h>
+#include <stdlib.h>
+#include <string.h>
+int statx(int from, const char *path, int flags, unsigned mask, void *status) {
+  if (strcmp(path, getenv("FAKED_PATH")) == 0) path = getenv("FAKED_AS");
+  return ((__typeof__(&statx))dlsym(RTLD_NEXT, "statx"))(from, path, flags, mask, status);
+}"""
+
+NOTE = "# Paths are as seen by pid 3, and may name other files for you. Try /proc/PID/fd/NUMBER."
+DRAWING = """
+    sleep 60 </dev/null 2>/dev/null |  # pid 2
+      cat >DIR/out 2>/dev/null  # pid 3
+    # /dev/null discards what's written to it
+    """
+
+
+def faked_namespace(pid, entry):
+    command = ["cc", "-D_GNU_SOURCE", "-shared", "-fPIC", "-o", "fake.so", "-x", "c", "-", "-ldl"]
+    subprocess.run(command, input=FAKE, text=True, check=True)
+    return unittest.mock.patch.dict(
+        os.environ,
+        LD_PRELOAD=os.path.abspath("fake.so"),
+        FAKED_PATH=f"/proc/{pid}/ns/mnt",
+        FAKED_AS=f"/proc/{pid}/ns/{entry}",
+    )
+
+
+def test_stage_in_another_namespace():
+    with job("sleep 60 | cat >out", "bash sleep cat") as pids, faked_namespace(pids[2], "uts"):
+        expect(redraw(pids[1]), pids, f"{DRAWING}\n    {NOTE}\n")
+
+
+def test_stage_whose_namespace_is_ours_or_cannot_be_seen():
+    with job("sleep 60 | cat >out", "bash sleep cat") as pids:
+        expect(redraw(pids[1]), pids, DRAWING)
+        with faked_namespace(pids[2], "missing"):
+            expect(redraw(pids[1]), pids, DRAWING)
+
+
+run_tests(globals())
