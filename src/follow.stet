@@ -6,7 +6,10 @@ import ./names
 import ./pipes { Pipes }
 import ./wiring { Descriptor, Process, Snapshot }
 
-pub fn describe(snapshot: Snapshot, pipes: Pipes, process: Process, number: Int) -> Text {
+// What's said of one stream, and the processes that it names as being on the way to an exit.
+pub data Description { text: Text, along_routes: Set<Int> = Set() }
+
+pub fn describe(snapshot: Snapshot, pipes: Pipes, process: Process, number: Int) -> Description {
   proved require pipes.are_those_of(snapshot)
   proved require snapshot.get(process.pid) is some(seen) and identical(seen, process)
 
@@ -16,7 +19,7 @@ pub fn describe(snapshot: Snapshot, pipes: Pipes, process: Process, number: Int)
       and process.descriptors.get(number) is some(output)
       and output.access.writes
       and output.target.kind is not :pipe | :named_pipe {
-    result
+    result.text
       == "{wiring.stream_name(number)} of {names.command(process)} (pid {process.pid}) "
         + "{output.access.verb} {names.target(output)}\n"
   }
@@ -25,28 +28,33 @@ pub fn describe(snapshot: Snapshot, pipes: Pipes, process: Process, number: Int)
   claim if process.state is :visible
       and any route: List<Int> { flow.is_route(snapshot, process.pid, number, route) } {
     every exit in flow.exits(snapshot, pipes, process.pid, number) {
-      result.contains(destination(snapshot, pipes, exit))
+      result.text.contains(destination(snapshot, pipes, exit))
     }
   }
 
   subject = "{wiring.stream_name(number)} of {names.command(process)} (pid {process.pid})"
   match process.state {
-    :hidden => return "{subject} is unknown: permission denied\n"
-    :exited => return "{subject} is gone: it has exited\n"
+    :hidden => return Description { text: "{subject} is unknown: permission denied\n" }
+    :exited => return Description { text: "{subject} is gone: it has exited\n" }
     :visible => {}
   }
 
-  stream = process.descriptors.get(number) else return "{subject} is closed\n"
+  stream = process.descriptors.get(number) else return Description { text: "{subject} is closed\n" }
   first_step = "{subject} {stream.access.verb} {pipes.name(stream)}"
   proof routes_go_on(snapshot, pipes, process.pid, number, stream)
-  if not goes_on(pipes, number, stream) { return "{first_step}\n" }
+  if not goes_on(pipes, number, stream) { return Description { text: "{first_step}\n" } }
 
   exits = flow.exits(snapshot, pipes, process.pid, number)
-  if exits.is_empty() { return "{first_step}, and no way out was found from there\n" }
-  listing(
+  if exits.is_empty() {
+    return Description { text: "{first_step}, and no way out was found from there\n" }
+  }
+
+  text = listing(
     "{first_step}, and can end up in:\n",
     exits.map(exit => destination(snapshot, pipes, exit)),
   )
+
+  Description { text, along_routes: Set.of(exits.flat_map(exit => exit.route)) }
 }
 
 // A pipe with no other end still leads on, since its holder may read it on another descriptor.

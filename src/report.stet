@@ -70,8 +70,14 @@ pub fn destinations_of(snapshot: Snapshot, named: [Int], number: Int) -> Report 
 
   index = Pipes.of(snapshot)
   shown = job.family(snapshot, named).map(pid => snapshot[pid])
-  blocks = shown.map(process => follow.describe(snapshot, index, process, number))
-  finish(blocks, [], shown, snapshot)
+  var blocks = List<Text>(), mentioned = Set.of(shown.map(process => process.pid))
+  for process in shown {
+    description = follow.describe(snapshot, index, process, number)
+    mentioned.add_all(description.along_routes)
+    blocks.push(description.text)
+  }
+
+  finish(blocks, path_notes(mentioned.map(pid => snapshot[pid])), shown, snapshot)
 }
 
 fn finish(
@@ -90,8 +96,8 @@ fn finish(
 
 fn has_pipe(process: Process) -> Bool { process.descriptors.any((_, each) => each.is_pipe_end()) }
 
-fn path_notes(named: [Process]) -> List<Text> {
-  pids = named.filter(process => process.has_other_mounts).map(process => process.pid).sorted()
+fn path_notes(shown: [Process]) -> List<Text> {
+  pids = shown.filter(process => process.has_other_mounts).map(process => process.pid).sorted()
   if pids.is_empty() { return [] }
   listed = pids.map(pid => "pid {pid}").join(", ")
   ["Paths are as seen by {listed}, and may name other files for you. Try /proc/PID/fd/NUMBER."]

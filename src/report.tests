@@ -529,6 +529,7 @@ fn check_following(processes: [Process]) {
   facts = facts_about(processes)
   for stream in facts {
     text = destinations_of(snapshot(processes), [stream.pid], stream.number).text
+    check_path_note(processes, text)
 
     // Its descendants have blocks too, and one of those may come first.
     blocks = text.split_text("\n\n").list()
@@ -645,6 +646,20 @@ test "any two ends of a pipe, in one process or two, are drawn and followed righ
       check_following(processes)
     }
   }
+}
+
+test "a contained process is noted wherever it's named, even in the middle of a route" {
+  processes = generated(3, [
+    :contain(each(0..=3)),
+    :contain(each(0..=3)),
+    :redirect(3, 1, :out, :write_only),
+    :redirect(0, 2, :log, :append),
+    :set_parent(1, none),
+    :set_parent(0, 1),
+  ])
+
+  for named in processes { check_drawing(processes, named.pid) }
+  check_following(processes)
 }
 
 test "a hidden process's stream is unknown, and the report is incomplete" {

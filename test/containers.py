@@ -37,6 +37,10 @@ def faked_namespace(pid, entry):
 def test_stage_in_another_namespace():
     with job("sleep 60 | cat >out", "bash sleep cat") as pids, faked_namespace(pids[2], "uts"):
         expect(redraw(pids[1]), pids, f"{DRAWING}\n    {NOTE}\n")
+        assert redraw("--follow", "stdout", pids[1]).count(NOTE.replace("pid 3", f"pid {pids[2]}")) == 1
+        expect(redraw("--follow", "stderr", pids[1]), pids, """
+            stderr of sleep 60 (pid 2) writes to /dev/null (discarded)
+            """)
 
 
 def test_stage_whose_namespace_is_ours_or_cannot_be_seen():
