@@ -35,8 +35,8 @@ None.
 - Processes that no pipe connects, such as a script and its pipeline, are separate blocks.
 - A command line redirects every stream that isn't on a `|`, even an inherited terminal.
 - A diagram is also used for an open-ended pipe, a stream on a socket, a pseudo-terminal's master or
-  a deleted file, one that both reads and appends, one whose sharing of an opening is unknown, and
-  two that share a position but were seen under different names.
+  a deleted file, one that both reads and appends, a writer whose sharing of an opening is unknown,
+  and two writers that share a position but were seen under different names.
 - A stdout or stderr that writes at stdin's position in a file is written `>&0` or `2>&0`.
 - A process outside the job that holds an end of its pipes is drawn with just those ends.
 - Files and sockets on descriptors above 2 are comments below a command line, or rows in a diagram.
