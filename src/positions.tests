@@ -407,3 +407,9 @@ test "readers cost no calls to the kernel unless they're drawn together" {
     expect Kernel.now == 0
   }
 }
+
+test "a file's name can't add a line to the note on its readers" {
+  list = Held { descriptor: open(:read_only, :file, "/a\n# b"), opening: 0 }
+  held = Map.of([10, 11], pid => ((pid, 0), list))
+  expect drawing(held).contains(`# One position in $'/a\n# b' is shared by`)
+}
