@@ -11,14 +11,17 @@ None.
 3. If I'm shown a command line, the job really is wired that way. A branch, a merge, a loop or a
    named pipe is never flattened into one.
 4. When I follow a stream, no place is left out that it could reach through ends that count as
-   readers.
+   readers. `--across` only adds: it keeps every destination of plain following, and leaves out no
+   place that the stream could reach through readers with one allowed crossing.
 5. What couldn't be seen is said to be unknown. It's never shown as closed, or guessed.
-6. Looking doesn't disturb the job: nothing is read from its streams, and it isn't stopped.
+6. Looking doesn't disturb the job: nothing is read from its streams, and it isn't stopped. None of its
+   sockets or terminals is read, written to, connected to or kept open.
 7. No file name or argument can forge a line of the picture, or control my terminal.
 8. When stdout or stderr writes straight to a file, a device, a terminal or a socket, following it
-   names that place and no other, even if it's open for reading too.
+   without `--across` names that place and no other, even if it's open for reading too.
 9. I'm told that readers share a position only if they do, and a stdin that shares one with another
    drawn reader is always noted.
+10. A process is named as a far end only if it was seen to hold that very peer, terminal or master.
 
 ## Other rules that a user would notice
 - A job is the processes that the user names, their descendants, and whatever is at the far end of
@@ -49,7 +52,13 @@ None.
   that it's unknown. Neither note makes a diagram.
 - A process outside the job is drawn without its files, so no note counts it as a reader or a writer.
 - Following a stream goes through pipes and named pipes, even beyond the job. It stops at files,
-  terminals and sockets, whoever reads those. Each destination has one shortest route.
+  whoever reads those, and without `--across` at terminals and sockets. Each destination has one
+  shortest route, but one that plain following finds keeps its plain route.
+- Any followed stream that can write to a socket or a terminal crosses it directly, even a stdin, so
+  those routes begin at the far end.
+- A process that holds both ends of a socket pair or a pseudo-terminal is among its own far ends. A
+  descriptor that neither reads nor writes has no far end, and doesn't make its process one.
+- Open-ended sockets get no `?` in a diagram's margin, which is only for pipes.
 - Outputs that couldn't be examined, and kernel objects, can't be told apart, so following lists each.
   So it does for /dev/tty, /dev/ptmx and unfamiliar character devices, which can be many places.
 - A stdout or stderr that's open both ways on a pipe or a named pipe counts only as a writer, for
@@ -62,7 +71,7 @@ None.
 - Paths are the kernel's present names for files, so they're absolute and follow a rename.
 - If an answer names processes whose mount namespace isn't redraw's, even along a route or outside
   the job, one closing note lists them, once each and by rising pid. It leaves out a process whose
-  namespace can't be seen.
+  namespace can't be seen, and one that's named only as a far end.
 - A stream that couldn't be examined, such as a file whose path is over 4,095 bytes, is shown with
   no direction, and leaves the exit code at 0.
 - A thread's own descriptors are passed over.
