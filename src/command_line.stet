@@ -1,6 +1,7 @@
 // Writes a simple chain as a shell would read it, with a stage on each line.
 import unicode
 import ./chain { Redirection }
+import ./far_ends { FarEnds }
 import ./job { Part }
 import ./names
 import ./wiring { Descriptor, Process }
@@ -8,7 +9,7 @@ import ./wiring { Descriptor, Process }
 // Comments are lined up after the stages that are no wider than this.
 const widest_aligned = 100
 
-pub fn write(group: [Part]) -> Text {
+pub fn write(group: [Part], far_ends: FarEnds) -> Text {
   proved require chain.is_chain(group)
 
   var stages = List<Text>()
@@ -25,7 +26,7 @@ pub fn write(group: [Part]) -> Text {
     text.add("{unicode.pad_end(stages[at], column)}  # pid {part.process.pid}\n")
   }
 
-  for note in notes(group) { text.add("# {note}\n") }
+  for note in notes(group, far_ends) { text.add("# {note}\n") }
   text
 }
 
@@ -49,12 +50,12 @@ fn spelled(redirection: Redirection) -> Text {
 
 // Says what the paths are that aren't plain files, and what else each stage has open. A program
 // usually opens those itself, so they aren't written as redirections.
-fn notes(group: [Part]) -> List<Text> {
+fn notes(group: [Part], far_ends: FarEnds) -> List<Text> {
   var legend = Set<Text>(), others = List<Text>()
   for part in group {
     for number, descriptor in part.process.descriptors {
       if not wiring.is_standard(number) {
-        target = names.target(descriptor)
+        target = names.target(descriptor, far_ends.remark(descriptor))
         others.push("pid {part.process.pid} also {descriptor.access.verb} {target} on fd {number}")
       } else if explanation(descriptor) is some(text) {
         legend.add("{names.quote(descriptor.target.name)} {text}")

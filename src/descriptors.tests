@@ -1,4 +1,4 @@
-import ./kernel { Answer, Namespace, Order }
+import ./kernel { Answer, Connection, Namespace, Order }
 import ./report
 import ./samples { process, snapshot }
 
@@ -29,6 +29,8 @@ FakeKernel is Kernel {
   }
 
   fn mount_namespace(self, _pid: i32) -> Namespace { :unknown }
+
+  fn connections(self) -> List<Connection> { [] }
 }
 
 fn access_for(flags: Str) -> Access { interpret(sighting("/a", 0o100644, flags), 1).access }

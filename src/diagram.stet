@@ -1,5 +1,6 @@
 // Draws any wiring at all. Each process is a box with a row for each stream, and each pipe is a
 // vertical line in the left margin that joins the rows of its ends.
+import ./far_ends { FarEnds }
 import ./job { Part }
 import ./names
 import ./pipes { Pipes }
@@ -23,11 +24,11 @@ data Row { edge: Edge, text: Text = "", wire: Wire? = none }
 // The column and the rows that a pipe's line takes up.
 data Lane { column: Int, first_row: Int, last_row: Int }
 
-pub fn draw(group: [Part], pipes: Pipes) -> Text {
+pub fn draw(group: [Part], pipes: Pipes, far_ends: FarEnds) -> Text {
   var rows = List<Row>()
   for part in group {
     if not rows.is_empty() { rows.push(Row { edge: :gap }) }
-    rows.append(box(part, pipes))
+    rows.append(box(part, pipes, far_ends))
   }
 
   lanes = assign_lanes(rows)
@@ -86,12 +87,12 @@ fn streams(part: Part) -> List<Stream> {
   shown
 }
 
-fn box(part: Part, pipes: Pipes) -> List<Row> {
+fn box(part: Part, pipes: Pipes, far_ends: FarEnds) -> List<Row> {
   place = if part.is_outside { ", outside this job" } else { "" }
   title = "{names.command(part.process)}  (pid {part.process.pid}{place})"
   var rows: List<Row> = [Row { edge: :top, text: title }]
   match part.process.state {
-    :visible => rows.append(streams(part).map(stream => stream_row(stream, pipes)))
+    :visible => rows.append(streams(part).map(stream => stream_row(stream, pipes, far_ends)))
     :hidden => rows.push(Row { edge: :side, text: "its streams are unknown: permission denied" })
     :exited => rows.push(Row { edge: :side, text: "has exited" })
   }
@@ -100,14 +101,14 @@ fn box(part: Part, pipes: Pipes) -> List<Row> {
   rows
 }
 
-fn stream_row(stream: Stream, pipes: Pipes) -> Row {
+fn stream_row(stream: Stream, pipes: Pipes, far_ends: FarEnds) -> Row {
   name = wiring.stream_name(stream.number).pad_end(6)
   open = stream.descriptor else return Row { edge: :side, text: "{name} is closed" }
   is_open_ended = pipes.gap(open) is not none
   wire = Wire { pipe: open.target.identity, access: open.access, is_open_ended }
   Row {
     edge: :side,
-    text: "{name} {open.access.verb.pad_end(10)} {pipes.name(open)}",
+    text: "{name} {open.access.verb.pad_end(10)} {pipes.name(open, far_ends)}",
     wire: if open.is_pipe_end() { wire } else { none },
   }
 }

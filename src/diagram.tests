@@ -4,7 +4,7 @@ import ./wiring { Process }
 fn drawn(processes: [Process]) -> Text {
   all = snapshot(processes)
   index = Pipes.of(all)
-  draw(job.groups(all, index, [processes[0].pid])[0], index).trim_end()
+  draw(job.groups(all, index, [processes[0].pid])[0], index, FarEnds.of(all)).trim_end()
 }
 
 test "a branch that merges again" {

@@ -1,6 +1,7 @@
 // Puts into words where a stream goes.
 part proofs/follow
 
+import ./far_ends { FarEnds }
 import ./flow { Exit }
 import ./names
 import ./pipes { Pipes }
@@ -9,7 +10,13 @@ import ./wiring { Descriptor, Process, Snapshot }
 // What's said of one stream, and the processes that it names as being on the way to an exit.
 pub data Description { text: Text, along_routes: Set<Int> = Set() }
 
-pub fn describe(snapshot: Snapshot, pipes: Pipes, process: Process, number: Int) -> Description {
+pub fn describe(
+  snapshot: Snapshot,
+  pipes: Pipes,
+  far_ends: FarEnds,
+  process: Process,
+  number: Int,
+) -> Description {
   proved require pipes.are_those_of(snapshot)
   proved require snapshot.get(process.pid) is some(seen) and identical(seen, process)
 
@@ -21,14 +28,14 @@ pub fn describe(snapshot: Snapshot, pipes: Pipes, process: Process, number: Int)
       and output.target.kind is not :pipe | :named_pipe {
     result.text
       == "{wiring.stream_name(number)} of {names.command(process)} (pid {process.pid}) "
-        + "{output.access.verb} {names.target(output)}\n"
+        + "{output.access.verb} {names.target(output, far_ends.remark(output))}\n"
   }
 
   // If the stream gets to any process at all, each of its exits is printed.
   claim if process.state is :visible
       and any route: List<Int> { flow.is_route(snapshot, process.pid, number, route) } {
     every exit in flow.exits(snapshot, pipes, process.pid, number) {
-      result.text.contains(destination(snapshot, pipes, exit))
+      result.text.contains(destination(snapshot, pipes, far_ends, exit))
     }
   }
 
@@ -40,7 +47,7 @@ pub fn describe(snapshot: Snapshot, pipes: Pipes, process: Process, number: Int)
   }
 
   stream = process.descriptors.get(number) else return Description { text: "{subject} is closed\n" }
-  first_step = "{subject} {stream.access.verb} {pipes.name(stream)}"
+  first_step = "{subject} {stream.access.verb} {pipes.name(stream, far_ends)}"
   proof routes_go_on(snapshot, pipes, process.pid, number, stream)
   if not goes_on(pipes, number, stream) { return Description { text: "{first_step}\n" } }
 
@@ -51,7 +58,7 @@ pub fn describe(snapshot: Snapshot, pipes: Pipes, process: Process, number: Int)
 
   text = listing(
     "{first_step}, and can end up in:\n",
-    exits.map(exit => destination(snapshot, pipes, exit)),
+    exits.map(exit => destination(snapshot, pipes, far_ends, exit)),
   )
 
   Description { text, along_routes: Set.of(exits.flat_map(exit => exit.route)) }
@@ -71,10 +78,10 @@ fn listing(heading: Str, entries: [Text]) -> Text {
   text
 }
 
-fn destination(snapshot: Snapshot, pipes: Pipes, exit: Exit) -> Text {
+fn destination(snapshot: Snapshot, pipes: Pipes, far_ends: FarEnds, exit: Exit) -> Text {
   route = exit.route.map(pid => "{names.program(snapshot[pid])} (pid {pid})").join(" → ")
   last_step = "whose {wiring.stream_name(exit.number)} {exit.descriptor.access.verb} it"
-  "  {pipes.name(exit.descriptor)}\n    via {route}, {last_step}\n"
+  "  {pipes.name(exit.descriptor, far_ends)}\n    via {route}, {last_step}\n"
 }
 
 // Returns the descriptor's number for a name such as stderr, or for a number.

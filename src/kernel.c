@@ -5,8 +5,13 @@
 #include <fcntl.h>
 #include <limits.h>
 #include <linux/kcmp.h>
+#include <linux/netlink.h>
+#include <linux/rtnetlink.h>
+#include <linux/sock_diag.h>
+#include <linux/unix_diag.h>
 #include <stdio.h>
 #include <string.h>
+#include <sys/socket.h>
 #include <sys/stat.h>
 #include <sys/syscall.h>
 #include <sys/sysmacros.h>
@@ -107,4 +112,49 @@ static Namespace kernel_mount_namespace(int32_t pid) {
   if (statx(AT_FDCWD, "/proc/self/ns/mnt", 0, STATX_INO, &ours) != 0) return Namespace_unknown;
   bool is_ours = theirs.stx_ino == ours.stx_ino && device_of(&theirs) == device_of(&ours);
   return is_ours ? Namespace_ours : Namespace_other;
+}
+
+// A socket is connected just if it has this attribute. Its state wouldn't tell, since a datagram
+// socket is called established as soon as another connects to it.
+static void add_if_connected(ConnectionList *found, struct nlmsghdr *message) {
+  struct unix_diag_msg *about = NLMSG_DATA(message);
+  int left = NLMSG_PAYLOAD(message, sizeof *about);
+  for (struct rtattr *at = (void *)(about + 1); RTA_OK(at, left); at = RTA_NEXT(at, left)) {
+    if (at->rta_type != UNIX_DIAG_PEER) continue;
+    Connection connection = {.socket = about->udiag_ino, .peer = *(uint32_t *)RTA_DATA(at)};
+    stet_push(found, connection);
+  }
+}
+
+static ConnectionList read_connections(int netlink) {
+  ConnectionList found = {0};
+  _Alignas(struct nlmsghdr) char batch[32768];  // the most that the kernel sends at once
+  for (;;) {
+    ssize_t left = TEMP_FAILURE_RETRY(recv(netlink, batch, sizeof batch, 0));
+    if (left <= 0) return found;
+    for (struct nlmsghdr *at = (void *)batch; NLMSG_OK(at, left); at = NLMSG_NEXT(at, left)) {
+      if (at->nlmsg_type != SOCK_DIAG_BY_FAMILY) return found;  // the end, or a refusal
+      add_if_connected(&found, at);
+    }
+  }
+}
+
+// See sock_diag(7). Anyone may ask this.
+static ConnectionList kernel_connections(void) {
+  ConnectionList found = {0};
+  int netlink = socket(AF_NETLINK, SOCK_RAW | SOCK_CLOEXEC, NETLINK_SOCK_DIAG);
+  if (netlink < 0) return found;
+
+  struct {
+    struct nlmsghdr header;
+    struct unix_diag_req body;
+  } request = {
+      .header = {.nlmsg_len = sizeof request,
+                 .nlmsg_type = SOCK_DIAG_BY_FAMILY,
+                 .nlmsg_flags = NLM_F_REQUEST | NLM_F_DUMP},
+      .body = {.sdiag_family = AF_UNIX, .udiag_states = UINT32_MAX, .udiag_show = UDIAG_SHOW_PEER},
+  };
+  if (send(netlink, &request, sizeof request, 0) > 0) found = read_connections(netlink);
+  close(netlink);
+  return found;
 }

@@ -1,5 +1,6 @@
 // The system calls that the standard library doesn't make, since it won't read the links in
-// /proc/PID. They're in kernel.c, which only gathers facts and leaves their meaning to us.
+// /proc/PID and has no netlink sockets. They're in kernel.c, which only gathers facts and leaves
+// their meaning to us.
 
 pub data Sighting {
   link: List<u8>,  // what /proc/PID/fd/N points to
@@ -22,6 +23,10 @@ pub type Order = same | before | after | unknown
 
 pub type Namespace = ours | other | unknown
 
+// The inodes of a connected Unix-domain socket and of its peer. A peer that has been closed, or
+// hasn't been accepted yet, has the inode 0, which no descriptor is open on.
+pub data Connection { socket: u64, peer: u64 }
+
 pub port Kernel {
   // Examines a descriptor of another process, without opening its file for reading or writing.
   look(pid: i32, number: i32) readonly -> Answer
@@ -32,4 +37,7 @@ pub port Kernel {
 
   // Compares a process's mount namespace with our own.
   mount_namespace(pid: i32) readonly -> Namespace
+
+  // Lists those in our network namespace, or as many as the kernel tells of, without touching any.
+  connections() readonly -> List<Connection>
 }

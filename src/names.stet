@@ -60,7 +60,6 @@ pub fn target(descriptor: Descriptor, remark: Str? = none) -> Text {
   }
 
   if of.is_deleted { remarks.push("deleted") }
-  if of.kind is :socket | :pty_master { remarks.push("its far end isn't traced") }
   if remark is some(text) { remarks.push(text) }
   if remarks.is_empty() { name } else { "{name} ({remarks.join(", ")})" }
 }

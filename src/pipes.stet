@@ -1,4 +1,5 @@
 // Matches the ends of pipes across processes.
+import ./far_ends { FarEnds }
 import ./names
 import ./wiring { Access, Descriptor, Identity, Process, Snapshot }
 
@@ -86,9 +87,10 @@ pub fn Pipes.readers(self, pipe: Identity) -> List<Int> {
   ends.filter(end => end.is_reader()).map(end => end.pid)
 }
 
-// Names what a descriptor is open on, and says so if that's an open-ended pipe.
-pub fn Pipes.name(self, descriptor: Descriptor) -> Text {
-  names.target(descriptor, @gap(descriptor).map(gap => gap.text))
+// Names what a descriptor is open on, and says so if that's open-ended or has a far end.
+pub fn Pipes.name(self, descriptor: Descriptor, far_ends: FarEnds) -> Text {
+  if @gap(descriptor) is some(gap) { return names.target(descriptor, gap.text) }
+  names.target(descriptor, far_ends.remark(descriptor))
 }
 
 // What an open-ended pipe lacks.

@@ -1,4 +1,4 @@
-import ./kernel { Answer, Namespace, Order, Sighting }
+import ./kernel { Answer, Connection, Namespace, Order, Sighting }
 import ./report
 import ./samples { from_pipe, open, process, snapshot, to_pipe }
 import ./wiring { Access, Kind }
@@ -76,6 +76,8 @@ FakeKernel is Kernel {
   }
 
   fn mount_namespace(self, _pid: i32) -> Namespace { :unknown }
+
+  fn connections(self) -> List<Connection> { [] }
 }
 
 fn holders_of(held: Map<(Int, Int), Held>) -> Snapshot {

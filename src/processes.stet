@@ -3,6 +3,7 @@ import io
 import system
 import ./descriptors
 import ./kernel { Kernel }
+import ./peers
 import ./positions
 import ./wiring { Descriptor, Process, Snapshot }
 
@@ -32,6 +33,7 @@ pub fn snapshot(own_pid: Int) -> Snapshot {
     if process is some(seen) { found[pid] = seen }
   }
 
+  peers.find(edit found)
   positions.find(edit found)
   found
 }

@@ -1,6 +1,6 @@
 import system { FakeDisk }
 import unix
-import ./kernel { Answer, Kernel, Namespace, Order }
+import ./kernel { Answer, Connection, Kernel, Namespace, Order, Sighting }
 
 fn stat(name: Str, flags: Int = 0, threads: Int = 1) -> List<u8> {
   concat(["7 ({name}) S 3 7 7 0 -1 {flags} 178 103 0 0 0 0 0 0 20 0 {threads} 0 60316\n"])
@@ -16,7 +16,11 @@ fn machine() -> FakeDisk {
   disk
 }
 
-type FakeKernel { answer: Answer = :failed, namespaces: Map<i32, Namespace> = Map() }
+type FakeKernel {
+  answer: Answer = :failed,
+  namespaces: Map<i32, Namespace> = Map(),
+  connected: List<Connection> = [],
+}
 
 FakeKernel is Kernel {
   fn look(self, _pid: i32, _number: i32) -> Answer { @answer }
@@ -26,6 +30,8 @@ FakeKernel is Kernel {
   }
 
   fn mount_namespace(self, pid: i32) -> Namespace { @namespaces.get(pid) else :unknown }
+
+  fn connections(self) -> List<Connection> { @connected }
 }
 
 with Kernel = FakeKernel {}, Fs, Disk, FileInfo, FileControl = machine()
@@ -40,6 +46,38 @@ test "a process has other mounts only if its namespace is seen not to be ours" {
   namespace = each(Namespace.all)
   Kernel.namespaces[7] = namespace
   expect snapshot(99)[7].has_other_mounts == (namespace is :other)
+}
+
+fn socket_71(flags: Str) -> Sighting {
+  Sighting {
+    link: concat(["socket:[71]"]),
+    is_deleted: false,
+    mode: 0o140777,
+    device: 8,
+    inode: 71,
+    major: 0,
+    minor: 0,
+    info: concat(["flags:\t{flags}\n"]),
+    handle_info: [],
+  }
+}
+
+fn peer_of(sighting: Sighting) -> u64? {
+  Kernel.look.answer_next(:seen(sighting))
+  snapshot(99)[7].descriptors[1].target.peer?.inode
+}
+
+test "a socket has the peer that the kernel tells of, even if one listing skips it" {
+  expect peer_of(socket_71("02")) is none
+  Kernel.connected = [Connection { socket: 70, peer: 71 }, Connection { socket: 71, peer: 72 }]
+  Kernel.connections.answer_next([])
+  expect peer_of(socket_71("02")) == 72
+}
+
+test "nothing else that has a socket's inode gets its peer" {
+  Kernel.connected = [Connection { socket: 71, peer: 72 }]
+  expect peer_of(Sighting { ..socket_71("010000000"), link: concat(["/log.sock"]) }) is none
+  expect peer_of(Sighting { ..socket_71("02"), link: concat(["/log"]), mode: 0o100644 }) is none
 }
 
 test "we and the kernel's threads are left out" {

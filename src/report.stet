@@ -4,6 +4,7 @@ part proofs/report
 import ./chain
 import ./command_line
 import ./diagram
+import ./far_ends { FarEnds }
 import ./follow
 import ./job { Part }
 import ./pipes { Pipes }
@@ -18,14 +19,17 @@ pub fn wiring_of(take seen: Snapshot, named: [Int]) -> Report {
   proved require wiring.is_keyed_by_pid(seen)
 
   // Nobody but its stages was seen to hold an end of a command line's pipes.
-  claim before command_line.write(group) { is_as_seen(old seen, group) and chain.is_chain(group) }
+  claim before command_line.write(group, _) {
+    is_as_seen(old seen, group) and chain.is_chain(group)
+  }
 
   // A diagram is given the streams that were seen, and is told just which pipes are open-ended.
-  claim before diagram.draw(group, ends) {
+  claim before diagram.draw(group, ends, _) {
     is_as_seen(old seen, group) and has_real_gaps(old seen, group, ends)
   }
 
   spec whole = seen
+  far_ends = FarEnds.of(seen)
   snapshot = pipes.without_housekeeping(seen)
   index = Pipes.of(snapshot)
   groups = job.groups(snapshot, index, named)
@@ -37,7 +41,11 @@ pub fn wiring_of(take seen: Snapshot, named: [Int]) -> Report {
   }
 
   blocks = groups.map(group => {
-    if chain.is_chain(group) { command_line.write(group) } else { diagram.draw(group, index) }
+    if chain.is_chain(group) {
+      command_line.write(group, far_ends)
+    } else {
+      diagram.draw(group, index, far_ends)
+    }
   })
 
   shown = groups.flat_map(group => group.map(part => part.process))
@@ -69,10 +77,11 @@ pub fn destinations_of(snapshot: Snapshot, named: [Int], number: Int) -> Report 
   proved require wiring.is_keyed_by_pid(snapshot)
 
   index = Pipes.of(snapshot)
+  far_ends = FarEnds.of(snapshot)
   shown = job.family(snapshot, named).map(pid => snapshot[pid])
   var blocks = List<Text>(), mentioned = Set.of(shown.map(process => process.pid))
   for process in shown {
-    description = follow.describe(snapshot, index, process, number)
+    description = follow.describe(snapshot, index, far_ends, process, number)
     mentioned.add_all(description.along_routes)
     blocks.push(description.text)
   }

@@ -1,5 +1,5 @@
 import system
-import ./kernel { Answer, Kernel, Namespace, Order }
+import ./kernel { Answer, Connection, Kernel, Namespace, Order }
 import ./names
 import ./samples { from_pipe, open, process, snapshot, to_pipe }
 import ./wiring { Access, Descriptor, Kind, State }
@@ -16,6 +16,8 @@ SilentKernel is Kernel {
   }
 
   fn mount_namespace(self, _pid: i32) -> Namespace { :unknown }
+
+  fn connections(self) -> List<Connection> { [] }
 }
 
 with Kernel = SilentKernel {}
@@ -130,9 +132,11 @@ test "a stream is followed on only if it's an input or a pipe, whatever it's ope
   is_output = number is 1 | 2 and stream.access.writes
   text = destinations_of(all, [10], number).text
   if is_output and not is_pipe {
+    is_untraced = stream.target.kind is :socket | :pty_master
+    remark: Str? = if is_untraced { "its far end isn't traced" } else { none }
     expect text
       == "{wiring.stream_name(number)} of a (pid 10) {stream.access.verb} "
-        + "{names.target(stream)}\n"
+        + "{names.target(stream, remark)}\n"
   } else {
     expect text.contains("/near") == (stream.access.reads and not is_output)
     expect text.contains("/far") == (stream.access.reads and not is_output)

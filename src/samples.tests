@@ -14,6 +14,15 @@ pub fn from_pipe(inode: u64) -> Descriptor { pipe(:read_only, inode) }
 
 pub fn to_pipe(inode: u64) -> Descriptor { pipe(:write_only, inode) }
 
+pub fn socket(inode: u64, peer: u64?) -> Descriptor {
+  var end = open(:read_write, :socket, "socket:[{inode}]", inode)
+  if peer is some(other) {
+    end.target.peer = Identity { ..end.target.identity, inode: other }
+  }
+
+  end
+}
+
 pub fn process(
   pid: Int,
   command: Str,

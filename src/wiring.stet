@@ -38,6 +38,7 @@ pub data Target {
   is_deleted: Bool = false,
   // Whether each opening may lead to a different place, as those of /dev/tty do.
   is_gateway: Bool = false,
+  peer: Identity? = none,  // if it's a Unix-domain socket that's known to be connected
 }
 
 // Where in a file the next write goes. Descriptors on one file share a position if they have the

@@ -37,7 +37,7 @@ def test_errors_on_a_socket():
     with near, far, job("sleep 60 | sort >clean.csv", "bash sleep sort", stderr=near) as pids:
         for stream in ("stderr", 2):
             expect(redraw("--follow", stream, pids[2]), pids, """
-                stderr of sort (pid 3) reads and writes socket A (its far end isn't traced)
+                stderr of sort (pid 3) reads and writes socket A (far end: TESTER)
                 """)
 
 
@@ -65,7 +65,7 @@ def test_output_on_a_socket():
     with near, far, job("sleep 60 | sort 2>>errors.log", "bash sleep sort", stdout=near) as pids:
         for stream in ("stdout", 1):
             expect(redraw("--follow", stream, pids[2]), pids, """
-                stdout of sort (pid 3) reads and writes socket A (its far end isn't traced)
+                stdout of sort (pid 3) reads and writes socket A (far end: TESTER)
                 """)
 
 
@@ -76,7 +76,7 @@ def test_errors_through_a_pipe_to_a_socket():
             stderr of sleep 60 (pid 2) writes to pipe A, and can end up in:
               DIR/clean.csv (file)
                 via sort (pid 3), whose stdout writes to it
-              socket B (its far end isn't traced)
+              socket B (far end: TESTER)
                 via sort (pid 3), whose stderr reads and writes it
             """)
 
@@ -85,8 +85,8 @@ def test_input_on_a_socket():
     near, far = socket.socketpair()
     with near, far, job("exec sort >clean.csv 2>>errors.log", "sort", stdin=near) as pids:
         expect(redraw("--follow", "stdin", pids[0]), pids, """
-            stdin of sort (pid 1) reads and writes socket A (its far end isn't traced), and can end up in:
-              socket A (its far end isn't traced)
+            stdin of sort (pid 1) reads and writes socket A (far end: TESTER), and can end up in:
+              socket A (far end: TESTER)
                 via sort (pid 1), whose stdin reads and writes it
               DIR/clean.csv (file)
                 via sort (pid 1), whose stdout writes to it

@@ -1,6 +1,7 @@
 """Starts real jobs for the scripts in this folder, and runs the built program on them."""
 import contextlib
 import difflib
+import fcntl
 import os
 import re
 import shlex
@@ -59,6 +60,26 @@ def job(script, programs, **streams):
             leader.wait()
 
 
+@contextlib.contextmanager
+def strangers(*commands, **ends):
+    """Runs commands that don't descend from each other, and gives their process IDs.
+
+    In a command, {name} is the number of the socket or file with that name in `ends`. Each command
+    keeps only the ends that it redirects to, and this script closes its own copies.
+    """
+    high = {name: fcntl.fcntl(end, fcntl.F_DUPFD, 100) for name, end in ends.items()}
+    closing = " ".join(f"{number}>&-" for number in high.values())
+    with contextlib.ExitStack() as jobs:
+        pids = []
+        for command in commands:
+            script = f"exec {command.format(**high)} {closing}"
+            pids += jobs.enter_context(job(script, command.split()[0], pass_fds=high.values()))
+        for name, end in ends.items():
+            end.close()
+            os.close(high[name])
+        yield pids
+
+
 def python(code):
     return f"exec {shlex.quote(sys.executable)} -c {shlex.quote(code)}"
 
@@ -77,6 +98,7 @@ def redraw(*arguments):
 def expect(output, pids, expected):
     """Compares whole outputs. Processes count from 1, pipes and sockets from A, and DIR is here."""
     letters = {}
+    output = re.sub(rf"\S+ pid {os.getpid()}\b", "TESTER", output)  # this script, as a far end
     output = output.replace(os.getcwd(), "DIR")
     output = re.sub(r"((?<=pipe )|(?<=socket ))\d+", lambda m: letters.setdefault(m[0], chr(65 + len(letters))), output)
     output = re.sub(r"(?<=pid )\d+", lambda m: str(pids.index(int(m[0])) + 1), output)

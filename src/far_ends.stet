@@ -1,0 +1,126 @@
+// Matches sockets with the processes that hold their far ends.
+import ./names
+import ./wiring { Descriptor, Identity, Snapshot }
+
+// How many holders are named before the rest are only counted.
+const max_named = 3
+
+// One end of a connection, which any number of descriptors may be open on.
+pub type Side = socket(Identity)
+
+fn own_side(descriptor: Descriptor) -> Side? {
+  if descriptor.access is :neither { return none }
+  match descriptor.target.kind {
+    :socket => :socket(descriptor.target.identity)
+    else => none
+  }
+}
+
+fn far_side(descriptor: Descriptor) -> Side? {
+  match try own_side(descriptor) {
+    :socket(_) => :socket(try descriptor.target.peer)
+  }
+}
+
+// The claims' own definition of a far end.
+pub spec fn is_far_end(near: Descriptor, far: Descriptor) -> Bool {
+  near.access is not :neither
+    and far.access is not :neither
+    and match (near.target.kind, far.target.kind) {
+      (:socket, :socket) => near.target.peer == far.target.identity
+      else => false
+    }
+}
+
+spec fn holds_far_end(snapshot: Snapshot, pid: Int, near: Descriptor) -> Bool {
+  snapshot.get(pid) is some(process) and any _, far in process.descriptors { is_far_end(near, far) }
+}
+
+pub type FarEnds {
+  holders: Map<Side, List<Int>>,  // once each, by rising pid
+  programs: Map<Int, Text>,       // each process's, ready to print
+}
+
+pub fn FarEnds.of(snapshot: Snapshot) -> FarEnds {
+  claim result.are_those_of(snapshot)
+
+  holders = pids_by_side(snapshot)
+  FarEnds {
+    holders: Map.of(holders.keys(), side => (side, holders[side].keys().sorted())),
+    programs: Map.of(snapshot.keys(), pid => (pid, names.program(snapshot[pid]))),
+  }
+}
+
+// No holder of a side is missed, and none is made up.
+pub spec fn FarEnds.are_those_of(self, snapshot: Snapshot) -> Bool {
+  every side: Side {
+    every pid: Int {
+      (@holders.get(side) is some(pids) and pids.has(pid)) == holds(snapshot, pid, side)
+    }
+  }
+}
+
+spec fn holds(snapshot: Snapshot, pid: Int, side: Side) -> Bool {
+  snapshot.get(pid) is some(process)
+    and any _, held in process.descriptors { own_side(held) == side }
+}
+
+fn pids_by_side(snapshot: Snapshot) -> Map<Side, Set<Int>> {
+  claim every pid, process in snapshot {
+    every _, held in process.descriptors {
+      if own_side(held) is some(side) { result.get(side) is some(pids) and pids.has(pid) }
+    }
+  }
+
+  claim every side, pids in result {
+    every pid in pids { holds(snapshot, pid, side) }
+  }
+
+  var index = Map<Side, Set<Int>>()
+  for pid, process in snapshot {
+    for _, descriptor in process.descriptors {
+      if own_side(descriptor) is some(side) { index.get_or_insert(side, Set()).add(pid) }
+    }
+  }
+
+  index
+}
+
+// The processes that hold this descriptor's far end.
+fn FarEnds.holders_beyond(self, near: Descriptor) -> [Int] {
+  side = far_side(near) else return []
+  @holders.get(side) else []
+}
+
+pub fn FarEnds.is_open_ended(self, near: Descriptor) -> Bool {
+  far_side(near) is some(:socket(_)) and @holders_beyond(near).is_empty()
+}
+
+// A far end's holders are just the processes that were seen to hold it, and a socket is open-ended
+// just if it's connected and there are none.
+pub proof fn holders_are_real(far_ends: FarEnds, snapshot: Snapshot, near: Descriptor) {
+  require far_ends.are_those_of(snapshot)
+
+  claim every pid: Int {
+    far_ends.holders_beyond(near).has(pid) == holds_far_end(snapshot, pid, near)
+  }
+
+  claim far_ends.is_open_ended(near)
+    == (near.target.kind is :socket
+      and near.access is not :neither
+      and near.target.peer is not none
+      and every pid: Int { not holds_far_end(snapshot, pid, near) })
+}
+
+// What to say of a descriptor's far end, if anything.
+pub fn FarEnds.remark(self, near: Descriptor) -> Text? {
+  if @is_open_ended(near) { return "open-ended: no far end found" }
+  pids = @holders_beyond(near)
+  if pids.is_empty() {
+    return if near.target.kind is :socket | :pty_master { "its far end isn't traced" } else { none }
+  }
+
+  named = pids.first_items(max_named).map(pid => "{@programs[pid]} pid {pid}").join(", ")
+  rest = if pids.size > max_named { " and {pids.size - max_named} more" } else { "" }
+  "far end: {named}{rest}"
+}

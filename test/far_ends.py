@@ -1,0 +1,58 @@
+#!/usr/bin/env python3
+"""Real processes with local sockets and pseudo-terminals between them."""
+import socket
+
+from harness import expect, redraw, run_tests, strangers
+
+
+def datagram_socket():
+    return socket.socket(socket.AF_UNIX, socket.SOCK_DGRAM)
+
+
+def expect_stderr_on_socket(pids, remark):
+    line = f"stderr of sleep 60 (pid 1) reads and writes socket A ({remark})\n"
+    expect(redraw("--follow", "stderr", pids[0]), pids, line)
+
+
+def test_errors_on_a_socket_pair():
+    for kind in (socket.SOCK_STREAM, socket.SOCK_DGRAM, socket.SOCK_SEQPACKET):
+        near, far = socket.socketpair(type=kind)
+        with strangers("sleep 60 2>&{near}", "cat <&{far} >>errors", near=near, far=far) as pids:
+            expect(redraw(pids[0]), pids, """
+                ┌ sleep 60  (pid 1)
+                │ stdin  reads      /dev/null (empty)
+                │ stdout writes to  /dev/null (discarded)
+                └ stderr reads and writes socket A (far end: cat pid 2)
+                """)
+            expect_stderr_on_socket(pids, "far end: cat pid 2")
+
+
+def test_peer_that_has_been_closed():
+    near, far = socket.socketpair()
+    with strangers("sleep 60 2>&{near}", near=near, far=far) as pids:
+        expect_stderr_on_socket(pids, "open-ended: no far end found")
+
+
+def test_connection_before_and_after_it_is_accepted():
+    with socket.create_server("listening", family=socket.AF_UNIX) as server:
+        near = socket.socket(socket.AF_UNIX)
+        near.connect("listening")
+        with strangers("sleep 60 2>&{near}", near=near) as pids:
+            expect_stderr_on_socket(pids, "open-ended: no far end found")
+            with server.accept()[0]:
+                expect_stderr_on_socket(pids, "far end: TESTER")
+
+
+def test_sockets_that_are_not_traced():
+    with socket.create_server(("127.0.0.1", 0)) as server:
+        for near in (
+            socket.create_connection(server.getsockname()),
+            socket.create_server("listening", family=socket.AF_UNIX),
+            socket.socket(socket.AF_UNIX),
+            datagram_socket(),
+        ):
+            with strangers("sleep 60 2>&{near}", near=near) as pids:
+                expect_stderr_on_socket(pids, "its far end isn't traced")
+
+
+run_tests(globals())
