@@ -71,3 +71,24 @@ test "a socket that isn't connected can be a far end, but has none" {
 test "a process that holds both ends is its own far end" {
   expect said([process(42, "a", [(2, socket(71, 72)), (3, socket(72, 71))])]) == "far end: a pid 42"
 }
+
+test "hidden processes are noted just if an open-ended socket is shown" {
+  peer: u64? = each(72, 74, none)
+  all = snapshot([
+    process(42, "a", [
+      (0, open(:read_only, :null, "/dev/null")),
+      (1, open(:append, :file, "/log")),
+      (3, socket(71, peer)),
+    ]),
+    process(43, "b", [(0, socket(72, 71))]),
+    Process { ..process(44, "sudo", []), state: :hidden },
+  ])
+
+  note = "couldn't be examined"
+  for shown in [report.wiring_of(all, [42]), report.destinations_of(all, [42], each(0, 3))] {
+    expect shown.text.contains(note) == (peer == 74)
+    expect shown.is_complete
+  }
+
+  expect not report.destinations_of(all, [42], 1).text.contains(note)
+}

@@ -7,8 +7,12 @@ import ./names
 import ./pipes { Pipes }
 import ./wiring { Descriptor, Process, Snapshot }
 
-// What's said of one stream, and the processes that it names as being on the way to an exit.
-pub data Description { text: Text, along_routes: Set<Int> = Set() }
+// What's said of one stream.
+pub data Description {
+  text: Text,
+  along_routes: Set<Int> = Set(),  // the processes that it names as being on the way to an exit
+  has_open_ended_socket: Bool = false,
+}
 
 pub fn describe(
   snapshot: Snapshot,
@@ -49,11 +53,17 @@ pub fn describe(
   stream = process.descriptors.get(number) else return Description { text: "{subject} is closed\n" }
   first_step = "{subject} {stream.access.verb} {pipes.name(stream, far_ends)}"
   proof routes_go_on(snapshot, pipes, process.pid, number, stream)
-  if not goes_on(pipes, number, stream) { return Description { text: "{first_step}\n" } }
+  has_open_ended_socket = far_ends.is_open_ended(stream)
+  if not goes_on(pipes, number, stream) {
+    return Description { text: "{first_step}\n", has_open_ended_socket }
+  }
 
   exits = flow.exits(snapshot, pipes, process.pid, number)
   if exits.is_empty() {
-    return Description { text: "{first_step}, and no way out was found from there\n" }
+    return Description {
+      text: "{first_step}, and no way out was found from there\n",
+      has_open_ended_socket,
+    }
   }
 
   text = listing(
@@ -61,7 +71,12 @@ pub fn describe(
     exits.map(exit => destination(snapshot, pipes, far_ends, exit)),
   )
 
-  Description { text, along_routes: Set.of(exits.flat_map(exit => exit.route)) }
+  Description {
+    text,
+    along_routes: Set.of(exits.flat_map(exit => exit.route)),
+    has_open_ended_socket: has_open_ended_socket
+      or exits.any(exit => far_ends.is_open_ended(exit.descriptor)),
+  }
 }
 
 // A pipe with no other end still leads on, since its holder may read it on another descriptor.

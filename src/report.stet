@@ -49,7 +49,9 @@ pub fn wiring_of(take seen: Snapshot, named: [Int]) -> Report {
   })
 
   shown = groups.flat_map(group => group.map(part => part.process))
-  finish(blocks, positions.notes(shown) + path_notes(shown), shown, snapshot)
+  may_miss_far_end =
+    shown.any(process => process.descriptors.any((_, each) => far_ends.is_open_ended(each)))
+  finish(blocks, positions.notes(shown) + path_notes(shown), shown, snapshot, may_miss_far_end)
 }
 
 // The group's processes have their standard streams, and every end of their pipes is among them.
@@ -80,13 +82,15 @@ pub fn destinations_of(snapshot: Snapshot, named: [Int], number: Int) -> Report 
   far_ends = FarEnds.of(snapshot)
   shown = job.family(snapshot, named).map(pid => snapshot[pid])
   var blocks = List<Text>(), mentioned = Set.of(shown.map(process => process.pid))
+  var may_miss_far_end = false
   for process in shown {
     description = follow.describe(snapshot, index, far_ends, process, number)
     mentioned.add_all(description.along_routes)
+    if description.has_open_ended_socket { may_miss_far_end = true }
     blocks.push(description.text)
   }
 
-  finish(blocks, path_notes(mentioned.map(pid => snapshot[pid])), shown, snapshot)
+  finish(blocks, path_notes(mentioned.map(pid => snapshot[pid])), shown, snapshot, may_miss_far_end)
 }
 
 fn finish(
@@ -94,8 +98,9 @@ fn finish(
   take notes: List<Text>,
   shown: [Process],
   all: Snapshot,
+  may_miss_far_end: Bool,
 ) -> Report {
-  if shown.any(process => has_pipe(process)) { notes.append(hidden_notes(all)) }
+  if may_miss_far_end or shown.any(process => has_pipe(process)) { notes.append(hidden_notes(all)) }
   if not notes.is_empty() { blocks.push(notes.map(note => "# {note}\n").join("")) }
   Report {
     text: blocks.join("\n"),
@@ -116,5 +121,6 @@ fn hidden_notes(snapshot: Snapshot) -> List<Text> {
   count = snapshot.count((_, process) => process.state is :hidden)
   if count == 0 { return [] }
   hidden = count.with_noun("process", "processes")
-  ["{hidden} on this machine couldn't be examined, so a pipe may have ends that weren't found."]
+  doubt = "a pipe, socket or terminal may have ends that weren't found"
+  ["{hidden} on this machine couldn't be examined, so {doubt}."]
 }

@@ -62,12 +62,12 @@ test "a stream that's closed or goes the unusual way says so" {
   ]) == "a 0>/x 1</y 2<>/z  # pid 10"
 }
 
-test "hidden processes matter only to a job that has pipes or includes them" {
+test "hidden processes matter to a job that has pipes or includes them" {
   hidden = Process { ..process(20, "sudo", []), state: :hidden }
   expect text_of([process(10, "a", []), hidden]) == "a <&- >&- 2>&-  # pid 10"
   piped = snapshot([process(10, "a", [(1, to_pipe(1))]), hidden])
   expect wiring_of(piped, [10]).text.ends_with(
-    "\n# 1 process on this machine couldn't be examined, so a pipe may have ends that weren't found.\n"
+    "\n# 1 process on this machine couldn't be examined, so a pipe, socket or terminal may have ends that weren't found.\n"
   )
   expect wiring_of(piped, [10]).is_complete
   expect not wiring_of(piped, [10, 20]).is_complete
@@ -506,7 +506,7 @@ fn check_drawing(processes: [Process], named: Int = 10) {
   expect read_headings(report.text.lines()) == headings
   check_path_note(processes, report.text)
   expect report.is_complete == headings.all(heading => heading.state is not :hidden)
-  expect report.text.contains("a pipe may have ends that weren't found")
+  expect report.text.contains("a pipe, socket or terminal may have ends that weren't found")
     == (shown.any(fact => fact.is_pipe_end()) and processes.any(each => each.state is :hidden))
 }
 

@@ -3,6 +3,7 @@
 import ctypes
 import os
 import re
+import socket
 
 from harness import expect, job, python, redraw, run, run_tests
 
@@ -17,7 +18,7 @@ ctypes.CDLL(None).prctl(PR_SET_DUMPABLE, 0)
 ctypes.CDLL(None).prctl(PR_SET_NAME, b"hidden")
 time.sleep(60)"""
 
-CAVEAT = r"\n# \d{1,3}(,\d{3})* process(es)? on this machine couldn't be examined, so a pipe may have ends that weren't found.\n$"
+CAVEAT = r"\n# \d{1,3}(,\d{3})* process(es)? on this machine couldn't be examined, so a pipe, socket or terminal may have ends that weren't found.\n$"
 
 
 def give_up_examining_everything():
@@ -27,10 +28,10 @@ def give_up_examining_everything():
         assert prctl(PR_CAPBSET_DROP, CAP_SYS_PTRACE) == 0
 
 
-def hiding_job(script, programs):
+def hiding_job(script, programs, **streams):
     with open("hide.py", "w") as file:
         file.write(HIDE_MODULE)
-    return job(script, programs)
+    return job(script, programs, **streams)
 
 
 def incomplete(*arguments):
@@ -68,6 +69,14 @@ def test_answer_that_a_hidden_reader_would_change_has_a_caveat():
     with hiding_job(script, "bash sleep sort hidden") as pids:
         for answer in (incomplete(pids[1]), redraw("--follow", "stdout", pids[1])):
             assert re.search(CAVEAT, answer), answer
+
+
+def test_socket_whose_peer_is_hidden_is_open_ended_and_has_a_caveat():
+    near, far = socket.socketpair()
+    with near, hiding_job(HIDING, "hidden", stdin=far), job("exec sleep 60", "sleep", stderr=near) as pids:
+        far.close()
+        for answer in (redraw(pids[0]), redraw("--follow", "stderr", pids[0])):
+            assert "(open-ended: no far end found)" in answer and re.search(CAVEAT, answer), answer
 
 
 give_up_examining_everything()
