@@ -57,7 +57,7 @@ fn notes(group: [Part], far_ends: FarEnds) -> List<Text> {
       if not wiring.is_standard(number) {
         target = names.target(descriptor, far_ends.remark(descriptor))
         others.push("pid {part.process.pid} also {descriptor.access.verb} {target} on fd {number}")
-      } else if explanation(descriptor) is some(text) {
+      } else if explanation(descriptor, far_ends) is some(text) {
         legend.add("{names.quote(descriptor.target.name)} {text}")
       }
     }
@@ -66,10 +66,11 @@ fn notes(group: [Part], far_ends: FarEnds) -> List<Text> {
   legend.keys() + others
 }
 
-fn explanation(descriptor: Descriptor) -> Text? {
+fn explanation(descriptor: Descriptor, far_ends: FarEnds) -> Text? {
   if descriptor.is_discarded() { return "discards what's written to it" }
+  far_end = far_ends.remark(descriptor).map(remark => ", {remark}") else ""
   match descriptor.target.kind {
     :file | :pipe | :null => none
-    else => "is a {descriptor.target.kind.noun}"
+    else => "is a {descriptor.target.kind.noun}{far_end}"
   }
 }

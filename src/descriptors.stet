@@ -1,12 +1,14 @@
 // Works out what another process's descriptor is open on, and which way.
 import system
 import ./kernel { Kernel, Sighting }
-import ./wiring { Access, Descriptor, Identity, Kind, Target }
+import ./wiring { Access, Descriptor, Identity, Kind, Pty, Target }
 
 pub type Denied {}
 
 const append_flag = 0o2000     // O_APPEND
 const path_flag = 0o1000_0000  // O_PATH
+
+const pts_major = 136  // UNIX98_PTY_SLAVE_MAJOR
 
 // How often to look at a descriptor that's reopened each time, before calling it unknown.
 const attempts = 5
@@ -49,6 +51,7 @@ fn interpret(sighting: Sighting, number: Int) -> Descriptor {
     name: if sighting.is_deleted { link.trim_suffix(" (deleted)") } else { link },
     is_deleted: sighting.is_deleted,
     is_gateway: is_gateway(sighting),
+    pty: pty_of(sighting),
   }
 
   Descriptor { access: as_used(access_of(flags), target.kind, number), target }
@@ -84,6 +87,22 @@ fn kind_of(sighting: Sighting) -> Kind {
     0o020000 => character_device(sighting.major, sighting.minor)
     0o060000 => :device
     else => :kernel_object
+  }
+}
+
+fn pty_of(sighting: Sighting) -> Pty? {
+  match kind_of(sighting) {
+    // A terminal is deleted when its master is closed.
+    :terminal if sighting.major == pts_major and not sighting.is_deleted => Pty {
+      devpts: sighting.device,
+      number: sighting.minor,
+    }
+    :pty_master => {
+      whole_lines = sighting.info.cut_last('\n').0
+      number = try field(whole_lines, "tty-index:")?.parse_digits(10)
+      Pty { devpts: try sighting.devpts, number }
+    }
+    else => none
   }
 }
 

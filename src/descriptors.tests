@@ -61,6 +61,21 @@ test "a target's kind comes from its type and device numbers, and not from its n
   expect kind_of(sighting("/tmp", 0o040777)) == :folder
 }
 
+test "a pseudo-terminal is known by its devpts and its number, from either side" {
+  terminal = sighting("/dev/pts/300", 0o020620, major: 136, minor: 300)
+  expect pty_of(terminal) == Pty { devpts: 8, number: 300 }
+  expect pty_of(Sighting { ..terminal, is_deleted: true }) is none
+  expect pty_of(sighting("/dev/tty", 0o020666, major: each(4, 5), minor: 0)) is none
+
+  var master = sighting("/dev/ptmx", 0o020666, major: 5, minor: 2)
+  master.devpts = 9
+  master.info.extend("tty-index:\t30")  // as if it were cut short
+  expect pty_of(master) is none
+  master.info.extend("0\n")
+  expect pty_of(master) == Pty { devpts: 9, number: 300 }
+  expect pty_of(Sighting { ..master, devpts: none }) is none
+}
+
 test "a terminal that's open both ways goes the way of its stream" {
   terminal = sighting("/dev/pts/4", 0o020620, "02", major: 136, minor: 4)
   expect [0, 1, 2, 3].map(number => interpret(terminal, number).access)

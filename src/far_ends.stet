@@ -1,17 +1,19 @@
-// Matches sockets with the processes that hold their far ends.
+// Matches sockets and pseudo-terminals with the processes that hold their far ends.
 import ./names
-import ./wiring { Descriptor, Identity, Snapshot }
+import ./wiring { Descriptor, Identity, Pty, Snapshot }
 
 // How many holders are named before the rest are only counted.
 const max_named = 3
 
 // One end of a connection, which any number of descriptors may be open on.
-pub type Side = socket(Identity)
+pub type Side = socket(Identity) | terminal(Pty) | master(Pty)
 
 fn own_side(descriptor: Descriptor) -> Side? {
   if descriptor.access is :neither { return none }
   match descriptor.target.kind {
     :socket => :socket(descriptor.target.identity)
+    :terminal => :terminal(try descriptor.target.pty)
+    :pty_master => :master(try descriptor.target.pty)
     else => none
   }
 }
@@ -19,6 +21,8 @@ fn own_side(descriptor: Descriptor) -> Side? {
 fn far_side(descriptor: Descriptor) -> Side? {
   match try own_side(descriptor) {
     :socket(_) => :socket(try descriptor.target.peer)
+    :terminal(pty) => :master(pty)
+    :master(pty) => :terminal(pty)
   }
 }
 
@@ -28,6 +32,8 @@ pub spec fn is_far_end(near: Descriptor, far: Descriptor) -> Bool {
     and far.access is not :neither
     and match (near.target.kind, far.target.kind) {
       (:socket, :socket) => near.target.peer == far.target.identity
+      (:terminal, :pty_master) | (:pty_master, :terminal) =>
+        near.target.pty is not none and near.target.pty == far.target.pty
       else => false
     }
 }

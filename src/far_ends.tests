@@ -1,5 +1,5 @@
 import ./report
-import ./samples { open, process, snapshot, socket }
+import ./samples { master, open, process, snapshot, socket, terminal }
 import ./wiring { Process }
 
 // What's said of the far end of the first process's stderr.
@@ -70,6 +70,29 @@ test "a socket that isn't connected can be a far end, but has none" {
 
 test "a process that holds both ends is its own far end" {
   expect said([process(42, "a", [(2, socket(71, 72)), (3, socket(72, 71))])]) == "far end: a pid 42"
+}
+
+test "a terminal and its master are each other's far ends, and a chain stays a command line" {
+  screen = terminal(:write_only, 3)
+  all = snapshot([
+    process(40, "script", [(3, master(3))]),
+    process(41, "other", [(3, master(4)), (4, master(3, devpts: 2))]),
+    process(42, "sleep 30", [(0, terminal(:read_only, 3)), (1, screen), (2, screen)], parent: 40),
+  ])
+
+  expect report.wiring_of(all, [42]).text.trim_end() == """
+    sleep 30 </dev/pts/3 >/dev/pts/3 2>&1  # pid 42
+    # /dev/pts/3 is a terminal, far end: script pid 40
+    """
+  expect report.destinations_of(all, [42], 2).text
+    == "stderr of sleep 30 (pid 42) writes to /dev/pts/3 (terminal, far end: script pid 40)\n"
+  expect report.wiring_of(all, [40]).text
+    .contains("/dev/ptmx (pseudo-terminal master, far end: sleep pid 42) on fd 3")
+}
+
+test "a terminal or a master whose far end isn't found isn't called open-ended" {
+  expect said([sleep_on(terminal(:write_only, 3))]) is none
+  expect said([sleep_on(master(3))]) == "its far end isn't traced"
 }
 
 test "hidden processes are noted just if an open-ended socket is shown" {

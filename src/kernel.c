@@ -5,6 +5,7 @@
 #include <fcntl.h>
 #include <limits.h>
 #include <linux/kcmp.h>
+#include <linux/magic.h>
 #include <linux/netlink.h>
 #include <linux/rtnetlink.h>
 #include <linux/sock_diag.h>
@@ -13,6 +14,7 @@
 #include <string.h>
 #include <sys/socket.h>
 #include <sys/stat.h>
+#include <sys/statfs.h>
 #include <sys/syscall.h>
 #include <sys/sysmacros.h>
 #include <unistd.h>
@@ -20,7 +22,7 @@
 // Uses cached attributes, so that a file on a dead network mount doesn't hang us.
 static bool get_status(int from, const char *path, struct statx *status) {
   int flags = AT_EMPTY_PATH | AT_SYMLINK_NOFOLLOW | AT_STATX_DONT_SYNC;
-  return statx(from, path, flags, STATX_TYPE | STATX_INO, status) == 0;
+  return statx(from, path, flags, STATX_TYPE | STATX_INO | STATX_MNT_ID, status) == 0;
 }
 
 static uint64_t device_of(const struct statx *status) {
@@ -35,7 +37,29 @@ static bool is_deleted(const char *link, size_t size, const struct statx *file) 
          device_of(&named) != device_of(file);
 }
 
-// The lines that we need are the first four, and they come from a single moment.
+// A ptmx makes its terminals in the devpts that it's in, or else in the folder pts beside it. Its
+// path only leads there if it was opened through one of our own mounts.
+static U64OrNone devpts_of(int handle, const char *link, const struct statx *ptmx) {
+  const U64OrNone none = {0};
+  if (!S_ISCHR(ptmx->stx_mode) || ptmx->stx_rdev_major != 5 || ptmx->stx_rdev_minor != 2) {
+    return none;
+  }
+
+  struct statfs system;
+  if (fstatfs(handle, &system) != 0) return none;
+  if (system.f_type == DEVPTS_SUPER_MAGIC) return (U64OrNone){true, device_of(ptmx)};
+
+  struct statx named, folder;
+  const char *slash = strrchr(link, '/');
+  if (!slash || !get_status(AT_FDCWD, link, &named)) return none;
+  if (named.stx_mnt_id != ptmx->stx_mnt_id || device_of(&named) != device_of(ptmx)) return none;
+
+  char path[PATH_MAX + sizeof "/pts"];
+  snprintf(path, sizeof path, "%.*s/pts", (int)(slash - link), link);
+  return get_status(AT_FDCWD, path, &folder) ? (U64OrNone){true, device_of(&folder)} : none;
+}
+
+// The lines that we need are the first five, and they come from a single moment.
 static bool read_info(const char *process, int number, Bytes *info) {
   char path[64], text[256];
   snprintf(path, sizeof path, "%s/fdinfo/%d", process, number);
@@ -71,6 +95,7 @@ static Answer describe(int handle, const char *process, int number) {
   seen.inode = status.stx_ino;
   seen.major = status.stx_rdev_major;
   seen.minor = status.stx_rdev_minor;
+  seen.devpts = devpts_of(handle, link, &status);
   return (Answer){.kind = Answer_seen, .seen = seen};
 }
 

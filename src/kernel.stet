@@ -11,6 +11,9 @@ pub data Sighting {
   inode: u64,
   major: u32,  // of the device that a device file stands for
   minor: u32,
+  // For a pseudo-terminal's master, the device of the file system that its terminal is in, if
+  // found.
+  devpts: u64? = none,
   info: List<u8>,  // the start of /proc/PID/fdinfo/N
   // The same for our own handle on the file that the fields above describe. If the two name
   // different files, the descriptor was reopened while we looked.

@@ -5,8 +5,22 @@ import ./wiring { Identity, Snapshot }
 // The kernel lists sockets in batches, and can skip one if another is closed between two batches.
 const listings = 2
 
-// Sets the peer of each connected Unix-domain socket.
 pub fn find(edit snapshot: Snapshot) {
+  // A terminal or a master that's held in another mount namespace is never matched.
+  claim every _, process in snapshot {
+    every _, held in process.descriptors {
+      if process.has_other_mounts { held.target.pty is none }
+    }
+  }
+
+  set_socket_peers(edit snapshot)
+  for _, edit process in snapshot {
+    if not process.has_other_mounts { continue }
+    for _, edit descriptor in process.descriptors { descriptor.target.pty = none }
+  }
+}
+
+fn set_socket_peers(edit snapshot: Snapshot) {
   var peers = Map<u64, u64>()
   for _ in 0..listings {
     for each in Kernel.connections() { peers[each.socket] = each.peer }

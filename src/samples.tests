@@ -1,5 +1,5 @@
 // Short ways to write snapshots in tests.
-import ./wiring { Access, Descriptor, Identity, Kind, Process, Snapshot, Target }
+import ./wiring { Access, Descriptor, Identity, Kind, Process, Pty, Snapshot, Target }
 
 pub fn open(access: Access, kind: Kind, name: Str, inode: u64 = 1) -> Descriptor {
   identity = Identity { device: u64(Int(kind)), inode }
@@ -20,6 +20,19 @@ pub fn socket(inode: u64, peer: u64?) -> Descriptor {
     end.target.peer = Identity { ..end.target.identity, inode: other }
   }
 
+  end
+}
+
+pub fn terminal(access: Access, number: Int, devpts: u64 = 1) -> Descriptor {
+  var end = open(access, :terminal, "/dev/pts/{number}", devpts * 100 + u64(number))
+  end.target.pty = Pty { devpts, number }
+  end
+}
+
+pub fn master(number: Int, devpts: u64 = 1) -> Descriptor {
+  var end = open(:read_write, :pty_master, "/dev/ptmx")
+  end.target.is_gateway = true
+  end.target.pty = Pty { devpts, number }
   end
 }
 

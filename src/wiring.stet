@@ -30,6 +30,9 @@ pub table Kind  | noun: Str {
 // name can be given to a new pipe while the old one is still open.
 pub data Identity { device: u64, inode: u64 }
 
+// A pseudo-terminal. Each devpts file system numbers its own from 0, and is known by its device.
+pub data Pty { devpts: u64, number: Int }
+
 // What a descriptor is open on. The name is the kernel's, as `system.decode_file_name` gives it.
 pub data Target {
   kind: Kind,
@@ -39,6 +42,7 @@ pub data Target {
   // Whether each opening may lead to a different place, as those of /dev/tty do.
   is_gateway: Bool = false,
   peer: Identity? = none,  // if it's a Unix-domain socket that's known to be connected
+  pty: Pty? = none,        // if it's a terminal or a master that may be matched with the other
 }
 
 // Where in a file the next write goes. Descriptors on one file share a position if they have the

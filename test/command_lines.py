@@ -30,7 +30,7 @@ def test_terminal():
         expect(redraw(pids[2]).replace(os.ttyname(terminal), "TTY"), pids, """
             cat <TTY 2>TTY |  # pid 2
               sort >TTY 2>&1  # pid 3
-            # TTY is a terminal
+            # TTY is a terminal, far end: TESTER
             """)
     os.close(master)
 

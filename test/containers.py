@@ -4,7 +4,7 @@ import os
 import subprocess
 import unittest.mock
 
-from harness import expect, job, redraw, run_tests
+from harness import expect, job, pseudo_terminal, redraw, run_tests, strangers
 
 # Sends a look at one process's mount namespace to another of its entries in /proc/PID/ns.
 FAKE = """#include <dlfcn.h>
@@ -48,6 +48,16 @@ def test_stage_whose_namespace_is_ours_or_cannot_be_seen():
         expect(redraw(pids[1]), pids, DRAWING)
         with faked_namespace(pids[2], "missing"):
             expect(redraw(pids[1]), pids, DRAWING)
+
+
+def test_terminal_or_master_in_another_namespace_is_never_matched():
+    master, terminal, _ = pseudo_terminal()
+    commands = "sleep 60 2>&{terminal}", "sleep 61 3<&{master}"
+    with strangers(*commands, master=master, terminal=terminal) as pids:
+        assert redraw(*pids).count("far end: ") == 2
+        for contained in pids:
+            with faked_namespace(contained, "uts"):
+                assert "far end: " not in redraw(*pids)
 
 
 run_tests(globals())

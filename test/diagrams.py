@@ -88,8 +88,8 @@ def test_outputs_that_feed_two_pseudo_terminals():
         expect(redraw(pids[0]).replace(name, "PTMX"), pids, """
             ┌ sleep 60  (pid 1)
             │ stdin  reads      /dev/null (empty)
-            │ stdout reads and writes PTMX (pseudo-terminal master, its far end isn't traced)
-            └ stderr reads and writes PTMX (pseudo-terminal master, its far end isn't traced)
+            │ stdout reads and writes PTMX (pseudo-terminal master, far end: TESTER)
+            └ stderr reads and writes PTMX (pseudo-terminal master, far end: TESTER)
             """)
         assert redraw("--follow", "stdin", pids[0]).count(name) == 2
 

@@ -1,8 +1,9 @@
 #!/usr/bin/env python3
 """Real processes with local sockets and pseudo-terminals between them."""
+import os
 import socket
 
-from harness import expect, redraw, run_tests, strangers
+from harness import expect, pseudo_terminal, redraw, run_tests, strangers
 
 
 def datagram_socket():
@@ -53,6 +54,21 @@ def test_sockets_that_are_not_traced():
         ):
             with strangers("sleep 60 2>&{near}", near=near) as pids:
                 expect_stderr_on_socket(pids, "its far end isn't traced")
+
+
+def test_terminal_and_its_master_beside_another():
+    (master, terminal, name), (other, _, _) = pseudo_terminal(), pseudo_terminal()
+    ptmx = os.readlink(f"/proc/self/fd/{master.fileno()}")
+    commands = "sleep 60 >&{master}", "cat <&{terminal} >typed", "sleep 61 >&{other}"
+    with strangers(*commands, master=master, terminal=terminal, other=other) as pids:
+        expect(redraw(pids[1]), pids, f"""
+            cat <{name} >DIR/typed 2>/dev/null  # pid 2
+            # {name} is a terminal, far end: sleep pid 1
+            # /dev/null discards what's written to it
+            """)
+        expect(redraw("--follow", "stdout", pids[0]), pids, f"""
+            stdout of sleep 60 (pid 1) reads and writes {ptmx} (pseudo-terminal master, far end: cat pid 2)
+            """)
 
 
 run_tests(globals())

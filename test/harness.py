@@ -80,6 +80,12 @@ def strangers(*commands, **ends):
         yield pids
 
 
+def pseudo_terminal():
+    """Returns a master, its terminal and the terminal's name."""
+    master, terminal = os.openpty()
+    return open(master, "rb"), open(terminal, "rb"), os.ttyname(terminal)
+
+
 def python(code):
     return f"exec {shlex.quote(sys.executable)} -c {shlex.quote(code)}"
 
