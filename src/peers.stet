@@ -1,6 +1,6 @@
 // Settles which descriptors can be matched with a far end, once all the processes have been seen.
 import ./kernel { Kernel }
-import ./wiring { Identity, Snapshot }
+import ./wiring { Identity, Process, Pty, Snapshot }
 
 // The kernel lists sockets in batches, and can skip one if another is closed between two batches.
 const listings = 2
@@ -14,10 +14,35 @@ pub fn find(edit snapshot: Snapshot) {
   }
 
   set_socket_peers(edit snapshot)
-  for _, edit process in snapshot {
-    if not process.has_other_mounts { continue }
-    for _, edit descriptor in process.descriptors { descriptor.target.pty = none }
+  disputed = disputed_ptys(snapshot)
+  for _, edit process in snapshot { forget_doubtful_ptys(edit process, disputed) }
+}
+
+fn forget_doubtful_ptys(edit process: Process, disputed: Set<Pty>) {
+  for _, edit descriptor in process.descriptors {
+    pty = descriptor.target.pty else continue
+    if process.has_other_mounts or disputed.has(pty) { descriptor.target.pty = none }
   }
+}
+
+// A terminal has only one opening of its master. Two seem to share a terminal if a new devpts has
+// been mounted over the older one's, and then we can't tell which is which.
+fn disputed_ptys(snapshot: Snapshot) -> Set<Pty> {
+  var latest = Map<Pty, (i32, i32)>(), disputed = Set<Pty>()
+  for _, process in snapshot {
+    if process.has_other_mounts { continue }
+    id = i32(process.live_id())
+    for number, descriptor in process.descriptors {
+      if descriptor.target.kind is :pty_master
+          and descriptor.target.pty is some(pty)
+          and latest.put(pty, (id, i32(number))) is some((other_id, other_number))
+          and Kernel.compare_openings(id, i32(number), other_id, other_number) is :before | :after {
+        disputed.add(pty)
+      }
+    }
+  }
+
+  disputed
 }
 
 fn set_socket_peers(edit snapshot: Snapshot) {
