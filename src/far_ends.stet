@@ -26,6 +26,15 @@ fn far_side(descriptor: Descriptor) -> Side? {
   }
 }
 
+// The side that output comes out of. Writing to a master is typing, and isn't output.
+pub fn side_written_to(output: Descriptor) -> Side? {
+  if output.access.writes and output.target.kind is not :pty_master {
+    far_side(output)
+  } else {
+    none
+  }
+}
+
 // The claims' own definition of a far end.
 pub spec fn is_far_end(near: Descriptor, far: Descriptor) -> Bool {
   near.access is not :neither
@@ -43,54 +52,78 @@ spec fn holds_far_end(snapshot: Snapshot, pid: Int, near: Descriptor) -> Bool {
 }
 
 pub type FarEnds {
-  holders: Map<Side, List<Int>>,  // once each, by rising pid
+  holders: Map<Side, List<Int>>,
+  reading: Map<Side, List<Int>>,  // the holders that count as readers
   programs: Map<Int, Text>,       // each process's, ready to print
 }
 
 pub fn FarEnds.of(snapshot: Snapshot) -> FarEnds {
   claim result.are_those_of(snapshot)
 
-  holders = pids_by_side(snapshot)
   FarEnds {
-    holders: Map.of(holders.keys(), side => (side, holders[side].keys().sorted())),
+    holders: rising(pids_by_side(snapshot, as_reader: false)),
+    reading: rising(pids_by_side(snapshot, as_reader: true)),
     programs: Map.of(snapshot.keys(), pid => (pid, names.program(snapshot[pid]))),
   }
 }
 
-// No holder of a side is missed, and none is made up.
+// No holder or reader of a side is missed, and none is made up.
 pub spec fn FarEnds.are_those_of(self, snapshot: Snapshot) -> Bool {
   every side: Side {
     every pid: Int {
-      (@holders.get(side) is some(pids) and pids.has(pid)) == holds(snapshot, pid, side)
+      lists(@holders, side, pid) == holds(snapshot, pid, side, as_reader: false)
+        and lists(@reading, side, pid) == holds(snapshot, pid, side, as_reader: true)
     }
   }
 }
 
-spec fn holds(snapshot: Snapshot, pid: Int, side: Side) -> Bool {
-  snapshot.get(pid) is some(process)
-    and any _, held in process.descriptors { own_side(held) == side }
+spec fn lists(index: Map<Side, List<Int>>, side: Side, pid: Int) -> Bool {
+  index.get(side) is some(pids) and pids.has(pid)
 }
 
-fn pids_by_side(snapshot: Snapshot) -> Map<Side, Set<Int>> {
+pub spec fn holds(snapshot: Snapshot, pid: Int, side: Side, as_reader: Bool) -> Bool {
+  snapshot.get(pid) is some(process) and any number, held in process.descriptors {
+    own_side(held) == side and if as_reader { wiring.counts_as_reader(number, held.access) }
+  }
+}
+
+fn pids_by_side(snapshot: Snapshot, as_reader: Bool) -> Map<Side, Set<Int>> {
   claim every pid, process in snapshot {
-    every _, held in process.descriptors {
-      if own_side(held) is some(side) { result.get(side) is some(pids) and pids.has(pid) }
+    every number, held in process.descriptors {
+      if own_side(held) is some(side) and (not as_reader or wiring.is_input(number, held.access)) {
+        result.get(side) is some(pids) and pids.has(pid)
+      }
     }
   }
 
   claim every side, pids in result {
-    every pid in pids { holds(snapshot, pid, side) }
+    every pid in pids { holds(snapshot, pid, side, as_reader) }
   }
 
   var index = Map<Side, Set<Int>>()
   for pid, process in snapshot {
-    for _, descriptor in process.descriptors {
+    for number, descriptor in process.descriptors {
+      if as_reader and not wiring.is_input(number, descriptor.access) { continue }
       if own_side(descriptor) is some(side) { index.get_or_insert(side, Set()).add(pid) }
     }
   }
 
   index
 }
+
+fn rising(index: Map<Side, Set<Int>>) -> Map<Side, List<Int>> {
+  claim every side: Side {
+    every pid: Int {
+      lists(result, side, pid) == (index.get(side) is some(pids) and pids.has(pid))
+    }
+  }
+
+  var sorted = Map<Side, List<Int>>()
+  for side, pids in index { sorted[side] = pids.keys().sorted() }
+  sorted
+}
+
+pub fn FarEnds.readers(self, side: Side) -> [Int] { @reading.get(side) else [] }
 
 // The processes that hold this descriptor's far end.
 fn FarEnds.holders_beyond(self, near: Descriptor) -> [Int] {

@@ -1,12 +1,14 @@
-// Follows a stream through pipes. What a process reads may come out of any of its outputs.
+// Follows a stream through pipes, and perhaps across one socket or terminal. What a process reads
+// may come out of any of its outputs.
 part proofs/flow
 
 import graph
+import ./far_ends { FarEnds, Side, is_far_end, side_written_to }
 import ./pipes { Pipes, gaps_are_real, is_open_ended }
 import ./wiring { Access, Descriptor, Identity, Snapshot }
 
-// Somewhere that data passes through.
-type Place = process(Int) | pipe(Identity)
+// Somewhere that data passes through, and whether it may still cross a socket or a terminal.
+type Place = process(Int, may_cross: Bool) | pipe(Identity, may_cross: Bool) | far_end(Side)
 
 // An output that data leaves by. The route is the processes on a shortest way there, and the last
 // of them holds the descriptor.
@@ -15,59 +17,126 @@ pub data Exit { route: List<Int>, number: Int, descriptor: Descriptor }
 // What tells one exit from another: its target and how that's opened, or its process and number.
 type Destination = target(Identity, Access) | descriptor(Int, Int)
 
-// Where data can end up after it has gone through this stream of `pid`, nearest first.
-// Each destination is there once for each way in which it's opened.
-pub fn exits(snapshot: Snapshot, pipes: Pipes, pid: Int, stream_number: Int) -> List<Exit> {
-  proved require pipes.are_those_of(snapshot)
+// Where data can end up after it has gone through this stream of `pid`. The places that pipes alone
+// lead to come first. Each destination is there once for each way in which it's opened.
+pub fn exits(
+  snapshot: Snapshot,
+  pipes: Pipes,
+  far_ends: FarEnds,
+  pid: Int,
+  stream_number: Int,
+  across: Bool,
+) -> List<Exit> {
+  proved require pipes.are_those_of(snapshot), far_ends.are_those_of(snapshot)
 
-  claim misses_nothing(snapshot, pid, stream_number, result)
+  claim misses_nothing(snapshot, pid, stream_number, across, result)
+
+  // Crossing only adds. The plain answer comes first, in its order and with its routes.
+  claim begins_with(result, nearest_exits(snapshot, pipes, far_ends, pid, stream_number, false))
+
+  plain = nearest_exits(snapshot, pipes, far_ends, pid, stream_number, may_cross: false)
+  if not across { return plain }
+
+  listed = Set.of(plain.map(exit => exit.destination()))
+  all = nearest_exits(snapshot, pipes, far_ends, pid, stream_number, may_cross: true)
+  plain + all.filter(exit => not listed.has(exit.destination()))
+}
+
+spec fn begins_with(all: [Exit], first: [Exit]) -> Bool {
+  first.size <= all.size and every at, exit in first { all[at] == exit }
+}
+
+fn nearest_exits(
+  snapshot: Snapshot,
+  pipes: Pipes,
+  far_ends: FarEnds,
+  pid: Int,
+  stream_number: Int,
+  may_cross: Bool,
+) -> List<Exit> {
+  proved require pipes.are_those_of(snapshot), far_ends.are_those_of(snapshot)
+
+  claim misses_nothing(snapshot, pid, stream_number, may_cross, result)
 
   stream = snapshot[pid].descriptors[stream_number]
   var starts = List<Place>()
-  if wiring.is_input(stream_number, stream.access) { starts.push(:process(pid)) }
-  if feeds_pipe(stream) { starts.push(:pipe(stream.target.identity)) }
+  if wiring.is_input(stream_number, stream.access) { starts.push(:process(pid, may_cross)) }
+  if place_fed_by(stream, may_cross) is some(place) { starts.push(place) }
 
-  came_from = search(snapshot, pipes, starts)
-  prove every route: List<Int> {
-    if is_route(snapshot, pid, stream_number, route) {
-      came_from.has(:process(route[route.size - 1]))
+  came_from = search(snapshot, pipes, far_ends, starts)
+  prove every route: Route {
+    if is_route(snapshot, pid, stream_number, may_cross, route) {
+      came_from.has(place_on(route, may_cross, route.pids.size - 1))
     }
   } by {
-    route_is_searched(snapshot, pid, stream_number, route, came_from, route.size - 1)
+    route_is_searched(
+      snapshot,
+      pid,
+      stream_number,
+      may_cross,
+      route,
+      came_from,
+      route.pids.size - 1,
+    )
   }
 
   exits_among(snapshot, pipes, came_from)
 }
 
-// Whichever way pipes could carry the stream to a process, all of that one's ways out are listed.
-spec fn misses_nothing(snapshot: Snapshot, pid: Int, number: Int, found: [Exit]) -> Bool {
-  every route: List<Int> {
-    if is_route(snapshot, pid, number, route) {
-      has_exits_of(snapshot, route[route.size - 1], found)
+// Whichever way the stream could get to a process, all of that one's ways out are listed.
+spec fn misses_nothing(
+  snapshot: Snapshot,
+  pid: Int,
+  number: Int,
+  across: Bool,
+  found: [Exit],
+) -> Bool {
+  every route: Route {
+    if is_route(snapshot, pid, number, across, route) {
+      has_exits_of(snapshot, route.pids[route.pids.size - 1], found)
     }
   }
 }
 
-// The stream gets to the first of these processes, and each writes to a pipe that the next reads.
-pub spec fn is_route(snapshot: Snapshot, pid: Int, number: Int, route: [Int]) -> Bool {
+// Processes in order, with the index of the one that's reached across a socket or a terminal, if
+// any.
+pub spec data Route { pids: List<Int>, crossing: Int? }
+
+// The stream gets to the route's first process, and each writes to something that the next reads.
+pub spec fn is_route(
+  snapshot: Snapshot,
+  pid: Int,
+  number: Int,
+  across: Bool,
+  route: Route,
+) -> Bool {
   process = snapshot.get(pid) else return false
   stream = process.descriptors.get(number) else return false
-  route.size > 0
-    and ((route[0] == pid and wiring.counts_as_reader(number, stream.access))
-      or is_read_by(snapshot, stream, route[0]))
-    and every at in 1..route.size { pipes_into(snapshot, route[at - 1], route[at]) }
+  pids = route.pids
+  pids.size > 0
+    and (if route.crossing is some(at) { across and 0 <= at < pids.size })
+    and ((pids[0] == pid and route.crossing != 0 and wiring.counts_as_reader(number, stream.access))
+      or is_read_by(snapshot, stream, pids[0], route.crossing == 0))
+    and every at in 1..pids.size {
+      sends_to(snapshot, pids[at - 1], pids[at], route.crossing == at)
+    }
 }
 
-spec fn pipes_into(snapshot: Snapshot, writer: Int, reader: Int) -> Bool {
+spec fn sends_to(snapshot: Snapshot, writer: Int, reader: Int, crosses: Bool) -> Bool {
   snapshot.get(writer) is some(process)
-    and any _, output in process.descriptors { is_read_by(snapshot, output, reader) }
+    and any _, output in process.descriptors { is_read_by(snapshot, output, reader, crosses) }
 }
 
-spec fn is_read_by(snapshot: Snapshot, output: Descriptor, reader: Int) -> Bool {
+spec fn is_read_by(snapshot: Snapshot, output: Descriptor, reader: Int, crosses: Bool) -> Bool {
   output.access.writes
     and snapshot.get(reader) is some(process)
     and any number, input in process.descriptors {
-      wiring.counts_as_reader(number, input.access) and output.shares_pipe_with(input)
+      wiring.counts_as_reader(number, input.access)
+        and if crosses {
+          output.target.kind is :socket | :terminal and is_far_end(output, input)
+        } else {
+          output.shares_pipe_with(input)
+        }
     }
 }
 
@@ -100,13 +169,18 @@ spec fn Exit.stands_for(self, pid: Int, number: Int, output: Descriptor) -> Bool
 }
 
 // Gives each place that the starts lead to, nearest first, the place before it on a shortest route.
-fn search(snapshot: Snapshot, pipes: Pipes, starts: [Place]) -> Map<Place, Place> {
-  proved require pipes.are_those_of(snapshot)
+fn search(
+  snapshot: Snapshot,
+  pipes: Pipes,
+  far_ends: FarEnds,
+  starts: [Place],
+) -> Map<Place, Place> {
+  proved require pipes.are_those_of(snapshot), far_ends.are_those_of(snapshot)
 
   claim every start in starts { result.has(start) }
   claim is_finished(snapshot, result)
 
-  reached = graph.reachable(starts, place => next_places(snapshot, pipes, place))
+  reached = graph.reachable(starts, place => next_places(snapshot, pipes, far_ends, place))
   var came_from = Map.of(starts, start => (start, start))
   for place in reached {
     invariant every start in starts { came_from.has(start) }
@@ -117,7 +191,7 @@ fn search(snapshot: Snapshot, pipes: Pipes, starts: [Place]) -> Map<Place, Place
       }
     }
 
-    onward = next_places(snapshot, pipes, place)
+    onward = next_places(snapshot, pipes, far_ends, place)
     prove every next in onward { reached.has(next) }
     for next in onward { _ = came_from.get_or_insert(next, place) }
   }
@@ -129,17 +203,19 @@ fn exits_among(snapshot: Snapshot, pipes: Pipes, came_from: Map<Place, Place>) -
   proved require pipes.are_those_of(snapshot)
 
   claim every place, _ in came_from {
-    if place is :process(pid) { has_exits_of(snapshot, pid, result) }
+    if place is :process(pid, _) { has_exits_of(snapshot, pid, result) }
   }
 
   var found = Map<Destination, Exit>()
   for place, _ in came_from {
     invariant every key, exit in found { is_filed_under(snapshot, key, exit) }
     invariant every done, _ in came_from {
-      if not _rest.has(done) and done is :process(pid) { has_destinations_of(snapshot, pid, found) }
+      if not _rest.has(done) and done is :process(pid, _) {
+        has_destinations_of(snapshot, pid, found)
+      }
     }
 
-    :process(holder) = place else continue
+    :process(holder, _) = place else continue
     held = snapshot[holder].descriptors
     spec earlier = found
     for number, descriptor in held {
@@ -171,6 +247,10 @@ fn destination_of(pid: Int, number: Int, output: Descriptor) -> Destination {
   :target(output.target.identity, output.access)
 }
 
+fn Exit.destination(self) -> Destination {
+  destination_of(@route[@route.size - 1], @number, @descriptor)
+}
+
 fn feeds_pipe(descriptor: Descriptor) -> Bool {
   descriptor.is_pipe_end() and descriptor.access.writes
 }
@@ -181,32 +261,37 @@ fn is_exit(pipes: Pipes, number: Int, descriptor: Descriptor) -> Bool {
   descriptor.access.writes or descriptor.access is :unknown
 }
 
-fn next_places(snapshot: Snapshot, pipes: Pipes, place: Place) -> List<Place> {
-  claim if pipes.are_those_of(snapshot) {
+fn next_places(snapshot: Snapshot, pipes: Pipes, far_ends: FarEnds, place: Place) -> List<Place> {
+  claim if pipes.are_those_of(snapshot) and far_ends.are_those_of(snapshot) {
     every next: Place {
       if leads_to(snapshot, place, next) { result.has(next) }
     }
   }
 
   match place {
-    :process(pid) => snapshot[pid].descriptors.filter_map((_, descriptor) => {
-      if feeds_pipe(descriptor) { Place.pipe(descriptor.target.identity) } else { none }
-    })
-    :pipe(identity) => pipes.readers(identity).map(pid => Place.process(pid))
+    :process(pid, may_cross) =>
+      snapshot[pid].descriptors.filter_map((_, output) => place_fed_by(output, may_cross))
+    :pipe(identity, may_cross) => pipes.readers(identity).map(pid => Place.process(pid, may_cross))
+    :far_end(side) => far_ends.readers(side).map(pid => Place.process(pid, may_cross: false))
   }
+}
+
+fn place_fed_by(output: Descriptor, may_cross: Bool) -> Place? {
+  if feeds_pipe(output) { return :pipe(output.target.identity, may_cross) }
+  if may_cross { :far_end(try side_written_to(output)) } else { none }
 }
 
 // A starting place is one that came from itself.
 fn route_to(end: Place, came_from: Map<Place, Place>) -> List<Int> {
-  claim if end is :process(pid) { result.last() == pid }
+  claim if end is :process(pid, _) { result.last() == pid }
 
   var route = List<Int>(), place = end
   loop {
-    invariant if end is :process(pid) {
+    invariant if end is :process(pid, _) {
       if route.is_empty() { place == end } else { route[0] == pid }
     }
 
-    if place is :process(pid) { route.push(pid) }
+    if place is :process(pid, _) { route.push(pid) }
     if came_from[place] == place { return route.reversed() }
     place = came_from[place]
   }

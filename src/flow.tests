@@ -1,10 +1,10 @@
-import ./samples { from_pipe, open, process, snapshot, to_pipe }
+import ./samples { from_pipe, open, process, snapshot, socket, to_pipe }
 import ./wiring { Process }
 
 // Each destination's name and route, for a stream of the first process.
 fn followed(processes: [Process], number: Int) -> List<(Text, List<Int>)> {
   all = snapshot(processes)
-  found = exits(all, Pipes.of(all), processes[0].pid, number)
+  found = exits(all, Pipes.of(all), FarEnds.of(all), processes[0].pid, number, across: false)
   found.map(exit => (exit.descriptor.target.name, exit.route))
 }
 
@@ -63,4 +63,45 @@ test "outputs that can't be told apart by their identities are all listed" {
   ]
 
   expect followed(processes, 0).map(exit => exit.1) == [[10], [10, 11]]
+}
+
+fn followed_across(processes: [Process]) -> List<(Text, List<Int>)> {
+  all = snapshot(processes)
+  found = exits(all, Pipes.of(all), FarEnds.of(all), processes[0].pid, 1, across: true)
+  files = found.filter(exit => exit.descriptor.target.kind is :file)
+  files.map(exit => (exit.descriptor.target.name, exit.route))
+}
+
+test "plain destinations keep their order and their routes, and new ones follow, nearest first" {
+  expect followed_across([
+    process(10, "a", [(1, to_pipe(1))]),
+    process(11, "b", [(0, from_pipe(1)), (1, to_pipe(2)), (2, socket(71, 72))]),
+    process(12, "c", [(0, from_pipe(2)), (1, to_pipe(3)), (2, socket(73, 74))]),
+    process(13, "d", [(0, from_pipe(3)), (1, file("/plain", 1))]),
+    process(20, "e", [
+      (0, socket(72, 71)),
+      (1, to_pipe(4)),
+      (2, file("/plain", 1)),
+      (3, file("/near", 2)),
+    ]),
+    process(21, "f", [(0, from_pipe(4)), (1, to_pipe(5))]),
+    process(22, "g", [(0, from_pipe(5)), (1, file("/far", 3)), (2, file("/either", 4))]),
+    process(30, "h", [(0, socket(74, 73)), (1, file("/either", 4))]),
+  ])
+    == [
+      ("/plain", [11, 12, 13]),
+      ("/near", [11, 20]),
+      ("/either", [11, 12, 30]),
+      ("/far", [11, 20, 21, 22]),
+    ]
+}
+
+test "a process that pipes reach may cross, even if a crossing got to it sooner" {
+  expect followed_across([
+    process(10, "a", [(1, to_pipe(1))]),
+    process(11, "b", [(0, from_pipe(1)), (1, socket(71, 72)), (2, to_pipe(2))]),
+    process(12, "c", [(0, from_pipe(2)), (1, to_pipe(3))]),
+    process(13, "d", [(0, from_pipe(3)), (1, socket(73, 74)), (3, socket(72, 71))]),
+    process(14, "e", [(0, socket(74, 73)), (1, file("/log", 1))]),
+  ]) == [("/log", [11, 12, 13, 14])]
 }

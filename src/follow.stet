@@ -1,7 +1,7 @@
 // Puts into words where a stream goes.
 part proofs/follow
 
-import ./far_ends { FarEnds }
+import ./far_ends { FarEnds, side_written_to }
 import ./flow { Exit }
 import ./names
 import ./pipes { Pipes }
@@ -20,16 +20,19 @@ pub fn describe(
   far_ends: FarEnds,
   process: Process,
   number: Int,
+  across: Bool,
 ) -> Description {
-  proved require pipes.are_those_of(snapshot)
+  proved require pipes.are_those_of(snapshot), far_ends.are_those_of(snapshot)
   proved require snapshot.get(process.pid) is some(seen) and identical(seen, process)
 
-  // If stdout or stderr writes straight to something, that place is named and no other.
+  // If stdout or stderr writes straight to something, that place is named and no other, unless
+  // it's a socket or a terminal that we were asked to cross.
   claim if process.state is :visible
       and number is 1 | 2
       and process.descriptors.get(number) is some(output)
       and output.access.writes
-      and output.target.kind is not :pipe | :named_pipe {
+      and output.target.kind is not :pipe | :named_pipe
+      and not (across and output.target.kind is :socket | :terminal) {
     result.text
       == "{wiring.stream_name(number)} of {names.command(process)} (pid {process.pid}) "
         + "{output.access.verb} {names.target(output, far_ends.remark(output))}\n"
@@ -37,8 +40,8 @@ pub fn describe(
 
   // If the stream gets to any process at all, each of its exits is printed.
   claim if process.state is :visible
-      and any route: List<Int> { flow.is_route(snapshot, process.pid, number, route) } {
-    every exit in flow.exits(snapshot, pipes, process.pid, number) {
+      and any route: flow.Route { flow.is_route(snapshot, process.pid, number, across, route) } {
+    every exit in flow.exits(snapshot, pipes, far_ends, process.pid, number, across) {
       result.text.contains(destination(snapshot, pipes, far_ends, exit))
     }
   }
@@ -52,13 +55,13 @@ pub fn describe(
 
   stream = process.descriptors.get(number) else return Description { text: "{subject} is closed\n" }
   first_step = "{subject} {stream.access.verb} {pipes.name(stream, far_ends)}"
-  proof routes_go_on(snapshot, pipes, process.pid, number, stream)
+  proof routes_go_on(snapshot, pipes, far_ends, process.pid, number, across, stream)
   has_open_ended_socket = far_ends.is_open_ended(stream)
-  if not goes_on(pipes, number, stream) {
+  if not (goes_on(pipes, number, stream) or (across and has_reader_beyond(far_ends, stream))) {
     return Description { text: "{first_step}\n", has_open_ended_socket }
   }
 
-  exits = flow.exits(snapshot, pipes, process.pid, number)
+  exits = flow.exits(snapshot, pipes, far_ends, process.pid, number, across)
   if exits.is_empty() {
     return Description {
       text: "{first_step}, and no way out was found from there\n",
@@ -83,6 +86,10 @@ pub fn describe(
 fn goes_on(pipes: Pipes, number: Int, stream: Descriptor) -> Bool {
   wiring.is_input(number, stream.access)
     or (stream.is_pipe_end() and pipes.gap(stream) != :no_reader)
+}
+
+fn has_reader_beyond(far_ends: FarEnds, stream: Descriptor) -> Bool {
+  side_written_to(stream) is some(side) and not far_ends.readers(side).is_empty()
 }
 
 fn listing(heading: Str, entries: [Text]) -> Text {

@@ -17,7 +17,8 @@ data Options {
   // say where stdin, stdout, stderr or a numbered descriptor can end up, for these processes and
   // their descendants
   follow: StreamName?,
-}
+  across: Bool,  // with --follow, go on across one local socket or terminal, to those who read it
+} where follow is not none or not across, "--across needs --follow"
 
 Options is cli.Cli { pids as "PID", follow as "-f --follow STREAM" }
 
@@ -31,7 +32,7 @@ fn main() -> u8 {
   named = options.pids.map(pid => Int(pid))
   result = if options.follow is some(name) {
     number = follow.parse_stream(name) else panic("a StreamName names a stream")
-    report.destinations_of(seen, named, number)
+    report.destinations_of(seen, named, number, options.across)
   } else {
     report.wiring_of(seen, named)
   }

@@ -75,16 +75,21 @@ spec fn has_real_gaps(seen: Snapshot, group: [Part], index: Pipes) -> Bool {
 }
 
 // Follows one stream of each named process, and of each of their descendants.
-pub fn destinations_of(snapshot: Snapshot, named: [Int], number: Int) -> Report {
+pub fn destinations_of(
+  snapshot: Snapshot,
+  named: [Int],
+  number: Int,
+  across: Bool = false,
+) -> Report {
   proved require wiring.is_keyed_by_pid(snapshot)
 
   index = Pipes.of(snapshot)
   far_ends = FarEnds.of(snapshot)
   shown = job.family(snapshot, named).map(pid => snapshot[pid])
   var blocks = List<Text>(), mentioned = Set.of(shown.map(process => process.pid))
-  var may_miss_far_end = false
+  var may_miss_far_end = across
   for process in shown {
-    description = follow.describe(snapshot, index, far_ends, process, number)
+    description = follow.describe(snapshot, index, far_ends, process, number, across)
     mentioned.add_all(description.along_routes)
     if description.has_open_ended_socket { may_miss_far_end = true }
     blocks.push(description.text)

@@ -3,11 +3,15 @@
 import os
 import socket
 
-from harness import expect, pseudo_terminal, redraw, run_tests, strangers
+from harness import expect, pseudo_terminal, redraw, run, run_tests, strangers
 
 
 def datagram_socket():
     return socket.socket(socket.AF_UNIX, socket.SOCK_DGRAM)
+
+
+def across(stream, pid):
+    return redraw("--follow", stream, "--across", pid)
 
 
 def expect_stderr_on_socket(pids, remark):
@@ -26,6 +30,15 @@ def test_errors_on_a_socket_pair():
                 └ stderr reads and writes socket A (far end: cat pid 2)
                 """)
             expect_stderr_on_socket(pids, "far end: cat pid 2")
+            expect(across("stderr", pids[0]), pids, """
+                stderr of sleep 60 (pid 1) reads and writes socket A (far end: cat pid 2), and can end up in:
+                  socket B (far end: sleep pid 1)
+                    via cat (pid 2), whose stdin reads and writes it
+                  DIR/errors (file)
+                    via cat (pid 2), whose stdout appends to it
+                  /dev/null (discarded)
+                    via cat (pid 2), whose stderr writes to it
+                """)
 
 
 def test_peer_that_has_been_closed():
@@ -69,6 +82,12 @@ def test_terminal_and_its_master_beside_another():
         expect(redraw("--follow", "stdout", pids[0]), pids, f"""
             stdout of sleep 60 (pid 1) reads and writes {ptmx} (pseudo-terminal master, far end: cat pid 2)
             """)
+
+
+def test_across_needs_follow():
+    result = run("--across", os.getpid())
+    assert (result.returncode, result.stdout) == (2, ""), result
+    assert "--across needs --follow" in result.stderr, result
 
 
 run_tests(globals())

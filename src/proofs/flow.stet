@@ -3,12 +3,17 @@ part of flow
 
 spec fn leads_to(snapshot: Snapshot, place: Place, next: Place) -> Bool {
   match (place, next) {
-    (:process(pid), :pipe(pipe)) => snapshot.get(pid) is some(process)
+    (:process(pid, before), :pipe(pipe, after)) => before == after
+      and snapshot.get(pid) is some(process)
       and any _, end in process.descriptors { end.is_end_of(pipe) and end.access.writes }
-    (:pipe(pipe), :process(pid)) => snapshot.get(pid) is some(process)
+    (:pipe(pipe, before), :process(pid, after)) => before == after
+      and snapshot.get(pid) is some(process)
       and any number, end in process.descriptors {
         end.is_end_of(pipe) and wiring.counts_as_reader(number, end.access)
       }
+    (:process(pid, true), :far_end(side)) => snapshot.get(pid) is some(process)
+      and any _, end in process.descriptors { side_written_to(end) == side }
+    (:far_end(side), :process(pid, false)) => far_ends.holds(snapshot, pid, side, as_reader: true)
     else => false
   }
 }
@@ -36,32 +41,57 @@ spec fn has_destinations_of(snapshot: Snapshot, pid: Int, found: Map<Destination
   }
 }
 
+spec fn may_still_cross(route: Route, across: Bool, at: Int) -> Bool {
+  across and not (route.crossing is some(crossing) and crossing <= at)
+}
+
+spec fn place_on(route: Route, across: Bool, at: Int) -> Place {
+  require 0 <= at < route.pids.size
+
+  :process(route.pids[at], may_still_cross(route, across, at))
+}
+
 // A search that starts where the stream goes, and leaves no step untaken, covers every route.
 proof fn route_is_searched(
   snapshot: Snapshot,
   pid: Int,
   number: Int,
-  route: [Int],
+  across: Bool,
+  route: Route,
   came_from: Map<Place, Place>,
   at: Int,
 ) {
-  require is_route(snapshot, pid, number, route), 0 <= at < route.size
+  require is_route(snapshot, pid, number, across, route), 0 <= at < route.pids.size
   require snapshot.get(pid) is some(process)
     and process.descriptors.get(number) is some(stream)
-    and (not wiring.is_input(number, stream.access) or came_from.has(:process(pid)))
-    and (not feeds_pipe(stream) or came_from.has(:pipe(stream.target.identity)))
+    and (not wiring.is_input(number, stream.access) or came_from.has(:process(pid, across)))
+    and if place_fed_by(stream, across) is some(place) { came_from.has(place) }
   require is_finished(snapshot, came_from)
 
-  claim came_from.has(:process(route[at]))
+  claim came_from.has(place_on(route, across, at))
 
-  if at > 0 {
-    writer = route[at - 1]
-    route_is_searched(snapshot, pid, number, route, came_from, at - 1)
-    prove every _, output in snapshot[writer].descriptors {
-      if is_read_by(snapshot, output, route[at]) { came_from.has(:process(route[at])) }
+  reader = route.pids[at]
+  crosses = route.crossing == at
+  if at == 0 {
+    reader_is_searched(
+      snapshot,
+      snapshot[pid].descriptors[number],
+      across,
+      reader,
+      crosses,
+      came_from,
+    )
+  } else {
+    may_cross = may_still_cross(route, across, at - 1)
+    route_is_searched(snapshot, pid, number, across, route, came_from, at - 1)
+    prove every _, output in snapshot[route.pids[at - 1]].descriptors {
+      if is_read_by(snapshot, output, reader, crosses) {
+        came_from.has(place_on(route, across, at))
+      }
     } by {
-      prove leads_to(snapshot, :process(writer), :pipe(output.target.identity))
-      reader_is_searched(snapshot, output, route[at], came_from)
+      prove place_fed_by(output, may_cross) is some(place)
+        and leads_to(snapshot, place_on(route, across, at - 1), place)
+      reader_is_searched(snapshot, output, may_cross, reader, crosses, came_from)
     }
   }
 }
@@ -69,12 +99,16 @@ proof fn route_is_searched(
 proof fn reader_is_searched(
   snapshot: Snapshot,
   output: Descriptor,
+  may_cross: Bool,
   reader: Int,
+  crosses: Bool,
   came_from: Map<Place, Place>,
 ) {
-  require is_finished(snapshot, came_from)
+  require is_finished(snapshot, came_from), may_cross or not crosses
 
-  claim if is_read_by(snapshot, output, reader) and came_from.has(:pipe(output.target.identity)) {
-    came_from.has(:process(reader))
+  claim if is_read_by(snapshot, output, reader, crosses) {
+    place_fed_by(output, may_cross) is some(place)
+      and leads_to(snapshot, place, :process(reader, may_cross and not crosses))
+      and if came_from.has(place) { came_from.has(:process(reader, may_cross and not crosses)) }
   }
 }
