@@ -1,9 +1,12 @@
 #!/usr/bin/env python3
 """Real processes with local sockets and pseudo-terminals between them."""
+import contextlib
 import os
+import re
 import socket
+from pathlib import Path
 
-from harness import expect, pseudo_terminal, redraw, run, run_tests, strangers
+from harness import expect, job, pseudo_terminal, redraw, run, run_tests, strangers, wait_until
 
 
 def datagram_socket():
@@ -14,9 +17,15 @@ def across(stream, pid):
     return redraw("--follow", stream, "--across", pid)
 
 
-def expect_stderr_on_socket(pids, remark):
+def files_in(answer):
+    return re.findall(r"^  \S+/(\S+) \(file\)$", answer, re.MULTILINE)
+
+
+def expect_stderr_on_socket(pids, remark, is_read=False):
     line = f"stderr of sleep 60 (pid 1) reads and writes socket A ({remark})\n"
     expect(redraw("--follow", "stderr", pids[0]), pids, line)
+    if not is_read:
+        expect(across("stderr", pids[0]), pids, line)
 
 
 def test_errors_on_a_socket_pair():
@@ -29,7 +38,7 @@ def test_errors_on_a_socket_pair():
                 │ stdout writes to  /dev/null (discarded)
                 └ stderr reads and writes socket A (far end: cat pid 2)
                 """)
-            expect_stderr_on_socket(pids, "far end: cat pid 2")
+            expect_stderr_on_socket(pids, "far end: cat pid 2", is_read=True)
             expect(across("stderr", pids[0]), pids, """
                 stderr of sleep 60 (pid 1) reads and writes socket A (far end: cat pid 2), and can end up in:
                   socket B (far end: sleep pid 1)
@@ -39,6 +48,81 @@ def test_errors_on_a_socket_pair():
                   /dev/null (discarded)
                     via cat (pid 2), whose stderr writes to it
                 """)
+
+
+def test_holders_of_the_same_end_do_not_hear_each_other():
+    near, far = socket.socketpair()
+    commands = "sleep 60 2>&{near}", "cat <&{far} >>errors", "cat <&{near} >other"
+    with strangers(*commands, near=near, far=far) as pids:
+        assert files_in(across("stderr", pids[0])) == ["errors"]
+
+
+def test_far_end_that_is_only_an_output():
+    near, far = socket.socketpair()
+    with strangers("sleep 60 2>&{near}", "sleep 61 >&{far}", near=near, far=far) as pids:
+        expect_stderr_on_socket(pids, "far end: sleep pid 2")
+
+
+def test_route_crosses_only_once():
+    (a, b), (c, d) = socket.socketpair(), socket.socketpair()
+    (into_cat, to_cat), (into_sort, to_sort) = map(open, os.pipe()), map(open, os.pipe())
+    with strangers(
+        "sleep 60 >&{to_cat}",
+        "cat <&{into_cat} >&{a}",
+        "tr a b <&{b} >&{to_sort}",
+        "sort <&{into_sort} >&{c}",
+        "wc <&{d} >count",
+        a=a, b=b, c=c, d=d, into_cat=into_cat, to_cat=to_cat, into_sort=into_sort, to_sort=to_sort,
+    ) as pids:
+        expect(across("stdout", pids[0]), pids, """
+            stdout of sleep 60 (pid 1) writes to pipe A, and can end up in:
+              socket B (far end: tr pid 3)
+                via cat (pid 2), whose stdout reads and writes it
+              /dev/null (discarded)
+                via cat (pid 2), whose stderr writes to it
+              socket C (far end: cat pid 2)
+                via cat (pid 2) → tr (pid 3), whose stdin reads and writes it
+              socket D (far end: wc pid 5)
+                via cat (pid 2) → tr (pid 3) → sort (pid 4), whose stdout reads and writes it
+            """)
+
+
+def test_five_readers_of_one_socket():
+    near, far = socket.socketpair()
+    cats = ["cat <&{far} 3<&0 >a"] + [f"cat <&{{far}} >{name}" for name in "bcde"]
+    with strangers("sleep 60 2>&{near}", *cats, near=near, far=far) as pids:
+        pids[1:] = sorted(pids[1:])  # in case they wrapped around
+        expect_stderr_on_socket(pids, "far end: cat pid 2, cat pid 3, cat pid 4 and 2 more", is_read=True)
+        assert sorted(files_in(across("stderr", pids[0]))) == list("abcde")
+
+
+def test_clients_of_one_datagram_socket():
+    server, first, second = datagram_socket(), datagram_socket(), datagram_socket()
+    server.bind("log.sock")
+    first.connect("log.sock")
+    second.connect("log.sock")
+    first.send(b"waiting")
+    # While it's in flight, the server's socket is kept for us without our holding it.
+    sender, receiver = socket.socketpair()
+    socket.send_fds(sender, [b"."], [server.fileno()])
+    with strangers(
+        "sleep 60 <&{first} 2>&0",
+        "sleep 61 <&{second} 2>&0 >other",
+        "sleep 99 3<&{server} 4>>syslog",
+        server=server, first=first, second=second,
+    ) as pids:
+        assert redraw(*pids[:2]).count(f"(far end: sleep pid {pids[2]})") == 4
+        expect(across("stderr", pids[0]), pids, """
+            stderr of sleep 60 (pid 1) reads and writes socket A (far end: sleep pid 3), and can end up in:
+              /dev/null (discarded)
+                via sleep (pid 3), whose stdout writes to it
+              socket B (its far end isn't traced)
+                via sleep (pid 3), whose fd 3 reads and writes it
+              DIR/syslog (file)
+                via sleep (pid 3), whose fd 4 appends to it
+            """)
+    with socket.socket(fileno=socket.recv_fds(receiver, 1, 1)[1][0]) as server:
+        assert server.recv(99, socket.MSG_DONTWAIT) == b"waiting"
 
 
 def test_peer_that_has_been_closed():
@@ -54,7 +138,7 @@ def test_connection_before_and_after_it_is_accepted():
         with strangers("sleep 60 2>&{near}", near=near) as pids:
             expect_stderr_on_socket(pids, "open-ended: no far end found")
             with server.accept()[0]:
-                expect_stderr_on_socket(pids, "far end: TESTER")
+                expect_stderr_on_socket(pids, "far end: TESTER", is_read=True)
 
 
 def test_sockets_that_are_not_traced():
@@ -79,9 +163,34 @@ def test_terminal_and_its_master_beside_another():
             # {name} is a terminal, far end: sleep pid 1
             # /dev/null discards what's written to it
             """)
-        expect(redraw("--follow", "stdout", pids[0]), pids, f"""
-            stdout of sleep 60 (pid 1) reads and writes {ptmx} (pseudo-terminal master, far end: cat pid 2)
+        for answer in (redraw("--follow", "stdout", pids[0]), across("stdout", pids[0])):
+            expect(answer, pids, f"""
+                stdout of sleep 60 (pid 1) reads and writes {ptmx} (pseudo-terminal master, far end: cat pid 2)
+                """)
+
+
+def test_errors_under_script():
+    def recording(log):
+        return job(f"SHELL=/bin/sh exec script -q -c 'echo $$ >{log}.pid; exec sleep 60' {log}.log", "script")
+
+    def sleeping_child():
+        with contextlib.suppress(FileNotFoundError, ValueError):
+            pid = int(Path("session.pid").read_text())
+            return "(sleep) S" in Path(f"/proc/{pid}/stat").read_text() and pid
+
+    with recording("session") as pids, recording("other"):
+        pids.append(wait_until(sleeping_child, "script's sleep"))
+        name = os.readlink(f"/proc/{pids[1]}/fd/2")
+        expect(redraw(pids[1]), pids, f"""
+            sleep 60 <{name} >{name} 2>&1  # pid 2
+            # {name} is a terminal, far end: script pid 1
             """)
+        expect(redraw("--follow", "stderr", pids[1]), pids, f"""
+            stderr of sleep 60 (pid 2) writes to {name} (terminal, far end: script pid 1)
+            """)
+        answer = across("stderr", pids[1])
+        assert files_in(answer) == ["session.log"], answer
+        assert f"/session.log (file)\n    via script (pid {pids[0]}), " in answer, answer
 
 
 def test_across_needs_follow():

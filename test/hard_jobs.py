@@ -1,12 +1,14 @@
 #!/usr/bin/env python3
 """Jobs that are large, or that change while they're looked at."""
 import concurrent.futures
+import contextlib
 import itertools
 import os
 import re
 import signal
+import socket
 
-from harness import job, python, redraw, run_tests, session_members, wait_until
+from harness import job, pseudo_terminal, python, redraw, run_tests, session_members, strangers, wait_until
 
 
 def test_long_chain():
@@ -22,6 +24,30 @@ def test_wide_merge():
         picture = redraw(pids[0])
         assert [picture.count(f" {name} ") for name in ("stdin", "stdout", "stderr")] == [1002] * 3
         assert picture.count("├─◄──┤ stdout") == 1000
+
+
+# Ten processes, so that none needs more than the usual limit of 1,024 descriptors.
+TEN_THOUSAND_SOCKETS = python("""import ctypes, os, socket, time
+for _ in range(9):
+    if os.fork() == 0:
+        break
+pairs = [socket.socketpair() for _ in range(500)]
+ctypes.CDLL(None).prctl(15, b"crowd")
+time.sleep(60)""")
+
+
+def test_long_chain_with_errors_on_one_socket_or_terminal():
+    master, terminal, _ = pseudo_terminal()
+    for near, far in (socket.socketpair(), (terminal, master)):
+        with contextlib.ExitStack() as jobs:
+            jobs.enter_context(job(TEN_THOUSAND_SOCKETS, "crowd " * 10))
+            [logger] = jobs.enter_context(strangers("cat <&{far} >>errors", far=far))
+            pids = jobs.enter_context(job("sleep 60" + " | cat" * 1000, "bash sleep" + " cat" * 1000, stderr=near))
+            near.close()
+            assert f"far end: cat pid {logger}" in redraw(pids[0])
+            answer = redraw("--follow", "stderr", "--across", pids[0])
+            assert answer.count("/errors (file)") == answer.count(" and 999 more)") == 1002
+            assert redraw("--follow", "stdout", "--across", pids[0]).count("/errors (file)") == 1000
 
 
 def test_stage_that_has_exited():
