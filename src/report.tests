@@ -1,8 +1,9 @@
 import system
 import ./kernel { Answer, Connection, Kernel, Namespace, Order }
 import ./names
+import ./peers
 import ./samples { from_pipe, open, process, snapshot, to_pipe }
-import ./wiring { Access, Descriptor, Kind, State }
+import ./wiring { Access, Descriptor, Kind, Pty, State }
 
 // Nothing can be found out about readers' positions here. positions.tests has a kernel that
 // answers.
@@ -17,7 +18,12 @@ SilentKernel is Kernel {
 
   fn mount_namespace(self, _pid: i32) -> Namespace { :unknown }
 
-  fn connections(self) -> List<Connection> { [] }
+  fn connections(self) -> List<Connection> {
+    Thing.all.filter(each => each.kind is :socket).filter_map(each => Connection {
+      socket: u64(Int(each)),
+      peer: u64(Int(try far_thing(each))),
+    })
+  }
 }
 
 with Kernel = SilentKernel {}
@@ -166,8 +172,24 @@ table Thing | kind: Kind     | path: Str | is_deleted: Bool {
   master    | :pty_master    | "/ptmx"   | false
   folder    | :folder        | "/home"   | false
   socket    | :socket        | ""        | false
+  client    | :socket        | ""        | false
+  left      | :socket        | ""        | false
+  right     | :socket        | ""        | false
   events    | :kernel_object | "/events" | false
   unknown   | :unknown       | ""        | false
+}
+
+table far_thing(thing: Thing) -> Thing? {
+  :terminal => :master
+  :master   => :terminal
+  :client   => :socket
+  :left     => :right
+  :right    => :left
+  else      => none
+}
+
+fn thing_of(held: Descriptor) -> Thing {
+  if held.target.kind is :unknown { :unknown } else { Thing.all[Int(held.target.identity.inode)] }
 }
 
 type Pipe = Thing where it.kind is :pipe | :named_pipe
@@ -185,6 +207,8 @@ fn Thing.opened(self, mode: Mode) -> Descriptor {
   if self is :unknown { return Descriptor.unknown() }
   var descriptor = open(mode, @kind, @path, u64(Int(self)))
   descriptor.target.is_deleted = @is_deleted
+  descriptor.target.is_gateway = self is :master
+  if self is :terminal | :master { descriptor.target.pty = Pty { devpts: 1, number: 0 } }
   descriptor
 }
 
@@ -211,7 +235,9 @@ fn generated(last: Stage, changes: [Change]) -> List<Process> {
     if stage.state is not :visible { stage.descriptors.clear() }
   }
 
-  stages
+  var all = snapshot(stages)
+  peers.find(edit all)
+  all.values()
 }
 
 // What's said of a descriptor. A pipe is known by who has it open, as a command line names none.
@@ -224,6 +250,7 @@ data Fact {
   is_deleted: Bool = false,
   ends: List<(Int, Int)> = [],
   is_open_ended: Bool = false,
+  far_end: Text = "",  // its holders, if any are named
 }
 
 fn Fact.reads(self) -> Bool { @access is some(:read_only | :read_write | :read_append) }
@@ -259,6 +286,7 @@ fn facts_about(processes: [Process]) -> List<Fact> {
         continue
       }
 
+      holders = Set.of(far_descriptors(processes, each.pid, number).map(far => far.0)).keys()
       fact = Fact {
         pid: each.pid,
         number,
@@ -266,6 +294,11 @@ fn facts_about(processes: [Process]) -> List<Fact> {
         kind: held.target.kind,
         path: held.target.name,
         is_deleted: held.target.is_deleted,
+        is_open_ended: thing_of(held) is :client | :left | :right
+          and held.access is not :neither
+          and holders.is_empty(),
+        far_end: holders.first_items(3).map(pid => "p pid {pid}").join(", ")
+          + (if holders.size == 4 { " and 1 more" } else { "" }),
       }
 
       linked.push((fact, if fact.is_pipe_end() { Int(held.target.identity.inode) } else { none }))
@@ -276,8 +309,27 @@ fn facts_about(processes: [Process]) -> List<Fact> {
   facts.map(fact => {
     ends = ends_of(fact, facts)
     is_joined = ends.any(writer => ends.any(reader => writer.feeds(reader)))
-    Fact { ..fact, is_open_ended: fact.is_pipe_end() and not is_joined }
+    Fact {
+      ..fact,
+      is_open_ended: if fact.is_pipe_end() { not is_joined } else { fact.is_open_ended },
+    }
   })
+}
+
+// The pid and the number of each descriptor on this one's far end.
+fn far_descriptors(processes: [Process], pid: Int, number: Int) -> List<(Int, Int)> {
+  var matchable = Map<(Int, Int), Thing>()
+  for each in processes {
+    for held_as, held in each.descriptors {
+      is_foreign = each.has_other_mounts and thing_of(held) is :terminal | :master
+      if held.access is not :neither and not is_foreign {
+        matchable[(each.pid, held_as)] = thing_of(held)
+      }
+    }
+  }
+
+  near = matchable.get((pid, number)) else return []
+  matchable.filter((_, thing) => far_thing(near) == thing).keys()
 }
 
 fn ends_of(fact: Fact, facts: [Fact]) -> List<Fact> {
@@ -338,6 +390,7 @@ fn said(pid: Int, number: Int, text: Str) -> Fact {
     path: text.words().first_where(word => word.starts_with("/")) else "",
     is_deleted: text.contains("deleted"),
     is_open_ended: text.contains("open-ended"),
+    far_end: (text.cut_text("far end: ").1 else "").cut(')').0,
   }
 }
 
@@ -470,11 +523,12 @@ fn slow_job(processes: [Process], facts: [Fact], named: Int) -> Set<Int> {
   members
 }
 
-// One note lists just the contained processes that the rest of the text names, by rising pid.
+// One note lists just the contained processes that the rest of the text names, by rising pid. Being
+// named as a far end doesn't count.
 fn check_path_note(processes: [Process], text: Str) {
   named = processes.filter(
     each => each.has_other_mounts
-      and text.lines().any(line => not line.starts_with("#") and line.contains("pid {each.pid}"))
+      and (text.contains("(pid {each.pid}") or text.contains("  # pid {each.pid}"))
   )
 
   pids = named.map(each => "pid {each.pid}").join(", ")
@@ -507,7 +561,8 @@ fn check_drawing(processes: [Process], named: Int = 10) {
   check_path_note(processes, report.text)
   expect report.is_complete == headings.all(heading => heading.state is not :hidden)
   expect report.text.contains("a pipe, socket or terminal may have ends that weren't found")
-    == (shown.any(fact => fact.is_pipe_end()) and processes.any(each => each.state is :hidden))
+    == (shown.any(fact => fact.is_pipe_end() or fact.is_open_ended)
+      and processes.any(each => each.state is :hidden))
 }
 
 test "the text says everything about the wiring, once, and nothing else" (
@@ -529,16 +584,24 @@ test "a simple chain is always a command line" (
   expect not wiring_of(snapshot(generated(last, changes)), [10]).text.contains("┌")
 }
 
+fn answer_for(processes: [Process], stream: Fact, across: Bool) -> Text {
+  text = destinations_of(snapshot(processes), [stream.pid], stream.number, across).text
+  check_path_note(processes, text)
+  if across or text.contains("open-ended") {
+    expect text.contains("may have ends") == processes.any(each => each.state is :hidden)
+  }
+
+  // Its descendants have blocks too, and one of those may come first.
+  blocks = text.split_text("\n\n").list()
+  own = blocks.first_where(block => number_in(block, "(pid ") == stream.pid) else panic("no block")
+  own.trim_end()
+}
+
 fn check_following(processes: [Process]) {
   facts = facts_about(processes)
   for stream in facts {
-    text = destinations_of(snapshot(processes), [stream.pid], stream.number).text
-    check_path_note(processes, text)
-
-    // Its descendants have blocks too, and one of those may come first.
-    blocks = text.split_text("\n\n").list()
-    own = blocks.first_where(block => number_in(block, "(pid ") == stream.pid)
-      else panic("no block")
+    own = answer_for(processes, stream, across: false)
+    check_crossing(processes, facts, stream, own)
     lines = own.lines()
     expect said(0, 0, lines[0]) == stream.place()
 
@@ -551,6 +614,78 @@ fn check_following(processes: [Process]) {
 
     expect found == Set.of(slow_search(facts, stream).map(output => output.place()))
   }
+}
+
+// Every route through pipes and at most one socket or terminal. None visits a process twice on the
+// same side of its crossing.
+fn slow_routes(processes: [Process], facts: [Fact], stream: Fact) -> List<List<Int>> {
+  var routes = hops(processes, facts, stream, false).map(hop => List.filled(1, hop))
+  if stream.takes_in() { routes.push_unique([(stream.pid, false)]) }
+
+  var done = List<List<Int>>()
+  while routes.pop() is some(route) {
+    (pid, has_crossed) = route[route.size - 1]
+    outputs = facts.filter(fact => fact.pid == pid)
+    for hop in Set.of(outputs.flat_map(output => hops(processes, facts, output, has_crossed))) {
+      if not route.has(hop) { routes.push(route + [hop]) }
+    }
+
+    done.push(route.map(hop => hop.0))
+  }
+
+  done
+}
+
+// Each process that hears an output, and whether the stream has crossed by then.
+fn hops(processes: [Process], facts: [Fact], output: Fact, has_crossed: Bool) -> List<(Int, Bool)> {
+  if has_crossed or not output.writes() or output.kind is not some(:socket | :terminal) {
+    return readers_of([output], facts).map(pid => (pid, has_crossed))
+  }
+
+  beyond = far_descriptors(processes, output.pid, output.number)
+  facts
+    .filter(far => beyond.has((far.pid, far.number)) and far.takes_in())
+    .map(far => (far.pid, true))
+}
+
+// Outputs share an entry just if this is the same for both.
+fn entry_of(processes: [Process], output: Fact) -> (Thing, Fact) {
+  thing = thing_of(processes[output.pid - 10].descriptors[output.number])
+  is_many = thing is :unknown | :events | :master
+  (thing, if is_many { output } else { Fact { pid: 0, number: 0, access: output.access } })
+}
+
+fn check_crossing(processes: [Process], facts: [Fact], stream: Fact, plain: Str) {
+  answer = answer_for(processes, stream, across: true)
+  routes = slow_routes(processes, facts, stream).sorted_by(route => route.size)
+  if routes.is_empty() { expect answer == plain }
+  expect answer.starts_with(plain.trim_suffix(", and no way out was found from there"))
+
+  var distances = Map<(Thing, Fact), Int>()
+  for route in routes {
+    for output in facts.filter(fact => fact.pid == route.last() and fact.is_way_out()) {
+      _ = distances.get_or_insert(entry_of(processes, output), route.size)
+    }
+  }
+
+  lines = answer.lines()
+  var added = List<Int>()
+  for at in 1..lines.size by 2 {
+    route = lines[at + 1].split_text("→").map(step => number_in(step, "(pid "))
+    output = facts.first_where(
+      fact => fact.pid == route.last() and fact.number == stream_in(lines[at + 1])
+    ) else panic("no such output")
+    expect routes.has(route)
+    expect said(0, 0, lines[at] + lines[at + 1]) == output.place()
+    distance = distances.swap_remove(entry_of(processes, output)) else panic("made up, or repeated")
+    if at >= plain.lines().size {
+      expect route.size == distance
+      added.push(distance)
+    }
+  }
+
+  expect distances.is_empty()
+  expect added.is_sorted()
 }
 
 fn readers_of(outputs: [Fact], facts: [Fact]) -> List<Int> {
@@ -594,11 +729,29 @@ fn slow_search(facts: [Fact], stream: Fact) -> List<Fact> {
     )
   }
 
-  outputs.filter(
-    each => reached.has(each.pid)
-      and (each.number <= 2 or each.kind != :kernel_object)
-      and (not each.is_pipe_end() or each.is_open_ended)
-  )
+  outputs.filter(each => reached.has(each.pid) and each.is_way_out())
+}
+
+fn Fact.is_way_out(self) -> Bool {
+  (@writes() or @access == :unknown)
+    and (@number <= 2 or @kind != :kernel_object)
+    and (not @is_pipe_end() or @is_open_ended)
+}
+
+type Crossable = Thing where it is :terminal | :master | :client | :left
+
+test "jobs with many connections are drawn and followed rightly" (
+  connections: [(Crossable, Stage, Number, Stage, Number); 3],
+  changes: List<Change>,
+) {
+  joining = connections.flat_map(((thing, near, near_number, far, far_number)) => [
+    Change.redirect(near, near_number, thing, :read_write),
+    Change.redirect(far, far_number, far_thing(thing) else panic("no far end"), :read_write),
+  ])
+
+  processes = generated(3, joining + changes)
+  check_drawing(processes)
+  check_following(processes)
 }
 
 test "a chain is drawn and followed rightly with anything on any descriptor of its middle stage" {
@@ -682,6 +835,7 @@ fn printed_with_name(take processes: List<Process>, name: Str) -> Text {
   var text = wiring_of(snapshot(processes), [10]).text
   for number in 0..=4 {
     text.add(destinations_of(snapshot(processes), [10], number).text)
+    text.add(destinations_of(snapshot(processes), [10], number, across: true).text)
   }
 
   text
