@@ -89,11 +89,7 @@ pub spec fn holds(snapshot: Snapshot, pid: Int, side: Side, as_reader: Bool) -> 
 
 fn pids_by_side(snapshot: Snapshot, as_reader: Bool) -> Map<Side, Set<Int>> {
   claim every pid, process in snapshot {
-    every number, held in process.descriptors {
-      if own_side(held) is some(side) and (not as_reader or wiring.is_input(number, held.access)) {
-        result.get(side) is some(pids) and pids.has(pid)
-      }
-    }
+    every number, held in process.descriptors { is_filed(result, as_reader, pid, number, held) }
   }
 
   claim every side, pids in result {
@@ -102,13 +98,41 @@ fn pids_by_side(snapshot: Snapshot, as_reader: Bool) -> Map<Side, Set<Int>> {
 
   var index = Map<Side, Set<Int>>()
   for pid, process in snapshot {
+    invariant every done, holder in snapshot {
+      every number, held in holder.descriptors {
+        _rest.has(done) or is_filed(index, as_reader, done, number, held)
+      }
+    }
+
+    spec earlier = index
     for number, descriptor in process.descriptors {
+      invariant every side, pids in earlier {
+        every each in pids { index.get(side) is some(now) and now.has(each) }
+      }
+
+      invariant every done, held in process.descriptors {
+        _rest.has(done) or is_filed(index, as_reader, pid, done, held)
+      }
+
       if as_reader and not wiring.is_input(number, descriptor.access) { continue }
       if own_side(descriptor) is some(side) { index.get_or_insert(side, Set()).add(pid) }
     }
   }
 
   index
+}
+
+spec fn is_filed(
+  index: Map<Side, Set<Int>>,
+  as_reader: Bool,
+  pid: Int,
+  number: Int,
+  held: Descriptor,
+) -> Bool {
+  if own_side(held) is some(side)
+      and (not as_reader or wiring.counts_as_reader(number, held.access)) {
+    index.get(side) is some(pids) and pids.has(pid)
+  }
 }
 
 fn rising(index: Map<Side, Set<Int>>) -> Map<Side, List<Int>> {
@@ -119,7 +143,15 @@ fn rising(index: Map<Side, Set<Int>>) -> Map<Side, List<Int>> {
   }
 
   var sorted = Map<Side, List<Int>>()
-  for side, pids in index { sorted[side] = pids.keys().sorted() }
+  for side, pids in index {
+    invariant every done, _ in index { _rest.has(done) or sorted.has(done) }
+    invariant every done, list in sorted {
+      index.get(done) is some(set) and every pid: Int { list.has(pid) == set.has(pid) }
+    }
+
+    sorted[side] = pids.keys().sorted()
+  }
+
   sorted
 }
 

@@ -32,13 +32,34 @@ pub fn exits(
   claim misses_nothing(snapshot, pid, stream_number, across, result)
 
   // Crossing only adds. The plain answer comes first, in its order and with its routes.
-  claim begins_with(result, nearest_exits(snapshot, pipes, far_ends, pid, stream_number, false))
+  spec by_pipes = nearest_exits(snapshot, pipes, far_ends, pid, stream_number, may_cross: false)
+  claim begins_with(result, by_pipes) and (across or result == by_pipes)
 
   plain = nearest_exits(snapshot, pipes, far_ends, pid, stream_number, may_cross: false)
   if not across { return plain }
 
-  listed = Set.of(plain.map(exit => exit.destination()))
   all = nearest_exits(snapshot, pipes, far_ends, pid, stream_number, may_cross: true)
+  found = with_new_destinations(plain, all)
+  prove every holder: Int {
+    if has_exits_of(snapshot, holder, all) { has_exits_of(snapshot, holder, found) }
+  } by {
+    repeats_add_nothing(snapshot, all, found, holder)
+  }
+
+  found
+}
+
+fn with_new_destinations(plain: [Exit], all: [Exit]) -> List<Exit> {
+  proved require every exit in plain { exit.route.size > 0 }
+  proved require every exit in all { exit.route.size > 0 }
+
+  claim begins_with(result, plain)
+  claim every exit in result { plain.has(exit) or all.has(exit) }
+  claim every exit in all {
+    any kept in result { kept.destination() == exit.destination() }
+  }
+
+  listed = Set.of(plain.map(exit => exit.destination()))
   plain + all.filter(exit => not listed.has(exit.destination()))
 }
 
@@ -57,6 +78,7 @@ fn nearest_exits(
   proved require pipes.are_those_of(snapshot), far_ends.are_those_of(snapshot)
 
   claim misses_nothing(snapshot, pid, stream_number, may_cross, result)
+  claim every exit in result { is_held(snapshot, exit) }
 
   stream = snapshot[pid].descriptors[stream_number]
   var starts = List<Place>()
@@ -205,6 +227,8 @@ fn exits_among(snapshot: Snapshot, pipes: Pipes, came_from: Map<Place, Place>) -
   claim every place, _ in came_from {
     if place is :process(pid, _) { has_exits_of(snapshot, pid, result) }
   }
+
+  claim every exit in result { is_held(snapshot, exit) }
 
   var found = Map<Destination, Exit>()
   for place, _ in came_from {

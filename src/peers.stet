@@ -19,6 +19,10 @@ pub fn find(edit snapshot: Snapshot) {
 }
 
 fn forget_doubtful_ptys(edit process: Process, disputed: Set<Pty>) {
+  claim if process.has_other_mounts {
+    every _, held in process.descriptors { held.target.pty is none }
+  }
+
   for _, edit descriptor in process.descriptors {
     pty = descriptor.target.pty else continue
     if process.has_other_mounts or disputed.has(pty) { descriptor.target.pty = none }

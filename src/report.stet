@@ -28,6 +28,10 @@ pub fn wiring_of(take seen: Snapshot, named: [Int]) -> Report {
     is_as_seen(old seen, group) and has_real_gaps(old seen, group, ends)
   }
 
+  // Far ends are looked for among all that was seen, and not just in the job.
+  claim before command_line.write(_, far) { far.are_those_of(old seen) }
+  claim before diagram.draw(_, _, far) { far.are_those_of(old seen) }
+
   spec whole = seen
   far_ends = FarEnds.of(seen)
   snapshot = pipes.without_housekeeping(seen)

@@ -27,10 +27,26 @@ spec fn is_finished(snapshot: Snapshot, came_from: Map<Place, Place>) -> Bool {
 }
 
 spec fn is_filed_under(snapshot: Snapshot, key: Destination, exit: Exit) -> Bool {
+  is_held(snapshot, exit)
+    and exit.route.last() is some(pid)
+    and key == destination_of(pid, exit.number, exit.descriptor)
+}
+
+spec fn is_held(snapshot: Snapshot, exit: Exit) -> Bool {
   exit.route.last() is some(pid)
     and snapshot.get(pid) is some(process)
     and process.descriptors.get(exit.number) == exit.descriptor
-    and key == destination_of(pid, exit.number, exit.descriptor)
+}
+
+// An exit can be dropped if another with its destination is kept.
+proof fn repeats_add_nothing(snapshot: Snapshot, all: [Exit], kept: [Exit], pid: Int) {
+  require every exit in all { is_held(snapshot, exit) }
+  require every exit in kept { is_held(snapshot, exit) }
+  require every exit in all {
+    any other in kept { other.destination() == exit.destination() }
+  }
+
+  claim if has_exits_of(snapshot, pid, all) { has_exits_of(snapshot, pid, kept) }
 }
 
 spec fn has_destinations_of(snapshot: Snapshot, pid: Int, found: Map<Destination, Exit>) -> Bool {
