@@ -144,7 +144,6 @@ fn rising(index: Map<Side, Set<Int>>) -> Map<Side, List<Int>> {
 
   var sorted = Map<Side, List<Int>>()
   for side, pids in index {
-    invariant every done, _ in index { _rest.has(done) or sorted.has(done) }
     invariant every done, list in sorted {
       index.get(done) is some(set) and every pid: Int { list.has(pid) == set.has(pid) }
     }

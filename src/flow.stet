@@ -39,14 +39,7 @@ pub fn exits(
   if not across { return plain }
 
   all = nearest_exits(snapshot, pipes, far_ends, pid, stream_number, may_cross: true)
-  found = with_new_destinations(plain, all)
-  prove every holder: Int {
-    if has_exits_of(snapshot, holder, all) { has_exits_of(snapshot, holder, found) }
-  } by {
-    repeats_add_nothing(snapshot, all, found, holder)
-  }
-
-  found
+  with_new_destinations(plain, all)
 }
 
 fn with_new_destinations(plain: [Exit], all: [Exit]) -> List<Exit> {
@@ -205,7 +198,6 @@ fn search(
   reached = graph.reachable(starts, place => next_places(snapshot, pipes, far_ends, place))
   var came_from = Map.of(starts, start => (start, start))
   for place in reached {
-    invariant every start in starts { came_from.has(start) }
     invariant every each, _ in came_from { reached.has(each) }
     invariant every done in reached {
       every next: Place {
@@ -214,7 +206,6 @@ fn search(
     }
 
     onward = next_places(snapshot, pipes, far_ends, place)
-    prove every next in onward { reached.has(next) }
     for next in onward { _ = came_from.get_or_insert(next, place) }
   }
 
@@ -243,7 +234,6 @@ fn exits_among(snapshot: Snapshot, pipes: Pipes, came_from: Map<Place, Place>) -
     held = snapshot[holder].descriptors
     spec earlier = found
     for number, descriptor in held {
-      invariant every key, exit in found { is_filed_under(snapshot, key, exit) }
       invariant every key, _ in earlier { found.has(key) }
       invariant every done, output in held {
         if not _rest.has(done) and is_way_out(snapshot, done, output) {

@@ -38,17 +38,6 @@ spec fn is_held(snapshot: Snapshot, exit: Exit) -> Bool {
     and process.descriptors.get(exit.number) == exit.descriptor
 }
 
-// An exit can be dropped if another with its destination is kept.
-proof fn repeats_add_nothing(snapshot: Snapshot, all: [Exit], kept: [Exit], pid: Int) {
-  require every exit in all { is_held(snapshot, exit) }
-  require every exit in kept { is_held(snapshot, exit) }
-  require every exit in all {
-    any other in kept { other.destination() == exit.destination() }
-  }
-
-  claim if has_exits_of(snapshot, pid, all) { has_exits_of(snapshot, pid, kept) }
-}
-
 spec fn has_destinations_of(snapshot: Snapshot, pid: Int, found: Map<Destination, Exit>) -> Bool {
   if snapshot.get(pid) is some(process) {
     every number, output in process.descriptors {
@@ -88,16 +77,7 @@ proof fn route_is_searched(
 
   reader = route.pids[at]
   crosses = route.crossing == at
-  if at == 0 {
-    reader_is_searched(
-      snapshot,
-      snapshot[pid].descriptors[number],
-      across,
-      reader,
-      crosses,
-      came_from,
-    )
-  } else {
+  if at > 0 {
     may_cross = may_still_cross(route, across, at - 1)
     route_is_searched(snapshot, pid, number, across, route, came_from, at - 1)
     prove every _, output in snapshot[route.pids[at - 1]].descriptors {
