@@ -6,7 +6,7 @@ import unittest.mock
 
 from harness import expect, job, pseudo_terminal, redraw, run_tests, strangers
 
-# Sends a look at one process's mount namespace to another of its entries in /proc/PID/ns.
+# Sends a look at one path, such as a process's mount namespace, to another.
 FAKE = """#include <dlfcn.h>
 #include <stdlib.h>
 #include <string.h>
@@ -23,15 +23,19 @@ DRAWING = """
     """
 
 
-def faked_namespace(pid, entry):
+def faked_path(path, other):
     command = ["cc", "-D_GNU_SOURCE", "-shared", "-fPIC", "-o", "fake.so", "-x", "c", "-", "-ldl"]
     subprocess.run(command, input=FAKE, text=True, check=True)
     return unittest.mock.patch.dict(
         os.environ,
         LD_PRELOAD=os.path.abspath("fake.so"),
-        FAKED_PATH=f"/proc/{pid}/ns/mnt",
-        FAKED_AS=f"/proc/{pid}/ns/{entry}",
+        FAKED_PATH=path,
+        FAKED_AS=other,
     )
+
+
+def faked_namespace(pid, entry):
+    return faked_path(f"/proc/{pid}/ns/mnt", f"/proc/{pid}/ns/{entry}")
 
 
 def test_stage_in_another_namespace():
@@ -57,6 +61,17 @@ def test_terminal_or_master_in_another_namespace_is_never_matched():
         assert redraw(*pids).count("far end: ") == 2
         for contained in pids:
             with faked_namespace(contained, "uts"):
+                assert "far end: " not in redraw(*pids)
+
+
+def test_master_from_another_devpts_or_mount_is_not_matched_by_its_number():
+    master, terminal, _ = pseudo_terminal()
+    if os.fstat(master.fileno()).st_dev == os.fstat(terminal.fileno()).st_dev:
+        return  # This machine's ptmx is in its devpts, so there's no path to fake.
+    commands = "sleep 60 2>&{terminal}", "sleep 61 3<&{master}"
+    with strangers(*commands, master=master, terminal=terminal) as pids:
+        for path in ("/dev/pts", "/dev/ptmx"):
+            with faked_path(path, "/proc"):
                 assert "far end: " not in redraw(*pids)
 
 

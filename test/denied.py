@@ -5,10 +5,10 @@ import os
 import re
 import socket
 
-from harness import expect, job, python, redraw, run, run_tests
+from harness import expect, job, pseudo_terminal, python, redraw, run, run_tests, strangers
 
 PR_CAPBSET_READ, PR_CAPBSET_DROP = 23, 24
-CAP_SYS_PTRACE = 19
+CAP_NET_ADMIN, CAP_NET_RAW, CAP_SYS_PTRACE, CAP_SYS_ADMIN = 12, 13, 19, 21
 
 # A process that isn't dumpable is closed even to its owner, as ssh-agent is.
 HIDING = python("import hide")
@@ -22,10 +22,11 @@ CAVEAT = r"\n# \d{1,3}(,\d{3})* process(es)? on this machine couldn't be examine
 
 
 def give_up_examining_everything():
-    """Root may examine any process, so the programs that this script starts go without that right."""
+    """Root may examine anything, so the programs that this script starts go without those rights."""
     prctl = ctypes.CDLL(None).prctl
-    if os.geteuid() == 0 and prctl(PR_CAPBSET_READ, CAP_SYS_PTRACE):
-        assert prctl(PR_CAPBSET_DROP, CAP_SYS_PTRACE) == 0
+    for right in (CAP_NET_ADMIN, CAP_NET_RAW, CAP_SYS_PTRACE, CAP_SYS_ADMIN):
+        if os.geteuid() == 0 and prctl(PR_CAPBSET_READ, right):
+            assert prctl(PR_CAPBSET_DROP, right) == 0
 
 
 def hiding_job(script, programs, **streams):
@@ -77,6 +78,14 @@ def test_socket_whose_peer_is_hidden_is_open_ended_and_has_a_caveat():
         far.close()
         for answer in (redraw(pids[0]), redraw("--follow", "stderr", pids[0])):
             assert "(open-ended: no far end found)" in answer and re.search(CAVEAT, answer), answer
+
+
+def test_crossing_needs_no_privilege():
+    master, terminal, _ = pseudo_terminal()
+    for near, far in (socket.socketpair(), (terminal, master)):
+        with strangers("sleep 60 2>&{near}", "cat <&{far} >>errors", near=near, far=far) as pids:
+            answer = redraw("--follow", "stderr", "--across", pids[0])
+            assert f"/errors (file)\n    via cat (pid {pids[1]})" in answer, answer
 
 
 give_up_examining_everything()

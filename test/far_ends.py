@@ -4,6 +4,7 @@ import contextlib
 import os
 import re
 import socket
+import tty
 from pathlib import Path
 
 from harness import expect, job, pseudo_terminal, redraw, run, run_tests, strangers, wait_until
@@ -191,6 +192,19 @@ def test_errors_under_script():
         answer = across("stderr", pids[1])
         assert files_in(answer) == ["session.log"], answer
         assert f"/session.log (file)\n    via script (pid {pids[0]}), " in answer, answer
+
+
+def test_looking_takes_nothing_from_a_socket_or_a_terminal_and_adds_nothing():
+    master, terminal, _ = pseudo_terminal()
+    tty.setraw(terminal)
+    for near, far in (socket.socketpair(), (terminal, master)):
+        with near, far, job("exec sleep 60", "sleep", stderr=near) as pids:
+            for end in (near, far):
+                os.write(end.fileno(), b"waiting")
+            assert "can end up in" in across("stderr", pids[0])
+            for end in (near, far):
+                os.set_blocking(end.fileno(), False)
+                assert os.read(end.fileno(), 99) == b"waiting"
 
 
 def test_across_needs_follow():
