@@ -58,6 +58,9 @@ None.
   those routes begin at the far end.
 - A process that holds both ends of a socket pair or a pseudo-terminal is among its own far ends. A
   descriptor that neither reads nor writes has no far end, and doesn't make its process one.
+- A terminal and a master match only if they're in the same devpts. A master isn't matched if its
+  /dev/ptmx is outside a devpts and was opened through a mount that isn't redraw's. If two different
+  masters seem to have one terminal, neither is matched.
 - Open-ended sockets get no `?` in a diagram's margin, which is only for pipes.
 - Outputs that couldn't be examined, and kernel objects, can't be told apart, so following lists each.
   So it does for /dev/tty, /dev/ptmx and unfamiliar character devices, which can be many places.

@@ -6,6 +6,7 @@ descriptors and not from its script. It only looks, and takes nothing from the j
     redraw PID...                   # draw the job that these processes belong to
     redraw --follow STREAM PID...   # say where stdin, stdout, stderr or a numbered descriptor
                                     # can end up, for these processes and their descendants
+    redraw --follow STREAM --across PID...   # go on across one local socket or terminal too
 
 Name the job's script or any of its stages, as in `redraw $(pgrep -f cleanup.sh)`. Run it as the
 job's owner, or as root. It exits with 0, with 1 if a process is missing or couldn't be examined,
@@ -22,7 +23,7 @@ These were run in /tmp/job, on the terminal /dev/pts/0. A simple chain is a comm
     sleep 600 </dev/pts/0 2>/dev/null |    # pid 30481
       tr a-z A-Z 2>>/tmp/job/errors.log |  # pid 30482
       sort >/tmp/job/clean.csv 2>&1        # pid 30483
-    # /dev/pts/0 is a terminal
+    # /dev/pts/0 is a terminal, far end: xterm pid 912
     # /dev/null discards what's written to it
 
 Anything else is a diagram. Each line in the margin is a pipe, and a `?` marks an open-ended one.
@@ -39,18 +40,18 @@ Anything else is a diagram. Each line in the margin is a pipe, and a `?` marks a
       │    ┌ tee queue  (pid 30491)
       ╰───►┤ stdin  reads      pipe 427562
       ╭─◄──┤ stdout writes to  pipe 427563
-      │    │ stderr writes to  /dev/pts/0 (terminal)
+      │    │ stderr writes to  /dev/pts/0 (terminal, far end: xterm pid 912)
     ╭─│─◄──┴ fd 3   writes to  /tmp/job/queue (named pipe)
     │ │
     │ │    ┌ sort  (pid 30488)
     ╰─│───►┤ stdin  reads      /tmp/job/queue (named pipe)
       │    │ stdout appends to /tmp/job/sorted.csv (file)
-      │    └ stderr writes to  /dev/pts/0 (terminal)
+      │    └ stderr writes to  /dev/pts/0 (terminal, far end: xterm pid 912)
       │
       │    ┌ wc -l  (pid 30492)
       ╰───►┤ stdin  reads      pipe 427563
            │ stdout writes to  /tmp/job/count (file)
-           └ stderr writes to  /dev/pts/0 (terminal)
+           └ stderr writes to  /dev/pts/0 (terminal, far end: xterm pid 912)
 
 A note says if processes share one input, as when a command can swallow the lines of its loop:
 
@@ -65,7 +66,7 @@ What a process reads may come out of any of its outputs, so following a stream l
 
     $ redraw --follow stderr $(pgrep -n -x sleep)
     stderr of sleep 600 (pid 30490) writes to pipe 427562, and can end up in:
-      /dev/pts/0 (terminal)
+      /dev/pts/0 (terminal, far end: xterm pid 912)
         via tee (pid 30491), whose stderr writes to it
       /tmp/job/count (file)
         via tee (pid 30491) → wc (pid 30492), whose stdout writes to it
@@ -74,9 +75,27 @@ What a process reads may come out of any of its outputs, so following a stream l
 
 If stdout or stderr writes to anything but a pipe or a named pipe, the answer is just that place:
 
-    stderr of sort (pid 27291) reads and writes socket 185752 (its far end isn't traced)
+    stderr of sort (pid 27291) reads and writes socket 185752 (far end: node pid 27280)
 
-A last line says so if other users' processes couldn't be examined, as they may hold pipe ends too.
+The far end of a connected Unix-domain socket is its peer, and a pseudo-terminal and its master are
+each other's. With `--across`, the stream goes on into the processes that can read the far end:
+
+    $ script -q -c 'sleep 600' session.log </dev/null >/dev/null 2>&1 &
+    $ redraw --follow stderr --across $(pgrep -n -x sleep)
+    stderr of sleep 600 (pid 30512) writes to /dev/pts/3 (terminal, far end: script pid 30510), and can end up in:
+      /dev/null (discarded)
+        via script (pid 30510), whose stdout writes to it
+      /dev/ptmx (pseudo-terminal master, far end: script pid 30510, sleep pid 30512)
+        via script (pid 30510), whose fd 3 reads and writes it
+      /dev/pts/3 (terminal, far end: script pid 30510)
+        via script (pid 30510), whose fd 4 reads and writes it
+      /tmp/job/session.log (file)
+        via script (pid 30510), whose fd 6 writes to it
+
+What plain following lists comes first, and then the new places, nearest first.
+
+A last line says so if other users' processes couldn't be examined, as they may hold ends too. It's
+given for processes that have pipes, whenever an open-ended socket is shown, and with `--across`.
 If a stream goes to a file that's marked `deleted`, you can still read it at /proc/PID/fd/NUMBER.
 
 Paths are printed as each process sees them. If one has another mount namespace, as in a container
@@ -91,6 +110,20 @@ or a service with a private /tmp, a note names it:
 - One stream that couldn't be examined leaves the exit code at 0, since the answer says so. Only a
   whole process makes it 1.
 - If a thread has descriptors of its own, apart from its process's, they're passed over.
+- A route crosses only once. To go further, as to the log of tmux's `pipe-pane`, follow the
+  descriptor that the route ends at. Writing to a master is typing, and is never crossed.
+- Every way out of the far end's reader is listed, for each stream that's followed. A daemon may have
+  thousands, and most will have nothing to do with your job.
+- A connected socket is `open-ended: no far end found` if its peer has been closed, hasn't been
+  accepted yet, or is held only by processes that you can't examine. Asking about sockets needs no
+  privilege, but seeing that a system's service manager holds the peer usually takes root.
+- Network, listening and unconnected sockets aren't traced. Nor are any that the kernel won't tell
+  of: those in another network namespace, or all of them if it lacks `unix_diag`.
+- No far end is named for /dev/tty, or for a terminal or a master that's held in another mount
+  namespace, even just a service's with a private /tmp.
+- The kernel gives only the number of a master's terminal. For a /dev/ptmx outside a devpts, that's
+  taken to be in the /dev/pts that's mounted now. If that was mounted over an older one, an older
+  master can be mistaken for the new one with its number, when the new one's holder can't be seen.
 
 ## What's proved, and what's only tested
 The proofs start from a snapshot of the processes, and hold for any snapshot. They say nothing of
@@ -116,29 +149,41 @@ what a process holds if it couldn't be examined, or of a run that panics.
   ways count as one end, unless they lead from its stdout or stderr to its stdin.
 - A pipe that only stdouts and stderrs hold, all of them open for writing, is found to lack a reader.
 
+**Proved of far ends,** up to the point where they're turned into text:
+- The processes that are found at a far end are just those that the snapshot shows holding that peer,
+  terminal or master. A socket is found to be open-ended just if it's connected and there are none.
+- The step that settles what may be matched leaves out each terminal and master of a process that was
+  seen to have another mount namespace.
+
 **Proved of following a stream:**
 - By whatever route pipes could carry it to a process, through ends that count as readers, each of
   that process's ways out has an entry in the answer. Those are its open-ended output pipes, all else
   that it can write to but pipes, and whatever couldn't be examined. Kernel objects on descriptors
   above 2 don't count. Outputs that are opened alike on one place share an entry.
+- With `--across`, the same holds for every route that also crosses one socket or terminal. The places
+  that are found begin with those of plain following, in their order and with their routes.
 - If stdout or stderr can write to something that's neither a pipe nor a named pipe, the answer is
-  just that place and how it was opened.
+  just that place and how it was opened. That leaves out sockets and terminals with `--across`.
 
 **Only tested:**
 - Reading /proc, telling which devices can be many places and which processes have another mount
   namespace, and leaving the job undisturbed.
+- Learning from the kernel which peer a socket has, and which terminal a master has.
 - Finding which writers and which readers share a position. For a process that keeps redirecting its
   own streams, repeated comparisons make a wrong answer unlikely, but not impossible.
 - Choosing the job's processes, and that a simple chain does become a command line.
-- That following makes up no destination, and that each route is a real and shortest one.
-- Turning all of it into text: the words of an entry, a diagram's lines, quoting and the notes.
+- That following makes up no destination, and that each route is a real and shortest one. So it's only
+  tested that none crosses twice or through a master, and that new places come nearest first.
+- Turning all of it into text: the words of an entry, which three holders of a far end are named, a
+  diagram's lines, quoting and the notes.
 
 The tests read that text back and compare it with generated wiring, which has every kind of target,
 and processes that are hidden, exited or outside the job. Scripts have bash rebuild real jobs from
 it, and look at jobs of a thousand processes, jobs that keep changing, and a stage whose descriptors
 the kernel won't show. Being denied a process's status is tested only against a fake, and so is
-being denied the list of its descriptors, if the tests run as root. Another mount namespace is
-tested only against fakes too, since no real one could be had where the tests were written.
+being denied the list of its descriptors, if the tests run as root. Another mount namespace and a
+second devpts are tested only against fakes too, since no real ones could be had where the tests were
+written. Run as root, the tests stand in for an ordinary user by giving up capabilities.
 
-Three calls to the kernel are in C, in src/kernel.c, which the proofs and the limits in package.stet
+Four calls to the kernel are in C, in src/kernel.c, which the proofs and the limits in package.stet
 don't cover.
