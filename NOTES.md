@@ -61,6 +61,9 @@ None.
 - A terminal and a master match only if they're in the same devpts. A master isn't matched if its
   /dev/ptmx is outside a devpts and was opened through a mount that isn't redraw's. If two different
   masters seem to have one terminal, neither is matched.
+- If only some stages on a terminal have another mount namespace, a command line has two comments on
+  it. The one with no far end is for the stages in the note on paths. When following, they share
+  an entry, which has a far end only if the last process on its route does.
 - Open-ended sockets get no `?` in a diagram's margin, which is only for pipes.
 - Outputs that couldn't be examined, and kernel objects, can't be told apart, so following lists each.
   So it does for /dev/tty, /dev/ptmx and unfamiliar character devices, which can be many places.

@@ -432,15 +432,18 @@ fn read_diagram(lines: [Str]) -> List<Fact> {
   joined(facts)
 }
 
-// A path is a file unless a comment says otherwise. An empty input needs no comment.
-fn explained(verb: Str, path: Str, lines: [Str]) -> Text {
+// A path is a file unless a comment says otherwise. An empty input needs no comment. A terminal may
+// have two, and then the one with no far end is for the stages in the note on paths.
+fn explained(verb: Str, path: Str, lines: [Str], is_contained: Bool) -> Text {
   if verb == "reads" and path == "/null" { return "reads /null (empty)" }
   if lines.has("# {path} discards what's written to it") { return "{verb} {path} (discarded)" }
-  noun = lines.filter_map(line => line.strip_prefix("# {path} is a ")).first() else "file"
+  comments =
+    lines.filter_map(line => line.strip_prefix("# {path} is a ")).sorted_by(each => each.size)
+  noun = (if is_contained { comments.first() } else { comments.last() }) else "file"
   "{verb} {path} ({noun})"
 }
 
-fn read_command_line(lines: [Str]) -> List<Fact> {
+fn read_command_line(lines: [Str], path_note: Str) -> List<Fact> {
   var facts = List<(Fact, Int?)>()
   for at, line in lines {
     if line.contains(" also ") {
@@ -470,7 +473,8 @@ fn read_command_line(lines: [Str]) -> List<Fact> {
         else => "is closed"
       }
 
-      streams[number] = (said(pid, number, explained(verb, "/{path else ""}", lines)), none)
+      words = explained(verb, "/{path else ""}", lines, path_note.contains("pid {pid},"))
+      streams[number] = (said(pid, number, words), none)
     }
 
     facts.append(streams.values())
@@ -551,9 +555,12 @@ fn check_drawing(processes: [Process], named: Int = 10) {
 
   report = wiring_of(snapshot(processes), [named])
   var found = List<Fact>()
+  path_note = report.text.lines().first_where(line => line.starts_with("# Paths")) else ""
   for block in report.text.split_text("\n\n") {
     lines = block.lines()
-    found.append(if block.contains("┌") { read_diagram(lines) } else { read_command_line(lines) })
+    found.append(
+      if block.contains("┌") { read_diagram(lines) } else { read_command_line(lines, path_note) }
+    )
   }
 
   expect found.sorted_by(fact => (fact.pid, fact.number)) == shown
@@ -609,10 +616,14 @@ fn check_following(processes: [Process]) {
     for at in 1..lines.size by 2 {
       place = said(0, 0, lines[at] + lines[at + 1])
       check_route(facts, stream, lines[at + 1], place)
-      found.add(place)
+
+      // Holders share an entry even if only one has a far end. It's the route's, as was just
+      // checked.
+      found.add(Fact { ..place, far_end: "" })
     }
 
-    expect found == Set.of(slow_search(facts, stream).map(output => output.place()))
+    expect found
+      == Set.of(slow_search(facts, stream).map(output => Fact { ..output.place(), far_end: "" }))
   }
 }
 
@@ -817,6 +828,19 @@ test "a contained process is noted wherever it's named, even in the middle of a 
 
   for named in processes { check_drawing(processes, named.pid) }
   check_following(processes)
+}
+
+test "a terminal that a contained stage shares with another has a comment for each" {
+  processes = generated(2, [
+    :redirect(0, 3, :master, :read_write),
+    :redirect(1, 2, :terminal, :write_only),
+    :redirect(2, 2, :terminal, :write_only),
+    :contain(1),
+  ])
+
+  check_drawing(processes)
+  expect text_of(processes)
+    .contains("# /tty is a terminal\n# /tty is a terminal, far end: p pid 10\n")
 }
 
 test "a hidden process's stream is unknown, and the report is incomplete" {
