@@ -1,7 +1,12 @@
 # Notes
 
 ## Open questions about the spec
-None.
+- The ticket has all processes with a stream on one place share the lowest pid's answer, whichever
+  stream it is. But what a process reads leads to its own outputs, so for `a <in >x` and `b <in >y`
+  that would leave out y, against rule 4. Rule 4 is kept, and b has its own answer. Would you rather
+  have one answer with everyone's places?
+- If b's places are only some of a's, rule 4 allows sharing, so b is listed below a, as the ticket
+  says. Then "the same goes for" b names places that only a reaches. Should b be kept apart there too?
 
 ## Rules that must always hold
 1. I see each standard stream of each of the job's processes exactly once, with the right
@@ -22,6 +27,7 @@ None.
 9. I'm told that readers share a position only if they do, and a stdin that shares one with another
    drawn reader is always noted.
 10. A process is named as a far end only if it was seen to hold that very peer, terminal or master.
+11. Each process that I follow comes exactly once, either at the head of an answer or in one list.
 
 ## Other rules that a user would notice
 - A job is the processes that the user names, their descendants, and whatever is at the far end of
@@ -54,6 +60,14 @@ None.
 - Following a stream goes through pipes and named pipes, even beyond the job. It stops at files,
   whoever reads those, and without `--across` at terminals and sockets. Each destination has one
   shortest route, but one that plain following finds keeps its plain route.
+- Followed processes that have the stream on one place, with the same direction and append mode,
+  share the answer of the lowest pid, even if they know the place by other names. One that would lose
+  an entry by that is listed below the first such answer that has all its entries, or else has its
+  own. That can happen to a stream that's read, and with `--across` to a terminal whose first holder
+  has another mount namespace. An entry is a place and how it's opened, whatever its route.
+- Streams that couldn't be examined, and kernel objects, never share an answer. Those on /dev/tty,
+  /dev/ptmx or an unfamiliar character device share one only if they're known to be one opening. That's
+  known of a matched master, and of writers if any standard stream writes to the device.
 - Any followed stream that can write to a socket or a terminal crosses it directly, even a stdin, so
   those routes begin at the far end.
 - A process that holds both ends of a socket pair or a pseudo-terminal is among its own far ends. A
@@ -77,7 +91,8 @@ None.
 - Paths are the kernel's present names for files, so they're absolute and follow a rename.
 - If an answer names processes whose mount namespace isn't redraw's, even along a route or outside
   the job, one closing note lists them, once each and by rising pid. It leaves out a process whose
-  namespace can't be seen, and one that's named only as a far end.
+  namespace can't be seen, and one that's named only as a far end. For the closing notes, a listed
+  process counts as if its own answer had been printed.
 - A stream that couldn't be examined, such as a file whose path is over 4,095 bytes, is shown with
   no direction, and leaves the exit code at 0.
 - A thread's own descriptors are passed over.
