@@ -15,7 +15,7 @@ type Place = process(Int, may_cross: Bool) | pipe(Identity, may_cross: Bool) | f
 pub data Exit { route: List<Int>, number: Int, descriptor: Descriptor }
 
 // What tells one exit from another: its target and how that's opened, or its process and number.
-type Destination = target(Identity, Access) | descriptor(Int, Int)
+pub type Destination = target(Identity, Access) | descriptor(Int, Int)
 
 // Where data can end up after it has gone through this stream of `pid`. The places that pipes alone
 // lead to come first. Each destination is there once for each way in which it's opened.
@@ -261,7 +261,7 @@ fn destination_of(pid: Int, number: Int, output: Descriptor) -> Destination {
   :target(output.target.identity, output.access)
 }
 
-fn Exit.destination(self) -> Destination {
+pub fn Exit.destination(self) -> Destination {
   destination_of(@route[@route.size - 1], @number, @descriptor)
 }
 

@@ -10,6 +10,7 @@ import ./wiring { Descriptor, Process, Snapshot }
 // What's said of one stream.
 pub data Description {
   text: Text,
+  exits: List<Exit> = [],
   along_routes: Set<Int> = Set(),  // the processes that it names as being on the way to an exit
   has_open_ended_socket: Bool = false,
 }
@@ -79,6 +80,7 @@ pub fn describe(
     along_routes: Set.of(exits.flat_map(exit => exit.route)),
     has_open_ended_socket: has_open_ended_socket
       or exits.any(exit => far_ends.is_open_ended(exit.descriptor)),
+    exits,
   }
 }
 
@@ -92,7 +94,7 @@ fn has_reader_beyond(far_ends: FarEnds, stream: Descriptor) -> Bool {
   side_written_to(stream) is some(side) and not far_ends.readers(side).is_empty()
 }
 
-fn listing(heading: Str, entries: [Text]) -> Text {
+pub fn listing(heading: Str, entries: [Text]) -> Text {
   claim every entry in entries { result.contains(entry) }
 
   var text = copy heading

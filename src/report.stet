@@ -1,11 +1,11 @@
 // Turns a snapshot into all that the program prints. Only the notes on readers ask the kernel more.
 part proofs/report
 
+import ./answers
 import ./chain
 import ./command_line
 import ./diagram
 import ./far_ends { FarEnds }
-import ./follow
 import ./job { Part }
 import ./pipes { Pipes }
 import ./positions
@@ -87,18 +87,12 @@ pub fn destinations_of(
 ) -> Report {
   proved require wiring.is_keyed_by_pid(snapshot)
 
-  index = Pipes.of(snapshot)
-  far_ends = FarEnds.of(snapshot)
-  shown = job.family(snapshot, named).map(pid => snapshot[pid])
-  var blocks = List<Text>(), mentioned = Set.of(shown.map(process => process.pid))
-  var may_miss_far_end = across
-  for process in shown {
-    description = follow.describe(snapshot, index, far_ends, process, number, across)
-    mentioned.add_all(description.along_routes)
-    if description.has_open_ended_socket { may_miss_far_end = true }
-    blocks.push(description.text)
-  }
-
+  pids = job.family(snapshot, named)
+  found = answers.gather(snapshot, pids, number, across)
+  blocks = found.all.map(answer => answer.text(snapshot))
+  shown = pids.map(pid => snapshot[pid])
+  mentioned = Set.of(pids).union(found.along_routes)
+  may_miss_far_end = across or found.has_open_ended_socket
   finish(blocks, path_notes(mentioned.map(pid => snapshot[pid])), shown, snapshot, may_miss_far_end)
 }
 

@@ -529,10 +529,11 @@ fn slow_job(processes: [Process], facts: [Fact], named: Int) -> Set<Int> {
 
 // One note lists just the contained processes that the rest of the text names, by rising pid. Being
 // named as a far end doesn't count.
-fn check_path_note(processes: [Process], text: Str) {
+fn check_path_note(processes: [Process], text: Str, named_in: Str? = none) {
+  naming = named_in else text
   named = processes.filter(
     each => each.has_other_mounts
-      and (text.contains("(pid {each.pid}") or text.contains("  # pid {each.pid}"))
+      and (naming.contains("(pid {each.pid}") or naming.contains("  # pid {each.pid}"))
   )
 
   pids = named.map(each => "pid {each.pid}").join(", ")
@@ -591,21 +592,95 @@ test "a simple chain is always a command line" (
   expect not wiring_of(snapshot(generated(last, changes)), [10]).text.contains("┌")
 }
 
+// All that's printed for one process's stream, if it has no descendants to share an answer with.
+fn followed_alone(processes: [Process], pid: Int, number: Int, across: Bool) -> Text {
+  unrelated = processes.map(each => Process { ..each, parent: 1 })
+  destinations_of(snapshot(unrelated), [pid], number, across).text
+}
+
+fn without_notes(text: Str) -> Text { text.cut_text("\n\n# ").0.trim_end() }
+
 fn answer_for(processes: [Process], stream: Fact, across: Bool) -> Text {
-  text = destinations_of(snapshot(processes), [stream.pid], stream.number, across).text
+  text = followed_alone(processes, stream.pid, stream.number, across)
   check_path_note(processes, text)
   if across or text.contains("open-ended") {
     expect text.contains("may have ends") == processes.any(each => each.state is :hidden)
   }
 
-  // Its descendants have blocks too, and one of those may come first.
-  blocks = text.split_text("\n\n").list()
-  own = blocks.first_where(block => number_in(block, "(pid ") == stream.pid) else panic("no block")
-  own.trim_end()
+  expect number_in(text, "(pid ") == stream.pid
+  without_notes(text)
+}
+
+// Whether both are known to have this stream on one place, opened alike.
+fn share_a_stream(first: Process, second: Process, number: Int) -> Bool {
+  a = first.descriptors.get(number) else return false
+  b = second.descriptors.get(number) else return false
+  thing_of(a) == thing_of(b) and a.access == b.access and match thing_of(a) {
+    :unknown | :events => false
+    :master => not first.has_other_mounts and not second.has_other_mounts
+    else => true
+  }
+}
+
+fn slow_entries(
+  processes: [Process],
+  facts: [Fact],
+  pid: Int,
+  number: Int,
+  across: Bool,
+) -> Set<(Thing, Fact)> {
+  stream = facts.first_where(fact => fact.pid == pid and fact.number == number) else return Set()
+  outputs = if across {
+    reached = slow_routes(processes, facts, stream).join([])
+    facts.filter(fact => reached.has(fact.pid) and fact.is_way_out())
+  } else {
+    slow_search(facts, stream)
+  }
+
+  Set.of(outputs.map(output => entry_of(processes, output)))
+}
+
+// Following several processes gives the answers that they have alone, but says each just once.
+fn check_sharing(processes: [Process], facts: [Fact], named: [Int], number: Int, across: Bool) {
+  followed = processes.filter(
+    each => named.any(pid => pid == each.pid or is_ancestor(processes, pid, each.pid))
+  )
+
+  entries = processes.map(each => slow_entries(processes, facts, each.pid, number, across))
+  var groups = List<List<Process>>()
+  for each in followed {
+    at = groups.find_where(
+      group => share_a_stream(group[0], each, number)
+        and entries[group[0].pid - 10].has_all(entries[each.pid - 10])
+    )
+
+    if at is some(found) { groups[found].push(each) } else { groups.push([each]) }
+  }
+
+  alone = Map.of(followed, each => (each.pid, followed_alone(processes, each.pid, number, across)))
+  blocks = groups.map(
+    group => without_notes(alone[group[0].pid])
+      + (if group.size > 1 { "\nThe same goes for:" } else { "" })
+      + group[1..].map(each => "\n  p (pid {each.pid})").join("")
+  )
+
+  report = destinations_of(snapshot(processes), named, number, across)
+  expect without_notes(report.text) == blocks.join("\n\n")
+  expect report.is_complete == followed.all(each => each.state is not :hidden)
+
+  separately = alone.values().join("")
+  check_path_note(processes, report.text, named_in: separately)
+  expect report.text.contains("may have ends") == separately.contains("may have ends")
 }
 
 fn check_following(processes: [Process]) {
   facts = facts_about(processes)
+  for number in 0..=4 {
+    for across in [false, true] {
+      check_sharing(processes, facts, processes.map(each => each.pid), number, across)
+    }
+  }
+
   for stream in facts {
     own = answer_for(processes, stream, across: false)
     check_crossing(processes, facts, stream, own)
@@ -724,6 +799,20 @@ fn check_route(facts: [Fact], stream: Fact, line: Str, place: Fact) {
 
 test "following finds the same destinations as a slow search" (last: Stage, changes: List<Change>) {
   check_following(generated(last, changes))
+}
+
+test "processes that have a stream on one place share an answer, unless that would lose an entry" (
+  number: Number,
+  inherited: (Thing, Mode),
+  changes: List<Change>,
+  across: Bool,
+) {
+  (thing, mode) = inherited
+  sharing = List.filled_by(4, at => Change.redirect(at, number, thing, mode))
+  processes = generated(3, sharing + changes)
+  facts = facts_about(processes)
+  check_sharing(processes, facts, [13, 11, 10, 12, 11], number, across)
+  for named in processes { check_sharing(processes, facts, [named.pid], number, across) }
 }
 
 // The outputs that a stream can end up in.

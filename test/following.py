@@ -20,8 +20,8 @@ def test_errors_through_a_substitution_and_a_named_pipe():
                 via tee (pid 3) → sort (pid 2), whose stdout appends to it
 
             stderr of sort (pid 2) writes to /dev/null (discarded)
-
-            stderr of tee queue (pid 3) writes to /dev/null (discarded)
+            The same goes for:
+              tee queue (pid 3)
             """)
         expect(redraw("--follow", 3, pids[2]), pids, """
             fd 3 of tee queue (pid 3) writes to DIR/queue (named pipe), and can end up in:
@@ -113,8 +113,8 @@ def test_errors_that_are_stuck_in_a_named_pipe():
     with job("exec 2<>q; seq 100000 >&2; true", "bash seq") as pids:
         expect(redraw("--follow", "stderr", pids[0]), pids, """
             stderr of bash job.sh (pid 1) reads and writes DIR/q (named pipe, open-ended: no reader found)
-
-            stderr of seq 100000 (pid 2) reads and writes DIR/q (named pipe, open-ended: no reader found)
+            The same goes for:
+              seq 100000 (pid 2)
             """)
     with job("exec 2<>q; sleep 60 | cat >out", "bash sleep cat") as pids:
         row = f"stderr reads and writes {os.getcwd()}/q (named pipe, open-ended: no reader found)\n"

@@ -46,7 +46,9 @@ def test_long_chain_with_errors_on_one_socket_or_terminal():
             near.close()
             assert f"far end: cat pid {logger}" in redraw(pids[0])
             answer = redraw("--follow", "stderr", "--across", pids[0])
-            assert answer.count("/errors (file)") == answer.count(" and 999 more)") == 1002
+            assert answer.count("/errors (file)") == answer.count(" and 999 more)") == 1
+            listed = re.findall(r"^  .* \(pid (\d+)\)$", answer, re.MULTILINE)
+            assert list(map(int, listed)) == pids[1:]
             assert redraw("--follow", "stdout", "--across", pids[0]).count("/errors (file)") == 1000
 
 
