@@ -53,8 +53,8 @@ spec fn holds_far_end(snapshot: Snapshot, pid: Int, near: Descriptor) -> Bool {
 
 pub type FarEnds {
   holders: Map<Side, List<Int>>,
-  reading: Map<Side, List<Int>>,  // the holders that count as readers
-  programs: Map<Int, Text>,       // each process's, ready to print
+  reading: Map<Side, List<Int>>,          // the holders that count as readers
+  pub readonly programs: Map<Int, Text>,  // each process's, ready to print
 }
 
 pub fn FarEnds.of(snapshot: Snapshot) -> FarEnds {

@@ -8,12 +8,7 @@ import ./pipes { Pipes }
 import ./wiring { Descriptor, Process, Snapshot }
 
 // What's said of one stream.
-pub data Description {
-  text: Text,
-  exits: List<Exit> = [],
-  along_routes: Set<Int> = Set(),  // the processes that it names as being on the way to an exit
-  has_open_ended_socket: Bool = false,
-}
+pub data Description { text: Text, exits: List<Exit> = [], has_open_ended_socket: Bool = false }
 
 pub fn describe(
   snapshot: Snapshot,
@@ -43,7 +38,7 @@ pub fn describe(
   claim if process.state is :visible
       and any route: flow.Route { flow.is_route(snapshot, process.pid, number, across, route) } {
     every exit in flow.exits(snapshot, pipes, far_ends, process.pid, number, across) {
-      result.text.contains(destination(snapshot, pipes, far_ends, exit))
+      result.text.contains(destination(pipes, far_ends, exit))
     }
   }
 
@@ -72,12 +67,11 @@ pub fn describe(
 
   text = listing(
     "{first_step}, and can end up in:\n",
-    exits.map(exit => destination(snapshot, pipes, far_ends, exit)),
+    exits.map(exit => destination(pipes, far_ends, exit)),
   )
 
   Description {
     text,
-    along_routes: Set.of(exits.flat_map(exit => exit.route)),
     has_open_ended_socket: has_open_ended_socket
       or exits.any(exit => far_ends.is_open_ended(exit.descriptor)),
     exits,
@@ -102,8 +96,8 @@ pub fn listing(heading: Str, entries: [Text]) -> Text {
   text
 }
 
-fn destination(snapshot: Snapshot, pipes: Pipes, far_ends: FarEnds, exit: Exit) -> Text {
-  route = exit.route.map(pid => "{names.program(snapshot[pid])} (pid {pid})").join(" → ")
+fn destination(pipes: Pipes, far_ends: FarEnds, exit: Exit) -> Text {
+  route = exit.route.map(pid => "{far_ends.programs[pid]} (pid {pid})").join(" → ")
   last_step = "whose {wiring.stream_name(exit.number)} {exit.descriptor.access.verb} it"
   "  {pipes.name(exit.descriptor, far_ends)}\n    via {route}, {last_step}\n"
 }

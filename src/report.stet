@@ -89,7 +89,8 @@ pub fn destinations_of(
 
   pids = job.family(snapshot, named)
   found = answers.gather(snapshot, pids, number, across)
-  blocks = found.all.map(answer => answer.text(snapshot))
+  var blocks = List<Text>()
+  for answer in take found.all { blocks.push(answer.with_list(snapshot)) }
   shown = pids.map(pid => snapshot[pid])
   mentioned = Set.of(pids).union(found.along_routes)
   may_miss_far_end = across or found.has_open_ended_socket
