@@ -1,13 +1,20 @@
 // Gives one answer for all the followed processes that share a stream.
+part proofs/answers
+
 import ./far_ends { FarEnds }
-import ./flow { Destination }
+import ./flow { Destination, Exit }
 import ./follow { Description }
 import ./names
 import ./pipes { Pipes }
 import ./wiring { Access, Descriptor, Identity, Process, Pty, Snapshot }
 
 // What's said of the head's stream goes for the listed processes too.
-pub data Answer { head: Int, text: Text, listed: List<Int> = [] }
+pub data Answer {
+  head: Int,
+  text: Text,
+  exits: ProofOnly<List<Exit>>,  // those that the text has entries for
+  listed: List<Int> = [],
+}
 
 // The last two fields are for the closing notes, and cover the listed processes' own routes too.
 pub data Answers { all: List<Answer>, along_routes: Set<Int>, has_open_ended_socket: Bool }
@@ -16,7 +23,7 @@ pub data Answers { all: List<Answer>, along_routes: Set<Int>, has_open_ended_soc
 type Place =
   | target(Identity)
   | opening(Identity, Int)  // of a gateway
-  | master(Pty)
+  | master(Identity, Pty)
 
 // Something that an answer tells: where the stream is and how it's opened, and perhaps one place
 // where it can end up from there.
@@ -27,14 +34,54 @@ type Tellers = Map<Finding, List<Int>>
 
 // Lists each process below the first answer that tells all that its own would, if there is one.
 // Being on one place isn't enough, since what a process reads goes on to its own outputs.
-pub fn gather(snapshot: Snapshot, pids: [Int], number: Int, across: Bool) -> Answers {
+pub fn gather(
+  snapshot: Snapshot,
+  pipes: Pipes,
+  far_ends: FarEnds,
+  pids: [Int],
+  number: Int,
+  across: Bool,
+) -> Answers {
   proved require wiring.is_keyed_by_pid(snapshot)
+  proved require pipes.are_those_of(snapshot), far_ends.are_those_of(snapshot)
 
-  index = Pipes.of(snapshot)
-  far_ends = FarEnds.of(snapshot)
+  // Each process comes just as often as it's followed, at the head of an answer or in a list.
+  claim every pid: Int {
+    appearances(result.all, pid) == pids.count(each => each == pid)
+  }
+
+  // An answer is the one that its head would have alone.
+  claim every answer in result.all {
+    snapshot.get(answer.head) is some(head)
+      and answer.is_from(follow.describe(snapshot, pipes, far_ends, head, number, across))
+  }
+
+  // A listed process has the stream where the head has, and loses no way out by being listed.
+  claim every answer in result.all {
+    every pid in answer.listed { answer.goes_for(snapshot, pid, number, across) }
+  }
+
   var all = List<Answer>(), tellers: Tellers = Map(), by_output = Map<Descriptor, Int>()
   var along_routes = Set<Int>(), has_open_ended_socket = false
-  for pid in pids {
+  for done, pid in pids {
+    invariant every each: Int {
+      appearances(all, each) == pids[..done].count(other => other == each)
+    }
+
+    invariant every answer in all {
+      snapshot.get(answer.head) is some(head)
+        and answer.is_from(follow.describe(snapshot, pipes, far_ends, head, number, across))
+    }
+
+    invariant every answer in all {
+      every each in answer.listed { answer.goes_for(snapshot, each, number, across) }
+    }
+
+    invariant are_told(snapshot, number, tellers, all)
+    invariant every stream, at in by_output {
+      0 <= at < all.size and all[at].goes_for_holders(snapshot, stream, number, across)
+    }
+
     process = snapshot[pid]
     output = shared_output(process, number)
     if output is some(stream) and by_output.get(stream) is some(at) {
@@ -42,34 +89,82 @@ pub fn gather(snapshot: Snapshot, pids: [Int], number: Int, across: Bool) -> Ans
       continue
     }
 
-    description = follow.describe(snapshot, index, far_ends, process, number, across)
+    description = follow.describe(snapshot, pipes, far_ends, process, number, across)
     for exit in description.exits { along_routes.extend(exit.route) }
     if description.has_open_ended_socket { has_open_ended_socket = true }
 
     findings = findings_of(process, number, description)
     teller = first_to_tell(tellers, findings)
-    if output is some(stream) { by_output[stream] = teller else all.size }
     if teller is some(at) {
+      proof teller_goes_for(snapshot, all[at], pid, number, across, description.exits, findings)
       all[at].listed.push(pid)
     } else {
-      for finding in findings { tellers.get_or_insert(finding, []).push(all.size) }
-      all.push(Answer { head: pid, text: take description.text })
+      add_teller(edit tellers, findings, all.size)
+      all.push(Answer {
+        head: pid,
+        exits: proof_only(description.exits),
+        text: take description.text,
+      })
+    }
+
+    if output is some(stream) {
+      at = teller else (all.size - 1)
+      proof holders_share(snapshot, all[at], pid, stream, number, across)
+      by_output[stream] = at
     }
   }
 
   Answers { all, along_routes, has_open_ended_socket }
 }
 
+spec fn appearances(answers: [Answer], pid: Int) -> Int {
+  answers.sum(
+    answer => (if answer.head == pid { 1 } else { 0 }) + answer.listed.count(each => each == pid)
+  )
+}
+
+spec fn Answer.is_from(self, description: Description) -> Bool {
+  @text == description.text and @exits == description.exits
+}
+
+spec fn Answer.goes_for(self, snapshot: Snapshot, pid: Int, number: Int, across: Bool) -> Bool {
+  open_stream(snapshot, @head, number) is some(first)
+    and open_stream(snapshot, pid, number) is some(own)
+    and are_alike(first, own)
+    and flow.misses_nothing(snapshot, pid, number, across, @exits)
+}
+
+spec fn open_stream(snapshot: Snapshot, pid: Int, number: Int) -> Descriptor? {
+  process = try snapshot.get(pid)
+  if process.state is :visible { process.descriptors.get(number) } else { none }
+}
+
+// The claims' own definition of being on one place, with the same direction and append mode.
+spec fn are_alike(a: Descriptor, b: Descriptor) -> Bool {
+  a.access == b.access
+    and a.target.identity == b.target.identity
+    and a.target.kind is not :unknown | :kernel_object
+    and b.target.kind is not :unknown | :kernel_object
+    and if a.target.is_gateway or b.target.is_gateway {
+      (a.position is :numbered(_) and a.position == b.position)
+        or (a.target.pty is not none and a.target.pty == b.target.pty)
+    }
+}
+
+fn stream_of(process: Process, number: Int) -> Descriptor? {
+  if process.state is :visible { process.descriptors.get(number) } else { none }
+}
+
 // A stream on a known place that isn't read. It leads the same way whoever holds it, so it's
 // followed just once.
 fn shared_output(process: Process, number: Int) -> Descriptor? {
-  stream = try process.descriptors.get(number)
+  stream = try stream_of(process, number)
   if wiring.is_input(number, stream.access) or place_of(stream) is none { none } else { stream }
 }
 
 // There are none if the stream isn't on a known place, and so can't be shared.
 fn findings_of(process: Process, number: Int, description: Description) -> List<Finding> {
-  stream = process.descriptors.get(number) else return []
+  stream = stream_of(process, number) else return []
   place = place_of(stream) else return []
   start = Finding { place, access: stream.access }
   [start] + description.exits.map(exit => Finding { ..start, destination: exit.destination() })
@@ -81,11 +176,27 @@ fn place_of(stream: Descriptor) -> Place? {
   if target.kind is :unknown | :kernel_object { return none }
   if not target.is_gateway { return :target(target.identity) }
   if stream.position is :numbered(opening) { return :opening(target.identity, opening) }
-  if target.kind is :pty_master { :master(try target.pty) } else { none }
+  if target.kind is :pty_master { :master(target.identity, try target.pty) } else { none }
+}
+
+fn add_teller(edit tellers: Tellers, findings: [Finding], at: Int) {
+  claim every finding, indexes in tellers {
+    every each in indexes {
+      (each == at and findings.has(finding))
+        or ((old tellers).get(finding) is some(had) and had.has(each))
+    }
+  }
+
+  for finding in findings { tellers.get_or_insert(finding, []).push(at) }
 }
 
 // Only those that tell the rarest finding are tried, as a thousand may be on one place.
 fn first_to_tell(tellers: Tellers, findings: [Finding]) -> Int? {
+  claim if result is some(at) {
+    findings.size > 0
+      and every finding in findings { tellers.get(finding) is some(list) and list.has(at) }
+  }
+
   if not findings.all(finding => tellers.has(finding)) { return none }
   rarest = try findings.min_by(finding => tellers[finding].size)
   for at in tellers[rarest] {
@@ -100,7 +211,14 @@ fn is_among(rising: [Int], wanted: Int) -> Bool {
 }
 
 pub fn Answer.with_list(take self, snapshot: Snapshot) -> Text {
+  claim result.contains(old @text)
+  claim every pid in old @listed { result.contains(line_for(snapshot, pid)) }
+
   if @listed.is_empty() { return take @text }
-  lines = @listed.map(pid => "  {names.command(snapshot[pid])} (pid {pid})\n")
+  lines = @listed.map(pid => line_for(snapshot, pid))
   follow.listing("{@text}The same goes for:\n", lines)
+}
+
+fn line_for(snapshot: Snapshot, pid: Int) -> Text {
+  "  {names.command(snapshot[pid])} (pid {pid})\n"
 }

@@ -12,7 +12,8 @@ fn followed(processes: [Process], number: Int) -> Text {
 // The pids in each answer, with its head first.
 fn groups(processes: [Process], number: Int, across: Bool = false) -> List<List<Int>> {
   all = snapshot(processes)
-  gather(all, all.keys(), number, across).all.map(answer => [answer.head] + answer.listed)
+  found = gather(all, Pipes.of(all), FarEnds.of(all), all.keys(), number, across)
+  found.all.map(answer => [answer.head] + answer.listed)
 }
 
 fn with_errors_on(streams: [Descriptor]) -> List<Process> {

@@ -30,6 +30,7 @@ pub fn exits(
   proved require pipes.are_those_of(snapshot), far_ends.are_those_of(snapshot)
 
   claim misses_nothing(snapshot, pid, stream_number, across, result)
+  claim every exit in result { is_held(snapshot, exit) }
 
   // Crossing only adds. The plain answer comes first, in its order and with its routes.
   spec by_pipes = nearest_exits(snapshot, pipes, far_ends, pid, stream_number, may_cross: false)
@@ -99,7 +100,7 @@ fn nearest_exits(
 }
 
 // Whichever way the stream could get to a process, all of that one's ways out are listed.
-spec fn misses_nothing(
+pub spec fn misses_nothing(
   snapshot: Snapshot,
   pid: Int,
   number: Int,
@@ -111,6 +112,46 @@ spec fn misses_nothing(
       has_exits_of(snapshot, route.pids[route.pids.size - 1], found)
     }
   }
+}
+
+pub spec fn has_destination(snapshot: Snapshot, found: [Exit], destination: Destination) -> Bool {
+  any exit in found { is_filed_under(snapshot, destination, exit) }
+}
+
+// Other exits will do as well, if they have the same destinations.
+pub proof fn destinations_suffice(
+  snapshot: Snapshot,
+  pid: Int,
+  number: Int,
+  across: Bool,
+  own: [Exit],
+  others: [Exit],
+) {
+  require misses_nothing(snapshot, pid, number, across, own)
+  require every exit in own {
+    is_held(snapshot, exit) and has_destination(snapshot, others, exit.destination())
+  }
+
+  claim misses_nothing(snapshot, pid, number, across, others)
+}
+
+// A stream that isn't read leads the same way whoever holds it.
+pub proof fn holder_is_irrelevant(
+  snapshot: Snapshot,
+  pid: Int,
+  other: Int,
+  number: Int,
+  across: Bool,
+  found: [Exit],
+) {
+  require misses_nothing(snapshot, pid, number, across, found)
+  require snapshot.get(pid) is some(first)
+    and snapshot.get(other) is some(second)
+    and first.descriptors.get(number) is some(stream)
+    and second.descriptors.get(number) == stream
+    and not wiring.counts_as_reader(number, stream.access)
+
+  claim misses_nothing(snapshot, other, number, across, found)
 }
 
 // Processes in order, with the index of the one that's reached across a socket or a terminal, if

@@ -42,6 +42,15 @@ pub fn describe(
     }
   }
 
+  // The exits that come with the text are real, are in it, and are all that the stream has.
+  claim every exit in result.exits {
+    flow.is_held(snapshot, exit) and result.text.contains(destination(pipes, far_ends, exit))
+  }
+
+  claim if process.state is :visible {
+    flow.misses_nothing(snapshot, process.pid, number, across, result.exits)
+  }
+
   subject = "{wiring.stream_name(number)} of {names.command(process)} (pid {process.pid})"
   match process.state {
     :hidden => return Description { text: "{subject} is unknown: permission denied\n" }
@@ -89,6 +98,7 @@ fn has_reader_beyond(far_ends: FarEnds, stream: Descriptor) -> Bool {
 }
 
 pub fn listing(heading: Str, entries: [Text]) -> Text {
+  claim result.starts_with(heading)
   claim every entry in entries { result.contains(entry) }
 
   var text = copy heading

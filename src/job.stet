@@ -78,6 +78,9 @@ spec fn has_nobody_twice(groups: [Group]) -> Bool {
 
 // The named processes and their descendants, in order.
 pub fn family(snapshot: Snapshot, named: [Int]) -> List<Int> {
+  claim every pid in named { result.has(pid) }
+  claim every pid in result { result.count(each => each == pid) == 1 }
+
   children = children_in(snapshot)
   graph.reachable(named, pid => children[pid]).keys().sorted()
 }

@@ -88,7 +88,7 @@ pub fn destinations_of(
   proved require wiring.is_keyed_by_pid(snapshot)
 
   pids = job.family(snapshot, named)
-  found = answers.gather(snapshot, pids, number, across)
+  found = answers.gather(snapshot, Pipes.of(snapshot), FarEnds.of(snapshot), pids, number, across)
   var blocks = List<Text>()
   for answer in take found.all { blocks.push(answer.with_list(snapshot)) }
   shown = pids.map(pid => snapshot[pid])

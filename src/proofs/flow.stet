@@ -32,7 +32,7 @@ spec fn is_filed_under(snapshot: Snapshot, key: Destination, exit: Exit) -> Bool
     and key == destination_of(pid, exit.number, exit.descriptor)
 }
 
-spec fn is_held(snapshot: Snapshot, exit: Exit) -> Bool {
+pub spec fn is_held(snapshot: Snapshot, exit: Exit) -> Bool {
   exit.route.last() is some(pid)
     and snapshot.get(pid) is some(process)
     and process.descriptors.get(exit.number) == exit.descriptor
