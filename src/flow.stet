@@ -135,25 +135,6 @@ pub proof fn destinations_suffice(
   claim misses_nothing(snapshot, pid, number, across, others)
 }
 
-// A stream that isn't read leads the same way whoever holds it.
-pub proof fn holder_is_irrelevant(
-  snapshot: Snapshot,
-  pid: Int,
-  other: Int,
-  number: Int,
-  across: Bool,
-  found: [Exit],
-) {
-  require misses_nothing(snapshot, pid, number, across, found)
-  require snapshot.get(pid) is some(first)
-    and snapshot.get(other) is some(second)
-    and first.descriptors.get(number) is some(stream)
-    and second.descriptors.get(number) == stream
-    and not wiring.counts_as_reader(number, stream.access)
-
-  claim misses_nothing(snapshot, other, number, across, found)
-}
-
 // Processes in order, with the index of the one that's reached across a socket or a terminal, if
 // any.
 pub spec data Route { pids: List<Int>, crossing: Int? }

@@ -50,13 +50,6 @@ proof fn teller_goes_for(
 
   claim answer.goes_for(snapshot, pid, number, across)
 
-  prove answer.tells(snapshot, number, findings[0])
-  prove every at, exit in exits {
-    flow.has_destination(snapshot, answer.exits, exit.destination())
-  } by {
-    prove answer.tells(snapshot, number, findings[at + 1])
-  }
-
   flow.destinations_suffice(snapshot, pid, number, across, exits, answer.exits)
 }
 
@@ -73,12 +66,4 @@ proof fn holders_share(
   require answer.goes_for(snapshot, pid, number, across)
 
   claim answer.goes_for_holders(snapshot, stream, number, across)
-
-  prove every other, _ in snapshot {
-    if open_stream(snapshot, other, number) == stream {
-      flow.misses_nothing(snapshot, other, number, across, answer.exits)
-    }
-  } by {
-    flow.holder_is_irrelevant(snapshot, pid, other, number, across, answer.exits)
-  }
 }
