@@ -77,6 +77,21 @@ If stdout or stderr writes to anything but a pipe or a named pipe, the answer is
 
     stderr of sort (pid 27291) reads and writes socket 185752 (far end: node pid 27280)
 
+Processes that have the stream on one place, with the same direction and append mode, share the
+answer of the lowest pid, so the odd one stands out:
+
+    $ sleep 30 2>>log | cat 2>>log | uniq 2>/dev/null | sort -n 2>>log &
+    $ redraw --follow stderr $(pgrep -g $(jobs -p %+))
+    stderr of sleep 30 (pid 30505) appends to /tmp/job/log (file)
+    The same goes for:
+      cat (pid 30506)
+      sort -n (pid 30508)
+
+    stderr of uniq (pid 30507) writes to /dev/null (discarded)
+
+A process isn't listed below an answer that lacks one of its places. That matters for a stream that's
+read, such as stdin, since it leads to each reader's own outputs.
+
 The far end of a connected Unix-domain socket is its peer, and a pseudo-terminal and its master are
 each other's. With `--across`, the stream goes on into the processes that can read the far end:
 
@@ -112,8 +127,12 @@ or a service with a private /tmp, a note names it:
 - If a thread has descriptors of its own, apart from its process's, they're passed over.
 - A route crosses only once. To go further, as to the log of tmux's `pipe-pane`, follow the
   descriptor that the route ends at. Writing to a master is typing, and is never crossed.
-- Every way out of the far end's reader is listed, for each stream that's followed. A daemon may have
-  thousands, and most will have nothing to do with your job.
+- Every way out of the far end's reader is listed, in each answer. A daemon may have thousands, and
+  most will have nothing to do with your job.
+- A shared answer has its first process's routes and names. If the stream is read, it may have places
+  that a listed process doesn't reach. Follow that process alone to see its own.
+- /dev/tty and unfamiliar character devices can be a different place for each opening, so streams on
+  them share an answer only if they're known to be one opening, as an inherited stderr is.
 - A connected socket is `open-ended: no far end found` if its peer has been closed, hasn't been
   accepted yet, or is held only by processes that you can't examine. Asking about sockets needs no
   privilege, but seeing that a system's service manager holds the peer usually takes root.
@@ -163,7 +182,15 @@ what a process holds if it couldn't be examined, or of a run that panics.
 - With `--across`, the same holds for every route that also crosses one socket or terminal. The places
   that are found begin with those of plain following, in their order and with their routes.
 - If stdout or stderr can write to something that's neither a pipe nor a named pipe, the answer is
-  just that place and how it was opened. That leaves out sockets and terminals with `--across`.
+  just that place and how it was opened, apart from any list of those who share it. That leaves out
+  sockets and terminals with `--across`.
+
+**Proved of shared answers,** up to the point where they're joined and printed:
+- Each process that's followed comes exactly once, at the head of an answer or in one list, and each
+  one that you name is followed. An answer is the one that its head would have alone.
+- A listed process and its head were both seen with the stream open, on one place and with the same
+  direction and append mode. The answer has an entry for each way out that the listed process's stream
+  could reach, as above.
 
 **Only tested:**
 - Reading /proc, telling which devices can be many places and which processes have another mount
@@ -174,6 +201,8 @@ what a process holds if it couldn't be examined, or of a run that panics.
 - Choosing the job's processes, and that a simple chain does become a command line.
 - That following makes up no destination, and that each route is a real and shortest one. So it's only
   tested that none crosses twice or through a master, and that new places come nearest first.
+- That processes which can share an answer do, the order of answers and lists, and which descendants
+  are followed.
 - Turning all of it into text: the words of an entry, which three holders of a far end are named, a
   diagram's lines, quoting and the notes.
 
