@@ -158,29 +158,30 @@ what a process holds if it couldn't be examined, or of a run that panics.
   one's stdin, and nowhere else in the snapshot.
 - In a model of the shell, a stage's redirections give each standard stream the path, direction and
   append mode that were seen. Each is redirected once, unless a `|` stands for it.
-- In that model, two streams of a stage whose positions in a file were found share an opening just
-  if they were seen to, so `>log 2>&1` and `>log 2>log` are never confused. That leaves out streams
-  that append or only read, and sharing between stages.
+- In that model, a stage gets `>log 2>&1` if the two streams were found to share a position in the
+  file, and `>log 2>log` if they were found not to. That leaves out streams that append or only read,
+  and sharing between stages.
 - A diagram lists each descriptor that its block has for a running process, as it was seen, and each
   standard stream of one in the job exactly once. It lists none for a hidden or exited process.
-- A diagram is told that a pipe is open-ended just if the snapshot doesn't have one end that
-  writes to it and another that counts as its reader. A process's descriptors that are open both
-  ways count as one end, unless they lead from its stdout or stderr to its stdin.
+- A pipe is found to be open-ended just if it lacks a writing end or a separate reading end. Limits,
+  above, says which ends count as readers. A process's descriptors that are open both ways count as
+  one end, unless they lead from its stdout or stderr to its stdin.
 - A pipe that only stdouts and stderrs hold, all of them open for writing, is found to lack a reader.
 
 **Proved of far ends,** up to the point where they're turned into text:
 - The processes that are found at a far end are just those that the snapshot shows holding that peer,
   terminal or master. A socket is found to be open-ended just if it's connected and there are none.
-- The step that settles what may be matched leaves out each terminal and master of a process that was
-  seen to have another mount namespace.
+- If a process was seen to have another mount namespace, its terminals and masters are marked as not
+  to be matched.
 
 **Proved of following a stream:**
-- By whatever route pipes could carry it to a process, through ends that count as readers, each of
-  that process's ways out has an entry in the answer. Those are its open-ended output pipes, all else
-  that it can write to but pipes, and whatever couldn't be examined. Kernel objects on descriptors
-  above 2 don't count. Outputs that are opened alike on one place share an entry.
-- With `--across`, the same holds for every route that also crosses one socket or terminal. The places
-  that are found begin with those of plain following, in their order and with their routes.
+- If pipes can carry the stream to a process, through ends that count as readers, the answer has an
+  entry for each of that process's ways out. A way out is anything that it can write to or that
+  couldn't be examined, except for a pipe that isn't open-ended, or a kernel object on a descriptor
+  above 2. Outputs that are opened alike on one place share an entry.
+- With `--across`, the same holds if the route also crosses one socket or terminal whose far end was
+  found. It doesn't hold beyond those that Limits leaves out, such as /dev/tty and network sockets.
+  The places of plain following come first, in their order and with their routes.
 - If stdout or stderr can write to something that's neither a pipe nor a named pipe, the answer is
   just that place and how it was opened, apart from any list of those who share it. That leaves out
   sockets and terminals with `--across`.
@@ -190,7 +191,7 @@ what a process holds if it couldn't be examined, or of a run that panics.
   one that you name is followed. An answer is the one that its head would have alone.
 - A listed process and its head were both seen with the stream open, on one place and with the same
   direction and append mode. The answer has an entry for each way out that the listed process's stream
-  could reach, as above.
+  could reach, as above. It may also have places that only the head reaches.
 
 **Only tested:**
 - Reading /proc, telling which devices can be many places and which processes have another mount
@@ -198,9 +199,11 @@ what a process holds if it couldn't be examined, or of a run that panics.
 - Learning from the kernel which peer a socket has, and which terminal a master has.
 - Finding which writers and which readers share a position. For a process that keeps redirecting its
   own streams, repeated comparisons make a wrong answer unlikely, but not impossible.
+- Handing the snapshot, your pids, the stream and `--across` to the proved steps.
 - Choosing the job's processes, and that a simple chain does become a command line.
-- That following makes up no destination, and that each route is a real and shortest one. So it's only
-  tested that none crosses twice or through a master, and that new places come nearest first.
+- That the process at the head of an answer can reach each of its places, and that each route is a
+  real and shortest one. So it's only tested that none crosses twice or through a master, and that new
+  places come nearest first.
 - That processes which can share an answer do, the order of answers and lists, and which descendants
   are followed.
 - Turning all of it into text: the words of an entry, which three holders of a far end are named, a
