@@ -3,7 +3,7 @@
 import os
 import socket
 
-from harness import expect, job, redraw, run, run_tests
+from harness import ONLY_OPEN, expect, job, redraw, run, run_tests, wait_until
 
 
 def test_errors_through_a_substitution_and_a_named_pipe():
@@ -30,6 +30,21 @@ def test_errors_through_a_substitution_and_a_named_pipe():
               /dev/null (discarded)
                 via sort (pid 2), whose stderr writes to it
             """)
+
+
+def test_errors_that_a_loop_logs_a_line_at_a_time():
+    script = '{ echo oops >&2; exec sleep 30; } 2>&1 | while read l; do echo "$l" >>errors.log; done'
+    with job(script, "bash sleep bash") as pids:
+        wait_until(lambda: os.path.exists("errors.log"), "the loop to open its log")
+        wait_until(lambda: sorted(os.listdir(f"/proc/{pids[2]}/fd")) == list("012"), "it to close it")
+        expect(redraw("--follow", "stderr", pids[1]), pids, f"""
+            stderr of sleep 30 (pid 2) writes to pipe A, and can end up in:
+              /dev/null (discarded)
+                via bash (pid 3), whose stdout writes to it
+
+            {ONLY_OPEN}
+            """)
+        assert ONLY_OPEN not in redraw(pids[1])
 
 
 def test_errors_on_a_socket():

@@ -11,6 +11,8 @@ import sys
 import textwrap
 import time
 
+ONLY_OPEN = "# Only what's open now is listed, so a file that's opened for each write may be missing."
+
 
 def session_members(session):
     """Returns (pid, name, state) for each process in a session."""
