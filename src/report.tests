@@ -542,6 +542,18 @@ fn check_path_note(processes: [Process], text: Str, named_in: Str? = none) {
   expect found.join("\n") == if named.is_empty() { "" } else { note }
 }
 
+// Whatever could be read as all of a stream's places comes with a warning, once, as the first
+// closing note. Nothing else has it.
+fn check_only_open_note(text: Str) {
+  note = "Only what's open now is listed, so a file that's opened for each write may be missing.\n"
+  if text.contains("can end up in") or text.contains("no way out was found") {
+    expect text.count(note) == 1
+    expect text.cut_text("\n\n# ").1 is some(notes) and notes.starts_with(note)
+  } else {
+    expect not text.contains(note)
+  }
+}
+
 fn check_drawing(processes: [Process], named: Int = 10) {
   facts = facts_about(processes).filter(fact => not is_housekeeping(fact))
   members = slow_job(processes, facts, named)
@@ -567,6 +579,7 @@ fn check_drawing(processes: [Process], named: Int = 10) {
   expect found.sorted_by(fact => (fact.pid, fact.number)) == shown
   expect read_headings(report.text.lines()) == headings
   check_path_note(processes, report.text)
+  check_only_open_note(report.text)
   expect report.is_complete == headings.all(heading => heading.state is not :hidden)
   expect report.text.contains("a pipe, socket or terminal may have ends that weren't found")
     == (shown.any(fact => fact.is_pipe_end() or fact.is_open_ended)
@@ -603,6 +616,7 @@ fn without_notes(text: Str) -> Text { text.cut_text("\n\n# ").0.trim_end() }
 fn answer_for(processes: [Process], stream: Fact, across: Bool) -> Text {
   text = followed_alone(processes, stream.pid, stream.number, across)
   check_path_note(processes, text)
+  check_only_open_note(text)
   if across or text.contains("open-ended") {
     expect text.contains("may have ends") == processes.any(each => each.state is :hidden)
   }
@@ -667,6 +681,7 @@ fn check_sharing(processes: [Process], facts: [Fact], named: [Int], number: Int,
   report = destinations_of(snapshot(processes), named, number, across)
   expect without_notes(report.text) == blocks.join("\n\n")
   expect report.is_complete == followed.all(each => each.state is not :hidden)
+  check_only_open_note(report.text)
 
   separately = alone.values().join("")
   check_path_note(processes, report.text, named_in: separately)
@@ -960,7 +975,8 @@ test "no name adds a line or controls the terminal, wherever it's printed" (
   bytes: List<u8>,
 ) {
   processes = generated(last, changes)
-  text = printed_with_name(processes, system.decode_file_name(bytes) + "\n# \u{1b}[2J")
+  forgery = ", and can end up in:\n# \u{1b}[2J, and no way out was found from there"
+  text = printed_with_name(processes, system.decode_file_name(bytes) + forgery)
   expect text.count("\n") == printed_with_name(processes, "plain").count("\n")
   expect text.char_list().all(c => c == '\n' or not c.is_unsafe_to_print())
 }
