@@ -15,9 +15,11 @@
    stdouts and stderrs hold, all of them open for writing, is always open-ended.
 3. If I'm shown a command line, the job really is wired that way. A branch, a merge, a loop or a
    named pipe is never flattened into one.
-4. When I follow a stream, no place is left out that it could reach through ends that count as
-   readers. `--across` only adds: it keeps every destination of plain following, and leaves out no
-   place that the stream could reach through readers with one allowed crossing.
+4. When I follow a stream, no place that's open now is left out that it could reach through ends that
+   count as readers. `--across` only adds: it keeps every destination of plain following, and leaves out
+   no such place that the stream could reach through readers with one allowed crossing. A file that's
+   opened for each write may be missing, and I'm told so whenever an answer says "can end up in" or
+   "no way out was found".
 5. What couldn't be seen is said to be unknown. It's never shown as closed, or guessed.
 6. Looking doesn't disturb the job: nothing is read from its streams, and it isn't stopped. None of its
    sockets or terminals is read, written to, connected to or kept open.
@@ -91,8 +93,8 @@
 - Paths are the kernel's present names for files, so they're absolute and follow a rename.
 - If an answer names processes whose mount namespace isn't redraw's, even along a route or outside
   the job, one closing note lists them, once each and by rising pid. It leaves out a process whose
-  namespace can't be seen, and one that's named only as a far end. For the closing notes, a listed
-  process counts as if its own answer had been printed.
+  namespace can't be seen, and one that's named only as a far end. For this note, and the one on
+  processes that couldn't be examined, a listed process counts as if its own answer had been printed.
 - A stream that couldn't be examined, such as a file whose path is over 4,095 bytes, is shown with
   no direction, and leaves the exit code at 0.
 - A thread's own descriptors are passed over.

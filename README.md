@@ -73,6 +73,8 @@ What a process reads may come out of any of its outputs, so following a stream l
       /tmp/job/sorted.csv (file)
         via tee (pid 30491) → sort (pid 30488), whose stdout appends to it
 
+    # Only what's open now is listed, so a file that's opened for each write may be missing.
+
 If stdout or stderr writes to anything but a pipe or a named pipe, the answer is just that place:
 
     stderr of sort (pid 27291) reads and writes socket 185752 (far end: node pid 27280)
@@ -107,6 +109,8 @@ each other's. With `--across`, the stream goes on into the processes that can re
       /tmp/job/session.log (file)
         via script (pid 30510), whose fd 6 writes to it
 
+    # Only what's open now is listed, so a file that's opened for each write may be missing.
+
 What plain following lists comes first, and then the new places, nearest first.
 
 A last line says so if other users' processes couldn't be examined, as they may hold ends too. It's
@@ -119,6 +123,9 @@ or a service with a private /tmp, a note names it:
     # Paths are as seen by pid 41, pid 42, and may name other files for you. Try /proc/PID/fd/NUMBER.
 
 ## Limits
+- Only what's open now can be seen. A file that's opened for each write, as errors.log is in
+  `while read l; do echo "$l" >>errors.log; done`, is missing unless it's caught open. The first closing
+  note warns of that if any answer says "can end up in" or "no way out was found".
 - Nothing can tell whether a pipe's end that's open both ways is really read. On stdout or stderr it
   counts only as a writer. On stdin or a descriptor above 2 it counts as a reader too, so after
   `exec 3<>q`, errors that are stuck in q may be said to go on through whoever inherited fd 3.

@@ -16,8 +16,14 @@ pub data Answer {
   listed: List<Int> = [],
 }
 
-// The last two fields are for the closing notes, and cover the listed processes' own routes too.
-pub data Answers { all: List<Answer>, along_routes: Set<Int>, has_open_ended_socket: Bool }
+// The last three fields are for the closing notes. Two of them cover the listed processes' own
+// routes too.
+pub data Answers {
+  all: List<Answer>,
+  lists_exits: Bool,  // whether any of the texts does
+  along_routes: Set<Int>,
+  has_open_ended_socket: Bool,
+}
 
 // Streams that have the same one of these are known to be on one place.
 type Place =
@@ -62,7 +68,7 @@ pub fn gather(
   }
 
   var all = List<Answer>(), tellers: Tellers = Map(), by_output = Map<Descriptor, Int>()
-  var along_routes = Set<Int>(), has_open_ended_socket = false
+  var lists_exits = false, along_routes = Set<Int>(), has_open_ended_socket = false
   for done, pid in pids {
     invariant every each: Int {
       appearances(all, each) == pids[..done].count(other => other == each)
@@ -99,6 +105,7 @@ pub fn gather(
       proof teller_goes_for(snapshot, all[at], pid, number, across, description.exits, findings)
       all[at].listed.push(pid)
     } else {
+      if description.lists_exits { lists_exits = true }
       add_teller(edit tellers, findings, all.size)
       all.push(Answer {
         head: pid,
@@ -114,7 +121,7 @@ pub fn gather(
     }
   }
 
-  Answers { all, along_routes, has_open_ended_socket }
+  Answers { all, lists_exits, along_routes, has_open_ended_socket }
 }
 
 spec fn appearances(answers: [Answer], pid: Int) -> Int {

@@ -73,6 +73,8 @@ test "readers of one input don't share an answer that would leave out an output"
         via b (pid 11), whose stdout appends to it
     The same goes for:
       d (pid 13)
+
+    # Only what's open now is listed, so a file that's opened for each write may be missing.
     """
 }
 
@@ -118,6 +120,7 @@ test "a listed process and its own route count for the closing notes" {
     The same goes for:
       b (pid 11)
 
+    # Only what's open now is listed, so a file that's opened for each write may be missing.
     # Paths are as seen by pid 11, pid 12, and may name other files for you. Try /proc/PID/fd/NUMBER.
     # 1 process on this machine couldn't be examined, so a pipe, socket or terminal may have ends that weren't found.
     """

@@ -8,7 +8,12 @@ import ./pipes { Pipes }
 import ./wiring { Descriptor, Process, Snapshot }
 
 // What's said of one stream.
-pub data Description { text: Text, exits: List<Exit> = [], has_open_ended_socket: Bool = false }
+pub data Description {
+  text: Text,
+  lists_exits: Bool = false,  // even if it only says that none was found
+  exits: List<Exit> = [],
+  has_open_ended_socket: Bool = false,
+}
 
 pub fn describe(
   snapshot: Snapshot,
@@ -70,6 +75,7 @@ pub fn describe(
   if exits.is_empty() {
     return Description {
       text: "{first_step}, and no way out was found from there\n",
+      lists_exits: true,
       has_open_ended_socket,
     }
   }
@@ -81,6 +87,7 @@ pub fn describe(
 
   Description {
     text,
+    lists_exits: true,
     has_open_ended_socket: has_open_ended_socket
       or exits.any(exit => far_ends.is_open_ended(exit.descriptor)),
     exits,

@@ -11,6 +11,9 @@ import ./pipes { Pipes }
 import ./positions
 import ./wiring { Process, Snapshot }
 
+const only_open_note =
+  "Only what's open now is listed, so a file that's opened for each write may be missing."
+
 // A report is incomplete if it's about a process whose streams we aren't allowed to see.
 pub data Report { text: Text, is_complete: Bool }
 
@@ -93,8 +96,11 @@ pub fn destinations_of(
   for answer in take found.all { blocks.push(answer.with_list(snapshot)) }
   shown = pids.map(pid => snapshot[pid])
   mentioned = Set.of(pids).union(found.along_routes)
+  var notes = List<Text>()
+  if found.lists_exits { notes.push(only_open_note) }
+  notes.append(path_notes(mentioned.map(pid => snapshot[pid])))
   may_miss_far_end = across or found.has_open_ended_socket
-  finish(blocks, path_notes(mentioned.map(pid => snapshot[pid])), shown, snapshot, may_miss_far_end)
+  finish(blocks, notes, shown, snapshot, may_miss_far_end)
 }
 
 fn finish(

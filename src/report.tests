@@ -119,6 +119,8 @@ test "following a script's stream follows that of each descendant" {
     stderr of d (pid 14) is closed
 
     stderr of e (pid 15) is gone: it has exited
+
+    # Only what's open now is listed, so a file that's opened for each write may be missing.
     """
 }
 

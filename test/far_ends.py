@@ -7,7 +7,7 @@ import socket
 import tty
 from pathlib import Path
 
-from harness import expect, job, pseudo_terminal, redraw, run, run_tests, strangers, wait_until
+from harness import ONLY_OPEN, expect, job, pseudo_terminal, redraw, run, run_tests, strangers, wait_until
 
 
 def datagram_socket():
@@ -40,7 +40,7 @@ def test_errors_on_a_socket_pair():
                 └ stderr reads and writes socket A (far end: cat pid 2)
                 """)
             expect_stderr_on_socket(pids, "far end: cat pid 2", is_read=True)
-            expect(across("stderr", pids[0]), pids, """
+            expect(across("stderr", pids[0]), pids, f"""
                 stderr of sleep 60 (pid 1) reads and writes socket A (far end: cat pid 2), and can end up in:
                   socket B (far end: sleep pid 1)
                     via cat (pid 2), whose stdin reads and writes it
@@ -48,6 +48,8 @@ def test_errors_on_a_socket_pair():
                     via cat (pid 2), whose stdout appends to it
                   /dev/null (discarded)
                     via cat (pid 2), whose stderr writes to it
+
+                {ONLY_OPEN}
                 """)
 
 
@@ -75,7 +77,7 @@ def test_route_crosses_only_once():
         "wc <&{d} >count",
         a=a, b=b, c=c, d=d, into_cat=into_cat, to_cat=to_cat, into_sort=into_sort, to_sort=to_sort,
     ) as pids:
-        expect(across("stdout", pids[0]), pids, """
+        expect(across("stdout", pids[0]), pids, f"""
             stdout of sleep 60 (pid 1) writes to pipe A, and can end up in:
               socket B (far end: tr pid 3)
                 via cat (pid 2), whose stdout reads and writes it
@@ -85,6 +87,8 @@ def test_route_crosses_only_once():
                 via cat (pid 2) → tr (pid 3), whose stdin reads and writes it
               socket D (far end: wc pid 5)
                 via cat (pid 2) → tr (pid 3) → sort (pid 4), whose stdout reads and writes it
+
+            {ONLY_OPEN}
             """)
 
 
@@ -113,7 +117,7 @@ def test_clients_of_one_datagram_socket():
         server=server, first=first, second=second,
     ) as pids:
         assert redraw(*pids[:2]).count(f"(far end: sleep pid {pids[2]})") == 4
-        expect(across("stderr", pids[0]), pids, """
+        expect(across("stderr", pids[0]), pids, f"""
             stderr of sleep 60 (pid 1) reads and writes socket A (far end: sleep pid 3), and can end up in:
               /dev/null (discarded)
                 via sleep (pid 3), whose stdout writes to it
@@ -121,6 +125,8 @@ def test_clients_of_one_datagram_socket():
                 via sleep (pid 3), whose fd 3 reads and writes it
               DIR/syslog (file)
                 via sleep (pid 3), whose fd 4 appends to it
+
+            {ONLY_OPEN}
             """)
     with socket.socket(fileno=socket.recv_fds(receiver, 1, 1)[1][0]) as server:
         assert server.recv(99, socket.MSG_DONTWAIT) == b"waiting"

@@ -10,7 +10,7 @@ def test_errors_through_a_substitution_and_a_named_pipe():
     os.mkfifo("queue")
     script = "sort <queue >>sorted & exec 2> >(exec tee queue >copy); exec sleep 60"
     with job(script, "sleep sort tee") as pids:
-        expect(redraw("--follow", "stderr", pids[0]), pids, """
+        expect(redraw("--follow", "stderr", pids[0]), pids, f"""
             stderr of sleep 60 (pid 1) writes to pipe A, and can end up in:
               DIR/copy (file)
                 via tee (pid 3), whose stdout writes to it
@@ -22,13 +22,17 @@ def test_errors_through_a_substitution_and_a_named_pipe():
             stderr of sort (pid 2) writes to /dev/null (discarded)
             The same goes for:
               tee queue (pid 3)
+
+            {ONLY_OPEN}
             """)
-        expect(redraw("--follow", 3, pids[2]), pids, """
+        expect(redraw("--follow", 3, pids[2]), pids, f"""
             fd 3 of tee queue (pid 3) writes to DIR/queue (named pipe), and can end up in:
               DIR/sorted (file)
                 via sort (pid 2), whose stdout appends to it
               /dev/null (discarded)
                 via sort (pid 2), whose stderr writes to it
+
+            {ONLY_OPEN}
             """)
 
 
@@ -87,19 +91,21 @@ def test_output_on_a_socket():
 def test_errors_through_a_pipe_to_a_socket():
     near, far = socket.socketpair()
     with near, far, job("sleep 60 2>&1 | sort >clean.csv", "bash sleep sort", stderr=near) as pids:
-        expect(redraw("--follow", "stderr", pids[1]), pids, """
+        expect(redraw("--follow", "stderr", pids[1]), pids, f"""
             stderr of sleep 60 (pid 2) writes to pipe A, and can end up in:
               DIR/clean.csv (file)
                 via sort (pid 3), whose stdout writes to it
               socket B (far end: TESTER)
                 via sort (pid 3), whose stderr reads and writes it
+
+            {ONLY_OPEN}
             """)
 
 
 def test_input_on_a_socket():
     near, far = socket.socketpair()
     with near, far, job("exec sort >clean.csv 2>>errors.log", "sort", stdin=near) as pids:
-        expect(redraw("--follow", "stdin", pids[0]), pids, """
+        expect(redraw("--follow", "stdin", pids[0]), pids, f"""
             stdin of sort (pid 1) reads and writes socket A (far end: TESTER), and can end up in:
               socket A (far end: TESTER)
                 via sort (pid 1), whose stdin reads and writes it
@@ -107,6 +113,8 @@ def test_input_on_a_socket():
                 via sort (pid 1), whose stdout writes to it
               DIR/errors.log (file)
                 via sort (pid 1), whose stderr appends to it
+
+            {ONLY_OPEN}
             """)
 
 
@@ -114,12 +122,14 @@ def test_errors_on_a_named_pipe_that_is_open_both_ways():
     os.mkfifo("q")
     script = "cat <q >>errors.log & sleep 60 | sort >clean.csv 2<>q"
     with job(script, "bash cat sleep sort") as pids:
-        expect(redraw("--follow", "stderr", pids[3]), pids, """
+        expect(redraw("--follow", "stderr", pids[3]), pids, f"""
             stderr of sort (pid 4) reads and writes DIR/q (named pipe), and can end up in:
               DIR/errors.log (file)
                 via cat (pid 2), whose stdout appends to it
               /dev/null (discarded)
                 via cat (pid 2), whose stderr writes to it
+
+            {ONLY_OPEN}
             """)
 
 
@@ -143,12 +153,14 @@ def test_errors_that_are_read_only_by_another_process():
     os.mkfifo("q")
     with job("cat <q >errors & sleep 60 2<>q >out & wait", "bash cat sleep") as pids:
         assert "open-ended" not in redraw(pids[0])
-        expect(redraw("--follow", "stderr", pids[2]), pids, """
+        expect(redraw("--follow", "stderr", pids[2]), pids, f"""
             stderr of sleep 60 (pid 3) reads and writes DIR/q (named pipe), and can end up in:
               DIR/errors (file)
                 via cat (pid 2), whose stdout writes to it
               /dev/null (discarded)
                 via cat (pid 2), whose stderr writes to it
+
+            {ONLY_OPEN}
             """)
 
 
@@ -160,12 +172,14 @@ def test_two_way_end_on_a_higher_descriptor_may_be_read():
         assert entry in redraw("--follow", "stderr", pids[1])
     with job("exec sleep 60 3<>q 2>&3", "sleep") as pids:
         assert redraw(pids[0]).count("no other end found") == 2
-        expect(redraw("--follow", "stderr", pids[0]), pids, """
+        expect(redraw("--follow", "stderr", pids[0]), pids, f"""
             stderr of sleep 60 (pid 1) reads and writes DIR/q (named pipe, open-ended: no other end found), and can end up in:
               /dev/null (discarded)
                 via sleep (pid 1), whose stdout writes to it
               DIR/q (named pipe, open-ended: no other end found)
                 via sleep (pid 1), whose stderr reads and writes it
+
+            {ONLY_OPEN}
             """)
 
 

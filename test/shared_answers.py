@@ -4,7 +4,7 @@ import contextlib
 import os
 import socket
 
-from harness import expect, job, pseudo_terminal, redraw, run_tests, strangers
+from harness import ONLY_OPEN, expect, job, pseudo_terminal, redraw, run_tests, strangers
 
 
 @contextlib.contextmanager
@@ -61,7 +61,7 @@ def test_other_places_and_modes_have_their_own_answers():
 def test_errors_on_one_pipe():
     commands = "cat <&{from_a} >>log", "sleep 30 2>&{to_a}", "sleep 31 2>&{to_a}"
     with in_order(*commands, ends=pipes("a")) as pids:
-        expect(redraw("--follow", "stderr", *pids[1:]), pids, """
+        expect(redraw("--follow", "stderr", *pids[1:]), pids, f"""
             stderr of sleep 30 (pid 2) writes to pipe A, and can end up in:
               DIR/log (file)
                 via cat (pid 1), whose stdout appends to it
@@ -69,12 +69,14 @@ def test_errors_on_one_pipe():
                 via cat (pid 1), whose stderr writes to it
             The same goes for:
               sleep 31 (pid 3)
+
+            {ONLY_OPEN}
             """)
 
 
 def test_errors_on_one_socket():
     with in_order("cat <&{far} >>log", "sleep 30 2>&{near}", "sleep 31 2>&{near}", ends=sockets) as pids:
-        expect(redraw("--follow", "stderr", "--across", *pids[1:]), pids, """
+        expect(redraw("--follow", "stderr", "--across", *pids[1:]), pids, f"""
             stderr of sleep 30 (pid 2) reads and writes socket A (far end: cat pid 1), and can end up in:
               socket B (far end: sleep pid 2, sleep pid 3)
                 via cat (pid 1), whose stdin reads and writes it
@@ -84,6 +86,8 @@ def test_errors_on_one_socket():
                 via cat (pid 1), whose stderr writes to it
             The same goes for:
               sleep 31 (pid 3)
+
+            {ONLY_OPEN}
             """)
         expect(redraw("--follow", "stderr", *pids[1:]), pids, """
             stderr of sleep 30 (pid 2) reads and writes socket A (far end: cat pid 1)
@@ -117,7 +121,7 @@ def test_script_and_its_thousand_stages():
 
 def test_readers_of_one_input_lose_none_of_their_outputs():
     with in_order("sleep 30 >x", "sleep 31 >y", "sleep 32 >x") as pids:
-        expect(redraw("--follow", "stdin", *pids), pids, """
+        expect(redraw("--follow", "stdin", *pids), pids, f"""
             stdin of sleep 30 (pid 1) reads /dev/null (empty), and can end up in:
               DIR/x (file)
                 via sleep (pid 1), whose stdout writes to it
@@ -131,6 +135,8 @@ def test_readers_of_one_input_lose_none_of_their_outputs():
                 via sleep (pid 2), whose stdout writes to it
               /dev/null (discarded)
                 via sleep (pid 2), whose stderr writes to it
+
+            {ONLY_OPEN}
             """)
 
 
