@@ -140,6 +140,31 @@ def test_readers_of_one_input_lose_none_of_their_outputs():
             """)
 
 
+def test_readers_of_one_input_are_given_none_of_the_others_outputs():
+    open("in", "w").close()
+    outputs = ">secret", "", ">&- 2>&-", ">secret", ""
+    with in_order(*(f"sleep {30 + at} <in {each}" for at, each in enumerate(outputs))) as pids:
+        expect(redraw("--follow", "stdin", *pids), pids, f"""
+            stdin of sleep 30 (pid 1) reads DIR/in (file), and can end up in:
+              DIR/secret (file)
+                via sleep (pid 1), whose stdout writes to it
+              /dev/null (discarded)
+                via sleep (pid 1), whose stderr writes to it
+            The same goes for:
+              sleep 33 (pid 4)
+
+            stdin of sleep 31 (pid 2) reads DIR/in (file), and can end up in:
+              /dev/null (discarded)
+                via sleep (pid 2), whose stdout writes to it
+            The same goes for:
+              sleep 34 (pid 5)
+
+            stdin of sleep 32 (pid 3) reads DIR/in (file), and no way out was found from there
+
+            {ONLY_OPEN}
+            """)
+
+
 def test_dev_tty_is_shared_only_within_one_opening():
     """Each job's script leads a session, so the first terminal that it opens becomes its /dev/tty."""
     terminals = pseudo_terminal(), pseudo_terminal()
