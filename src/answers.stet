@@ -67,6 +67,17 @@ pub fn gather(
     every pid in answer.listed { answer.goes_for(snapshot, pid, number, across) }
   }
 
+  // An answer's entries are just those that each listed process would have alone.
+  claim every answer in result.all {
+    every pid in answer.listed {
+      snapshot.get(pid) is some(process)
+        and flow.are_same_entries(
+          answer.exits,
+          follow.describe(snapshot, pipes, far_ends, process, number, across).exits,
+        )
+    }
+  }
+
   var all = List<Answer>(), tellers: Tellers = Map(), by_output = Map<Descriptor, Int>()
   var lists_exits = false, along_routes = Set<Int>(), has_open_ended_socket = false
   for done, pid in pids {

@@ -205,6 +205,16 @@ spec fn Exit.stands_for(self, pid: Int, number: Int, output: Descriptor) -> Bool
     }
 }
 
+// Both have the same places, opened alike, whatever the routes and their order.
+pub spec fn are_same_entries(a: [Exit], b: [Exit]) -> Bool { covers(a, b) and covers(b, a) }
+
+spec fn covers(found: [Exit], others: [Exit]) -> Bool {
+  every other in others {
+    other.route.last() is some(pid)
+      and any exit in found { exit.stands_for(pid, other.number, other.descriptor) }
+  }
+}
+
 // Gives each place that the starts lead to, nearest first, the place before it on a shortest route.
 fn search(
   snapshot: Snapshot,

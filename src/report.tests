@@ -667,7 +667,7 @@ fn check_sharing(processes: [Process], facts: [Fact], named: [Int], number: Int,
   for each in followed {
     at = groups.find_where(
       group => share_a_stream(group[0], each, number)
-        and entries[group[0].pid - 10].has_all(entries[each.pid - 10])
+        and entries[group[0].pid - 10] == entries[each.pid - 10]
     )
 
     if at is some(found) { groups[found].push(each) } else { groups.push([each]) }
@@ -818,7 +818,7 @@ test "following finds the same destinations as a slow search" (last: Stage, chan
   check_following(generated(last, changes))
 }
 
-test "processes that have a stream on one place share an answer, unless that would lose an entry" (
+test "processes that have a stream on one place share an answer just if they have the same entries" (
   number: Number,
   inherited: (Thing, Mode),
   changes: List<Change>,
