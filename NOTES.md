@@ -1,13 +1,5 @@
 # Notes
 
-## Open questions about the spec
-- The ticket has all processes with a stream on one place share the lowest pid's answer, whichever
-  stream it is. But what a process reads leads to its own outputs, so for `a <in >x` and `b <in >y`
-  that would leave out y, against rule 4. Rule 4 is kept, and b has its own answer. Would you rather
-  have one answer with everyone's places?
-- If b's places are only some of a's, rule 4 allows sharing, so b is listed below a, as the ticket
-  says. Then "the same goes for" b names places that only a reaches. Should b be kept apart there too?
-
 ## Rules that must always hold
 1. I see each standard stream of each of the job's processes exactly once, with the right
    direction and append mode.
@@ -30,6 +22,7 @@
    drawn reader is always noted.
 10. A process is named as a far end only if it was seen to hold that very peer, terminal or master.
 11. Each process that I follow comes exactly once, either at the head of an answer or in one list.
+12. An answer's places are just those of each process that's listed below it, no more and no fewer.
 
 ## Other rules that a user would notice
 - A job is the processes that the user names, their descendants, and whatever is at the far end of
@@ -62,11 +55,9 @@
 - Following a stream goes through pipes and named pipes, even beyond the job. It stops at files,
   whoever reads those, and without `--across` at terminals and sockets. Each destination has one
   shortest route, but one that plain following finds keeps its plain route.
-- Followed processes that have the stream on one place, with the same direction and append mode,
-  share the answer of the lowest pid, even if they know the place by other names. One that would lose
-  an entry by that is listed below the first such answer that has all its entries, or else has its
-  own. That can happen to a stream that's read, and with `--across` to a terminal whose first holder
-  has another mount namespace. An entry is a place and how it's opened, whatever its route.
+- Followed processes can share an answer even if they know its places by other names. With `--across`,
+  a holder of a terminal that has another mount namespace gets no entries, so it doesn't share with
+  one that gets some.
 - Streams that couldn't be examined, and kernel objects, never share an answer. Those on /dev/tty,
   /dev/ptmx or an unfamiliar character device share one only if they're known to be one opening. That's
   known of a matched master, and of writers if any standard stream writes to the device.

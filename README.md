@@ -79,8 +79,9 @@ If stdout or stderr writes to anything but a pipe or a named pipe, the answer is
 
     stderr of sort (pid 27291) reads and writes socket 185752 (far end: node pid 27280)
 
-Processes that have the stream on one place, with the same direction and append mode, share the
-answer of the lowest pid, so the odd one stands out:
+Processes share the answer of the lowest pid among them if they have the stream on one place, with the
+same direction and append mode, and would have the same entries if each were followed alone. So the
+odd one stands out:
 
     $ sleep 30 2>>log | cat 2>>log | uniq 2>/dev/null | sort -n 2>>log &
     $ redraw --follow stderr $(pgrep -g $(jobs -p %+))
@@ -91,8 +92,8 @@ answer of the lowest pid, so the odd one stands out:
 
     stderr of uniq (pid 30507) writes to /dev/null (discarded)
 
-A process isn't listed below an answer that lacks one of its places. That matters for a stream that's
-read, such as stdin, since it leads to each reader's own outputs.
+Entries are the same if they have the same places, opened alike, whatever the routes and their order.
+That matters for a stream that's read, such as stdin, since it leads to each reader's own outputs.
 
 The far end of a connected Unix-domain socket is its peer, and a pseudo-terminal and its master are
 each other's. With `--across`, the stream goes on into the processes that can read the far end:
@@ -136,8 +137,7 @@ or a service with a private /tmp, a note names it:
   descriptor that the route ends at. Writing to a master is typing, and is never crossed.
 - Every way out of the far end's reader is listed, in each answer. A daemon may have thousands, and
   most will have nothing to do with your job.
-- A shared answer has its first process's routes and names. If the stream is read, it may have places
-  that a listed process doesn't reach. Follow that process alone to see its own.
+- A shared answer has its first process's routes and names. Follow a listed process alone to see its own.
 - /dev/tty and unfamiliar character devices can be a different place for each opening, so streams on
   them share an answer only if they're known to be one opening, as an inherited stderr is.
 - A connected socket is `open-ended: no far end found` if its peer has been closed, hasn't been
@@ -198,7 +198,7 @@ what a process holds if it couldn't be examined, or of a run that panics.
   one that you name is followed. An answer is the one that its head would have alone.
 - A listed process and its head were both seen with the stream open, on one place and with the same
   direction and append mode. The answer has an entry for each way out that the listed process's stream
-  could reach, as above. It may also have places that only the head reaches.
+  could reach, as above. Its entries are just those that the listed process would have alone.
 
 **Only tested:**
 - Reading /proc, telling which devices can be many places and which processes have another mount

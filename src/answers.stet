@@ -31,15 +31,12 @@ type Place =
   | opening(Identity, Int)  // of a gateway
   | master(Identity, Pty)
 
-// Something that an answer tells: where the stream is and how it's opened, and perhaps one place
-// where it can end up from there.
-data Finding { place: Place, access: Access, destination: Destination? = none }
+// What an answer says, apart from names and routes: where the stream is, how it's opened and where
+// it can end up. The destinations are sorted, so that the order of the entries doesn't count.
+data Summary { place: Place, access: Access, destinations: List<Destination> }
 
-// The indexes of the answers that tell each finding, in order.
-type Tellers = Map<Finding, List<Int>>
-
-// Lists each process below the first answer that tells all that its own would, if there is one.
-// Being on one place isn't enough, since what a process reads goes on to its own outputs.
+// Lists each process below the first one whose answer has the same summary, if there is one. Being
+// on one place isn't enough, since what a process reads goes on to its own outputs.
 pub fn gather(
   snapshot: Snapshot,
   pipes: Pipes,
@@ -70,15 +67,11 @@ pub fn gather(
   // An answer's entries are just those that each listed process would have alone.
   claim every answer in result.all {
     every pid in answer.listed {
-      snapshot.get(pid) is some(process)
-        and flow.are_same_entries(
-          answer.exits,
-          follow.describe(snapshot, pipes, far_ends, process, number, across).exits,
-        )
+      answer.has_entries_of(snapshot, pipes, far_ends, pid, number, across)
     }
   }
 
-  var all = List<Answer>(), tellers: Tellers = Map(), by_output = Map<Descriptor, Int>()
+  var all = List<Answer>(), by_summary = Map<Summary, Int>(), by_output = Map<Descriptor, Int>()
   var lists_exits = false, along_routes = Set<Int>(), has_open_ended_socket = false
   for done, pid in pids {
     invariant every each: Int {
@@ -94,9 +87,26 @@ pub fn gather(
       every each in answer.listed { answer.goes_for(snapshot, each, number, across) }
     }
 
-    invariant are_told(snapshot, number, tellers, all)
+    invariant every answer in all {
+      every each in answer.listed {
+        answer.has_entries_of(snapshot, pipes, far_ends, each, number, across)
+      }
+    }
+
+    invariant every summary, at in by_summary {
+      0 <= at < all.size and is_summary(snapshot, all[at].head, number, all[at].exits, summary)
+    }
+
     invariant every stream, at in by_output {
       0 <= at < all.size and all[at].goes_for_holders(snapshot, stream, number, across)
+    }
+
+    invariant every stream, at in by_output {
+      every each, _ in snapshot {
+        if open_stream(snapshot, each, number) == stream {
+          all[at].has_entries_of(snapshot, pipes, far_ends, each, number, across)
+        }
+      }
     }
 
     process = snapshot[pid]
@@ -110,14 +120,14 @@ pub fn gather(
     for exit in description.exits { along_routes.extend(exit.route) }
     if description.has_open_ended_socket { has_open_ended_socket = true }
 
-    findings = findings_of(process, number, description)
-    teller = first_to_tell(tellers, findings)
-    if teller is some(at) {
-      proof teller_goes_for(snapshot, all[at], pid, number, across, description.exits, findings)
+    summary = summary_of(process, number, description.exits)
+    earlier = if summary is some(key) { by_summary.get(key) } else { none }
+    if earlier is some(at) {
+      proof summary_suffices(snapshot, all[at], pid, number, across, description.exits, summary)
       all[at].listed.push(pid)
     } else {
       if description.lists_exits { lists_exits = true }
-      add_teller(edit tellers, findings, all.size)
+      if summary is some(key) { by_summary[key] = all.size }
       all.push(Answer {
         head: pid,
         exits: proof_only(description.exits),
@@ -126,8 +136,16 @@ pub fn gather(
     }
 
     if output is some(stream) {
-      at = teller else (all.size - 1)
+      at = earlier else (all.size - 1)
       proof holders_share(snapshot, all[at], pid, stream, number, across)
+      prove every each, holder in snapshot {
+        if open_stream(snapshot, each, number) == stream {
+          all[at].has_entries_of(snapshot, pipes, far_ends, each, number, across)
+        }
+      } by {
+        follow.holder_is_irrelevant(snapshot, pipes, far_ends, process, holder, number, across)
+      }
+
       by_output[stream] = at
     }
   }
@@ -150,6 +168,24 @@ spec fn Answer.goes_for(self, snapshot: Snapshot, pid: Int, number: Int, across:
     and open_stream(snapshot, pid, number) is some(own)
     and are_alike(first, own)
     and flow.misses_nothing(snapshot, pid, number, across, @exits)
+}
+
+spec fn Answer.has_entries_of(
+  self,
+  snapshot: Snapshot,
+  pipes: Pipes,
+  far_ends: FarEnds,
+  pid: Int,
+  number: Int,
+  across: Bool,
+) -> Bool {
+  require wiring.is_keyed_by_pid(snapshot)
+  require pipes.are_those_of(snapshot), far_ends.are_those_of(snapshot)
+
+  snapshot.get(pid) is some(process)
+    and if follow.describe(snapshot, pipes, far_ends, process, number, across) returns alone {
+      flow.are_same_entries(@exits, alone.exits)
+    }
 }
 
 spec fn open_stream(snapshot: Snapshot, pid: Int, number: Int) -> Descriptor? {
@@ -180,12 +216,14 @@ fn shared_output(process: Process, number: Int) -> Descriptor? {
   if wiring.is_input(number, stream.access) or place_of(stream) is none { none } else { stream }
 }
 
-// There are none if the stream isn't on a known place, and so can't be shared.
-fn findings_of(process: Process, number: Int, description: Description) -> List<Finding> {
-  stream = stream_of(process, number) else return []
-  place = place_of(stream) else return []
-  start = Finding { place, access: stream.access }
-  [start] + description.exits.map(exit => Finding { ..start, destination: exit.destination() })
+// There's none if the stream isn't on a known place, and so can't be shared.
+fn summary_of(process: Process, number: Int, exits: [Exit]) -> Summary? {
+  stream = try stream_of(process, number)
+  Summary {
+    place: try place_of(stream),
+    access: stream.access,
+    destinations: flow.sorted_destinations(exits),
+  }
 }
 
 // Most of the kernel's objects have the same identity, and so do all that a gateway leads to.
@@ -195,37 +233,6 @@ fn place_of(stream: Descriptor) -> Place? {
   if not target.is_gateway { return :target(target.identity) }
   if stream.position is :numbered(opening) { return :opening(target.identity, opening) }
   if target.kind is :pty_master { :master(target.identity, try target.pty) } else { none }
-}
-
-fn add_teller(edit tellers: Tellers, findings: [Finding], at: Int) {
-  claim every finding, indexes in tellers {
-    every each in indexes {
-      (each == at and findings.has(finding))
-        or ((old tellers).get(finding) is some(had) and had.has(each))
-    }
-  }
-
-  for finding in findings { tellers.get_or_insert(finding, []).push(at) }
-}
-
-// Only those that tell the rarest finding are tried, as a thousand may be on one place.
-fn first_to_tell(tellers: Tellers, findings: [Finding]) -> Int? {
-  claim if result is some(at) {
-    findings.size > 0
-      and every finding in findings { tellers.get(finding) is some(list) and list.has(at) }
-  }
-
-  if not findings.all(finding => tellers.has(finding)) { return none }
-  rarest = try findings.min_by(finding => tellers[finding].size)
-  for at in tellers[rarest] {
-    if findings.all(finding => is_among(tellers[finding], at)) { return at }
-  }
-
-  none
-}
-
-fn is_among(rising: [Int], wanted: Int) -> Bool {
-  rising.get(rising.partition_point(each => each < wanted)) == wanted
 }
 
 pub fn Answer.with_list(take self, snapshot: Snapshot) -> Text {

@@ -78,7 +78,7 @@ test "readers of one input don't share an answer that would leave out an output"
     """
 }
 
-test "a reader is listed below the first answer that has all of its places" {
+test "readers share an answer just if they have the same places, opened alike, in any order" {
   input = (0, from_pipe(1))
   (x, y, z) = (file("/x", 1), file("/y", 2), file("/z", 3))
   expect groups(
@@ -89,16 +89,20 @@ test "a reader is listed below the first answer that has all of its places" {
       process(13, "d", [input, (1, x), (2, z)]),
       process(14, "e", [input, (1, z)]),
       process(15, "f", [input]),
+      process(16, "g", [input, (1, y), (2, x), (3, y)]),
+      process(17, "h", [input, (1, Descriptor { ..x, access: :write_only })]),
+      process(18, "i", [input]),
     ],
     0,
-  ) == [[10, 15], [11], [12, 14], [13]]
+  ) == [[10], [11, 16], [12], [13], [14], [15, 18], [17]]
 }
 
-test "a holder whose terminal isn't matched doesn't hide what others reach across it" {
+test "a holder whose terminal isn't matched neither hides nor gains what others reach across it" {
   matched = terminal(:write_only, 3)
   unmatched = Descriptor { ..matched, target: wiring.Target { ..matched.target, pty: none } }
   recorder = process(20, "script", [(3, master(3)), (4, file("/session", 7))])
-  processes = with_errors_on([unmatched, matched, unmatched, matched]) + [recorder]
+  (first, second) = each((unmatched, matched), (matched, unmatched))
+  processes = with_errors_on([first, second, first, second]) + [recorder]
   expect groups(processes, 2) == [[10, 11, 12, 13], [20]]
   expect groups(processes, 2, across: true) == [[10, 12], [11, 13], [20]]
 }

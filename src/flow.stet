@@ -114,11 +114,7 @@ pub spec fn misses_nothing(
   }
 }
 
-pub spec fn has_destination(snapshot: Snapshot, found: [Exit], destination: Destination) -> Bool {
-  any exit in found { is_filed_under(snapshot, destination, exit) }
-}
-
-// Other exits will do as well, if they have the same destinations.
+// Exits that have the same destinations are the same entries, and either will do for a stream.
 pub proof fn destinations_suffice(
   snapshot: Snapshot,
   pid: Int,
@@ -126,12 +122,14 @@ pub proof fn destinations_suffice(
   across: Bool,
   own: [Exit],
   others: [Exit],
+  destinations: [Destination],
 ) {
   require misses_nothing(snapshot, pid, number, across, own)
-  require every exit in own {
-    is_held(snapshot, exit) and has_destination(snapshot, others, exit.destination())
-  }
+  require are_destinations_of(own, destinations), are_destinations_of(others, destinations)
+  require every exit in own { is_held(snapshot, exit) }
+  require every exit in others { is_held(snapshot, exit) }
 
+  claim are_same_entries(others, own)
   claim misses_nothing(snapshot, pid, number, across, others)
 }
 
@@ -295,6 +293,16 @@ fn destination_of(pid: Int, number: Int, output: Descriptor) -> Destination {
 
 pub fn Exit.destination(self) -> Destination {
   destination_of(@route[@route.size - 1], @number, @descriptor)
+}
+
+// The order depends only on the destinations, and means nothing.
+pub fn sorted_destinations(found: [Exit]) -> List<Destination> {
+  claim are_destinations_of(found, result)
+
+  found.map(exit => exit.destination()).sorted_by(destination => match destination {
+    :target(identity, access) => (0, identity.device, identity.inode, Int(access), 0)
+    :descriptor(pid, number) => (1, u64(0), u64(0), pid, number)
+  })
 }
 
 fn feeds_pipe(descriptor: Descriptor) -> Bool {

@@ -94,6 +94,29 @@ pub fn describe(
   }
 }
 
+// A stream that isn't read has the same exits whoever holds it.
+pub proof fn holder_is_irrelevant(
+  snapshot: Snapshot,
+  pipes: Pipes,
+  far_ends: FarEnds,
+  a: Process,
+  b: Process,
+  number: Int,
+  across: Bool,
+) {
+  require pipes.are_those_of(snapshot), far_ends.are_those_of(snapshot)
+  require snapshot.get(a.pid) is some(seen) and identical(seen, a) and a.state is :visible
+  require snapshot.get(b.pid) is some(seen) and identical(seen, b) and b.state is :visible
+  require a.descriptors.get(number) is some(stream)
+    and b.descriptors.get(number) == stream
+    and not wiring.counts_as_reader(number, stream.access)
+
+  claim if describe(snapshot, pipes, far_ends, a, number, across) returns x
+      and describe(snapshot, pipes, far_ends, b, number, across) returns y {
+    x.exits == y.exits
+  }
+}
+
 // A pipe with no other end still leads on, since its holder may read it on another descriptor.
 fn goes_on(pipes: Pipes, number: Int, stream: Descriptor) -> Bool {
   wiring.is_input(number, stream.access)

@@ -1,21 +1,18 @@
 // Terms and lemmas that only answers.stet's own proofs use.
 part of answers
 
-spec fn are_told(snapshot: Snapshot, number: Int, tellers: Tellers, answers: [Answer]) -> Bool {
-  every finding, indexes in tellers {
-    every at in indexes {
-      0 <= at < answers.size and answers[at].tells(snapshot, number, finding)
-    }
-  }
-}
-
-spec fn Answer.tells(self, snapshot: Snapshot, number: Int, finding: Finding) -> Bool {
-  open_stream(snapshot, @head, number) is some(stream)
-    and place_of(stream) == finding.place
-    and stream.access == finding.access
-    and if finding.destination is some(destination) {
-      flow.has_destination(snapshot, @exits, destination)
-    }
+spec fn is_summary(
+  snapshot: Snapshot,
+  pid: Int,
+  number: Int,
+  exits: [Exit],
+  summary: Summary,
+) -> Bool {
+  open_stream(snapshot, pid, number) is some(stream)
+    and place_of(stream) == summary.place
+    and stream.access == summary.access
+    and flow.are_destinations_of(exits, summary.destinations)
+    and every exit in exits { flow.is_held(snapshot, exit) }
 }
 
 spec fn Answer.goes_for_holders(
@@ -30,27 +27,26 @@ spec fn Answer.goes_for_holders(
   }
 }
 
-proof fn teller_goes_for(
+proof fn summary_suffices(
   snapshot: Snapshot,
   answer: Answer,
   pid: Int,
   number: Int,
   across: Bool,
   exits: [Exit],
-  findings: [Finding],
+  summary: Summary?,
 ) {
   require flow.misses_nothing(snapshot, pid, number, across, exits)
-  require every exit in exits { flow.is_held(snapshot, exit) }
-  require every finding in findings { answer.tells(snapshot, number, finding) }
-  require open_stream(snapshot, pid, number) is some(stream)
-    and findings.size == exits.size + 1
-    and place_of(stream) == findings[0].place
-    and stream.access == findings[0].access
-  require every at, exit in exits { findings[at + 1].destination == exit.destination() }
+  require summary is some(both)
+    and is_summary(snapshot, answer.head, number, answer.exits, both)
+    and is_summary(snapshot, pid, number, exits, both)
 
   claim answer.goes_for(snapshot, pid, number, across)
+  claim flow.are_same_entries(answer.exits, exits)
 
-  flow.destinations_suffice(snapshot, pid, number, across, exits, answer.exits)
+  if summary is some(both) {
+    flow.destinations_suffice(snapshot, pid, number, across, exits, answer.exits, both.destinations)
+  }
 }
 
 proof fn holders_share(

@@ -38,6 +38,19 @@ pub spec fn is_held(snapshot: Snapshot, exit: Exit) -> Bool {
     and process.descriptors.get(exit.number) == exit.descriptor
 }
 
+pub spec fn are_destinations_of(found: [Exit], destinations: [Destination]) -> Bool {
+  (every exit in found {
+    any each in destinations { exit.has_destination(each) }
+  })
+    and every each in destinations {
+      any exit in found { exit.has_destination(each) }
+    }
+}
+
+spec fn Exit.has_destination(self, destination: Destination) -> Bool {
+  @route.last() is some(pid) and destination == destination_of(pid, @number, @descriptor)
+}
+
 spec fn has_destinations_of(snapshot: Snapshot, pid: Int, found: Map<Destination, Exit>) -> Bool {
   if snapshot.get(pid) is some(process) {
     every number, output in process.descriptors {
