@@ -82,6 +82,16 @@ def strangers(*commands, **ends):
         yield pids
 
 
+@contextlib.contextmanager
+def in_order(*commands, ends=dict):
+    """Like strangers, but starts again if the process IDs wrapped around. `ends` makes new ends."""
+    while True:
+        with strangers(*commands, **ends()) as pids:
+            if pids == sorted(pids):
+                yield pids
+                return
+
+
 def pseudo_terminal():
     """Returns a master, its terminal and the terminal's name."""
     master, terminal = os.openpty()

@@ -1,20 +1,9 @@
 #!/usr/bin/env python3
 """Follows a stream that several real processes share."""
-import contextlib
 import os
 import socket
 
-from harness import ONLY_OPEN, expect, job, pseudo_terminal, redraw, run_tests, strangers
-
-
-@contextlib.contextmanager
-def in_order(*commands, ends=dict):
-    """Like strangers, but starts again if the process IDs wrapped around. `ends` makes new ends."""
-    while True:
-        with strangers(*commands, **ends()) as pids:
-            if pids == sorted(pids):
-                yield pids
-                return
+from harness import ONLY_OPEN, expect, in_order, job, pseudo_terminal, redraw, run_tests
 
 
 def pipes(*names):
