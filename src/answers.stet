@@ -196,7 +196,7 @@ spec fn open_stream(snapshot: Snapshot, pid: Int, number: Int) -> Descriptor? {
 // The claims' own definition of being on one place, with the same direction and append mode.
 spec fn are_alike(a: Descriptor, b: Descriptor) -> Bool {
   a.access == b.access
-    and a.target.identity == b.target.identity
+    and a.target.is_same_place(b.target)
     and a.target.kind is not :unknown | :kernel_object
     and b.target.kind is not :unknown | :kernel_object
     and if a.target.is_gateway or b.target.is_gateway {

@@ -196,7 +196,7 @@ spec fn is_way_out(snapshot: Snapshot, number: Int, output: Descriptor) -> Bool 
 // An exit stands for its own descriptor, and for others that are known to be opened alike on its
 // target.
 spec fn Exit.stands_for(self, pid: Int, number: Int, output: Descriptor) -> Bool {
-  @descriptor.target.identity == output.target.identity
+  @descriptor.target.is_same_place(output.target)
     and @descriptor.access == output.access
     and if output.target.kind is :unknown | :kernel_object or output.target.is_gateway {
       @route.last() == pid and @number == number

@@ -179,6 +179,17 @@ table Thing | kind: Kind     | path: Str | is_deleted: Bool {
   right     | :socket        | ""        | false
   events    | :kernel_object | "/events" | false
   unknown   | :unknown       | ""        | false
+  keep      | :file          | "/keep"   | false
+  link      | :file          | "/link"   | false
+  old_link  | :file          | "/link"   | true
+  spool     | :named_pipe    | "/spool"  | false
+}
+
+// Some things are only other names for one.
+table original(thing: Thing) -> Thing {
+  :keep or :link or :old_link => :old_log
+  :spool                      => :old_queue
+  else                        => thing
 }
 
 table far_thing(thing: Thing) -> Thing? {
@@ -207,7 +218,7 @@ type Change =
 
 fn Thing.opened(self, mode: Mode) -> Descriptor {
   if self is :unknown { return Descriptor.unknown() }
-  var descriptor = open(mode, @kind, @path, u64(Int(self)))
+  var descriptor = open(mode, @kind, @path, u64(Int(original(self))))
   descriptor.target.is_deleted = @is_deleted
   descriptor.target.is_gateway = self is :master
   if self is :terminal | :master { descriptor.target.pty = Pty { devpts: 1, number: 0 } }
@@ -633,6 +644,7 @@ fn share_a_stream(first: Process, second: Process, number: Int) -> Bool {
   b = second.descriptors.get(number) else return false
   thing_of(a) == thing_of(b) and a.access == b.access and match thing_of(a) {
     :unknown | :events => false
+    _ if a.target.kind is :file => a.target.is_deleted == b.target.is_deleted
     :master => not first.has_other_mounts and not second.has_other_mounts
     else => true
   }
@@ -704,18 +716,14 @@ fn check_following(processes: [Process]) {
     lines = own.lines()
     expect said(0, 0, lines[0]) == stream.place()
 
-    var found = Set<Fact>()
+    var found = Set<(Thing, Fact)>()
     for at in 1..lines.size by 2 {
-      place = said(0, 0, lines[at] + lines[at + 1])
-      check_route(facts, stream, lines[at + 1], place)
-
-      // Holders share an entry even if only one has a far end. It's the route's, as was just
-      // checked.
-      found.add(Fact { ..place, far_end: "" })
+      output = end_of_route(facts, stream, lines[at + 1])
+      expect said(0, 0, lines[at] + lines[at + 1]) == output.place()
+      found.add(entry_of(processes, output))
     }
 
-    expect found
-      == Set.of(slow_search(facts, stream).map(output => Fact { ..output.place(), far_end: "" }))
+    expect found == slow_entries(processes, facts, stream.pid, stream.number, across: false)
   }
 }
 
@@ -754,8 +762,9 @@ fn hops(processes: [Process], facts: [Fact], output: Fact, has_crossed: Bool) ->
 // Outputs share an entry just if this is the same for both.
 fn entry_of(processes: [Process], output: Fact) -> (Thing, Fact) {
   thing = thing_of(processes[output.pid - 10].descriptors[output.number])
-  is_many = thing is :unknown | :events | :master
-  (thing, if is_many { output } else { Fact { pid: 0, number: 0, access: output.access } })
+  if thing is :unknown | :events | :master { return (thing, output) }
+  is_deleted = thing.kind is :file and output.is_deleted
+  (thing, Fact { pid: 0, number: 0, access: output.access, is_deleted })
 }
 
 fn check_crossing(processes: [Process], facts: [Fact], stream: Fact, plain: Str) {
@@ -796,8 +805,8 @@ fn readers_of(outputs: [Fact], facts: [Fact]) -> List<Int> {
   ends.filter(end => end.takes_in()).map(end => end.pid)
 }
 
-// Pipes lead along the route in a "via" line, by no detour, to a descriptor that's on the place.
-fn check_route(facts: [Fact], stream: Fact, line: Str, place: Fact) {
+// The descriptor that a "via" line ends at. Pipes have to lead along its route, by no detour.
+fn end_of_route(facts: [Fact], stream: Fact, line: Str) -> Fact {
   route = line.split_text("→").map(step => number_in(step, "(pid "))
   var next = readers_of([stream], facts)
   if stream.takes_in() { next.push(stream.pid) }
@@ -810,8 +819,8 @@ fn check_route(facts: [Fact], stream: Fact, line: Str, place: Fact) {
     reached.extend(readers_of(facts.filter(fact => nearer.has(fact.pid)), facts))
   }
 
-  output = facts.first_where(fact => fact.pid == route.last() and fact.number == stream_in(line))
-  expect output?.place() == place
+  facts.first_where(fact => fact.pid == route.last() and fact.number == stream_in(line))
+    else panic("no such output")
 }
 
 test "following finds the same destinations as a slow search" (last: Stage, changes: List<Change>) {
@@ -830,6 +839,19 @@ test "processes that have a stream on one place share an answer just if they hav
   facts = facts_about(processes)
   check_sharing(processes, facts, [13, 11, 10, 12, 11], number, across)
   for named in processes { check_sharing(processes, facts, [named.pid], number, across) }
+}
+
+type Linked = Thing where original(it) is :old_log | :old_queue
+
+test "jobs that know a file or a named pipe by deleted and living names are followed rightly" (
+  mode: Mode,
+  holdings: [(Stage, Number, Linked); 6],
+  changes: List<Change>,
+) {
+  linking = holdings.map(((stage, number, thing)) => Change.redirect(stage, number, thing, mode))
+  processes = generated(3, linking + changes)
+  check_drawing(processes)
+  check_following(processes)
 }
 
 // The outputs that a stream can end up in.

@@ -45,6 +45,13 @@ pub data Target {
   pty: Pty? = none,        // if it's a terminal or a master that may be matched with the other
 }
 
+// The claims' own definition of what following may take for one place. A file's deleted names are
+// apart from its living ones.
+pub spec fn Target.is_same_place(self, other: Target) -> Bool {
+  @identity == other.identity
+    and if @kind is :file and other.kind is :file { @is_deleted == other.is_deleted }
+}
+
 // Where in a file the next write goes. Descriptors on one file share a position if they have the
 // same number here, as after `2>&1`. A gateway's openings are numbered in the same way. Otherwise
 // it doesn't matter if they append or can't seek, or if no standard stream writes to the file.
