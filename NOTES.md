@@ -23,6 +23,7 @@
 10. A process is named as a far end only if it was seen to hold that very peer, terminal or master.
 11. Each process that I follow comes exactly once, either at the head of an answer or in one list.
 12. An answer's places are just those of each process that's listed below it, no more and no fewer.
+13. If a followed stream can reach a file by a living name, I'm given a living name for it.
 
 ## Other rules that a user would notice
 - A job is the processes that the user names, their descendants, and whatever is at the far end of

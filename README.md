@@ -95,6 +95,10 @@ odd one stands out:
 Entries are the same if they have the same places, opened alike, whatever the routes and their order.
 That matters for a stream that's read, such as stdin, since it leads to each reader's own outputs.
 
+When following, a regular file's deleted name and its living one are different places, as after
+`ln log keep; rm log`. They share neither an answer nor an entry. Two living names of one file do share,
+and so do two deleted ones.
+
 The far end of a connected Unix-domain socket is its peer, and a pseudo-terminal and its master are
 each other's. With `--across`, the stream goes on into the processes that can read the far end:
 
@@ -185,7 +189,8 @@ what a process holds if it couldn't be examined, or of a run that panics.
 - If pipes can carry the stream to a process, through ends that count as readers, the answer has an
   entry for each of that process's ways out. A way out is anything that it can write to or that
   couldn't be examined, except for a pipe that isn't open-ended, or a kernel object on a descriptor
-  above 2. Outputs that are opened alike on one place share an entry.
+  above 2. Outputs that are opened alike on one place share an entry, but a regular file's deleted
+  name never stands for a living one, or a living one for a deleted one.
 - With `--across`, the same holds if the route also crosses one socket or terminal whose far end was
   found. It doesn't hold beyond those that Limits leaves out, such as /dev/tty and network sockets.
   The places of plain following come first, in their order and with their routes.

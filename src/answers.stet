@@ -33,7 +33,12 @@ type Place =
 
 // What an answer says, apart from names and routes: where the stream is, how it's opened and where
 // it can end up. The destinations are sorted, so that the order of the entries doesn't count.
-data Summary { place: Place, access: Access, destinations: List<Destination> }
+data Summary {
+  place: Place,
+  is_deleted_file: Bool,
+  access: Access,
+  destinations: List<Destination>,
+}
 
 // Lists each process below the first one whose answer has the same summary, if there is one. Being
 // on one place isn't enough, since what a process reads goes on to its own outputs.
@@ -221,6 +226,7 @@ fn summary_of(process: Process, number: Int, exits: [Exit]) -> Summary? {
   stream = try stream_of(process, number)
   Summary {
     place: try place_of(stream),
+    is_deleted_file: stream.target.is_deleted_file(),
     access: stream.access,
     destinations: flow.sorted_destinations(exits),
   }

@@ -15,7 +15,7 @@ type Place = process(Int, may_cross: Bool) | pipe(Identity, may_cross: Bool) | f
 pub data Exit { route: List<Int>, number: Int, descriptor: Descriptor }
 
 // What tells one exit from another: its target and how that's opened, or its process and number.
-pub type Destination = target(Identity, Access) | descriptor(Int, Int)
+pub type Destination = target(Identity, Access, is_deleted_file: Bool) | descriptor(Int, Int)
 
 // Where data can end up after it has gone through this stream of `pid`. The places that pipes alone
 // lead to come first. Each destination is there once for each way in which it's opened.
@@ -288,7 +288,7 @@ fn destination_of(pid: Int, number: Int, output: Descriptor) -> Destination {
     return :descriptor(pid, number)
   }
 
-  :target(output.target.identity, output.access)
+  :target(output.target.identity, output.access, output.target.is_deleted_file())
 }
 
 pub fn Exit.destination(self) -> Destination {
@@ -300,8 +300,9 @@ pub fn sorted_destinations(found: [Exit]) -> List<Destination> {
   claim are_destinations_of(found, result)
 
   found.map(exit => exit.destination()).sorted_by(destination => match destination {
-    :target(identity, access) => (0, identity.device, identity.inode, Int(access), 0)
-    :descriptor(pid, number) => (1, u64(0), u64(0), pid, number)
+    :target(identity, access, is_deleted_file) =>
+      (0, identity.device, identity.inode, Int(access), 0, is_deleted_file)
+    :descriptor(pid, number) => (1, u64(0), u64(0), pid, number, false)
   })
 }
 

@@ -45,11 +45,13 @@ pub data Target {
   pty: Pty? = none,        // if it's a terminal or a master that may be matched with the other
 }
 
-// The claims' own definition of what following may take for one place. A file's deleted names are
-// apart from its living ones.
+// When following, a regular file's deleted names are one place, and its living ones are another.
+pub fn Target.is_deleted_file(self) -> Bool { @kind is :file and @is_deleted }
+
+// The claims' own definition of what following may take for one place.
 pub spec fn Target.is_same_place(self, other: Target) -> Bool {
   @identity == other.identity
-    and if @kind is :file and other.kind is :file { @is_deleted == other.is_deleted }
+    and (@kind is :file and @is_deleted) == (other.kind is :file and other.is_deleted)
 }
 
 // Where in a file the next write goes. Descriptors on one file share a position if they have the

@@ -10,6 +10,7 @@ spec fn is_summary(
 ) -> Bool {
   open_stream(snapshot, pid, number) is some(stream)
     and place_of(stream) == summary.place
+    and stream.target.is_deleted_file() == summary.is_deleted_file
     and stream.access == summary.access
     and flow.are_destinations_of(exits, summary.destinations)
     and every exit in exits { flow.is_held(snapshot, exit) }
