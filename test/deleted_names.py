@@ -49,4 +49,41 @@ def test_deleted_name_and_living_one_share_no_entry():
             """)
 
 
+def expect_notes(picture, pids, expected):
+    expect(picture.rpartition("\n\n")[2], pids, expected)
+
+
+def test_notes_tell_a_deleted_log_from_its_replacement():
+    with job("{ sleep 30 | cat; } 2>log", "bash sleep cat") as first:
+        os.remove("log")
+        with job("sleep 31 2>log | cat 2>log", "bash sleep cat") as second:
+            pids = first[1:] + second[1:]
+            # The notes come in the order of the pids, which may have wrapped around.
+            order = 1 if first < second else -1
+            once = "# DIR/log (deleted, on stderr of pid 1) was opened once for all these streams, so they don't overwrite each other.\n"
+            twice = "# DIR/log{} was opened more than once, so its writers can overwrite each other.\n"
+            expect_notes(redraw(pids[0], pids[2]), pids, "".join([once, twice.format("")][::order]))
+            os.remove("log")
+            twice = twice.format(" (deleted, on stderr of pid 3)")
+            expect_notes(redraw(pids[0], pids[2]), pids, "".join([once, twice][::order]))
+
+
+def test_note_gives_a_living_name_if_one_is_drawn():
+    link_log_and_keep()
+    with in_order("sleep 30 2>log", "sleep 31 2>keep") as pids:
+        os.remove("log")
+        expect_notes(redraw(*pids), pids, """
+            # DIR/keep was opened more than once, so its writers can overwrite each other.
+            """)
+
+
+def test_note_on_readers_says_that_their_list_is_deleted():
+    open("list", "w").close()
+    with in_order("sleep 30 <&{list}", "sleep 31 <&{list}", ends=lambda: {"list": open("list")}) as pids:
+        os.remove("list")
+        expect_notes(redraw(*pids), pids, """
+            # One position in DIR/list (deleted, on stdin of pid 1) is shared by stdin of pid 1, stdin of pid 2, so what one reads, the others miss.
+            """)
+
+
 run_tests(globals())
