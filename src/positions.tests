@@ -415,3 +415,49 @@ test "a file's name can't add a line to the note on its readers" {
   held = Map.of([10, 11], pid => ((pid, 0), list))
   expect drawing(held).contains(`# One position in $'/a\n# b' is shared by`)
 }
+
+// Each generated file can be opened by any of these names, and can have lost any of them.
+type Link = list | keep | spare
+type Inode = u64 where 1 <= it <= 3
+
+// What a note has to say in place of this name.
+fn name_in_note(held: Map<(Int, Int), Held>, target: wiring.Target) -> Text {
+  if not target.is_deleted { return target.name }
+  targets = held.map((key, each) => (key, each.descriptor.target)).sorted_by(each => each.0)
+  drawn = targets.filter(((key, each)) => key.0 != 13 and each.identity == target.identity)
+  if drawn.first_where(each => not each.1.is_deleted) is some(living) { return living.1.name }
+  "{drawn[0].1.name} (deleted, on {spelled_out([drawn[0].0])})"
+}
+
+test "deleting names changes only what the notes call a file, and none hides that it's deleted" (
+  holdings: List<(Reader?, Number, Source, Link)>,
+  kept: Set<(Inode, Link)>,
+) {
+  // This pipe has process 12 drawn before 10.
+  var held = Map.of_pairs([
+    ((10, 5), Held { descriptor: from_pipe(1), opening: -2 }),
+    ((12, 5), Held { descriptor: to_pipe(1), opening: -3 }),
+  ])
+
+  // The same job, but with nothing deleted, and with no name that two files have.
+  var plain = copy held
+  for (pid, number, source, link) in holdings {
+    key = (pid.map(id => Int(id)) else 99, Int(number))
+    held[key] = source.held().named("/{link.name}", not kept.has((source.inode, link)))
+    plain[key] = source.held().named("/{source.inode}/{link.name}", is_deleted: false)
+  }
+
+  var expected = closing_notes(drawing(plain)).join("\n")
+  for key, each in plain.filter((key, _) => key.0 != 13) {
+    name = name_in_note(held, held[key].descriptor.target)
+    expected = expected.replace(each.descriptor.target.name, name)
+  }
+
+  expect closing_notes(drawing(held)).join("\n") == expected
+}
+
+fn Held.named(take self, name: Str, is_deleted: Bool) -> Held {
+  @descriptor.target.name = name
+  @descriptor.target.is_deleted = is_deleted
+  self
+}
