@@ -1,5 +1,10 @@
 # Notes
 
+## Open questions about the spec
+- If a file is drawn under two deleted names and no living one, the ticket doesn't say which a note
+  gives. It gives that of the stream which it points to, so that the note matches that stream's row.
+  Is that the one you want?
+
 ## Rules that must always hold
 1. I see each standard stream of each of the job's processes exactly once, with the right
    direction and append mode.
@@ -24,6 +29,7 @@
 11. Each process that I follow comes exactly once, either at the head of an answer or in one list.
 12. An answer's places are just those of each process that's listed below it, no more and no fewer.
 13. If a followed stream can reach a file by a living name, I'm given a living name for it.
+14. No note calls a file by a deleted name without saying that it's deleted.
 
 ## Other rules that a user would notice
 - A job is the processes that the user names, their descendants, and whatever is at the far end of

@@ -62,6 +62,12 @@ A note says if processes share one input, as when a command can swallow the line
 
 Only the job's own processes are compared, so name the loop's script and not just its command.
 
+In place of a deleted name, a note on readers or writers gives the first living name that a drawn stream
+has for that very file. If there's none, it gives the first drawn stream on the file. First means lowest
+pid, and then lowest descriptor.
+
+    # /tmp/job/log (deleted, on stderr of pid 30503) was opened more than once, so its writers can overwrite each other.
+
 What a process reads may come out of any of its outputs, so following a stream lists them all:
 
     $ redraw --follow stderr $(pgrep -n -x sleep)

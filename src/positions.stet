@@ -3,7 +3,7 @@
 import ./descriptors
 import ./kernel { Kernel }
 import ./names
-import ./wiring { Descriptor, Position, Process, Snapshot }
+import ./wiring { Descriptor, Identity, Position, Process, Snapshot, Target }
 
 // A shell points its own streams elsewhere for a moment whenever it redirects a builtin, and the
 // kernel compares whatever they're open on just then. Nothing can hold them still without stopping
@@ -111,39 +111,75 @@ fn place(edit openings: List<Opening>, stream: Stream) {
   openings.insert(low, [stream])
 }
 
+// The words on either side of a file's name. Only `name_in_note` decides what the file is called.
+data Note { before: Text = "", file: Target, after: Text }
+
 // What the redirections of single processes can't say about the files that they have in common.
 pub fn notes(processes: [Process]) -> List<Text> {
   on_writers = writer_notes(processes)
 
   // Streams that are open both ways can be unknown both as writers and as readers.
-  on_writers + reader_notes(processes).filter(note => not on_writers.has(note))
+  on_readers =
+    reader_notes(processes).filter(note => not on_writers.any(each => note.repeats(each)))
+  worded(on_writers + on_readers, processes)
 }
 
-fn writer_notes(processes: [Process]) -> List<Text> {
+fn Note.repeats(self, other: Note) -> Bool {
+  @before == other.before and @file.name == other.file.name and @after == other.after
+}
+
+fn worded(said: [Note], processes: [Process]) -> List<Text> {
+  firsts = first_streams(processes)
+  said.map(note => "{note.before}{name_in_note(note.file, firsts)}{note.after}")
+}
+
+// The first stream on each file that has a living name for it, or else the first of all.
+fn first_streams(processes: [Process]) -> Map<Identity, Stream> {
+  by_file = streams_by_file(processes, seen => seen.target.kind is :file | :device)
+  firsts = by_file.filter_map(
+    streams => streams.min_by(stream => (stream.seen.target.is_deleted, stream.pid, stream.number))
+  )
+
+  Map.of(firsts, stream => (stream.seen.target.identity, stream))
+}
+
+// A deleted name may be another file's by now, and several files may have lost the same one.
+fn name_in_note(file: Target, firsts: Map<Identity, Stream>) -> Text {
+  if not file.is_deleted { return names.quote(file.name) }
+  first = firsts[file.identity]
+  name = names.quote(first.seen.target.name)
+  if first.seen.target.is_deleted { "{name} (deleted, on {listed([first])})" } else { name }
+}
+
+fn writer_notes(processes: [Process]) -> List<Note> {
   writers_by_file(processes).flat_map(writers => notes_on_output(writers))
 }
 
-fn notes_on_output(writers: [Stream]) -> List<Text> {
-  target = writers[0].seen.target
-  if target.is_gateway { return [] }
+fn notes_on_output(writers: [Stream]) -> List<Note> {
+  file = writers[0].seen.target
+  if file.is_gateway { return [] }
 
-  name = names.quote(target.name)
   by_position = writers.group_by(stream => stream.seen.position)
   if by_position.keys() is [:numbered(_)] {
     if writers.all(stream => stream.pid == writers[0].pid) { return [] }
-    return ["{name} was opened once for all these streams, so they don't overwrite each other."]
+    after = " was opened once for all these streams, so they don't overwrite each other."
+    return [Note { file, after }]
   }
 
-  var said = List<Text>()
+  var said = List<Note>()
   if by_position.count((position, _) => position is not :unknown) > 1 {
-    said.push("{name} was opened more than once, so its writers can overwrite each other.")
+    after = " was opened more than once, so its writers can overwrite each other."
+    said.push(Note { file, after })
   }
 
   for position, streams in by_position {
     match position {
-      :numbered(_) if streams.size > 1 =>
-        said.push("One opening of {name} is shared by {listed(streams)}.")
-      :unknown => said.push(unknown_note(name, streams))
+      :numbered(_) if streams.size > 1 => said.push(Note {
+        before: "One opening of ",
+        file,
+        after: " is shared by {listed(streams)}.",
+      })
+      :unknown => said.push(unknown_note(file, streams))
       :numbered(_) | :irrelevant => {}
     }
   }
@@ -153,7 +189,7 @@ fn notes_on_output(writers: [Stream]) -> List<Text> {
 
 // Readers' positions change nothing but these notes, so they aren't in the snapshot. The kernel is
 // asked about them here, and only for the processes that are drawn.
-fn reader_notes(processes: [Process]) -> List<Text> {
+fn reader_notes(processes: [Process]) -> List<Note> {
   by_file = streams_by_file(processes, seen => seen.access.reads and seen.target.kind is :file)
   by_file.filter(readers => can_split_stdin(readers)).flat_map(readers => notes_on_input(readers))
 }
@@ -163,24 +199,26 @@ fn can_split_stdin(readers: [Stream]) -> Bool {
   readers.any(stream => stream.number == 0) and readers.any(stream => stream.pid != readers[0].pid)
 }
 
-fn notes_on_input(readers: [Stream]) -> List<Text> {
+fn notes_on_input(readers: [Stream]) -> List<Note> {
   openings = steady_openings(readers)
-  var said = openings.filter(opening => can_split_stdin(opening)).map(opening => {
-    name = names.quote(opening[0].seen.target.name)
-    "One position in {name} is shared by {listed(opening)}, so what one reads, the others miss."
+  var said = openings.filter(opening => can_split_stdin(opening)).map(opening => Note {
+    before: "One position in ",
+    file: opening[0].seen.target,
+    after: " is shared by {listed(opening)}, so what one reads, the others miss.",
   })
 
   known = Set.of(openings.join([]))
   unknown = readers.filter(stream => not known.has(stream))
-  if unknown.first() is some(first) {
-    said.push(unknown_note(names.quote(first.seen.target.name), unknown))
-  }
-
+  if unknown.first() is some(first) { said.push(unknown_note(first.seen.target, unknown)) }
   said
 }
 
-fn unknown_note(name: Str, streams: [Stream]) -> Text {
-  "It's unknown what shares an opening of {name} with {listed(streams)}."
+fn unknown_note(file: Target, streams: [Stream]) -> Note {
+  Note {
+    before: "It's unknown what shares an opening of ",
+    file,
+    after: " with {listed(streams)}.",
+  }
 }
 
 fn listed(streams: [Stream]) -> Text {

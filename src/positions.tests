@@ -99,6 +99,10 @@ fn writing(streams: [(Int, Descriptor)], events: List<(Int, Event)> = []) -> Lis
   positioned(held, events)
 }
 
+fn said_of_writers(processes: [Process]) -> List<Text> {
+  worded(writer_notes(processes), processes)
+}
+
 const overwriting = "/log was opened more than once, so its writers can overwrite each other."
 const unsure = "It's unknown what shares an opening of /log with stderr of pid 99."
 
@@ -113,18 +117,18 @@ test "streams from one opening share a number" {
 test "a note says whether the writers of a file overwrite each other, if that's known" {
   log = open(:write_only, :file, "/log")
   appended = open(:append, :file, "/log")
-  expect writer_notes(writing([(10, log), (20, each(log, appended))])) == [overwriting]
-  expect writer_notes(writing([(10, log), (11, log)]))
+  expect said_of_writers(writing([(10, log), (20, each(log, appended))])) == [overwriting]
+  expect said_of_writers(writing([(10, log), (11, log)]))
     == ["/log was opened once for all these streams, so they don't overwrite each other."]
-  expect writer_notes(writing([(10, appended), (20, appended)])).is_empty()
-  expect writer_notes(writing([(10, log), (99, log)])) == [unsure]
-  expect writer_notes(writing([(10, log), (11, log), (99, log)]))
+  expect said_of_writers(writing([(10, appended), (20, appended)])).is_empty()
+  expect said_of_writers(writing([(10, log), (99, log)])) == [unsure]
+  expect said_of_writers(writing([(10, log), (11, log), (99, log)]))
     == ["One opening of /log is shared by stderr of pid 10, stderr of pid 11.", unsure]
 }
 
 test "writers that are known to overwrite each other are warned of, even beside an unknown one" {
   log = open(:write_only, :file, "/log")
-  expect writer_notes(writing([(10, log), (20, log), (99, log)])) == [overwriting, unsure]
+  expect said_of_writers(writing([(10, log), (20, log), (99, log)])) == [overwriting, unsure]
 }
 
 test "streams get the same position just if they write in place through one opening" (
@@ -195,7 +199,7 @@ fn notes_on(holders: Map<(Int, Int), Call>) -> List<Text> {
     held[key] = Held { descriptor: open(call.access, :file, "/log"), opening: Int(call) }
   }
 
-  writer_notes(positioned(held))
+  said_of_writers(positioned(held))
 }
 
 test "I'm warned just if a standard stream's file can be overwritten, through any descriptor" (
@@ -324,8 +328,8 @@ fn spelled_out(streams: [(Int, Int)]) -> Text {
   streams.map(((pid, number)) => "{wiring.stream_name(number)} of pid {pid}").join(", ")
 }
 
-fn one_position(streams: [(Int, Int)]) -> Text {
-  "One position in /list is shared by {spelled_out(streams)}, so what one reads, the others miss."
+fn one_position(streams: [(Int, Int)], name: Str = "/list") -> Text {
+  "One position in {name} is shared by {spelled_out(streams)}, so what one reads, the others miss."
 }
 
 fn has_stdin_and_a_stranger(streams: [(Int, Int)]) -> Bool {
@@ -343,16 +347,17 @@ test "I'm told just which drawn readers share a position with a stdin, or that i
   held = Map.of_pairs(holders.map((key, source) => (key, source.held())))
   readers = holders.filter((key, source) => key.0 != 13 and source is not :writing | :disk)
 
-  var expected = writer_notes(positioned(held).filter(each => each.pid != 13))
-  for source in Source.all {
+  var expected = said_of_writers(positioned(held).filter(each => each.pid != 13))
+  for source in Set.of(readers.values()) {
+    name = expected_name(held, source.held().descriptor.target)
     sharers = readers.filter((key, each) => each == source and key.0 != 99).keys()
-    if has_stdin_and_a_stranger(sharers) { expected.push(one_position(sharers)) }
+    if has_stdin_and_a_stranger(sharers) { expected.push(one_position(sharers, name)) }
 
     of_file = readers.filter((_, each) => each.inode == source.inode).keys()
     unknown = of_file.filter(key => key.0 == 99)
     if has_stdin_and_a_stranger(of_file) and not unknown.is_empty() {
       expected.push_unique(
-        "It's unknown what shares an opening of /list with {spelled_out(unknown)}."
+        "It's unknown what shares an opening of {name} with {spelled_out(unknown)}."
       )
     }
   }
@@ -421,7 +426,7 @@ type Link = list | keep | spare
 type Inode = u64 where 1 <= it <= 3
 
 // What a note has to say in place of this name.
-fn name_in_note(held: Map<(Int, Int), Held>, target: wiring.Target) -> Text {
+fn expected_name(held: Map<(Int, Int), Held>, target: wiring.Target) -> Text {
   if not target.is_deleted { return target.name }
   targets = held.map((key, each) => (key, each.descriptor.target)).sorted_by(each => each.0)
   drawn = targets.filter(((key, each)) => key.0 != 13 and each.identity == target.identity)
@@ -449,7 +454,7 @@ test "deleting names changes only what the notes call a file, and none hides tha
 
   var expected = closing_notes(drawing(plain)).join("\n")
   for key, each in plain.filter((key, _) => key.0 != 13) {
-    name = name_in_note(held, held[key].descriptor.target)
+    name = expected_name(held, held[key].descriptor.target)
     expected = expected.replace(each.descriptor.target.name, name)
   }
 

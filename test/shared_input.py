@@ -13,9 +13,9 @@ def reading_job(script, programs):
     return job(script, programs)
 
 
-def expect_sharers(picture, pids, *openings):
+def expect_sharers(picture, pids, *openings, name="DIR/list"):
     notes = "".join(line for line in picture.splitlines(True) if re.search("position|unknown", line))
-    note = "# One position in DIR/list is shared by {}, so what one reads, the others miss.\n"
+    note = f"# One position in {name} is shared by {{}}, so what one reads, the others miss.\n"
     expect(notes, pids, "".join(map(note.format, openings)))
 
 
@@ -41,7 +41,8 @@ def test_list_that_is_shared_on_another_descriptor():
 
 def test_list_that_has_been_deleted():
     with reading_job("exec <list; rm list; while read x; do sleep 60; done", "bash sleep") as pids:
-        expect_sharers(redraw(pids[0]), pids, "stdin of pid 1, stdin of pid 2")
+        name = "DIR/list (deleted, on stdin of pid 1)"
+        expect_sharers(redraw(pids[0]), pids, "stdin of pid 1, stdin of pid 2", name=name)
 
 
 def test_two_openings_that_are_each_shared():
