@@ -5,7 +5,7 @@ import pty
 import re
 import subprocess
 
-from harness import expect, job, redraw, run_tests
+from harness import expect, job, python, redraw, run_tests
 
 
 def test_script_and_its_pipeline():
@@ -84,6 +84,38 @@ def test_a_file_that_was_opened_once_for_input_and_output():
     with job("exec sleep 60 <>data 2>&0", "sleep") as pids:
         expect(redraw(pids[0]), pids, """
             sleep 60 <>DIR/data >/dev/null 2>&0  # pid 1
+            # /dev/null discards what's written to it
+            """)
+
+
+# Writes a title over its own arguments and pads it with zero bytes, as Node does.
+SETS_TITLE = python("""import ctypes, sys, time
+with open("/proc/self/stat") as file:
+    start, end = map(int, file.read().rpartition(")")[2].split()[45:47])
+ctypes.memmove(start, sys.argv[1].encode().ljust(end - start, bytes(1)), end - start)
+ctypes.CDLL(None).prctl(15, b"titled")
+time.sleep(60)""")
+
+
+def test_program_that_sets_its_title():
+    for title in ("cleanup", "'npm run clean'"):
+        with job(f"{SETS_TITLE} {title} 2>>log", "titled") as pids:
+            expect(redraw(pids[0]), pids, f"""
+                {title} </dev/null >/dev/null 2>>DIR/log  # pid 1
+                # /dev/null discards what's written to it
+                """)
+            expect(redraw("--follow", "stderr", pids[0]), pids, f"""
+                stderr of {title} (pid 1) appends to DIR/log (file)
+                """)
+
+
+def test_real_empty_arguments_are_kept():
+    with job("sleep 60 | grep '' | tr -d '' | sh -c 'read x' '' ''", "bash sleep grep tr sh") as pids:
+        expect(redraw(pids[1]), pids, """
+            sleep 60 </dev/null 2>/dev/null |  # pid 2
+              grep '' 2>/dev/null |  # pid 3
+              tr -d '' 2>/dev/null |  # pid 4
+              sh -c 'read x' '' '' >/dev/null 2>&1  # pid 5
             # /dev/null discards what's written to it
             """)
 
