@@ -150,3 +150,15 @@ test "empty arguments are kept" {
   expect split_arguments([97, 0, 0, 98, 0, 0]) == ["a", "", "b", ""]
   expect split_arguments("nginx: worker") == ["nginx: worker"]
 }
+
+test "padding never becomes arguments, and any other command keeps all its words" (
+  given: List<Text>,
+  padding: u8,
+) {
+  typed = ["cleanup"] + given.map(word => word.replace("\0", ""))
+  words = typed + List.filled(each(0, 1, 2, Int(padding)), "")
+  Fs.files["/proc/7/cmdline"] = concat([words.join("\0"), [0]])
+  is_title = words.size >= 3 and words.join("") == "cleanup"
+  expect snapshot(99)[7].words
+    == if is_title { ["cleanup"] } else { words.map(word => system.decode_file_name(word)) }
+}
