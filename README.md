@@ -142,6 +142,9 @@ or a service with a private /tmp, a note names it:
   `exec 3<>q`, errors that are stuck in q may be said to go on through whoever inherited fd 3.
 - One stream that couldn't be examined leaves the exit code at 0, since the answer says so. Only a
   whole process makes it 1.
+- A program that sets its title, as `npm run` does, pads it with what look like empty arguments. So if
+  a command's first word is followed by two or more arguments, all empty, they're left out, even if
+  they're real: `printf '' ''` is shown as `printf`.
 - If a thread has descriptors of its own, apart from its process's, they're passed over.
 - A route crosses only once. To go further, as to the log of tmux's `pipe-pane`, follow the
   descriptor that the route ends at. Writing to a master is typing, and is never crossed.

@@ -126,7 +126,11 @@ fn parse_status(stat: [u8]) -> Status? {
 
 fn Status.is_exiting(self) -> Bool { (@flags & exiting_flag) != 0 }
 
-// Each argument ends with a zero byte, unless the process has written over them.
+// Each argument ends with a zero byte, unless the process has written over them. One that sets its
+// title pads it with zero bytes, which can't be told from empty arguments.
 fn split_arguments(cmdline: [u8]) -> List<Text> {
-  (cmdline.strip_suffix([0]) else cmdline).split(0).map(word => system.decode_file_name(word))
+  joined = cmdline.strip_suffix([0]) else cmdline
+  var words = joined.split(0).map(word => system.decode_file_name(word))
+  if words.size > 2 and words[1..].all(word => word.is_empty()) { words.truncate(1) }
+  words
 }
