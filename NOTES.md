@@ -58,6 +58,8 @@
   through it, one as stdin. It lists all their descriptors on it, by process as drawn and then by
   number. If several read the file, one as stdin, and their sharing can't be found out, a note says
   that it's unknown. Neither note makes a diagram.
+- A note on readers is dropped if it repeats one on writers. That's decided before deleted names are
+  replaced, so a file that has two names can get the same line twice.
 - A process outside the job is drawn without its files, so no note counts it as a reader or a writer.
 - Following a stream goes through pipes and named pipes, even beyond the job. It stops at files,
   whoever reads those, and without `--across` at terminals and sockets. Each destination has one

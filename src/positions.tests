@@ -461,6 +461,17 @@ test "deleting names changes only what the notes call a file, and none hides tha
   expect closing_notes(drawing(held)).join("\n") == expected
 }
 
+test "notes that gave a file two names both still appear when they come to give it one" {
+  held = Map.of_pairs([
+    ((10, 0), Source.both_ways.held().named("/my log", is_deleted: true)),
+    ((99, 0), Source.both_ways.held().named("/my copy", is_deleted: true)),
+  ])
+
+  note = "It's unknown what shares an opening of '/my log' (deleted, on stdin of pid 10) "
+    + "with stdin of pid 99."
+  expect closing_notes(drawing(held)) == [note, note]
+}
+
 fn Held.named(take self, name: Str, is_deleted: Bool) -> Held {
   @descriptor.target.name = name
   @descriptor.target.is_deleted = is_deleted
