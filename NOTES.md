@@ -83,6 +83,7 @@
 - Open-ended sockets get no `?` in a diagram's margin, which is only for pipes.
 - Outputs that couldn't be examined, and kernel objects, can't be told apart, so following lists each.
   So it does for /dev/tty, /dev/ptmx and unfamiliar character devices, which can be many places.
+  Readers of one input that each reach their own such output don't share an answer.
 - A stdout or stderr that's open both ways on a pipe or a named pipe counts only as a writer, for
   open ends and for following. Its row keeps both arrows and the words "reads and writes", and it
   still brings the pipe's other holders into the job. Any other end that can read is a reader.

@@ -166,7 +166,8 @@ or a service with a private /tmp, a note names it:
 
 ## What's proved, and what's only tested
 The proofs start from a snapshot of the processes, and hold for any snapshot. They say nothing of
-what a process holds if it couldn't be examined, or of a run that panics.
+a file that wasn't open just then, of what a process holds if it couldn't be examined, or of a run
+that panics.
 
 **Proved of a drawing,** up to the point where it's turned into text:
 - Each process that you name, and each other that's chosen for the job, is in exactly one block,
@@ -212,11 +213,12 @@ what a process holds if it couldn't be examined, or of a run that panics.
   one that you name is followed. An answer is the one that its head would have alone.
 - A listed process and its head were both seen with the stream open, on one place and with the same
   direction and append mode. The answer has an entry for each way out that the listed process's stream
-  could reach, as above. Its entries are just those that the listed process would have alone.
+  could reach, as above. The places that were found for the head are just those that would be found
+  for the listed process alone, and are opened alike.
 
 **Only tested:**
 - Reading /proc, telling which devices can be many places and which processes have another mount
-  namespace, and leaving the job undisturbed.
+  namespace, leaving out a title's padding, and leaving the job undisturbed.
 - Learning from the kernel which peer a socket has, and which terminal a master has.
 - Finding which writers and which readers share a position. For a process that keeps redirecting its
   own streams, repeated comparisons make a wrong answer unlikely, but not impossible.
@@ -228,7 +230,7 @@ what a process holds if it couldn't be examined, or of a run that panics.
 - That processes which can share an answer do, the order of answers and lists, and which descendants
   are followed.
 - Turning all of it into text: the words of an entry, which three holders of a far end are named, a
-  diagram's lines, quoting and the notes.
+  diagram's lines, quoting and the notes, including what they call a deleted file.
 
 The tests read that text back and compare it with generated wiring, which has every kind of target,
 and processes that are hidden, exited or outside the job. Scripts have bash rebuild real jobs from

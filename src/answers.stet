@@ -16,7 +16,7 @@ pub data Answer {
   listed: List<Int> = [],
 }
 
-// The last three fields are for the closing notes. Two of them cover the listed processes' own
+// The last three fields are for the closing notes, and the last two cover the listed processes' own
 // routes too.
 pub data Answers {
   all: List<Answer>,
