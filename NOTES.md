@@ -1,10 +1,5 @@
 # Notes
 
-## Open questions about the spec
-- If a file is drawn under two deleted names and no living one, the ticket doesn't say which a note
-  gives. It gives that of the stream which it points to, so that the note matches that stream's row.
-  Is that the one you want?
-
 ## Rules that must always hold
 1. I see each standard stream of each of the job's processes exactly once, with the right
    direction and append mode.
@@ -58,6 +53,8 @@
   through it, one as stdin. It lists all their descriptors on it, by process as drawn and then by
   number. If several read the file, one as stdin, and their sharing can't be found out, a note says
   that it's unknown. Neither note makes a diagram.
+- If a file is drawn under several deleted names and no living one, a note gives the name of the stream
+  that it points to.
 - A note on readers is dropped if it repeats one on writers. That's decided before deleted names are
   replaced, so a file that has two names can get the same line twice.
 - A process outside the job is drawn without its files, so no note counts it as a reader or a writer.
