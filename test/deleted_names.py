@@ -2,7 +2,7 @@
 """Real jobs whose files lose a name, and may still have another."""
 import os
 
-from harness import ONLY_OPEN, expect, in_order, job, redraw, run_tests
+from harness import ONLY_OPEN, expect, job, jobs, redraw, run_tests, strangers
 
 
 def link_log_and_keep():
@@ -12,7 +12,7 @@ def link_log_and_keep():
 
 def test_deleted_name_and_living_one_share_no_answer():
     link_log_and_keep()
-    with in_order("sleep 30 2>>log", "sleep 31 2>>keep") as pids:
+    with strangers("sleep 30 2>>log", "sleep 31 2>>keep") as pids:
         expect(redraw("--follow", "stderr", *pids), pids, """
             stderr of sleep 30 (pid 1) appends to DIR/log (file)
             The same goes for:
@@ -54,23 +54,22 @@ def expect_notes(picture, pids, expected):
 
 
 def test_notes_tell_a_deleted_log_from_its_replacement():
-    with job("{ sleep 30 | cat; } 2>log", "bash sleep cat") as first:
+    first, second = "{ sleep 30 | cat; } 2>log", "rm log; sleep 31 2>log | cat 2>log"
+    with jobs((first, "bash sleep cat"), (second, "bash sleep cat")) as pids:
+        expect_notes(redraw(pids[1], pids[4]), pids, """
+            # DIR/log (deleted, on stderr of pid 2) was opened once for all these streams, so they don't overwrite each other.
+            # DIR/log was opened more than once, so its writers can overwrite each other.
+            """)
         os.remove("log")
-        with job("sleep 31 2>log | cat 2>log", "bash sleep cat") as second:
-            pids = first[1:] + second[1:]
-            # The notes come in the order of the pids, which may have wrapped around.
-            order = 1 if first < second else -1
-            once = "# DIR/log (deleted, on stderr of pid 1) was opened once for all these streams, so they don't overwrite each other.\n"
-            twice = "# DIR/log{} was opened more than once, so its writers can overwrite each other.\n"
-            expect_notes(redraw(pids[0], pids[2]), pids, "".join([once, twice.format("")][::order]))
-            os.remove("log")
-            twice = twice.format(" (deleted, on stderr of pid 3)")
-            expect_notes(redraw(pids[0], pids[2]), pids, "".join([once, twice][::order]))
+        expect_notes(redraw(pids[1], pids[4]), pids, """
+            # DIR/log (deleted, on stderr of pid 2) was opened once for all these streams, so they don't overwrite each other.
+            # DIR/log (deleted, on stderr of pid 5) was opened more than once, so its writers can overwrite each other.
+            """)
 
 
 def test_note_gives_a_living_name_if_one_is_drawn():
     link_log_and_keep()
-    with in_order("sleep 30 2>log", "sleep 31 2>keep") as pids:
+    with strangers("sleep 30 2>log", "sleep 31 2>keep") as pids:
         os.remove("log")
         expect_notes(redraw(*pids), pids, """
             # DIR/keep was opened more than once, so its writers can overwrite each other.
@@ -79,7 +78,7 @@ def test_note_gives_a_living_name_if_one_is_drawn():
 
 def test_note_on_readers_says_that_their_list_is_deleted():
     open("list", "w").close()
-    with in_order("sleep 30 <&{list}", "sleep 31 <&{list}", ends=lambda: {"list": open("list")}) as pids:
+    with strangers("sleep 30 <&{list}", "sleep 31 <&{list}", list=open("list")) as pids:
         os.remove("list")
         expect_notes(redraw(*pids), pids, """
             # One position in DIR/list (deleted, on stdin of pid 1) is shared by stdin of pid 1, stdin of pid 2, so what one reads, the others miss.

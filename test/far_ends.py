@@ -96,7 +96,6 @@ def test_five_readers_of_one_socket():
     near, far = socket.socketpair()
     cats = ["cat <&{far} 3<&0 >a"] + [f"cat <&{{far}} >{name}" for name in "bcde"]
     with strangers("sleep 60 2>&{near}", *cats, near=near, far=far) as pids:
-        pids[1:] = sorted(pids[1:])  # in case they wrapped around
         expect_stderr_on_socket(pids, "far end: cat pid 2, cat pid 3, cat pid 4 and 2 more", is_read=True)
         assert sorted(files_in(across("stderr", pids[0]))) == list("abcde")
 

@@ -39,10 +39,10 @@ time.sleep(60)""")
 def test_long_chain_with_errors_on_one_socket_or_terminal():
     master, terminal, _ = pseudo_terminal()
     for near, far in (socket.socketpair(), (terminal, master)):
-        with contextlib.ExitStack() as jobs:
-            jobs.enter_context(job(TEN_THOUSAND_SOCKETS, "crowd " * 10))
-            [logger] = jobs.enter_context(strangers("cat <&{far} >>errors", far=far))
-            pids = jobs.enter_context(job("sleep 60" + " | cat" * 1000, "bash sleep" + " cat" * 1000, stderr=near))
+        with contextlib.ExitStack() as running:
+            running.enter_context(job(TEN_THOUSAND_SOCKETS, "crowd " * 10))
+            [logger] = running.enter_context(strangers("cat <&{far} >>errors", far=far))
+            pids = running.enter_context(job("sleep 60" + " | cat" * 1000, "bash sleep" + " cat" * 1000, stderr=near))
             near.close()
             assert f"far end: cat pid {logger}" in redraw(pids[0])
             answer = redraw("--follow", "stderr", "--across", pids[0])

@@ -36,8 +36,8 @@ def wait_until(condition, what):
 
 
 @contextlib.contextmanager
-def job(script, programs, **streams):
-    """Runs a bash script, and gives its process IDs once just these programs are waiting."""
+def session(script, programs, **streams):
+    """Runs a bash script. Once just these programs are waiting, gives its ID and then the others'."""
     for name in ("stdin", "stdout", "stderr"):
         streams.setdefault(name, subprocess.DEVNULL)
     with open("job.sh", "w") as file:
@@ -49,17 +49,30 @@ def job(script, programs, **streams):
         is_waiting = all(state in "SZ" for _, _, state in members)
         return is_ready and is_waiting and [pid for pid, _, _ in members]
 
+    leader = subprocess.Popen(["bash", "job.sh"], start_new_session=True, **streams)
+    try:
+        yield sorted(wait_until(settled, script[:200]), key=lambda pid: pid != leader.pid)
+    finally:
+        os.killpg(leader.pid, signal.SIGKILL)
+        leader.wait()
+
+
+@contextlib.contextmanager
+def jobs(*sessions, **streams):
+    """Starts a session for each (script, programs) in turn, and gives all their process IDs.
+
+    The tests count on IDs that rise in starting order, so this starts again if they wrapped around.
+    """
     while True:
-        leader = subprocess.Popen(["bash", "job.sh"], start_new_session=True, **streams)
-        try:
-            pids = wait_until(settled, script[:200])
-            # The tests count on IDs in starting order, so start again if they wrapped around.
-            if pids[0] == leader.pid:
+        with contextlib.ExitStack() as running:
+            pids = [pid for each in sessions for pid in running.enter_context(session(*each, **streams))]
+            if pids == sorted(pids):
                 yield pids
                 return
-        finally:
-            os.killpg(leader.pid, signal.SIGKILL)
-            leader.wait()
+
+
+def job(script, programs, **streams):
+    return jobs((script, programs), **streams)
 
 
 @contextlib.contextmanager
@@ -71,25 +84,12 @@ def strangers(*commands, **ends):
     """
     high = {name: fcntl.fcntl(end, fcntl.F_DUPFD, 100) for name, end in ends.items()}
     closing = " ".join(f"{number}>&-" for number in high.values())
-    with contextlib.ExitStack() as jobs:
-        pids = []
-        for command in commands:
-            script = f"exec {command.format(**high)} {closing}"
-            pids += jobs.enter_context(job(script, command.split()[0], pass_fds=high.values()))
+    sessions = [(f"exec {command.format(**high)} {closing}", command.split()[0]) for command in commands]
+    with jobs(*sessions, pass_fds=high.values()) as pids:
         for name, end in ends.items():
             end.close()
             os.close(high[name])
         yield pids
-
-
-@contextlib.contextmanager
-def in_order(*commands, ends=dict):
-    """Like strangers, but starts again if the process IDs wrapped around. `ends` makes new ends."""
-    while True:
-        with strangers(*commands, **ends()) as pids:
-            if pids == sorted(pids):
-                yield pids
-                return
 
 
 def pseudo_terminal():

@@ -3,23 +3,19 @@
 import os
 import socket
 
-from harness import ONLY_OPEN, expect, in_order, job, pseudo_terminal, redraw, run_tests
+from harness import ONLY_OPEN, expect, job, jobs, pseudo_terminal, redraw, run_tests, strangers
 
 
 def pipes(*names):
     """Makes the two ends, from_NAME and to_NAME, of a pipe for each name."""
-    return lambda: {
+    return {
         f"{side}_{name}": open(end) for name in names for side, end in zip(("from", "to"), os.pipe())
     }
 
 
-def sockets():
-    return dict(zip(("near", "far"), socket.socketpair()))
-
-
 def test_stages_that_each_opened_one_log():
     commands = "sleep 30 >&{to_a} 2>>log", "cat <&{from_a} >&{to_b} 2>>log", "sort -n <&{from_b} 2>>log"
-    with in_order(*commands, ends=pipes("a", "b")) as pids:
+    with strangers(*commands, **pipes("a", "b")) as pids:
         expect(redraw("--follow", "stderr", pids[2], pids[0], pids[1], pids[0]), pids, """
             stderr of sleep 30 (pid 1) appends to DIR/log (file)
             The same goes for:
@@ -33,7 +29,7 @@ def test_stages_that_each_opened_one_log():
 
 def test_other_places_and_modes_have_their_own_answers():
     errors = ">>log", ">/dev/null", ">log", ">>log", ">/dev/null"
-    with in_order(*(f"sleep {30 + at} 2{each}" for at, each in enumerate(errors))) as pids:
+    with strangers(*(f"sleep {30 + at} 2{each}" for at, each in enumerate(errors))) as pids:
         expect(redraw("--follow", "stderr", *pids), pids, """
             stderr of sleep 30 (pid 1) appends to DIR/log (file)
             The same goes for:
@@ -49,7 +45,7 @@ def test_other_places_and_modes_have_their_own_answers():
 
 def test_errors_on_one_pipe():
     commands = "cat <&{from_a} >>log", "sleep 30 2>&{to_a}", "sleep 31 2>&{to_a}"
-    with in_order(*commands, ends=pipes("a")) as pids:
+    with strangers(*commands, **pipes("a")) as pids:
         expect(redraw("--follow", "stderr", *pids[1:]), pids, f"""
             stderr of sleep 30 (pid 2) writes to pipe A, and can end up in:
               DIR/log (file)
@@ -64,7 +60,8 @@ def test_errors_on_one_pipe():
 
 
 def test_errors_on_one_socket():
-    with in_order("cat <&{far} >>log", "sleep 30 2>&{near}", "sleep 31 2>&{near}", ends=sockets) as pids:
+    near, far = socket.socketpair()
+    with strangers("cat <&{far} >>log", "sleep 30 2>&{near}", "sleep 31 2>&{near}", near=near, far=far) as pids:
         expect(redraw("--follow", "stderr", "--across", *pids[1:]), pids, f"""
             stderr of sleep 30 (pid 2) reads and writes socket A (far end: cat pid 1), and can end up in:
               socket B (far end: sleep pid 2, sleep pid 3)
@@ -86,7 +83,7 @@ def test_errors_on_one_socket():
 
 
 def test_higher_descriptor_is_shared_and_a_closed_one_is_not():
-    with in_order("sleep 30 3>>audit", "sleep 31 3>>audit") as pids:
+    with strangers("sleep 30 3>>audit", "sleep 31 3>>audit") as pids:
         expect(redraw("--follow", 3, *pids), pids, """
             fd 3 of sleep 30 (pid 1) appends to DIR/audit (file)
             The same goes for:
@@ -109,7 +106,7 @@ def test_script_and_its_thousand_stages():
 
 
 def test_readers_of_one_input_lose_none_of_their_outputs():
-    with in_order("sleep 30 >x", "sleep 31 >y", "sleep 32 >x") as pids:
+    with strangers("sleep 30 >x", "sleep 31 >y", "sleep 32 >x") as pids:
         expect(redraw("--follow", "stdin", *pids), pids, f"""
             stdin of sleep 30 (pid 1) reads /dev/null (empty), and can end up in:
               DIR/x (file)
@@ -132,7 +129,7 @@ def test_readers_of_one_input_lose_none_of_their_outputs():
 def test_readers_of_one_input_are_given_none_of_the_others_outputs():
     open("in", "w").close()
     outputs = ">secret", "", ">&- 2>&-", ">secret", ""
-    with in_order(*(f"sleep {30 + at} <in {each}" for at, each in enumerate(outputs))) as pids:
+    with strangers(*(f"sleep {30 + at} <in {each}" for at, each in enumerate(outputs))) as pids:
         expect(redraw("--follow", "stdin", *pids), pids, f"""
             stdin of sleep 30 (pid 1) reads DIR/in (file), and can end up in:
               DIR/secret (file)
@@ -158,8 +155,7 @@ def test_dev_tty_is_shared_only_within_one_opening():
     """Each job's script leads a session, so the first terminal that it opens becomes its /dev/tty."""
     terminals = pseudo_terminal(), pseudo_terminal()
     first, second = (f"exec 3<>{name} 2>/dev/tty; sleep 30 & exec sleep 31" for _, _, name in terminals)
-    with job(first, "sleep sleep") as one, job(second, "sleep sleep") as other:
-        pids = [*min(one, other), *max(one, other)]
+    with jobs((first, "sleep sleep"), (second, "sleep sleep")) as pids:
         expect(redraw("--follow", "stderr", *pids), pids, """
             stderr of sleep 31 (pid 1) writes to /dev/tty (terminal)
             The same goes for:
