@@ -5,7 +5,7 @@ import pty
 import re
 import subprocess
 
-from harness import expect, job, python, redraw, run_tests
+from harness import expect, job, python, redraw, run_tests, take_name
 
 
 def test_script_and_its_pipeline():
@@ -89,11 +89,11 @@ def test_a_file_that_was_opened_once_for_input_and_output():
 
 
 # Writes a title over its own arguments and pads it with zero bytes, as Node does.
-SETS_TITLE = python("""import ctypes, sys, time
+SETS_TITLE = python(f"""import ctypes, sys, time
 with open("/proc/self/stat") as file:
     start, end = map(int, file.read().rpartition(")")[2].split()[45:47])
 ctypes.memmove(start, sys.argv[1].encode().ljust(end - start, bytes(1)), end - start)
-ctypes.CDLL(None).prctl(15, b"titled")
+{take_name("titled")}
 time.sleep(60)""")
 
 

@@ -5,17 +5,17 @@ import os
 import re
 import socket
 
-from harness import expect, job, pseudo_terminal, python, redraw, run, run_tests, strangers
+from harness import expect, job, pseudo_terminal, python, redraw, run, run_tests, strangers, take_name
 
 PR_CAPBSET_READ, PR_CAPBSET_DROP = 23, 24
 CAP_NET_ADMIN, CAP_NET_RAW, CAP_SYS_PTRACE, CAP_SYS_ADMIN = 12, 13, 19, 21
 
 # A process that isn't dumpable is closed even to its owner, as ssh-agent is.
 HIDING = python("import hide")
-HIDE_MODULE = """import ctypes, time
-PR_SET_DUMPABLE, PR_SET_NAME = 4, 15
+HIDE_MODULE = f"""import ctypes, time
+PR_SET_DUMPABLE = 4
 ctypes.CDLL(None).prctl(PR_SET_DUMPABLE, 0)
-ctypes.CDLL(None).prctl(PR_SET_NAME, b"hidden")
+{take_name("hidden")}
 time.sleep(60)"""
 
 CAVEAT = r"\n# \d{1,3}(,\d{3})* process(es)? on this machine couldn't be examined, so a pipe, socket or terminal may have ends that weren't found.\n$"

@@ -8,7 +8,7 @@ import re
 import signal
 import socket
 
-from harness import job, pseudo_terminal, python, redraw, run_tests, session_members, strangers, wait_until
+from harness import job, pseudo_terminal, python, redraw, run_tests, session_members, strangers, take_name, wait_until
 
 
 def test_long_chain():
@@ -27,12 +27,12 @@ def test_wide_merge():
 
 
 # Ten processes, so that none needs more than the usual limit of 1,024 descriptors.
-TEN_THOUSAND_SOCKETS = python("""import ctypes, os, socket, time
+TEN_THOUSAND_SOCKETS = python(f"""import ctypes, os, socket, time
 for _ in range(9):
     if os.fork() == 0:
         break
 pairs = [socket.socketpair() for _ in range(500)]
-ctypes.CDLL(None).prctl(15, b"crowd")
+{take_name("crowd")}
 time.sleep(60)""")
 
 
@@ -58,13 +58,12 @@ def test_stage_that_has_exited():
         assert redraw(pids[1]) == f"┌ sleep  (pid {pids[1]})\n└ has exited\n"
 
 
-THREADED = python("""import ctypes, signal, threading, time
+THREADED = python(f"""import ctypes, signal, threading, time
 signal.pthread_sigmask(signal.SIG_BLOCK, [signal.SIGUSR1])
 threading.Thread(target=time.sleep, args=[60]).start()
-libc = ctypes.CDLL(None)
-libc.prctl(15, b"worker")
+{take_name("worker")}
 signal.sigwait([signal.SIGUSR1])
-libc.pthread_exit(None)""")
+ctypes.CDLL(None).pthread_exit(None)""")
 
 
 def end_first_thread(pid):
@@ -90,14 +89,13 @@ def test_nothing_that_is_printed_changes_when_the_first_thread_ends():
 
 
 def test_process_whose_threads_keep_handing_over_is_still_running():
-    code = """import ctypes, threading, time
+    code = f"""import ctypes, threading, time
 def hand_over():
     time.sleep(0.001)
     threading.Thread(target=hand_over).start()
 hand_over()
-libc = ctypes.CDLL(None)
-libc.prctl(15, b"relay")
-libc.pthread_exit(None)"""
+{take_name("relay")}
+ctypes.CDLL(None).pthread_exit(None)"""
     with job(python(code), "relay") as pids:
         for _ in range(100):
             picture = redraw(pids[0])
@@ -105,7 +103,7 @@ libc.pthread_exit(None)"""
 
 
 def test_stream_that_keeps_being_reopened_never_gets_the_wrong_mode():
-    code = """import ctypes, os, threading
+    code = f"""import ctypes, os, threading
 files = [os.open("written", os.O_WRONLY | os.O_CREAT), os.open("appended", os.O_WRONLY | os.O_CREAT | os.O_APPEND)]
 os.dup2(files[0], 1)
 def flip():
@@ -114,7 +112,7 @@ def flip():
             os.dup2(file, 1)
 thread = threading.Thread(target=flip)
 thread.start()
-ctypes.CDLL(None).prctl(15, b"flipper")
+{take_name("flipper")}
 thread.join()"""
     with job(python(code), "flipper") as pids:
         for _ in range(50):

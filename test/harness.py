@@ -12,6 +12,7 @@ import textwrap
 import time
 
 ONLY_OPEN = "# Only what's open now is listed, so a file that's opened for each write may be missing."
+PR_SET_NAME = 15  # from prctl(2)
 
 
 def session_members(session):
@@ -100,6 +101,11 @@ def pseudo_terminal():
 
 def python(code):
     return f"exec {shlex.quote(sys.executable)} -c {shlex.quote(code)}"
+
+
+def take_name(name):
+    """Python code that renames its process. A job does that once it's set up, as `job` waits for the name."""
+    return f"ctypes.CDLL(None).prctl({PR_SET_NAME}, b'{name}')"
 
 
 def run(*arguments):
