@@ -88,6 +88,16 @@ def test_a_file_that_was_opened_once_for_input_and_output():
             """)
 
 
+def test_folder_is_drawn_only_on_a_standard_stream():
+    with job("exec sleep 30 <. 3<. 4>>audit", "sleep") as pids:
+        expect(redraw(pids[0]), pids, """
+            sleep 30 <DIR >/dev/null 2>&1  # pid 1
+            # DIR is a folder
+            # /dev/null discards what's written to it
+            # pid 1 also appends to DIR/audit (file) on fd 4
+            """)
+
+
 # Writes a title over its own arguments and pads it with zero bytes, as Node does.
 SETS_TITLE = python(f"""import ctypes, sys, time
 with open("/proc/self/stat") as file:
@@ -118,6 +128,16 @@ def test_real_empty_arguments_are_kept():
               sh -c 'read x' '' '' >/dev/null 2>&1  # pid 5
             # /dev/null discards what's written to it
             """)
+
+
+def test_empty_arguments_that_look_like_padding_are_left_out():
+    for typed, shown in [("yes '' ''", "yes"), ("yes ''", "yes ''")]:
+        with job(f"{typed} | sleep 30", "bash yes sleep") as pids:
+            expect(redraw(pids[1]), pids, f"""
+                {shown} </dev/null 2>/dev/null |  # pid 2
+                  sleep 30 >/dev/null 2>&1  # pid 3
+                # /dev/null discards what's written to it
+                """)
 
 
 def descriptors(pid):

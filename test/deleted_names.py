@@ -76,6 +76,16 @@ def test_note_gives_a_living_name_if_one_is_drawn():
             """)
 
 
+def test_note_gives_the_deleted_name_of_the_stream_that_it_points_to():
+    link_log_and_keep()
+    with strangers("sleep 30 2>keep", "sleep 31 2>log") as pids:
+        os.remove("log")
+        os.remove("keep")
+        expect_notes(redraw(*pids), pids, """
+            # DIR/keep (deleted, on stderr of pid 1) was opened more than once, so its writers can overwrite each other.
+            """)
+
+
 def test_note_on_readers_says_that_their_list_is_deleted():
     open("list", "w").close()
     with strangers("sleep 30 <&{list}", "sleep 31 <&{list}", list=open("list")) as pids:

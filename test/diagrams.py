@@ -108,9 +108,11 @@ true >unread & true <unwritten & wait"""
 
 
 def test_no_such_process():
-    result = run(2**31 - 1)
-    assert (result.returncode, result.stdout) == (1, ""), result
-    assert result.stderr == "redraw: there's no process 2147483647\n", result
+    missing, running = 2**31 - 1, os.getpid()
+    for words in ([missing], [running, missing], ["-f", "stderr", running, missing]):
+        result = run(*words)
+        assert (result.returncode, result.stdout) == (1, ""), result
+        assert result.stderr == "redraw: there's no process 2147483647\n", result
 
 
 def test_usage():

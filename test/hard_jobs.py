@@ -1,14 +1,18 @@
 #!/usr/bin/env python3
-"""Jobs that are large, or that change while they're looked at."""
+"""Jobs that are large or odd, or that change while they're looked at."""
 import concurrent.futures
 import contextlib
 import itertools
 import os
 import re
+import shutil
 import signal
 import socket
 
-from harness import job, pseudo_terminal, python, redraw, run_tests, session_members, strangers, take_name, wait_until
+from harness import (
+    expect, job, pseudo_terminal, python, redraw, run_tests, session_members, strangers, take_name, wait_until,
+    without_hidden_note,
+)
 
 
 def test_long_chain():
@@ -56,6 +60,33 @@ def test_stage_that_has_exited():
     with job("sleep 0.2 & exec sleep 60", "sleep sleep") as pids:
         wait_until(lambda: session_members(pids[0])[1][2] == "Z", "a zombie")
         assert redraw(pids[1]) == f"┌ sleep  (pid {pids[1]})\n└ has exited\n"
+
+
+def test_stage_that_is_stopped_is_drawn_as_before_and_stays_stopped():
+    with job("sleep 30 | cat 2>>log", "bash sleep cat") as pids:
+        def is_stopped():
+            return session_members(pids[0])[2] == (pids[2], "cat", "T")
+
+        before = without_hidden_note(redraw(pids[1]))
+        os.kill(pids[2], signal.SIGSTOP)
+        wait_until(is_stopped, "cat to stop")
+        assert without_hidden_note(redraw(pids[1])) == before
+        assert is_stopped()
+
+
+def test_log_whose_path_is_too_long_to_examine():
+    folder = "a" * 200
+    with job(f"mkdir -p {folder}; cd {folder}; " * 21 + "exec sleep 30 2>>log", "sleep") as pids:
+        expect(redraw("--follow", "stderr", pids[0]), pids, """
+            stderr of sleep 30 (pid 1) has something that couldn't be examined
+            """)
+        expect(redraw(pids[0]), pids, """
+            ┌ sleep 30  (pid 1)
+            │ stdin  reads      /dev/null (empty)
+            │ stdout writes to  /dev/null (discarded)
+            └ stderr has        something that couldn't be examined
+            """)
+    shutil.rmtree(folder)
 
 
 THREADED = python(f"""import ctypes, signal, threading, time

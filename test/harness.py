@@ -119,6 +119,12 @@ def redraw(*arguments):
     return result.stdout
 
 
+def without_hidden_note(output):
+    """Leaves out the note on processes that couldn't be examined, which depends on what else is running."""
+    output = re.sub(r"# \d{1,3}(,\d{3})* process(es)? on this machine couldn't be examined.*\n", "", output)
+    return output.removesuffix("\n") if output.endswith("\n\n") else output
+
+
 def expect(output, pids, expected):
     """Compares whole outputs. Processes count from 1, pipes and sockets from A, and DIR is here."""
     letters = {}
@@ -126,10 +132,8 @@ def expect(output, pids, expected):
     output = output.replace(os.getcwd(), "DIR")
     output = re.sub(r"((?<=pipe )|(?<=socket ))\d+", lambda m: letters.setdefault(m[0], chr(65 + len(letters))), output)
     output = re.sub(r"(?<=pid )\d+", lambda m: str(pids.index(int(m[0])) + 1), output)
-    # These depend on the machine: how long DIR is, and whether it has other users' processes.
-    output = re.sub(r" +# pid", "  # pid", output)
-    output = re.sub(r"# \d{1,3}(,\d{3})* process(es)? on this machine couldn't be examined.*\n", "", output)
-    output = output.removesuffix("\n") if output.endswith("\n\n") else output
+    output = re.sub(r" +# pid", "  # pid", output)  # The padding depends on how long DIR is.
+    output = without_hidden_note(output)
     expected = textwrap.dedent(expected).lstrip("\n")
     if output != expected:
         sys.exit("".join(difflib.ndiff(expected.splitlines(True), output.splitlines(True))))

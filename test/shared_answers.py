@@ -43,6 +43,15 @@ def test_other_places_and_modes_have_their_own_answers():
             """)
 
 
+def test_rotated_log_and_its_replacement_have_their_own_answers():
+    with jobs(("exec sleep 30 2>>log", "sleep"), ("mv log log.1; exec sleep 31 2>>log", "sleep")) as pids:
+        expect(redraw("-f", "stderr", *pids), pids, """
+            stderr of sleep 30 (pid 1) appends to DIR/log.1 (file)
+
+            stderr of sleep 31 (pid 2) appends to DIR/log (file)
+            """)
+
+
 def test_errors_on_one_pipe():
     commands = "cat <&{from_a} >>log", "sleep 30 2>&{to_a}", "sleep 31 2>&{to_a}"
     with strangers(*commands, **pipes("a")) as pids:
@@ -146,6 +155,26 @@ def test_readers_of_one_input_are_given_none_of_the_others_outputs():
               sleep 34 (pid 5)
 
             stdin of sleep 32 (pid 3) reads DIR/in (file), and no way out was found from there
+
+            {ONLY_OPEN}
+            """)
+
+
+def test_readers_of_an_unfamiliar_device_share_an_answer_only_for_their_errors():
+    with strangers(*(f"sleep {time} </dev/urandom >>out 2>&1" for time in (30, 31))) as pids:
+        expect(redraw("--follow", "stderr", *pids), pids, """
+            stderr of sleep 30 (pid 1) appends to DIR/out (file)
+            The same goes for:
+              sleep 31 (pid 2)
+            """)
+        expect(redraw("--follow", "stdin", *pids), pids, f"""
+            stdin of sleep 30 (pid 1) reads /dev/urandom (device), and can end up in:
+              DIR/out (file)
+                via sleep (pid 1), whose stdout appends to it
+
+            stdin of sleep 31 (pid 2) reads /dev/urandom (device), and can end up in:
+              DIR/out (file)
+                via sleep (pid 2), whose stdout appends to it
 
             {ONLY_OPEN}
             """)
