@@ -1,8 +1,8 @@
 import ./report
-import ./samples { from_pipe, master, open, process, snapshot, socket, terminal, to_pipe }
+import ./samples {
+  appending, from_pipe, master, open, process, snapshot, socket, terminal, to_pipe,
+}
 import ./wiring { Position }
-
-fn file(name: Str, inode: u64) -> Descriptor { open(:append, :file, name, inode) }
 
 fn followed(processes: [Process], number: Int) -> Text {
   all = snapshot(processes)
@@ -21,7 +21,7 @@ fn with_errors_on(streams: [Descriptor]) -> List<Process> {
 }
 
 test "a place is known by what it is, and not by its name" {
-  streams = [file("/log", 1), file("/log", 2), file("/link", 1)]
+  streams = [appending("/log", 1), appending("/log", 2), appending("/link", 1)]
   expect groups(with_errors_on(streams), 2) == [[10, 12], [11]]
 }
 
@@ -55,10 +55,10 @@ test "readers of one input don't share an answer that would leave out an output"
   input = (0, open(:read_only, :file, "/in", 9))
   expect followed(
     [
-      process(10, "a", [input, (1, file("/x", 1))]),
-      process(11, "b", [input, (1, file("/y", 2))]),
-      process(12, "c -n", [input, (1, file("/x", 1))]),
-      process(13, "d", [input, (2, file("/y", 2))]),
+      process(10, "a", [input, (1, appending("/x", 1))]),
+      process(11, "b", [input, (1, appending("/y", 2))]),
+      process(12, "c -n", [input, (1, appending("/x", 1))]),
+      process(13, "d", [input, (2, appending("/y", 2))]),
     ],
     0,
   ) == """
@@ -80,7 +80,7 @@ test "readers of one input don't share an answer that would leave out an output"
 
 test "readers share an answer just if they have the same places, opened alike, in any order" {
   input = (0, from_pipe(1))
-  (x, y, z) = (file("/x", 1), file("/y", 2), file("/z", 3))
+  (x, y, z) = (appending("/x", 1), appending("/y", 2), appending("/z", 3))
   expect groups(
     [
       process(10, "a", [input, (1, x)]),
@@ -100,7 +100,7 @@ test "readers share an answer just if they have the same places, opened alike, i
 test "a holder whose terminal isn't matched neither hides nor gains what others reach across it" {
   matched = terminal(:write_only, 3)
   unmatched = Descriptor { ..matched, target: wiring.Target { ..matched.target, pty: none } }
-  recorder = process(20, "script", [(3, master(3)), (4, file("/session", 7))])
+  recorder = process(20, "script", [(3, master(3)), (4, appending("/session", 7))])
   (first, second) = each((unmatched, matched), (matched, unmatched))
   processes = with_errors_on([first, second, first, second]) + [recorder]
   expect groups(processes, 2) == [[10, 11, 12, 13], [20]]
@@ -109,7 +109,7 @@ test "a holder whose terminal isn't matched neither hides nor gains what others 
 
 test "a listed process and its own route count for the closing notes" {
   input = (0, open(:read_only, :null, "/dev/null"))
-  log = (1, file("/log", 1))
+  log = (1, appending("/log", 1))
   all = snapshot([
     process(10, "a", [input, log]),
     Process { ..process(11, "b", [input, (1, to_pipe(1))]), has_other_mounts: true },

@@ -1,37 +1,6 @@
-import ./kernel { Answer, Connection, Namespace, Order }
+import ./kernel { FakeKernel, sighting }
 import ./report
 import ./samples { process, snapshot }
-
-fn sighting(link: Str, mode: u32, flags: Str = "01", major: u32 = 0, minor: u32 = 0) -> Sighting {
-  Sighting {
-    link: copy link.bytes,
-    is_deleted: false,
-    mode,
-    device: 8,
-    inode: 77,
-    major,
-    minor,
-    info: concat(["pos:\t0\nflags:\t{flags}\nmnt_id:\t3\nino:\t77\n"]),
-    handle_info: concat(["pos:\t0\nflags:\t010000000\nmnt_id:\t3\nino:\t77\n"]),
-  }
-}
-
-// Gives these answers in turn, and then the last one forever.
-type FakeKernel { answers: List<Answer> }
-
-FakeKernel is Kernel {
-  fn look(edit self, _pid: i32, _number: i32) -> Answer {
-    if @answers.size > 1 { @answers.remove(0) } else { @answers[0] }
-  }
-
-  fn compare_openings(self, _pid: i32, _number: i32, _other_pid: i32, _other: i32) -> Order {
-    :unknown
-  }
-
-  fn mount_namespace(self, _pid: i32) -> Namespace { :unknown }
-
-  fn connections(self) -> List<Connection> { [] }
-}
 
 fn access_for(flags: Str) -> Access { interpret(sighting("/a", 0o100644, flags), 1).access }
 
@@ -114,6 +83,18 @@ test "only a deleted file loses the kernel's mark" {
   marked = sighting("/a (deleted)", 0o100644)
   expect interpret(marked, 1).target.name == "/a (deleted)"
   expect interpret(Sighting { ..marked, is_deleted: true }, 1).target.name == "/a"
+}
+
+test "a kernel that gives no inode or mount in fdinfo is believed" {
+  old_style = Sighting {
+    ..sighting("/a", 0o100644),
+    info: concat(["flags:\t01\n"]),
+    handle_info: [],
+  }
+
+  with Kernel = FakeKernel { answers: [:seen(old_style)] } {
+    expect examine(9, 1)?.access == :write_only
+  }
 }
 
 test "a descriptor that's reopened during a look is looked at again, and never guessed" {

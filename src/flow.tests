@@ -1,4 +1,4 @@
-import ./samples { from_pipe, open, process, snapshot, socket, to_pipe }
+import ./samples { from_pipe, open, process, snapshot, socket, to_file, to_pipe }
 import ./wiring { Process }
 
 // Each destination's name and route, for a stream of the first process.
@@ -8,24 +8,22 @@ fn followed(processes: [Process], number: Int) -> List<(Text, List<Int>)> {
   found.map(exit => (exit.descriptor.target.name, exit.route))
 }
 
-fn file(name: Str, inode: u64) -> Descriptor { open(:write_only, :file, name, inode) }
-
 test "a stream reaches every output of every reader, by the shortest route" {
   processes = [
-    process(10, "a", [(0, from_pipe(9)), (1, file("/a", 1)), (2, to_pipe(1))]),
+    process(10, "a", [(0, from_pipe(9)), (1, to_file("/a", 1)), (2, to_pipe(1))]),
     process(11, "tee", [
       (0, from_pipe(1)),
       (1, to_pipe(2)),
       (3, to_pipe(3)),
-      (4, file("/copy", 2)),
+      (4, to_file("/copy", 2)),
     ]),
     process(12, "b", [(0, from_pipe(2)), (1, to_pipe(3)), (2, to_pipe(4))]),
     process(13, "c", [
       (0, from_pipe(3)),
-      (1, file("/c", 3)),
+      (1, to_file("/c", 3)),
       (3, open(:read_only, :file, "/in", 4)),
     ]),
-    process(14, "beside", [(1, to_pipe(3)), (2, file("/beside", 5))]),
+    process(14, "beside", [(1, to_pipe(3)), (2, to_file("/beside", 5))]),
   ]
 
   expect followed(processes, 2) == [("/copy", [11]), ("pipe:[4]", [11, 12]), ("/c", [11, 13])]
@@ -36,7 +34,7 @@ test "a stream reaches every output of every reader, by the shortest route" {
 test "a loop leads back to the first process's other outputs" {
   expect followed(
     [
-      process(10, "a", [(0, from_pipe(2)), (1, to_pipe(1)), (2, file("/a", 1))]),
+      process(10, "a", [(0, from_pipe(2)), (1, to_pipe(1)), (2, to_file("/a", 1))]),
       process(11, "b", [(0, from_pipe(1)), (1, to_pipe(2))]),
     ],
     1,
@@ -50,7 +48,7 @@ test "a descriptor that couldn't be examined may be a way out" {
 
 test "a socket that's on every standard stream leads into its holder only as stdin" {
   socket = open(:read_write, :socket, "socket:[1]")
-  server = process(10, "a", [(0, socket), (1, socket), (2, socket), (3, file("/log", 1))])
+  server = process(10, "a", [(0, socket), (1, socket), (2, socket), (3, to_file("/log", 1))])
   expect followed([server], 0) == [("socket:[1]", [10]), ("/log", [10])]
   expect followed([server], each(1, 2)).is_empty()
 }
@@ -77,16 +75,16 @@ test "plain destinations keep their order and their routes, and new ones follow,
     process(10, "a", [(1, to_pipe(1))]),
     process(11, "b", [(0, from_pipe(1)), (1, to_pipe(2)), (2, socket(71, 72))]),
     process(12, "c", [(0, from_pipe(2)), (1, to_pipe(3)), (2, socket(73, 74))]),
-    process(13, "d", [(0, from_pipe(3)), (1, file("/plain", 1))]),
+    process(13, "d", [(0, from_pipe(3)), (1, to_file("/plain", 1))]),
     process(20, "e", [
       (0, socket(72, 71)),
       (1, to_pipe(4)),
-      (2, file("/plain", 1)),
-      (3, file("/near", 2)),
+      (2, to_file("/plain", 1)),
+      (3, to_file("/near", 2)),
     ]),
     process(21, "f", [(0, from_pipe(4)), (1, to_pipe(5))]),
-    process(22, "g", [(0, from_pipe(5)), (1, file("/far", 3)), (2, file("/either", 4))]),
-    process(30, "h", [(0, socket(74, 73)), (1, file("/either", 4))]),
+    process(22, "g", [(0, from_pipe(5)), (1, to_file("/far", 3)), (2, to_file("/either", 4))]),
+    process(30, "h", [(0, socket(74, 73)), (1, to_file("/either", 4))]),
   ])
     == [
       ("/plain", [11, 12, 13]),
@@ -102,6 +100,6 @@ test "a process that pipes reach may cross, even if a crossing got to it sooner"
     process(11, "b", [(0, from_pipe(1)), (1, socket(71, 72)), (2, to_pipe(2))]),
     process(12, "c", [(0, from_pipe(2)), (1, to_pipe(3))]),
     process(13, "d", [(0, from_pipe(3)), (1, socket(73, 74)), (3, socket(72, 71))]),
-    process(14, "e", [(0, socket(74, 73)), (1, file("/log", 1))]),
+    process(14, "e", [(0, socket(74, 73)), (1, to_file("/log", 1))]),
   ]) == [("/log", [11, 12, 13, 14])]
 }

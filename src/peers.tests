@@ -1,19 +1,5 @@
-import ./kernel { Answer, Connection, Namespace, Order }
+import ./kernel { FakeKernel, Order }
 import ./samples { master, process, snapshot }
-
-type FakeKernel { order: Order }
-
-FakeKernel is Kernel {
-  fn look(self, _pid: i32, _number: i32) -> Answer { :failed }
-
-  fn compare_openings(self, _pid: i32, _number: i32, _other_pid: i32, _other: i32) -> Order {
-    @order
-  }
-
-  fn mount_namespace(self, _pid: i32) -> Namespace { :unknown }
-
-  fn connections(self) -> List<Connection> { [] }
-}
 
 // The processes whose fd 3 may still be matched, if every comparison gives this answer.
 fn matchable(processes: [Process], order: Order) -> List<Int> {

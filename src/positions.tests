@@ -1,4 +1,4 @@
-import ./kernel { Answer, Connection, Namespace, Order, Sighting }
+import ./kernel { Answer, Order }
 import ./report
 import ./samples { from_pipe, open, process, snapshot, to_pipe }
 import ./wiring { Access, Kind }
@@ -22,10 +22,11 @@ type Tick = Int where 0 <= it <= 60
 type Pid = Int where 10 <= it < 40
 type Event = elsewhere(from: Tick, until: Tick) | exits(Tick)
 
-// It won't compare the descriptors of process 99.
-type FakeKernel { held: Map<(Int, Int), Held>, events: List<(Int, Event)>, now: Int = 0 }
+// Knows each descriptor's opening, and how that changes. It won't compare the descriptors of
+// process 99.
+type TrackingKernel { held: Map<(Int, Int), Held>, events: List<(Int, Event)>, now: Int = 0 }
 
-fn FakeKernel.current(self, pid: Int, number: Int) -> Held? {
+fn TrackingKernel.current(self, pid: Int, number: Int) -> Held? {
   var held = copy @held[(pid, number)]
   for (_, event) in @events.filter(each => each.0 == pid) {
     match event {
@@ -49,22 +50,22 @@ table flags_for(access: Access) -> Str {
   :unknown     => ""
 }
 
-FakeKernel is Kernel {
+TrackingKernel is Kernel {
   fn look(edit self, pid: i32, number: i32) -> Answer {
     @now += 1
     held = @current(pid, number) else return :closed
     Descriptor { access, target, .. } = held.descriptor
-    :seen(Sighting {
-      link: copy target.name.bytes,
-      is_deleted: false,
-      mode: held.node.mode,
-      device: target.identity.device,
-      inode: target.identity.inode,
-      major: held.node.major,
-      minor: held.node.minor,
-      info: concat(["flags:\t{flags_for(access)}\n"]),
-      handle_info: [],
-    })
+    :seen(
+      kernel.sighting(
+        target.name,
+        held.node.mode,
+        flags_for(access),
+        held.node.major,
+        held.node.minor,
+        target.identity.device,
+        target.identity.inode,
+      )
+    )
   }
 
   fn compare_openings(edit self, pid: i32, number: i32, other_pid: i32, other: i32) -> Order {
@@ -75,9 +76,7 @@ FakeKernel is Kernel {
     if a == b { :same } else if a < b { :before } else { :after }
   }
 
-  fn mount_namespace(self, _pid: i32) -> Namespace { :unknown }
-
-  fn connections(self) -> List<Connection> { [] }
+  forward mount_namespace, connections
 }
 
 fn holders_of(held: Map<(Int, Int), Held>) -> Snapshot {
@@ -89,7 +88,7 @@ fn holders_of(held: Map<(Int, Int), Held>) -> Snapshot {
 // The processes that hold these descriptors, with the positions that are found for them.
 fn positioned(held: Map<(Int, Int), Held>, events: List<(Int, Event)> = []) -> List<Process> {
   var all = holders_of(held)
-  with Kernel = FakeKernel { held, events } { find(edit all) }
+  with Kernel = TrackingKernel { held, events } { find(edit all) }
   all.values()
 }
 
@@ -176,7 +175,7 @@ test "a stream that has since been reopened on the same file in another mode has
   var held = Map.of_pairs([((10, 1), log), ((10, 2), log)])
   var all = holders_of(held)
   held[(10, 1)] = Held { descriptor: open(:append, :file, "/log"), opening: 1 }
-  with Kernel = FakeKernel { held, events: [] } { find(edit all) }
+  with Kernel = TrackingKernel { held, events: [] } { find(edit all) }
   expect all[10].descriptors.map((_, stream) => stream.position) == [:unknown, :numbered(0)]
 }
 
@@ -256,7 +255,7 @@ test "two openings of any kind of file are never shown as one, if that matters" 
   node = each(Node.all)
   opened = open(each(:write_only, :read_write, :append), :file, "/it")
   first = Held { descriptor: opened, opening: 0, node }
-  seen = with Kernel = FakeKernel { held: Map.of_pairs([((10, 1), first)]), events: [] } {
+  seen = with Kernel = TrackingKernel { held: Map.of_pairs([((10, 1), first)]), events: [] } {
     descriptors.examine(10, 1) else panic("it's open")
   }
 
@@ -281,7 +280,7 @@ fn calls_for(openings: [Int]) -> Int {
   var held = Map<(Int, Int), Held>()
   for at, opening in openings { held[(100 + at, 2)] = Held { descriptor, opening } }
   var all = holders_of(held)
-  with Kernel = FakeKernel { held, events: [] } {
+  with Kernel = TrackingKernel { held, events: [] } {
     find(edit all)
     Kernel.now
   }
@@ -314,7 +313,7 @@ fn Source.held(self) -> Held {
 // The drawing of all these holders but process 13.
 fn drawing(held: Map<(Int, Int), Held>, events: List<(Int, Event)> = []) -> Text {
   all = snapshot(positioned(held))
-  with Kernel = FakeKernel { held, events } {
+  with Kernel = TrackingKernel { held, events } {
     report.wiring_of(all, all.keys().filter(pid => pid != 13)).text
   }
 }
@@ -407,7 +406,7 @@ test "readers are listed in the order drawn, and stay a command line whatever is
 test "readers cost no calls to the kernel unless they're drawn together" {
   held = Map.of([10, 11, 12], pid => ((pid, 0), Source.first.held()))
   var all = holders_of(held)
-  with Kernel = FakeKernel { held, events: [] } {
+  with Kernel = TrackingKernel { held, events: [] } {
     find(edit all)
     _ = report.wiring_of(all, [10])
     _ = report.destinations_of(all, [10, 11, 12], 0)

@@ -1,6 +1,6 @@
 import system { FakeDisk }
 import unix
-import ./kernel { Answer, Connection, Kernel, Namespace, Order, Sighting }
+import ./kernel { Connection, FakeKernel, Namespace, Sighting }
 
 fn stat(name: Str, flags: Int = 0, threads: Int = 1) -> List<u8> {
   concat(["7 ({name}) S 3 7 7 0 -1 {flags} 178 103 0 0 0 0 0 0 20 0 {threads} 0 60316\n"])
@@ -14,24 +14,6 @@ fn machine() -> FakeDisk {
   disk.files["/proc/7/cmdline"] = concat(["sort", [0], "-n", [0]])
   disk.files["/proc/7/fd/1"] = []
   disk
-}
-
-type FakeKernel {
-  answer: Answer = :failed,
-  namespaces: Map<i32, Namespace> = Map(),
-  connected: List<Connection> = [],
-}
-
-FakeKernel is Kernel {
-  fn look(self, _pid: i32, _number: i32) -> Answer { @answer }
-
-  fn compare_openings(self, _pid: i32, _number: i32, _other_pid: i32, _other: i32) -> Order {
-    :unknown
-  }
-
-  fn mount_namespace(self, pid: i32) -> Namespace { @namespaces.get(pid) else :unknown }
-
-  fn connections(self) -> List<Connection> { @connected }
 }
 
 with Kernel = FakeKernel {}, Fs, Disk, FileInfo, FileControl = machine()
@@ -48,19 +30,7 @@ test "a process has other mounts only if its namespace is seen not to be ours" {
   expect snapshot(99)[7].has_other_mounts == (namespace is :other)
 }
 
-fn socket_71(flags: Str) -> Sighting {
-  Sighting {
-    link: concat(["socket:[71]"]),
-    is_deleted: false,
-    mode: 0o140777,
-    device: 8,
-    inode: 71,
-    major: 0,
-    minor: 0,
-    info: concat(["flags:\t{flags}\n"]),
-    handle_info: [],
-  }
-}
+fn socket_71(flags: Str) -> Sighting { kernel.sighting("socket:[71]", 0o140777, flags, inode: 71) }
 
 fn peer_of(sighting: Sighting) -> u64? {
   Kernel.look.answer_next(:seen(sighting))
@@ -103,7 +73,7 @@ test "a read that fails because its process is ending isn't an error, but anothe
 
 test "a process that we may not examine is hidden" {
   match each(0..3) {
-    0 => Kernel.answer = :denied
+    0 => Kernel.answers = [:denied]
     1 => Fs.denied = ["/proc/7/fd"]
     else => Fs.denied = ["/proc/7/stat"]
   }

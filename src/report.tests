@@ -1,5 +1,5 @@
 import system
-import ./kernel { Answer, Connection, Kernel, Namespace, Order }
+import ./kernel { Connection, FakeKernel, Kernel }
 import ./names
 import ./peers
 import ./samples { from_pipe, open, process, snapshot, to_pipe }
@@ -7,26 +7,7 @@ import ./wiring { Access, Descriptor, Kind, Pty, State }
 
 // Nothing can be found out about readers' positions here. positions.tests has a kernel that
 // answers.
-type SilentKernel {}
-
-SilentKernel is Kernel {
-  fn look(self, _pid: i32, _number: i32) -> Answer { :failed }
-
-  fn compare_openings(self, _pid: i32, _number: i32, _other_pid: i32, _other: i32) -> Order {
-    :unknown
-  }
-
-  fn mount_namespace(self, _pid: i32) -> Namespace { :unknown }
-
-  fn connections(self) -> List<Connection> {
-    Thing.all.filter(each => each.kind is :socket).filter_map(each => Connection {
-      socket: u64(Int(each)),
-      peer: u64(Int(try far_thing(each))),
-    })
-  }
-}
-
-with Kernel = SilentKernel {}
+with Kernel = FakeKernel {}
 
 fn text_of(processes: [Process]) -> Text {
   wiring_of(snapshot(processes), [processes[0].pid]).text.trim_end()
@@ -201,6 +182,12 @@ table far_thing(thing: Thing) -> Thing? {
   else      => none
 }
 
+fn connections() -> List<Connection> {
+  Thing.all
+    .filter(each => each.kind is :socket)
+    .filter_map(each => Connection { socket: u64(Int(each)), peer: u64(Int(try far_thing(each))) })
+}
+
 fn thing_of(held: Descriptor) -> Thing {
   if held.target.kind is :unknown { :unknown } else { Thing.all[Int(held.target.identity.inode)] }
 }
@@ -249,7 +236,7 @@ fn generated(last: Stage, changes: [Change]) -> List<Process> {
   }
 
   var all = snapshot(stages)
-  peers.find(edit all)
+  with Kernel = FakeKernel { connected: connections() } { peers.find(edit all) }
   all.values()
 }
 

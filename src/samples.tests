@@ -6,6 +6,10 @@ pub fn open(access: Access, kind: Kind, name: Str, inode: u64 = 1) -> Descriptor
   Descriptor { access, target: Target { kind, identity, name } }
 }
 
+pub fn to_file(name: Str, inode: u64) -> Descriptor { open(:write_only, :file, name, inode) }
+
+pub fn appending(name: Str, inode: u64) -> Descriptor { open(:append, :file, name, inode) }
+
 pub fn pipe(access: Access, inode: u64) -> Descriptor {
   open(access, :pipe, "pipe:[{inode}]", inode)
 }
