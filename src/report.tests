@@ -1,9 +1,11 @@
 import system
-import ./kernel { Connection, FakeKernel, Kernel }
+import ./generated/jobs {
+  Change, Mode, Number, Stage, Thing, far_thing, generated, original, stage_of, thing_of,
+}
+import ./kernel { FakeKernel, Kernel }
 import ./names
-import ./peers
 import ./samples { from_pipe, open, process, snapshot, to_pipe }
-import ./wiring { Access, Descriptor, Kind, Pty, State }
+import ./wiring { Access, Descriptor, Kind, State }
 
 // Nothing can be found out about readers' positions here. positions.tests has a kernel that
 // answers.
@@ -131,113 +133,6 @@ test "a stream is followed on only if it's an input or a pipe, whatever it's ope
     expect text.contains("/far") == (stream.access.reads and not is_output)
     expect text.contains("/reader") == (is_pipe and stream.access.writes)
   }
-}
-
-// The rest of this file reads the printed text back, as a person or a shell would, and compares
-// it with generated wiring. That starts as a chain, or few of the jobs would be simple.
-type Stage = Int where 0 <= it <= 3
-type Number = Int where 0 <= it <= 4
-type Mode = Access where it is not :unknown
-
-// A deleted thing has the same path as the one that replaced it.
-table Thing | kind: Kind     | path: Str | is_deleted: Bool {
-  pipe_0    | :pipe          | ""        | false
-  pipe_1    | :pipe          | ""        | false
-  pipe_2    | :pipe          | ""        | false
-  queue     | :named_pipe    | "/queue"  | false
-  old_queue | :named_pipe    | "/queue"  | true
-  log       | :file          | "/log"    | false
-  old_log   | :file          | "/log"    | true
-  out       | :file          | "/out"    | false
-  null      | :null          | "/null"   | false
-  terminal  | :terminal      | "/tty"    | false
-  disk      | :device        | "/disk"   | false
-  master    | :pty_master    | "/ptmx"   | false
-  folder    | :folder        | "/home"   | false
-  socket    | :socket        | ""        | false
-  client    | :socket        | ""        | false
-  left      | :socket        | ""        | false
-  right     | :socket        | ""        | false
-  events    | :kernel_object | "/events" | false
-  unknown   | :unknown       | ""        | false
-  keep      | :file          | "/keep"   | false
-  link      | :file          | "/link"   | false
-  old_link  | :file          | "/link"   | true
-  spool     | :named_pipe    | "/spool"  | false
-}
-
-// Some things are only other names for one.
-table original(thing: Thing) -> Thing {
-  :keep or :link or :old_link => :old_log
-  :spool                      => :old_queue
-  else                        => thing
-}
-
-table far_thing(thing: Thing) -> Thing? {
-  :terminal => :master
-  :master   => :terminal
-  :client   => :socket
-  :left     => :right
-  :right    => :left
-  else      => none
-}
-
-fn connections() -> List<Connection> {
-  Thing.all
-    .filter(each => each.kind is :socket)
-    .filter_map(each => Connection { socket: u64(Int(each)), peer: u64(Int(try far_thing(each))) })
-}
-
-fn thing_of(held: Descriptor) -> Thing {
-  if held.target.kind is :unknown { :unknown } else { Thing.all[Int(held.target.identity.inode)] }
-}
-
-type Pipe = Thing where it.kind is :pipe | :named_pipe
-
-// Pipes have a case of their own, or few jobs would have branches and loops.
-type Change =
-  | connect(Stage, Number, Pipe, Mode)
-  | redirect(Stage, Number, Thing, Mode)
-  | close(Stage, Number)
-  | set_state(Stage, State)
-  | set_parent(Stage, Stage?)
-  | contain(Stage)
-
-fn Thing.opened(self, mode: Mode) -> Descriptor {
-  if self is :unknown { return Descriptor.unknown() }
-  var descriptor = open(mode, @kind, @path, u64(Int(original(self))))
-  descriptor.target.is_deleted = @is_deleted
-  descriptor.target.is_gateway = self is :master
-  if self is :terminal | :master { descriptor.target.pty = Pty { devpts: 1, number: 0 } }
-  descriptor
-}
-
-fn generated(last: Stage, changes: [Change]) -> List<Process> {
-  count = last + 1
-  var stages = List.filled_by(count, at => process(10 + at, "p", [], parent: 10))
-  for at in 0..last {
-    stages[at].descriptors[1] = Thing.all[at].opened(:write_only)
-    stages[at + 1].descriptors[0] = Thing.all[at].opened(:read_only)
-  }
-
-  for change in changes {
-    match change {
-      :connect(at, number, pipe, mode) => stages[at % count].descriptors[number] = pipe.opened(mode)
-      :redirect(at, number, to, mode) => stages[at % count].descriptors[number] = to.opened(mode)
-      :close(at, number) => { stages[at % count].descriptors.swap_remove(number) }
-      :set_state(at, state) => stages[at % count].state = state
-      :set_parent(at, parent) => stages[at % count].parent = parent.map(stage => 10 + stage) else 1
-      :contain(at) => stages[at % count].has_other_mounts = true
-    }
-  }
-
-  for edit stage in stages {
-    if stage.state is not :visible { stage.descriptors.clear() }
-  }
-
-  var all = snapshot(stages)
-  with Kernel = FakeKernel { connected: connections() } { peers.find(edit all) }
-  all.values()
 }
 
 // What's said of a descriptor. A pipe is known by who has it open, as a command line names none.
@@ -504,7 +399,7 @@ fn read_headings(lines: [Str]) -> List<Heading> {
 fn is_ancestor(processes: [Process], ancestor: Int, pid: Int) -> Bool {
   var current = pid
   for _ in processes {
-    current = processes.get(current - 10)?.parent else return false
+    current = processes.get(stage_of(current))?.parent else return false
     if current == ancestor { return true }
   }
 
@@ -666,7 +561,7 @@ fn check_sharing(processes: [Process], facts: [Fact], named: [Int], number: Int,
   for each in followed {
     at = groups.find_where(
       group => share_a_stream(group[0], each, number)
-        and entries[group[0].pid - 10] == entries[each.pid - 10]
+        and entries[stage_of(group[0].pid)] == entries[stage_of(each.pid)]
     )
 
     if at is some(found) { groups[found].push(each) } else { groups.push([each]) }
@@ -748,7 +643,7 @@ fn hops(processes: [Process], facts: [Fact], output: Fact, has_crossed: Bool) ->
 
 // Outputs share an entry just if this is the same for both.
 fn entry_of(processes: [Process], output: Fact) -> (Thing, Fact) {
-  thing = thing_of(processes[output.pid - 10].descriptors[output.number])
+  thing = thing_of(processes[stage_of(output.pid)].descriptors[output.number])
   if thing is :unknown | :events | :master { return (thing, output) }
   is_deleted = thing.kind is :file and output.is_deleted
   (thing, Fact { pid: 0, number: 0, access: output.access, is_deleted })
