@@ -1,6 +1,10 @@
 import system
+import ./generated/facts { Fact, Heading, ends_of, joined }
 import ./generated/jobs {
   Change, Mode, Number, Stage, Thing, far_thing, generated, original, stage_of, thing_of,
+}
+import ./generated/reader {
+  number_in, read_drawing, read_headings, read_route, said, stream_in, without_notes,
 }
 import ./kernel { FakeKernel, Kernel }
 import ./names
@@ -135,29 +139,6 @@ test "a stream is followed on only if it's an input or a pipe, whatever it's ope
   }
 }
 
-// What's said of a descriptor. A pipe is known by who has it open, as a command line names none.
-data Fact {
-  pid: Int,
-  number: Int,
-  access: Access? = none,  // none if it's closed
-  kind: Kind? = none,
-  path: Text = "",
-  is_deleted: Bool = false,
-  ends: List<(Int, Int)> = [],
-  is_open_ended: Bool = false,
-  far_end: Text = "",  // its holders, if any are named
-}
-
-fn Fact.reads(self) -> Bool { @access is some(:read_only | :read_write | :read_append) }
-
-fn Fact.writes(self) -> Bool {
-  @access is some(:write_only | :append | :read_write | :read_append)
-}
-
-fn Fact.is_pipe_end(self) -> Bool {
-  @kind is some(:pipe | :named_pipe) and (@reads() or @writes())
-}
-
 // Whether bytes can come into its process through it.
 fn Fact.takes_in(self) -> Bool {
   if @number is 1 | 2 { @access == :read_only } else { @reads() }
@@ -168,9 +149,6 @@ fn Fact.feeds(self, reader: Fact) -> Bool {
   are_copies = @pid == reader.pid and @reads() and reader.writes()
   @writes() and reader.takes_in() and (not are_copies or (@number is 1 | 2 and reader.number == 0))
 }
-
-// A place and how it's opened, whoever holds it.
-fn Fact.place(self) -> Fact { Fact { ..self, pid: 0, number: 0, ends: [] } }
 
 fn facts_about(processes: [Process]) -> List<Fact> {
   var linked = List<(Fact, Int?)>()
@@ -227,10 +205,6 @@ fn far_descriptors(processes: [Process], pid: Int, number: Int) -> List<(Int, In
   matchable.filter((_, thing) => far_thing(near) == thing).keys()
 }
 
-fn ends_of(fact: Fact, facts: [Fact]) -> List<Fact> {
-  facts.filter(other => fact.ends.has((other.pid, other.number)))
-}
-
 fn is_housekeeping(fact: Fact) -> Bool {
   is_pipe_to_itself = fact.kind == :pipe
     and not fact.is_open_ended
@@ -239,161 +213,6 @@ fn is_housekeeping(fact: Fact) -> Bool {
     and (fact.access == :neither
       or fact.kind is some(:folder | :kernel_object)
       or is_pipe_to_itself)
-}
-
-fn number_in(text: Str, after: Str) -> Int {
-  rest = text.cut_text(after).1 else panic("no {after} in {text}")
-  rest[..rest.skip(0, ascii_set("0123456789"))].to_int() else panic("no number in {text}")
-}
-
-// The first of these that's in a text is the one that it means.
-const verbs: List<(Text, Access)> = [
-  ("reads and writes", :read_write),
-  ("reads and appends to", :read_append),
-  ("appends to", :append),
-  ("writes to", :write_only),
-  ("reads", :read_only),
-  ("only holds", :neither),
-  (" has ", :unknown),
-]
-
-const nouns: List<(Text, Kind)> = [
-  ("(named pipe", :named_pipe),
-  ("pipe ", :pipe),
-  ("(file", :file),
-  ("(folder", :folder),
-  ("(terminal", :terminal),
-  ("(pseudo-terminal master", :pty_master),
-  ("(discarded", :null),
-  ("(empty", :null),
-  ("(device", :device),
-  ("socket ", :socket),
-  ("(kernel object", :kernel_object),
-  ("couldn't be examined", :unknown),
-]
-
-// Reads words such as "appends to /log (file)".
-fn said(pid: Int, number: Int, text: Str) -> Fact {
-  if text.contains("is closed") { return Fact { pid, number } }
-  verb = verbs.first_where(each => text.contains(each.0)) else panic("no verb in {text}")
-  noun = nouns.first_where(each => text.contains(each.0)) else panic("no noun in {text}")
-  Fact {
-    pid,
-    number,
-    access: verb.1,
-    kind: noun.1,
-    path: text.words().first_where(word => word.starts_with("/")) else "",
-    is_deleted: text.contains("deleted"),
-    is_open_ended: text.contains("open-ended"),
-    far_end: (text.cut_text("far end: ").1 else "").cut(')').0,
-  }
-}
-
-fn stream_in(line: Str) -> Int? {
-  ["stdin", "stdout", "stderr", "fd 3", "fd 4"].find_where(name => line.contains(name))
-}
-
-// Gives each fact the others that are on the same line in the picture, or at the same | sign.
-fn joined(facts: [(Fact, Int?)]) -> List<Fact> {
-  facts.map(((fact, link)) => {
-    ends = facts.filter(other => link is not none and other.1 == link)
-    Fact { ..fact, ends: ends.map(end => (end.0.pid, end.0.number)).sorted() }
-  })
-}
-
-fn read_diagram(lines: [Str]) -> List<Fact> {
-  var facts = List<(Fact, Int?)>(), pid = 0
-  for at, line in lines {
-    if line.contains("┌") { pid = number_in(line, "(pid ") }
-    number = stream_in(line) else continue
-    fact = said(pid, number, line)
-    column = line.char_list().find_where(c => c is '?' | '╭' | '├' | '╰') else {
-      facts.push((fact, none))
-      continue
-    }
-
-    expect line.contains("◄") == fact.writes()
-    expect line.contains("►") == fact.reads()
-    var top = at
-    while lines[top].char_list()[column] is not '?' | '╭' {
-      top -= 1
-      expect lines[top].char_list()[column] is '?' | '╭' | '├' | '│'
-    }
-
-    expect (lines[top].char_list()[column] == '?') == fact.is_open_ended
-    facts.push((fact, top * 100 + column))
-  }
-
-  joined(facts)
-}
-
-// A path is a file unless a comment says otherwise. An empty input needs no comment. A terminal may
-// have two, and then the one with no far end is for the stages in the note on paths.
-fn explained(verb: Str, path: Str, lines: [Str], is_contained: Bool) -> Text {
-  if verb == "reads" and path == "/null" { return "reads /null (empty)" }
-  if lines.has("# {path} discards what's written to it") { return "{verb} {path} (discarded)" }
-  comments =
-    lines.filter_map(line => line.strip_prefix("# {path} is a ")).sorted_by(each => each.size)
-  noun = (if is_contained { comments.first() } else { comments.last() }) else "file"
-  "{verb} {path} ({noun})"
-}
-
-fn read_command_line(lines: [Str], path_note: Str) -> List<Fact> {
-  var facts = List<(Fact, Int?)>()
-  for at, line in lines {
-    if line.contains(" also ") {
-      facts.push((said(number_in(line, "pid "), number_in(line, "fd "), line), none))
-    }
-
-    if line.starts_with("#") { continue }
-
-    pid = number_in(line, "# pid ")
-    var streams = Map<Int, (Fact, Int?)>()
-    if at > 0 { streams[0] = (said(pid, 0, "reads pipe "), at - 1) }
-    if line.contains("|") { streams[1] = (said(pid, 1, "writes to pipe "), at) }
-    for word in line.words() {
-      sign = word.find_in(ascii_set("<>")) else continue
-      number = word[..sign].to_int() else (if word[sign] == '<' { 0 } else { 1 })
-      (operator, path) = word[sign..].cut('/')
-      if operator == ">&1" {
-        streams[number] = (Fact { ..streams[1].0, number }, streams[1].1)
-        continue
-      }
-
-      verb = match operator {
-        "<" => "reads"
-        ">" => "writes to"
-        ">>" => "appends to"
-        "<>" => "reads and writes"
-        else => "is closed"
-      }
-
-      words = explained(verb, "/{path else ""}", lines, path_note.contains("pid {pid},"))
-      streams[number] = (said(pid, number, words), none)
-    }
-
-    facts.append(streams.values())
-  }
-
-  joined(facts)
-}
-
-// What's said of a process as a whole.
-data Heading { pid: Int, state: State = :visible, is_outside: Bool = false }
-
-fn read_headings(lines: [Str]) -> List<Heading> {
-  var headings = List<Heading>()
-  for at, line in lines {
-    if line.contains("  # pid ") { headings.push(Heading { pid: number_in(line, "# pid ") }) }
-    if not line.contains("┌") { continue }
-
-    var heading = Heading { pid: number_in(line, "(pid "), is_outside: line.contains("outside") }
-    if lines[at + 1].ends_with("unknown: permission denied") { heading.state = :hidden }
-    if lines[at + 1].ends_with("has exited") { heading.state = :exited }
-    headings.push(heading)
-  }
-
-  headings.sorted_by(heading => heading.pid)
 }
 
 fn is_ancestor(processes: [Process], ancestor: Int, pid: Int) -> Bool {
@@ -462,16 +281,7 @@ fn check_drawing(processes: [Process], named: Int = 10) {
     })
 
   report = wiring_of(snapshot(processes), [named])
-  var found = List<Fact>()
-  path_note = report.text.lines().first_where(line => line.starts_with("# Paths")) else ""
-  for block in report.text.split_text("\n\n") {
-    lines = block.lines()
-    found.append(
-      if block.contains("┌") { read_diagram(lines) } else { read_command_line(lines, path_note) }
-    )
-  }
-
-  expect found.sorted_by(fact => (fact.pid, fact.number)) == shown
+  expect read_drawing(report.text) == shown
   expect read_headings(report.text.lines()) == headings
   check_path_note(processes, report.text)
   check_only_open_note(report.text)
@@ -505,8 +315,6 @@ fn followed_alone(processes: [Process], pid: Int, number: Int, across: Bool) -> 
   unrelated = processes.map(each => Process { ..each, parent: 1 })
   destinations_of(snapshot(unrelated), [pid], number, across).text
 }
-
-fn without_notes(text: Str) -> Text { text.cut_text("\n\n# ").0.trim_end() }
 
 fn answer_for(processes: [Process], stream: Fact, across: Bool) -> Text {
   text = followed_alone(processes, stream.pid, stream.number, across)
@@ -665,7 +473,7 @@ fn check_crossing(processes: [Process], facts: [Fact], stream: Fact, plain: Str)
   lines = answer.lines()
   var added = List<Int>()
   for at in 1..lines.size by 2 {
-    route = lines[at + 1].split_text("→").map(step => number_in(step, "(pid "))
+    route = read_route(lines[at + 1])
     output = facts.first_where(
       fact => fact.pid == route.last() and fact.number == stream_in(lines[at + 1])
     ) else panic("no such output")
@@ -689,7 +497,7 @@ fn readers_of(outputs: [Fact], facts: [Fact]) -> List<Int> {
 
 // The descriptor that a "via" line ends at. Pipes have to lead along its route, by no detour.
 fn end_of_route(facts: [Fact], stream: Fact, line: Str) -> Fact {
-  route = line.split_text("→").map(step => number_in(step, "(pid "))
+  route = read_route(line)
   var next = readers_of([stream], facts)
   if stream.takes_in() { next.push(stream.pid) }
 
