@@ -1,11 +1,15 @@
 import system
-import ./generated/facts { Fact, Heading, ends_of, joined }
+import ./generated/facts { Fact, Heading }
 import ./generated/jobs {
-  Change, Mode, Number, Stage, Thing, far_thing, generated, original, stage_of, thing_of,
+  Change, Mode, Number, Stage, Thing, far_thing, generated, original, stage_of,
 }
 import ./generated/reader {
   number_in, read_drawing, read_headings, read_route, said, stream_in, without_notes,
 }
+import ./generated/slow_following {
+  entry_of, readers_of, share_a_stream, slow_entries, slow_routes,
+}
+import ./generated/slow_wiring { facts_about, is_ancestor, is_housekeeping, slow_job }
 import ./kernel { FakeKernel, Kernel }
 import ./names
 import ./samples { from_pipe, open, process, snapshot, to_pipe }
@@ -139,108 +143,6 @@ test "a stream is followed on only if it's an input or a pipe, whatever it's ope
   }
 }
 
-// Whether bytes can come into its process through it.
-fn Fact.takes_in(self) -> Bool {
-  if @number is 1 | 2 { @access == :read_only } else { @reads() }
-}
-
-// Whether these are the two ends of their pipe, as README.md defines that.
-fn Fact.feeds(self, reader: Fact) -> Bool {
-  are_copies = @pid == reader.pid and @reads() and reader.writes()
-  @writes() and reader.takes_in() and (not are_copies or (@number is 1 | 2 and reader.number == 0))
-}
-
-fn facts_about(processes: [Process]) -> List<Fact> {
-  var linked = List<(Fact, Int?)>()
-  for each in processes.filter(each => each.state is :visible) {
-    for number in 0..=4 {
-      held = each.descriptors.get(number) else {
-        if number < 3 { linked.push((Fact { pid: each.pid, number }, none)) }
-        continue
-      }
-
-      holders = Set.of(far_descriptors(processes, each.pid, number).map(far => far.0)).keys()
-      fact = Fact {
-        pid: each.pid,
-        number,
-        access: held.access,
-        kind: held.target.kind,
-        path: held.target.name,
-        is_deleted: held.target.is_deleted,
-        is_open_ended: thing_of(held) is :client | :left | :right
-          and held.access is not :neither
-          and holders.is_empty(),
-        far_end: holders.first_items(3).map(pid => "p pid {pid}").join(", ")
-          + (if holders.size == 4 { " and 1 more" } else { "" }),
-      }
-
-      linked.push((fact, if fact.is_pipe_end() { Int(held.target.identity.inode) } else { none }))
-    }
-  }
-
-  facts = joined(linked)
-  facts.map(fact => {
-    ends = ends_of(fact, facts)
-    is_joined = ends.any(writer => ends.any(reader => writer.feeds(reader)))
-    Fact {
-      ..fact,
-      is_open_ended: if fact.is_pipe_end() { not is_joined } else { fact.is_open_ended },
-    }
-  })
-}
-
-// The pid and the number of each descriptor on this one's far end.
-fn far_descriptors(processes: [Process], pid: Int, number: Int) -> List<(Int, Int)> {
-  var matchable = Map<(Int, Int), Thing>()
-  for each in processes {
-    for held_as, held in each.descriptors {
-      is_foreign = each.has_other_mounts and thing_of(held) is :terminal | :master
-      if held.access is not :neither and not is_foreign {
-        matchable[(each.pid, held_as)] = thing_of(held)
-      }
-    }
-  }
-
-  near = matchable.get((pid, number)) else return []
-  matchable.filter((_, thing) => far_thing(near) == thing).keys()
-}
-
-fn is_housekeeping(fact: Fact) -> Bool {
-  is_pipe_to_itself = fact.kind == :pipe
-    and not fact.is_open_ended
-    and fact.ends.all(((pid, number)) => pid == fact.pid and number > 2)
-  fact.number > 2
-    and (fact.access == :neither
-      or fact.kind is some(:folder | :kernel_object)
-      or is_pipe_to_itself)
-}
-
-fn is_ancestor(processes: [Process], ancestor: Int, pid: Int) -> Bool {
-  var current = pid
-  for _ in processes {
-    current = processes.get(stage_of(current))?.parent else return false
-    if current == ancestor { return true }
-  }
-
-  false
-}
-
-// A job as NOTES.md defines it.
-fn slow_job(processes: [Process], facts: [Fact], named: Int) -> Set<Int> {
-  var members = Set.of([named])
-  for _ in processes {
-    members.extend(processes.filter(each => members.has(each.parent)).map(each => each.pid))
-    for near in facts.filter(fact => members.has(fact.pid)) {
-      for far in ends_of(near, facts) {
-        is_opposite = (near.writes() and far.reads()) or (near.reads() and far.writes())
-        if is_opposite and not is_ancestor(processes, far.pid, near.pid) { members.add(far.pid) }
-      }
-    }
-  }
-
-  members
-}
-
 // One note lists just the contained processes that the rest of the text names, by rising pid. Being
 // named as a far end doesn't count.
 fn check_path_note(processes: [Process], text: Str, named_in: Str? = none) {
@@ -328,36 +230,6 @@ fn answer_for(processes: [Process], stream: Fact, across: Bool) -> Text {
   without_notes(text)
 }
 
-// Whether both are known to have this stream on one place, opened alike.
-fn share_a_stream(first: Process, second: Process, number: Int) -> Bool {
-  a = first.descriptors.get(number) else return false
-  b = second.descriptors.get(number) else return false
-  thing_of(a) == thing_of(b) and a.access == b.access and match thing_of(a) {
-    :unknown | :events => false
-    _ if a.target.kind is :file => a.target.is_deleted == b.target.is_deleted
-    :master => not first.has_other_mounts and not second.has_other_mounts
-    else => true
-  }
-}
-
-fn slow_entries(
-  processes: [Process],
-  facts: [Fact],
-  pid: Int,
-  number: Int,
-  across: Bool,
-) -> Set<(Thing, Fact)> {
-  stream = facts.first_where(fact => fact.pid == pid and fact.number == number) else return Set()
-  outputs = if across {
-    reached = slow_routes(processes, facts, stream).join([])
-    facts.filter(fact => reached.has(fact.pid) and fact.is_way_out())
-  } else {
-    slow_search(facts, stream)
-  }
-
-  Set.of(outputs.map(output => entry_of(processes, output)))
-}
-
 // Following several processes gives the answers that they have alone, but says each just once.
 fn check_sharing(processes: [Process], facts: [Fact], named: [Int], number: Int, across: Bool) {
   followed = processes.filter(
@@ -417,46 +289,6 @@ fn check_following(processes: [Process]) {
   }
 }
 
-// Every route through pipes and at most one socket or terminal. None visits a process twice on the
-// same side of its crossing.
-fn slow_routes(processes: [Process], facts: [Fact], stream: Fact) -> List<List<Int>> {
-  var routes = hops(processes, facts, stream, false).map(hop => List.filled(1, hop))
-  if stream.takes_in() { routes.push_unique([(stream.pid, false)]) }
-
-  var done = List<List<Int>>()
-  while routes.pop() is some(route) {
-    (pid, has_crossed) = route[route.size - 1]
-    outputs = facts.filter(fact => fact.pid == pid)
-    for hop in Set.of(outputs.flat_map(output => hops(processes, facts, output, has_crossed))) {
-      if not route.has(hop) { routes.push(route + [hop]) }
-    }
-
-    done.push(route.map(hop => hop.0))
-  }
-
-  done
-}
-
-// Each process that hears an output, and whether the stream has crossed by then.
-fn hops(processes: [Process], facts: [Fact], output: Fact, has_crossed: Bool) -> List<(Int, Bool)> {
-  if has_crossed or not output.writes() or output.kind is not some(:socket | :terminal) {
-    return readers_of([output], facts).map(pid => (pid, has_crossed))
-  }
-
-  beyond = far_descriptors(processes, output.pid, output.number)
-  facts
-    .filter(far => beyond.has((far.pid, far.number)) and far.takes_in())
-    .map(far => (far.pid, true))
-}
-
-// Outputs share an entry just if this is the same for both.
-fn entry_of(processes: [Process], output: Fact) -> (Thing, Fact) {
-  thing = thing_of(processes[stage_of(output.pid)].descriptors[output.number])
-  if thing is :unknown | :events | :master { return (thing, output) }
-  is_deleted = thing.kind is :file and output.is_deleted
-  (thing, Fact { pid: 0, number: 0, access: output.access, is_deleted })
-}
-
 fn check_crossing(processes: [Process], facts: [Fact], stream: Fact, plain: Str) {
   answer = answer_for(processes, stream, across: true)
   routes = slow_routes(processes, facts, stream).sorted_by(route => route.size)
@@ -488,11 +320,6 @@ fn check_crossing(processes: [Process], facts: [Fact], stream: Fact, plain: Str)
 
   expect distances.is_empty()
   expect added.is_sorted()
-}
-
-fn readers_of(outputs: [Fact], facts: [Fact]) -> List<Int> {
-  ends = outputs.filter(each => each.writes()).flat_map(output => ends_of(output, facts))
-  ends.filter(end => end.takes_in()).map(end => end.pid)
 }
 
 // The descriptor that a "via" line ends at. Pipes have to lead along its route, by no detour.
@@ -542,29 +369,6 @@ test "jobs that know a file or a named pipe by deleted and living names are foll
   processes = generated(3, linking + changes)
   check_drawing(processes)
   check_following(processes)
-}
-
-// The outputs that a stream can end up in.
-fn slow_search(facts: [Fact], stream: Fact) -> List<Fact> {
-  // Following stops at once if stdout or stderr writes to anything but a pipe.
-  if stream.number is 1 | 2 and stream.writes() and not stream.is_pipe_end() { return [] }
-
-  outputs = facts.filter(fact => fact.writes() or fact.access == :unknown)
-  var reached = Set<Int>()
-  if stream.takes_in() { reached.add(stream.pid) }
-  for _ in 0..4 {
-    reached.extend(
-      readers_of(outputs.filter(each => each == stream or reached.has(each.pid)), facts)
-    )
-  }
-
-  outputs.filter(each => reached.has(each.pid) and each.is_way_out())
-}
-
-fn Fact.is_way_out(self) -> Bool {
-  (@writes() or @access == :unknown)
-    and (@number <= 2 or @kind != :kernel_object)
-    and (not @is_pipe_end() or @is_open_ended)
 }
 
 type Crossable = Thing where it is :terminal | :master | :client | :left

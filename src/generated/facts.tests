@@ -24,6 +24,17 @@ pub fn Fact.is_pipe_end(self) -> Bool {
   @kind is some(:pipe | :named_pipe) and (@reads() or @writes())
 }
 
+// Whether bytes can come into its process through it.
+pub fn Fact.takes_in(self) -> Bool {
+  if @number is 1 | 2 { @access == :read_only } else { @reads() }
+}
+
+pub fn Fact.is_way_out(self) -> Bool {
+  (@writes() or @access == :unknown)
+    and (@number <= 2 or @kind != :kernel_object)
+    and (not @is_pipe_end() or @is_open_ended)
+}
+
 // A place and how it's opened, whoever holds it.
 pub fn Fact.place(self) -> Fact { Fact { ..self, pid: 0, number: 0, ends: [] } }
 
