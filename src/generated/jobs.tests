@@ -1,5 +1,5 @@
-// Generates small jobs that may be wired in any way. The tests in this folder read what's printed
-// about them back, as a person or a shell would, and compare that with slow models.
+// Generates small jobs that may be wired in any way. whole_jobs.tests has what's printed about
+// them read back, as a person or a shell would, and compared with slow models.
 import ../kernel { Connection, FakeKernel, Kernel }
 import ../peers
 import ../samples { open, process, snapshot }
