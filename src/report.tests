@@ -1,4 +1,4 @@
-// Worked examples. The folder generated/ tries jobs of every shape.
+// Worked examples. The folder read_back/ tries jobs of every shape.
 import ./kernel { FakeKernel, Kernel }
 import ./names
 import ./samples { from_pipe, open, process, snapshot, to_pipe }
