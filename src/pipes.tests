@@ -1,4 +1,4 @@
-import ./samples { from_pipe, open, pipe, process, snapshot, to_pipe }
+import ./samples { from_pipe, open, process, snapshot }
 
 test "ends are matched by identity, whatever their names" {
   writer = open(:write_only, :named_pipe, "/queue", 5)
@@ -38,16 +38,4 @@ test "copies of one end leave a pipe open-ended, unless they lead from an output
   pipes = Pipes.of(snapshot([process(10, "a", numbers.map(number => (Int(number), end)))]))
   is_loop = mode.reads and mode.writes and numbers.has(0) and (numbers.has(1) or numbers.has(2))
   expect (pipes.gap(end) is none) == is_loop
-}
-
-test "housekeeping is dropped, but not a pipe that leads anywhere else" {
-  events = open(:read_write, :kernel_object, "anon_inode:[eventfd]")
-  kept = without_housekeeping(snapshot([
-    process(10, "a", [(0, events), (3, events), (4, from_pipe(1)), (5, to_pipe(1))]),
-    process(11, "b", [(1, to_pipe(2)), (3, from_pipe(2)), (4, to_pipe(3))]),
-    process(12, "c", [(3, from_pipe(4)), (4, to_pipe(4))]),
-    process(13, "d", [(3, pipe(:read_write, 4))]),
-  ]))
-
-  expect kept.map((_, each) => each.descriptors.keys()) == [[0], [1, 3, 4], [3, 4], [3]]
 }

@@ -6,6 +6,7 @@ import ./chain
 import ./command_line
 import ./diagram
 import ./far_ends { FarEnds }
+import ./housekeeping
 import ./job { Part }
 import ./pipes { Pipes }
 import ./positions
@@ -37,7 +38,7 @@ pub fn wiring_of(take seen: Snapshot, named: [Int]) -> Report {
 
   spec whole = seen
   far_ends = FarEnds.of(seen)
-  snapshot = pipes.without_housekeeping(seen)
+  snapshot = housekeeping.without_housekeeping(seen)
   index = Pipes.of(snapshot)
   groups = job.groups(snapshot, index, named)
   prove every group in groups {
@@ -69,7 +70,7 @@ spec fn is_as_seen(seen: Snapshot, group: [Part]) -> Bool {
       and part.process.is_part_of(whole)
       and (part.is_outside
         or (part.process.has_streams_of(whole)
-          and pipes.lacks_only_housekeeping(seen, whole.pid, whole, part.process)))
+          and housekeeping.lacks_only_housekeeping(seen, whole.pid, whole, part.process)))
   }
 }
 

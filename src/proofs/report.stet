@@ -3,16 +3,16 @@ part of report
 
 proof fn group_is_as_seen(seen: Snapshot, kept: Snapshot, group: [Part]) {
   require wiring.is_keyed_by_pid(seen)
-  require pipes.keeps_streams(seen, kept),
-    pipes.keeps_pipes_whole(seen, kept),
-    pipes.drops_only_housekeeping(seen, kept)
+  require housekeeping.keeps_streams(seen, kept),
+    housekeeping.keeps_pipes_whole(seen, kept),
+    housekeeping.drops_only_housekeeping(seen, kept)
   require job.is_taken_from(kept, group), job.has_every_end(kept, group)
 
   claim is_as_seen(seen, group)
 }
 
 proof fn group_has_real_gaps(seen: Snapshot, kept: Snapshot, group: [Part], index: Pipes) {
-  require pipes.keeps_streams(seen, kept), pipes.keeps_pipes_whole(seen, kept)
+  require housekeeping.keeps_streams(seen, kept), housekeeping.keeps_pipes_whole(seen, kept)
   require job.is_taken_from(kept, group), index.are_those_of(kept)
 
   claim has_real_gaps(seen, group, index)
@@ -23,6 +23,6 @@ proof fn group_has_real_gaps(seen: Snapshot, kept: Snapshot, group: [Part], inde
     }
   } by {
     pipes.gaps_are_real(index, kept, part.process.pid, number, end)
-    pipes.gaps_are_kept(seen, kept, part.process.pid, number, end)
+    housekeeping.gaps_are_kept(seen, kept, part.process.pid, number, end)
   }
 }
