@@ -4,6 +4,7 @@ import ./chain { Redirection }
 import ./far_ends { FarEnds }
 import ./job { Part }
 import ./names
+import ./targets
 import ./wiring { Descriptor, Process }
 
 // Comments are lined up after the stages that are no wider than this.
@@ -55,7 +56,7 @@ fn notes(group: [Part], far_ends: FarEnds) -> List<Text> {
   for part in group {
     for number, descriptor in part.process.descriptors {
       if not wiring.is_standard(number) {
-        target = names.target(descriptor, far_ends.remark(descriptor))
+        target = targets.name(descriptor, far_ends.remark(descriptor))
         others.push("pid {part.process.pid} also {descriptor.access.verb} {target} on fd {number}")
       } else if explanation(descriptor, far_ends) is some(text) {
         legend.add("{names.quote(descriptor.target.name)} {text}")

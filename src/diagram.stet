@@ -4,6 +4,7 @@ import ./far_ends { FarEnds }
 import ./job { Part }
 import ./names
 import ./pipes { Pipes }
+import ./targets
 import ./wiring { Access, Descriptor, Identity }
 
 // A descriptor that's none is closed.
@@ -108,7 +109,7 @@ fn stream_row(stream: Stream, pipes: Pipes, far_ends: FarEnds) -> Row {
   wire = Wire { pipe: open.target.identity, access: open.access, is_open_ended }
   Row {
     edge: :side,
-    text: "{name} {open.access.verb.pad_end(10)} {pipes.name(open, far_ends)}",
+    text: "{name} {open.access.verb.pad_end(10)} {targets.name_with_ends(open, pipes, far_ends)}",
     wire: if open.is_pipe_end() { wire } else { none },
   }
 }

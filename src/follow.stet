@@ -5,6 +5,7 @@ import ./far_ends { FarEnds, side_written_to }
 import ./flow { Exit }
 import ./names
 import ./pipes { Pipes }
+import ./targets
 import ./wiring { Descriptor, Process, Snapshot }
 
 // What's said of one stream.
@@ -36,7 +37,7 @@ pub fn describe(
       and not (across and output.target.kind is :socket | :terminal) {
     result.text
       == "{wiring.stream_name(number)} of {names.command(process)} (pid {process.pid}) "
-        + "{output.access.verb} {names.target(output, far_ends.remark(output))}\n"
+        + "{output.access.verb} {targets.name(output, far_ends.remark(output))}\n"
   }
 
   // If the stream gets to any process at all, each of its exits is printed.
@@ -64,7 +65,7 @@ pub fn describe(
   }
 
   stream = process.descriptors.get(number) else return Description { text: "{subject} is closed\n" }
-  first_step = "{subject} {stream.access.verb} {pipes.name(stream, far_ends)}"
+  first_step = "{subject} {stream.access.verb} {targets.name_with_ends(stream, pipes, far_ends)}"
   proof routes_go_on(snapshot, pipes, far_ends, process.pid, number, across, stream)
   has_open_ended_socket = far_ends.is_open_ended(stream)
   if not (goes_on(pipes, number, stream) or (across and has_reader_beyond(far_ends, stream))) {
@@ -139,7 +140,7 @@ pub fn listing(heading: Str, entries: [Text]) -> Text {
 fn destination(pipes: Pipes, far_ends: FarEnds, exit: Exit) -> Text {
   route = exit.route.map(pid => "{far_ends.programs[pid]} (pid {pid})").join(" → ")
   last_step = "whose {wiring.stream_name(exit.number)} {exit.descriptor.access.verb} it"
-  "  {pipes.name(exit.descriptor, far_ends)}\n    via {route}, {last_step}\n"
+  "  {targets.name_with_ends(exit.descriptor, pipes, far_ends)}\n    via {route}, {last_step}\n"
 }
 
 // Returns the descriptor's number for a name such as stderr, or for a number.

@@ -1,7 +1,7 @@
-// Words for commands and targets. All text from other processes goes through `quote`.
+// Words for programs and commands. All text from other processes goes through `quote`.
 import shlex
 import system
-import ./wiring { Descriptor, Process }
+import ./wiring { Process }
 
 // A shell wouldn't take these as the name of a program.
 const keywords: List<Text> = [
@@ -44,22 +44,4 @@ pub fn command(process: Process) -> Text {
   var text = program(process)
   for at in 1..process.words.size { text.add(" {quote(process.words[at])}") }
   text
-}
-
-// Names what a descriptor is open on and says what that is, with any further remark.
-pub fn target(descriptor: Descriptor, remark: Str? = none) -> Text {
-  of = descriptor.target
-  var remarks = List<Text>()
-  name = match of.kind {
-    :pipe | :socket => "{of.kind.noun} {of.identity.inode}"
-    :unknown => "something that couldn't be examined"
-    else => {
-      remarks.push(if descriptor.is_discarded() { "discarded" } else { of.kind.noun })
-      quote(of.name)
-    }
-  }
-
-  if of.is_deleted { remarks.push("deleted") }
-  if remark is some(text) { remarks.push(text) }
-  if remarks.is_empty() { name } else { "{name} ({remarks.join(", ")})" }
 }

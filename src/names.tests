@@ -1,4 +1,4 @@
-import ./samples { open, process, to_pipe }
+import ./samples { process }
 
 expect quote("a.csv") == "a.csv"
 expect quote("") == "''"
@@ -21,16 +21,4 @@ test "a program's name isn't mistaken for a keyword or an assignment" {
   expect command(process(1, "time sort if --key=2", [])) == "'time' sort if --key=2"
   expect command(process(1, "a=b", [])) == "'a=b'"
   expect command(process(1, "", [])) == "?"
-}
-
-test "a target says what it is" {
-  log = open(:append, :file, "/my log")
-  var deleted = copy log
-  deleted.target.is_deleted = true
-  expect target(log) == "'/my log' (file)"
-  expect target(deleted) == "'/my log' (file, deleted)"
-  expect target(open(:write_only, :null, "/dev/null")) == "/dev/null (discarded)"
-  expect target(open(:read_only, :null, "/dev/null")) == "/dev/null (empty)"
-  expect target(to_pipe(7)) == "pipe 7"
-  expect target(to_pipe(7), "open-ended") == "pipe 7 (open-ended)"
 }

@@ -1,6 +1,4 @@
 // Matches the ends of pipes across processes.
-import ./far_ends { FarEnds }
-import ./names
 import ./wiring { Access, Descriptor, Identity, Snapshot }
 
 // A descriptor that's open on a pipe.
@@ -85,12 +83,6 @@ pub fn Pipes.ends(self, descriptor: Descriptor) -> [End] {
 pub fn Pipes.readers(self, pipe: Identity) -> List<Int> {
   ends = @by_identity.get(pipe) else return []
   ends.filter(end => end.is_reader()).map(end => end.pid)
-}
-
-// Names what a descriptor is open on, and says so if that's open-ended or has a far end.
-pub fn Pipes.name(self, descriptor: Descriptor, far_ends: FarEnds) -> Text {
-  if @gap(descriptor) is some(gap) { return names.target(descriptor, gap.text) }
-  names.target(descriptor, far_ends.remark(descriptor))
 }
 
 // What an open-ended pipe lacks.

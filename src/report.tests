@@ -1,7 +1,7 @@
 // Worked examples. The folder read_back/ tries jobs of every shape.
 import ./kernel { FakeKernel, Kernel }
-import ./names
 import ./samples { from_pipe, open, process, snapshot, to_pipe }
+import ./targets
 import ./wiring { Access, Descriptor, Kind }
 
 // Nothing can be found out about readers' positions here. positions.tests has a kernel that
@@ -124,7 +124,7 @@ test "a stream is followed on only if it's an input or a pipe, whatever it's ope
     remark: Str? = if is_untraced { "its far end isn't traced" } else { none }
     expect text
       == "{wiring.stream_name(number)} of a (pid 10) {stream.access.verb} "
-        + "{names.target(stream, remark)}\n"
+        + "{targets.name(stream, remark)}\n"
   } else {
     expect text.contains("/near") == (stream.access.reads and not is_output)
     expect text.contains("/far") == (stream.access.reads and not is_output)
