@@ -99,8 +99,9 @@ fn children_in(snapshot: Snapshot) -> Map<Int, List<Int>> {
   children
 }
 
-// Those at the far ends of a process's pipes. Its ancestors are left out, since one that collects
-// its output is usually a supervisor or a login server, which runs other jobs too.
+// Those that read what a process writes to a pipe, or write what it reads from one. Its ancestors
+// are left out, since one that collects its output is usually a supervisor or a login server, which
+// runs other jobs too.
 fn partners(snapshot: Snapshot, pipes: Pipes, pid: Int) -> List<Int> {
   ancestors = graph.reachable([pid], each => {
     if snapshot.get(each) is some(process) { [process.parent] } else { [] }
