@@ -9,18 +9,9 @@ fn End.is_reader(self) -> Bool { wiring.is_input(@number, @access) }
 pub type Pipes { by_identity: Map<Identity, List<End>> }
 
 pub fn Pipes.of(snapshot: Snapshot) -> Pipes {
-  // No end is missed.
-  claim every pid, process in snapshot {
-    every number, descriptor in process.descriptors { result.lists(pid, number, descriptor) }
-  }
-
-  // No end is made up, or put with the wrong pipe.
-  claim every identity, ends in result.by_identity {
-    every end in ends { is_held(snapshot, identity, end) }
-  }
-
-  // No end is listed twice.
-  claim every _, ends in result.by_identity { are_distinct(ends) }
+  // The prover needs these two apart to work out what the loops keep true.
+  claim result.misses_no_end(snapshot)
+  claim result.has_only_real_ends(snapshot)
 
   var by_identity = Map<Identity, List<End>>()
   for pid, process in snapshot {
@@ -42,13 +33,19 @@ pub fn Pipes.of(snapshot: Snapshot) -> Pipes {
   Pipes { by_identity }
 }
 
-// All that `Pipes.of` claims, for the modules that rely on it.
 pub spec fn Pipes.are_those_of(self, snapshot: Snapshot) -> Bool {
-  has_all = every pid, process in snapshot {
+  @misses_no_end(snapshot) and @has_only_real_ends(snapshot)
+}
+
+spec fn Pipes.misses_no_end(self, snapshot: Snapshot) -> Bool {
+  every pid, process in snapshot {
     every number, descriptor in process.descriptors { @lists(pid, number, descriptor) }
   }
+}
 
-  has_all and every identity, ends in @by_identity {
+// No end is listed twice, made up or put with the wrong pipe.
+spec fn Pipes.has_only_real_ends(self, snapshot: Snapshot) -> Bool {
+  every identity, ends in @by_identity {
     are_distinct(ends) and every end in ends { is_held(snapshot, identity, end) }
   }
 }
