@@ -1,4 +1,5 @@
-// Turns a snapshot into all that the program prints. Only the notes on readers ask the kernel more.
+// Turns a snapshot into all that the program prints. Only the survey of a drawing's inputs asks the
+// kernel more.
 part proofs/report
 
 import ./answers
@@ -6,6 +7,7 @@ import ./chain
 import ./command_line
 import ./diagram
 import ./far_ends { FarEnds }
+import ./file_notes
 import ./housekeeping
 import ./job { Part }
 import ./pipes { Pipes }
@@ -59,7 +61,8 @@ pub fn wiring_of(take seen: Snapshot, named: [Int]) -> Report {
   shown = groups.flat_map(group => group.map(part => part.process))
   may_miss_far_end =
     shown.any(process => process.descriptors.any((_, each) => far_ends.is_open_ended(each)))
-  finish(blocks, positions.notes(shown) + path_notes(shown), shown, snapshot, may_miss_far_end)
+  notes = file_notes.notes(shown, positions.survey_inputs(shown)) + path_notes(shown)
+  finish(blocks, notes, shown, snapshot, may_miss_far_end)
 }
 
 // The group's processes have their standard streams, and every end of their pipes is among them.

@@ -4,8 +4,7 @@ import ./samples { from_pipe, open, process, snapshot, to_pipe }
 import ./targets
 import ./wiring { Access, Descriptor, Kind }
 
-// Nothing can be found out about readers' positions here. positions.tests has a kernel that
-// answers.
+// Nothing can be found out about readers' positions here. file_notes.tests tries those.
 with Kernel = FakeKernel {}
 
 fn text_of(processes: [Process]) -> Text {

@@ -8,8 +8,7 @@ import ./checks { check_drawing, check_following, check_sharing }
 import ./jobs { Change, Mode, Number, Stage, Thing, far_thing, generated, original }
 import ./slow_wiring { facts_about }
 
-// Nothing can be found out about readers' positions here. positions.tests has a kernel that
-// answers.
+// Nothing can be found out about readers' positions here. file_notes.tests tries those.
 with Kernel = FakeKernel {}
 
 test "the text says everything about the wiring, once, and nothing else" (
