@@ -205,7 +205,7 @@ spec fn are_alike(a: Descriptor, b: Descriptor) -> Bool {
     and a.target.kind is not :unknown | :kernel_object
     and b.target.kind is not :unknown | :kernel_object
     and if a.target.is_gateway or b.target.is_gateway {
-      (a.position is :numbered(_) and a.position == b.position)
+      (a.opening is :numbered(_) and a.opening == b.opening)
         or (a.target.pty is not none and a.target.pty == b.target.pty)
     }
 }
@@ -237,7 +237,7 @@ fn place_of(stream: Descriptor) -> Place? {
   target = stream.target
   if target.kind is :unknown | :kernel_object { return none }
   if not target.is_gateway { return :target(target.identity) }
-  if stream.position is :numbered(opening) { return :opening(target.identity, opening) }
+  if stream.opening is :numbered(opening) { return :opening(target.identity, opening) }
   if target.kind is :pty_master { :master(target.identity, try target.pty) } else { none }
 }
 

@@ -2,7 +2,7 @@ import ./report
 import ./samples {
   appending, from_pipe, master, open, process, snapshot, socket, terminal, to_pipe,
 }
-import ./wiring { Position }
+import ./wiring { Opening }
 
 fn followed(processes: [Process], number: Int) -> Text {
   all = snapshot(processes)
@@ -33,7 +33,7 @@ test "what couldn't be examined, and kernel objects, are never taken for one pla
 test "streams on /dev/tty share an answer only if they're known to be one opening" {
   var tty = open(:write_only, :terminal, "/dev/tty")
   tty.target.is_gateway = true
-  positions: List<Position> = [
+  openings: List<Opening> = [
     :numbered(0),
     :numbered(1),
     :numbered(0),
@@ -42,7 +42,7 @@ test "streams on /dev/tty share an answer only if they're known to be one openin
     :irrelevant,
     :irrelevant,
   ]
-  streams = positions.map(position => Descriptor { ..tty, position })
+  streams = openings.map(opening => Descriptor { ..tty, opening })
   expect groups(with_errors_on(streams), 2) == [[10, 12], [11], [13], [14], [15], [16]]
 }
 

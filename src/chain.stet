@@ -71,7 +71,7 @@ spec fn is_writable(process: Process) -> Bool {
           descriptor.target.kind is not :socket | :pty_master | :kernel_object
             and not descriptor.target.is_deleted
             and descriptor.access is :read_only | :write_only | :append | :read_write
-            and descriptor.position is not :unknown
+            and descriptor.opening is not :unknown
             and every other in 0..3 {
               if seen_opening(process, other) is some(opening)
                   and seen_opening(process, number) == opening {
@@ -127,14 +127,14 @@ fn is_stage(part: Part, input: Identity?, output: Identity?) -> Bool {
 
 // One opening is seen under two names if its file is renamed as we look. No shell can write that.
 fn is_torn(process: Process, a: Int, b: Int) -> Bool {
-  shares_position(process, a, b) and process.descriptors.get(a) != process.descriptors.get(b)
+  shares_opening(process, a, b) and process.descriptors.get(a) != process.descriptors.get(b)
 }
 
-fn shares_position(process: Process, a: Int, b: Int) -> Bool {
+fn shares_opening(process: Process, a: Int, b: Int) -> Bool {
   first = process.descriptors.get(a) else return false
   second = process.descriptors.get(b) else return false
-  first.position is :numbered(_)
-    and first.position == second.position
+  first.opening is :numbered(_)
+    and first.opening == second.opening
     and first.target.identity == second.target.identity
 }
 
@@ -154,11 +154,11 @@ fn fits(number: Int, descriptor: Descriptor, input: Identity?, output: Identity?
   }
 }
 
-// Without a position, we can't choose between `>log 2>&1` and `>log 2>log`.
+// Without its opening, we can't choose between `>log 2>&1` and `>log 2>log`.
 fn can_be_opened(descriptor: Descriptor) -> Bool {
   operator_for(descriptor.access) is not none
     and not descriptor.target.is_deleted
-    and descriptor.position is not :unknown
+    and descriptor.opening is not :unknown
 }
 
 pub table Operator | symbol: Str | default_number: Int {
@@ -243,11 +243,11 @@ spec fn after_shell(list: [Redirection], number: Int) -> Lead {
   }
 }
 
-// The file and the position in it that a stream writes at, if those matter.
+// The file that a stream writes to and its opening of that, if those matter.
 spec fn seen_opening(process: Process, number: Int) -> (Identity, Int)? {
   descriptor = try process.descriptors.get(number)
-  :numbered(position) = descriptor.position else return none
-  (descriptor.target.identity, position)
+  :numbered(opening) = descriptor.opening else return none
+  (descriptor.target.identity, opening)
 }
 
 // The index of the redirection that opened a stream's file. Each one that names a path opens it
@@ -271,13 +271,13 @@ spec fn stream_of(redirection: Redirection) -> Int {
 
 fn redirect(process: Process, number: Int) -> Redirection {
   descriptor = process.descriptors.get(number) else return :close(number)
-  if number > 0 and shares_position(process, number, 0) { return :duplicate(number, 0) }
+  if number > 0 and shares_opening(process, number, 0) { return :duplicate(number, 0) }
   operator = operator_for(descriptor.access) else panic("a chain's streams all have operators")
   :open(number, operator, descriptor.target.name)
 }
 
-// This compares their positions too, since in `>log 2>log` each writes over the other.
+// This compares their openings too, since in `>log 2>log` each writes over the other.
 fn stderr_follows_stdout(process: Process) -> Bool {
   stdout = process.descriptors.get(1) else return false
-  shares_position(process, 2, 1) or (stdout.access.writes and process.descriptors.get(2) == stdout)
+  shares_opening(process, 2, 1) or (stdout.access.writes and process.descriptors.get(2) == stdout)
 }

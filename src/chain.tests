@@ -73,16 +73,16 @@ test "stderr follows stdout only if they're opened alike" {
 }
 
 test "stderr follows stdout into a file only if they're known to share a position" {
-  first = Descriptor { ..open(:write_only, :file, "/log"), position: :numbered(0) }
-  second = Descriptor { ..first, position: :numbered(1) }
+  first = Descriptor { ..open(:write_only, :file, "/log"), opening: :numbered(0) }
+  second = Descriptor { ..first, opening: :numbered(1) }
   expect stderr_follows_stdout(process(10, "a", [(1, first), (2, first)]))
   expect not stderr_follows_stdout(process(10, "a", [(1, first), (2, second)]))
-  expect not is_chain_of([[(1, first), (2, Descriptor { ..first, position: :unknown })]])
+  expect not is_chain_of([[(1, first), (2, Descriptor { ..first, opening: :unknown })]])
 }
 
 test "an output that shares stdin's position isn't opened again" {
-  first = Descriptor { ..open(:read_write, :file, "/log"), position: :numbered(0) }
-  second = Descriptor { ..first, position: :numbered(1) }
+  first = Descriptor { ..open(:read_write, :file, "/log"), opening: :numbered(0) }
+  second = Descriptor { ..first, opening: :numbered(1) }
   expect redirections(process(10, "a", [(0, first), (1, first), (2, second)]))
     == [:open(0, :both, "/log"), :duplicate(1, 0), :open(2, :both, "/log")]
   expect redirections(process(10, "a", [(0, first), (1, second), (2, first)]))
@@ -90,7 +90,7 @@ test "an output that shares stdin's position isn't opened again" {
 }
 
 test "one opening that was seen under two names isn't part of a chain" {
-  before = Descriptor { ..open(:write_only, :file, "/log"), position: :numbered(0) }
-  after = Descriptor { ..open(:write_only, :file, "/log.1"), position: :numbered(0) }
+  before = Descriptor { ..open(:write_only, :file, "/log"), opening: :numbered(0) }
+  after = Descriptor { ..open(:write_only, :file, "/log.1"), opening: :numbered(0) }
   expect not is_chain_of([[(each(0, 1), before), (2, after)]])
 }

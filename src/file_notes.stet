@@ -1,7 +1,7 @@
 // Words what the redirections of single processes can't say about the files that they have in
 // common.
 import ./names
-import ./positions { Input, Stream }
+import ./openings { Input, Stream }
 import ./wiring { Identity, Process, Target }
 
 // The words on either side of a file's name. Only `name_in_note` decides what the file is called.
@@ -24,28 +24,28 @@ fn Note.repeats(self, other: Note) -> Bool {
 }
 
 fn writer_notes(processes: [Process]) -> List<Note> {
-  positions.writers_by_file(processes).flat_map(writers => notes_on_output(writers))
+  openings.writers_by_file(processes).flat_map(writers => notes_on_output(writers))
 }
 
 fn notes_on_output(writers: [Stream]) -> List<Note> {
   file = writers[0].seen.target
   if file.is_gateway { return [] }
 
-  by_position = writers.group_by(stream => stream.seen.position)
-  if by_position.keys() is [:numbered(_)] {
+  by_opening = writers.group_by(stream => stream.seen.opening)
+  if by_opening.keys() is [:numbered(_)] {
     if writers.all(stream => stream.pid == writers[0].pid) { return [] }
     after = " was opened once for all these streams, so they don't overwrite each other."
     return [Note { file, after }]
   }
 
   var said = List<Note>()
-  if by_position.count((position, _) => position is not :unknown) > 1 {
+  if by_opening.count((opening, _) => opening is not :unknown) > 1 {
     after = " was opened more than once, so its writers can overwrite each other."
     said.push(Note { file, after })
   }
 
-  for position, streams in by_position {
-    match position {
+  for opening, streams in by_opening {
+    match opening {
       :numbered(_) if streams.size > 1 => said.push(Note {
         before: "One opening of ",
         file,
@@ -88,7 +88,7 @@ fn worded(said: [Note], processes: [Process]) -> List<Text> {
 
 // The first stream on each file that has a living name for it, or else the first of all.
 fn first_streams(processes: [Process]) -> Map<Identity, Stream> {
-  by_file = positions.streams_by_file(processes, seen => seen.target.kind is :file | :device)
+  by_file = openings.streams_by_file(processes, seen => seen.target.kind is :file | :device)
   firsts = by_file.filter_map(
     streams => streams.min_by(stream => (stream.seen.target.is_deleted, stream.pid, stream.number))
   )

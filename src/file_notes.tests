@@ -1,5 +1,5 @@
 import ./kernel { Kernel }
-import ./positions { Event, Held, TrackingKernel, holders_of, positioned, writing }
+import ./openings { Event, Held, TrackingKernel, holders_of, surveyed, writing }
 import ./report
 import ./samples { from_pipe, open, snapshot, to_pipe }
 import ./wiring { Access, Kind }
@@ -47,7 +47,7 @@ fn notes_on(holders: Map<(Int, Int), Call>) -> List<Text> {
     held[key] = Held { descriptor: open(call.access, :file, "/log"), opening: Int(call) }
   }
 
-  said_of_writers(positioned(held))
+  said_of_writers(surveyed(held))
 }
 
 test "I'm warned just if a standard stream's file can be overwritten, through any descriptor" (
@@ -119,7 +119,7 @@ fn Source.held(self) -> Held {
 
 // The drawing of all these holders but process 13.
 fn drawing(held: Map<(Int, Int), Held>, events: List<(Int, Event)> = []) -> Text {
-  all = snapshot(positioned(held))
+  all = snapshot(surveyed(held))
   with Kernel = TrackingKernel { held, events } {
     report.wiring_of(all, all.keys().filter(pid => pid != 13)).text
   }
@@ -153,7 +153,7 @@ test "I'm told just which drawn readers share a position with a stdin, or that i
   held = Map.of_pairs(holders.map((key, source) => (key, source.held())))
   readers = holders.filter((key, source) => key.0 != 13 and source is not :writing | :disk)
 
-  var expected = said_of_writers(positioned(held).filter(each => each.pid != 13))
+  var expected = said_of_writers(surveyed(held).filter(each => each.pid != 13))
   for source in Set.of(readers.values()) {
     name = expected_name(held, source.held().descriptor.target)
     sharers = readers.filter((key, each) => each == source and key.0 != 99).keys()
@@ -214,7 +214,7 @@ test "readers cost no calls to the kernel unless they're drawn together" {
   held = Map.of([10, 11, 12], pid => ((pid, 0), Source.first.held()))
   var all = holders_of(held)
   with Kernel = TrackingKernel { held, events: [] } {
-    positions.find(edit all)
+    openings.find(edit all)
     _ = report.wiring_of(all, [10])
     _ = report.destinations_of(all, [10, 11, 12], 0)
     expect Kernel.now == 0

@@ -4,7 +4,7 @@ import system
 import ./descriptors
 import ./kernel { Kernel }
 import ./peers
-import ./positions
+import ./openings
 import ./wiring { Descriptor, Process, Snapshot }
 
 // The parts of /proc/PID/stat that we use.
@@ -34,7 +34,7 @@ pub fn snapshot(own_pid: Int) -> Snapshot {
   }
 
   peers.find(edit found)
-  positions.find(edit found)
+  openings.find(edit found)
   found
 }
 

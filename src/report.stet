@@ -11,7 +11,7 @@ import ./file_notes
 import ./housekeeping
 import ./job { Part }
 import ./pipes { Pipes }
-import ./positions
+import ./openings
 import ./wiring { Process, Snapshot }
 
 const only_open_note =
@@ -61,7 +61,7 @@ pub fn wiring_of(take seen: Snapshot, named: [Int]) -> Report {
   shown = groups.flat_map(group => group.map(part => part.process))
   may_miss_far_end =
     shown.any(process => process.descriptors.any((_, each) => far_ends.is_open_ended(each)))
-  notes = file_notes.notes(shown, positions.survey_inputs(shown)) + path_notes(shown)
+  notes = file_notes.notes(shown, openings.survey_inputs(shown)) + path_notes(shown)
   finish(blocks, notes, shown, snapshot, may_miss_far_end)
 }
 

@@ -54,12 +54,14 @@ pub spec fn Target.is_same_place(self, other: Target) -> Bool {
     and (@kind is :file and @is_deleted) == (other.kind is :file and other.is_deleted)
 }
 
-// Where in a file the next write goes. Descriptors on one file share a position if they have the
-// same number here, as after `2>&1`. A gateway's openings are numbered in the same way. Otherwise
-// it doesn't matter if they append or can't seek, or if no standard stream writes to the file.
-pub type Position = irrelevant | numbered(Int) | unknown
+// Which call of open a descriptor comes from. Descriptors on one target come from the same call if
+// they have the same number here, as after `2>&1`. In a file they then share a position, and on a
+// gateway they lead to one place. It's irrelevant for those that don't write, for those that append
+// to a regular file, for a target that isn't a file, an unfamiliar device or a gateway, and for one
+// that no standard stream writes to.
+pub type Opening = irrelevant | numbered(Int) | unknown
 
-pub data Descriptor { access: Access, target: Target, position: Position = :irrelevant }
+pub data Descriptor { access: Access, target: Target, opening: Opening = :irrelevant }
 
 // Stands for a descriptor that's open, but couldn't be examined.
 pub fn Descriptor.unknown() -> Descriptor {

@@ -1,8 +1,9 @@
-// Tells `>log 2>&1` from `>log 2>log`. They look alike in /proc, but the second loses output.
-// Likewise for an input that processes share, so that each gets only part of it.
+// Asks the kernel which descriptors come from one call of open. That tells `>log 2>&1` from
+// `>log 2>log`, which look alike in /proc, though the second loses output. It also finds an input
+// that processes share, so that each gets only part of it.
 import ./descriptors
 import ./kernel { Kernel }
-import ./wiring { Descriptor, Position, Process, Snapshot }
+import ./wiring { Descriptor, Opening, Process, Snapshot }
 
 // A shell points its own streams elsewhere for a moment whenever it redirects a builtin, and the
 // kernel compares whatever they're open on just then. Nothing can hold them still without stopping
@@ -14,28 +15,28 @@ const max_surveys = 50
 pub data Stream { pid: Int, live_id: i32, number: i32, seen: Descriptor }
 
 // The streams that come from one call of open.
-pub type Opening = List<Stream>
+pub type Sharers = List<Stream>
 
-// Sets the position of every writer for which it matters.
+// Sets the opening of every writer for which it matters.
 pub fn find(edit snapshot: Snapshot) {
   for writers in writers_by_file(snapshot.values()) {
     streams = writers.filter(stream => writes_in_place(stream.seen))
-    set_position(edit snapshot, streams, :unknown)
-    for at, opening in steady_openings(streams) {
-      set_position(edit snapshot, opening, :numbered(at))
+    set_opening(edit snapshot, streams, :unknown)
+    for at, sharers in steady_openings(streams) {
+      set_opening(edit snapshot, sharers, :numbered(at))
     }
   }
 }
 
-fn set_position(edit snapshot: Snapshot, streams: [Stream], position: Position) {
+fn set_opening(edit snapshot: Snapshot, streams: [Stream], opening: Opening) {
   for stream in streams {
-    snapshot[stream.pid].descriptors[stream.number].position = position
+    snapshot[stream.pid].descriptors[stream.number].opening = opening
   }
 }
 
 // What's known of the readers of a file that a stdin is on.
 pub data Input {
-  shared: List<Opening>,  // the openings that can split a stdin's bytes among processes
+  shared: List<Sharers>,  // the openings that can split a stdin's bytes among processes
   unknown: List<Stream>,  // the readers whose openings couldn't be found
 }
 
@@ -90,10 +91,10 @@ fn writes_in_place(descriptor: Descriptor) -> Bool {
 }
 
 // Sorts one file's streams by opening. It leaves out those that moved, or couldn't be compared.
-fn steady_openings(take streams: List<Stream>) -> List<Opening> {
+fn steady_openings(take streams: List<Stream>) -> List<Sharers> {
   if streams.size == 1 { return [streams] }
 
-  var openings = List<Opening>(), agreeing = 0
+  var openings = List<Sharers>(), agreeing = 0
   for _ in 0..max_surveys {
     streams.retain(stream => stream.is_as_seen())
     expected = restricted(openings, Set.of(streams))
@@ -110,19 +111,19 @@ fn Stream.is_as_seen(self) -> Bool {
   now?.target.identity == @seen.target.identity and now?.access == @seen.access
 }
 
-fn restricted(openings: [Opening], kept: Set<Stream>) -> Set<Opening> {
+fn restricted(openings: [Sharers], kept: Set<Stream>) -> Set<Sharers> {
   remains = openings.map(opening => opening.filter(stream => kept.has(stream)))
   Set.of(remains.filter(opening => not opening.is_empty()))
 }
 
-fn survey(streams: [Stream]) -> List<Opening> {
-  var openings = List<Opening>()
-  for stream in streams { place(edit openings, stream) }
+fn survey(streams: [Stream]) -> List<Sharers> {
+  var openings = List<Sharers>()
+  for stream in streams { sort_in(edit openings, stream) }
   openings.sorted_by(opening => (opening[0].pid, opening[0].number))
 }
 
 // A binary search, which keeps the openings in the kernel's order.
-fn place(edit openings: List<Opening>, stream: Stream) {
+fn sort_in(edit openings: List<Sharers>, stream: Stream) {
   var low = 0, high = openings.size
   while low < high {
     middle = (low + high) / 2

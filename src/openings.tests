@@ -85,8 +85,8 @@ pub fn holders_of(held: Map<(Int, Int), Held>) -> Snapshot {
   all
 }
 
-// The processes that hold these descriptors, with the positions that are found for them.
-pub fn positioned(held: Map<(Int, Int), Held>, events: List<(Int, Event)> = []) -> List<Process> {
+// The processes that hold these descriptors, with the openings that are found for them.
+pub fn surveyed(held: Map<(Int, Int), Held>, events: List<(Int, Event)> = []) -> List<Process> {
   var all = holders_of(held)
   with Kernel = TrackingKernel { held, events } { find(edit all) }
   all.values()
@@ -95,18 +95,18 @@ pub fn positioned(held: Map<(Int, Int), Held>, events: List<(Int, Event)> = []) 
 // The same for stderrs alone. Processes in the same ten share what they have open.
 pub fn writing(streams: [(Int, Descriptor)], events: List<(Int, Event)> = []) -> List<Process> {
   held = Map.of(streams, ((pid, descriptor)) => ((pid, 2), Held { descriptor, opening: pid / 10 }))
-  positioned(held, events)
+  surveyed(held, events)
 }
 
 test "streams from one opening share a number" {
   log = open(:write_only, :file, "/log")
   appended = open(:append, :file, "/log")
   found = writing([(10, log), (20, log), (11, log), (99, log), (30, appended)])
-  expect found.map(each => each.descriptors[2].position)
+  expect found.map(each => each.descriptors[2].opening)
     == [:numbered(0), :numbered(1), :numbered(0), :unknown, :irrelevant]
 }
 
-test "streams get the same position just if they write in place through one opening" (
+test "streams get the same number just if they write in place through one opening" (
   streams: List<(Pid, Bool, Access)>,
 ) {
   found = writing(
@@ -116,43 +116,43 @@ test "streams get the same position just if they write in place through one open
   )
   for a in found {
     first = a.descriptors[2]
-    expect (first.position is :numbered(_)) == (first.access is :write_only | :read_write)
+    expect (first.opening is :numbered(_)) == (first.access is :write_only | :read_write)
     for b in found {
       second = b.descriptors[2]
       if first.target == second.target
-          and first.position is :numbered(m)
-          and second.position is :numbered(n) {
+          and first.opening is :numbered(m)
+          and second.opening is :numbered(n) {
         expect (m == n) == (a.pid / 10 == b.pid / 10)
       }
     }
   }
 }
 
-test "whatever streams do during the look, a position is true or unknown, and a steady one is known" (
+test "whatever streams do during the look, an opening is true or unknown, and a steady one is known" (
   pids: [Pid; 3],
   changes: [(Bool, Event); 2],
 ) {
   events = changes.map(((is_first, event)) => (Int(pids[if is_first { 0 } else { 1 }]), event))
   found = writing(pids.map(pid => (Int(pid), open(:write_only, :file, "/log"))), events)
   for a in found {
-    :numbered(m) = a.descriptors[2].position else {
+    :numbered(m) = a.descriptors[2].opening else {
       expect events.any(each => each.0 == a.pid)
       continue
     }
 
     for b in found {
-      if b.descriptors[2].position is :numbered(n) { expect (m == n) == (a.pid / 10 == b.pid / 10) }
+      if b.descriptors[2].opening is :numbered(n) { expect (m == n) == (a.pid / 10 == b.pid / 10) }
     }
   }
 }
 
-test "a stream that has since been reopened on the same file in another mode has no position" {
+test "a stream that has since been reopened on the same file in another mode has no known opening" {
   log = Held { descriptor: open(:write_only, :file, "/log"), opening: 0 }
   var held = Map.of_pairs([((10, 1), log), ((10, 2), log)])
   var all = holders_of(held)
   held[(10, 1)] = Held { descriptor: open(:append, :file, "/log"), opening: 1 }
   with Kernel = TrackingKernel { held, events: [] } { find(edit all) }
-  expect all[10].descriptors.map((_, stream) => stream.position) == [:unknown, :numbered(0)]
+  expect all[10].descriptors.map((_, stream) => stream.opening) == [:unknown, :numbered(0)]
 }
 
 test "two openings of any kind of file are never shown as one, if that matters" {
@@ -164,7 +164,7 @@ test "two openings of any kind of file are never shown as one, if that matters" 
   }
 
   is_shared = each(true, false)
-  all = snapshot(positioned(Map.of_pairs([
+  all = snapshot(surveyed(Map.of_pairs([
     ((10, 0), Held { descriptor: open(:read_only, :file, "/in", 2), opening: 2 }),
     ((10, 1), Held { descriptor: seen, opening: 0, node }),
     ((10, 2), Held { descriptor: seen, opening: if is_shared { 0 } else { 1 }, node }),
