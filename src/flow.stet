@@ -7,8 +7,9 @@ import ./far_ends { FarEnds, Side, is_far_end, side_written_to }
 import ./pipes { Pipes, gaps_are_real, is_open_ended }
 import ./wiring { Access, Descriptor, Identity, Snapshot }
 
-// Somewhere that data passes through, and whether it may still cross a socket or a terminal.
-type Place = process(Int, may_cross: Bool) | pipe(Identity, may_cross: Bool) | far_end(Side)
+// A step of the search: somewhere that data passes through, and whether it may still cross a socket
+// or a terminal.
+type Node = process(Int, may_cross: Bool) | pipe(Identity, may_cross: Bool) | far_end(Side)
 
 // An output that data leaves by. The route is the processes on a shortest way there, and the last
 // of them holds the descriptor.
@@ -75,14 +76,14 @@ fn nearest_exits(
   claim every exit in result { is_held(snapshot, exit) }
 
   stream = snapshot[pid].descriptors[stream_number]
-  var starts = List<Place>()
+  var starts = List<Node>()
   if wiring.is_input(stream_number, stream.access) { starts.push(:process(pid, may_cross)) }
-  if place_fed_by(stream, may_cross) is some(place) { starts.push(place) }
+  if node_fed_by(stream, may_cross) is some(node) { starts.push(node) }
 
   came_from = search(snapshot, pipes, far_ends, starts)
   prove every route: Route {
     if is_route(snapshot, pid, stream_number, may_cross, route) {
-      came_from.has(place_on(route, may_cross, route.pids.size - 1))
+      came_from.has(node_on(route, may_cross, route.pids.size - 1))
     }
   } by {
     route_is_searched(
@@ -213,46 +214,41 @@ spec fn covers(found: [Exit], others: [Exit]) -> Bool {
   }
 }
 
-// Gives each place that the starts lead to, nearest first, the place before it on a shortest route.
-fn search(
-  snapshot: Snapshot,
-  pipes: Pipes,
-  far_ends: FarEnds,
-  starts: [Place],
-) -> Map<Place, Place> {
+// Gives each node that the starts lead to, nearest first, the node before it on a shortest route.
+fn search(snapshot: Snapshot, pipes: Pipes, far_ends: FarEnds, starts: [Node]) -> Map<Node, Node> {
   proved require pipes.are_those_of(snapshot), far_ends.are_those_of(snapshot)
 
   claim every start in starts { result.has(start) }
   claim is_finished(snapshot, result)
 
-  reached = graph.reachable(starts, place => next_places(snapshot, pipes, far_ends, place))
+  reached = graph.reachable(starts, node => next_nodes(snapshot, pipes, far_ends, node))
   var came_from = Map.of(starts, start => (start, start))
-  for place in reached {
+  for node in reached {
     invariant every each, _ in came_from { reached.has(each) }
     invariant every done in reached {
-      every next: Place {
+      every next: Node {
         if not _rest.has(done) and leads_to(snapshot, done, next) { came_from.has(next) }
       }
     }
 
-    onward = next_places(snapshot, pipes, far_ends, place)
-    for next in onward { _ = came_from.get_or_insert(next, place) }
+    onward = next_nodes(snapshot, pipes, far_ends, node)
+    for next in onward { _ = came_from.get_or_insert(next, node) }
   }
 
   came_from
 }
 
-fn exits_among(snapshot: Snapshot, pipes: Pipes, came_from: Map<Place, Place>) -> List<Exit> {
+fn exits_among(snapshot: Snapshot, pipes: Pipes, came_from: Map<Node, Node>) -> List<Exit> {
   proved require pipes.are_those_of(snapshot)
 
-  claim every place, _ in came_from {
-    if place is :process(pid, _) { has_exits_of(snapshot, pid, result) }
+  claim every node, _ in came_from {
+    if node is :process(pid, _) { has_exits_of(snapshot, pid, result) }
   }
 
   claim every exit in result { is_held(snapshot, exit) }
 
   var found = Map<Destination, Exit>()
-  for place, _ in came_from {
+  for node, _ in came_from {
     invariant every key, exit in found { is_filed_under(snapshot, key, exit) }
     invariant every done, _ in came_from {
       if not _rest.has(done) and done is :process(pid, _) {
@@ -260,7 +256,7 @@ fn exits_among(snapshot: Snapshot, pipes: Pipes, came_from: Map<Place, Place>) -
       }
     }
 
-    :process(holder, _) = place else continue
+    :process(holder, _) = node else continue
     held = snapshot[holder].descriptors
     spec earlier = found
     for number, descriptor in held {
@@ -274,7 +270,7 @@ fn exits_among(snapshot: Snapshot, pipes: Pipes, came_from: Map<Place, Place>) -
       proof gaps_are_real(pipes, snapshot, holder, number, descriptor)
       key = destination_of(holder, number, descriptor)
       if not is_exit(pipes, number, descriptor) or found.has(key) { continue }
-      found[key] = Exit { route: route_to(place, came_from), number, descriptor }
+      found[key] = Exit { route: route_to(node, came_from), number, descriptor }
     }
   }
 
@@ -316,38 +312,38 @@ fn is_exit(pipes: Pipes, number: Int, descriptor: Descriptor) -> Bool {
   descriptor.access.writes or descriptor.access is :unknown
 }
 
-fn next_places(snapshot: Snapshot, pipes: Pipes, far_ends: FarEnds, place: Place) -> List<Place> {
+fn next_nodes(snapshot: Snapshot, pipes: Pipes, far_ends: FarEnds, node: Node) -> List<Node> {
   claim if pipes.are_those_of(snapshot) and far_ends.are_those_of(snapshot) {
-    every next: Place {
-      if leads_to(snapshot, place, next) { result.has(next) }
+    every next: Node {
+      if leads_to(snapshot, node, next) { result.has(next) }
     }
   }
 
-  match place {
+  match node {
     :process(pid, may_cross) =>
-      snapshot[pid].descriptors.filter_map((_, output) => place_fed_by(output, may_cross))
-    :pipe(identity, may_cross) => pipes.readers(identity).map(pid => Place.process(pid, may_cross))
-    :far_end(side) => far_ends.readers(side).map(pid => Place.process(pid, may_cross: false))
+      snapshot[pid].descriptors.filter_map((_, output) => node_fed_by(output, may_cross))
+    :pipe(identity, may_cross) => pipes.readers(identity).map(pid => Node.process(pid, may_cross))
+    :far_end(side) => far_ends.readers(side).map(pid => Node.process(pid, may_cross: false))
   }
 }
 
-fn place_fed_by(output: Descriptor, may_cross: Bool) -> Place? {
+fn node_fed_by(output: Descriptor, may_cross: Bool) -> Node? {
   if feeds_pipe(output) { return :pipe(output.target.identity, may_cross) }
   if may_cross { :far_end(try side_written_to(output)) } else { none }
 }
 
-// A starting place is one that came from itself.
-fn route_to(end: Place, came_from: Map<Place, Place>) -> List<Int> {
+// A starting node is one that came from itself.
+fn route_to(end: Node, came_from: Map<Node, Node>) -> List<Int> {
   claim if end is :process(pid, _) { result.last() == pid }
 
-  var route = List<Int>(), place = end
+  var route = List<Int>(), node = end
   loop {
     invariant if end is :process(pid, _) {
-      if route.is_empty() { place == end } else { route[0] == pid }
+      if route.is_empty() { node == end } else { route[0] == pid }
     }
 
-    if place is :process(pid, _) { route.push(pid) }
-    if came_from[place] == place { return route.reversed() }
-    place = came_from[place]
+    if node is :process(pid, _) { route.push(pid) }
+    if came_from[node] == node { return route.reversed() }
+    node = came_from[node]
   }
 }

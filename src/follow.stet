@@ -44,13 +44,13 @@ pub fn describe(
   claim if process.state is :visible
       and any route: flow.Route { flow.is_route(snapshot, process.pid, number, across, route) } {
     every exit in flow.exits(snapshot, pipes, far_ends, process.pid, number, across) {
-      result.text.contains(destination(pipes, far_ends, exit))
+      result.text.contains(entry_text(pipes, far_ends, exit))
     }
   }
 
   // The exits that come with the text are real, are in it, and are all that the stream has.
   claim every exit in result.exits {
-    flow.is_held(snapshot, exit) and result.text.contains(destination(pipes, far_ends, exit))
+    flow.is_held(snapshot, exit) and result.text.contains(entry_text(pipes, far_ends, exit))
   }
 
   claim if process.state is :visible {
@@ -83,7 +83,7 @@ pub fn describe(
 
   text = listing(
     "{first_step}, and can end up in:\n",
-    exits.map(exit => destination(pipes, far_ends, exit)),
+    exits.map(exit => entry_text(pipes, far_ends, exit)),
   )
 
   Description {
@@ -137,7 +137,7 @@ pub fn listing(heading: Str, entries: [Text]) -> Text {
   text
 }
 
-fn destination(pipes: Pipes, far_ends: FarEnds, exit: Exit) -> Text {
+fn entry_text(pipes: Pipes, far_ends: FarEnds, exit: Exit) -> Text {
   route = exit.route.map(pid => "{far_ends.programs[pid]} (pid {pid})").join(" → ")
   last_step = "whose {wiring.stream_name(exit.number)} {exit.descriptor.access.verb} it"
   "  {targets.name_with_ends(exit.descriptor, pipes, far_ends)}\n    via {route}, {last_step}\n"

@@ -1,8 +1,8 @@
 // Terms and lemmas that only flow.stet's own proofs use.
 part of flow
 
-spec fn leads_to(snapshot: Snapshot, place: Place, next: Place) -> Bool {
-  match (place, next) {
+spec fn leads_to(snapshot: Snapshot, node: Node, next: Node) -> Bool {
+  match (node, next) {
     (:process(pid, before), :pipe(pipe, after)) => before == after
       and snapshot.get(pid) is some(process)
       and any _, end in process.descriptors { end.is_end_of(pipe) and end.access.writes }
@@ -18,10 +18,10 @@ spec fn leads_to(snapshot: Snapshot, place: Place, next: Place) -> Bool {
   }
 }
 
-spec fn is_finished(snapshot: Snapshot, came_from: Map<Place, Place>) -> Bool {
-  every place, _ in came_from {
-    every next: Place {
-      if leads_to(snapshot, place, next) { came_from.has(next) }
+spec fn is_finished(snapshot: Snapshot, came_from: Map<Node, Node>) -> Bool {
+  every node, _ in came_from {
+    every next: Node {
+      if leads_to(snapshot, node, next) { came_from.has(next) }
     }
   }
 }
@@ -63,7 +63,7 @@ spec fn may_still_cross(route: Route, across: Bool, at: Int) -> Bool {
   across and not (route.crossing is some(crossing) and crossing <= at)
 }
 
-spec fn place_on(route: Route, across: Bool, at: Int) -> Place {
+spec fn node_on(route: Route, across: Bool, at: Int) -> Node {
   require 0 <= at < route.pids.size
 
   :process(route.pids[at], may_still_cross(route, across, at))
@@ -76,17 +76,17 @@ proof fn route_is_searched(
   number: Int,
   across: Bool,
   route: Route,
-  came_from: Map<Place, Place>,
+  came_from: Map<Node, Node>,
   at: Int,
 ) {
   require is_route(snapshot, pid, number, across, route), 0 <= at < route.pids.size
   require snapshot.get(pid) is some(process)
     and process.descriptors.get(number) is some(stream)
     and (not wiring.is_input(number, stream.access) or came_from.has(:process(pid, across)))
-    and if place_fed_by(stream, across) is some(place) { came_from.has(place) }
+    and if node_fed_by(stream, across) is some(node) { came_from.has(node) }
   require is_finished(snapshot, came_from)
 
-  claim came_from.has(place_on(route, across, at))
+  claim came_from.has(node_on(route, across, at))
 
   reader = route.pids[at]
   crosses = route.crossing == at
@@ -94,12 +94,10 @@ proof fn route_is_searched(
     may_cross = may_still_cross(route, across, at - 1)
     route_is_searched(snapshot, pid, number, across, route, came_from, at - 1)
     prove every _, output in snapshot[route.pids[at - 1]].descriptors {
-      if is_read_by(snapshot, output, reader, crosses) {
-        came_from.has(place_on(route, across, at))
-      }
+      if is_read_by(snapshot, output, reader, crosses) { came_from.has(node_on(route, across, at)) }
     } by {
-      prove place_fed_by(output, may_cross) is some(place)
-        and leads_to(snapshot, place_on(route, across, at - 1), place)
+      prove node_fed_by(output, may_cross) is some(node)
+        and leads_to(snapshot, node_on(route, across, at - 1), node)
       reader_is_searched(snapshot, output, may_cross, reader, crosses, came_from)
     }
   }
@@ -111,13 +109,13 @@ proof fn reader_is_searched(
   may_cross: Bool,
   reader: Int,
   crosses: Bool,
-  came_from: Map<Place, Place>,
+  came_from: Map<Node, Node>,
 ) {
   require is_finished(snapshot, came_from), may_cross or not crosses
 
   claim if is_read_by(snapshot, output, reader, crosses) {
-    place_fed_by(output, may_cross) is some(place)
-      and leads_to(snapshot, place, :process(reader, may_cross and not crosses))
-      and if came_from.has(place) { came_from.has(:process(reader, may_cross and not crosses)) }
+    node_fed_by(output, may_cross) is some(node)
+      and leads_to(snapshot, node, :process(reader, may_cross and not crosses))
+      and if came_from.has(node) { came_from.has(:process(reader, may_cross and not crosses)) }
   }
 }
