@@ -2,11 +2,12 @@
 part proofs/answers
 
 import ./far_ends { FarEnds }
-import ./flow { Destination, Exit }
+import ./flow { Exit }
 import ./follow { Description }
 import ./names
 import ./pipes { Pipes }
-import ./wiring { Access, Descriptor, Identity, Process, Pty, Snapshot }
+import ./places { EntryKey, Place, place_of }
+import ./wiring { Access, Descriptor, Process, Snapshot }
 
 // What's said of the head's stream goes for the listed processes too.
 pub data Answer {
@@ -25,20 +26,9 @@ pub data Answers {
   has_open_ended_socket: Bool,
 }
 
-// Streams that have the same one of these are known to be on one place.
-type Place =
-  | target(Identity)
-  | opening(Identity, Int)  // of a gateway
-  | master(Identity, Pty)
-
 // What an answer says, apart from names and routes: where the stream is, how it's opened and where
-// it can end up. The destinations are sorted, so that the order of the entries doesn't count.
-data Summary {
-  place: Place,
-  is_deleted_file: Bool,
-  access: Access,
-  destinations: List<Destination>,
-}
+// it can end up. The entries are sorted, so that their order doesn't count.
+data Summary { place: Place, access: Access, entries: List<EntryKey> }
 
 // Lists each process below the first one whose answer has the same summary, if there is one. Being
 // on one place isn't enough, since what a process reads goes on to its own outputs.
@@ -224,21 +214,7 @@ fn shared_output(process: Process, number: Int) -> Descriptor? {
 // There's none if the stream isn't on a known place, and so can't be shared.
 fn summary_of(process: Process, number: Int, exits: [Exit]) -> Summary? {
   stream = try stream_of(process, number)
-  Summary {
-    place: try place_of(stream),
-    is_deleted_file: stream.target.is_deleted_file(),
-    access: stream.access,
-    destinations: flow.sorted_destinations(exits),
-  }
-}
-
-// Most of the kernel's objects have the same identity, and so do all that a gateway leads to.
-fn place_of(stream: Descriptor) -> Place? {
-  target = stream.target
-  if target.kind is :unknown | :kernel_object { return none }
-  if not target.is_gateway { return :target(target.identity) }
-  if stream.opening is :numbered(opening) { return :opening(target.identity, opening) }
-  if target.kind is :pty_master { :master(target.identity, try target.pty) } else { none }
+  Summary { place: try place_of(stream), access: stream.access, entries: flow.sorted_keys(exits) }
 }
 
 pub fn Answer.with_list(take self, snapshot: Snapshot) -> Text {

@@ -5,7 +5,8 @@ part proofs/flow
 import graph
 import ./far_ends { FarEnds, Side, is_far_end, side_written_to }
 import ./pipes { Pipes, gaps_are_real, is_open_ended }
-import ./wiring { Access, Descriptor, Identity, Snapshot }
+import ./places { EntryKey }
+import ./wiring { Descriptor, Identity, Snapshot }
 
 // A step of the search: somewhere that data passes through, and whether it may still cross a socket
 // or a terminal.
@@ -15,11 +16,8 @@ type Node = process(Int, may_cross: Bool) | pipe(Identity, may_cross: Bool) | fa
 // of them holds the descriptor.
 pub data Exit { route: List<Int>, number: Int, descriptor: Descriptor }
 
-// What tells one exit from another: its target and how that's opened, or its process and number.
-pub type Destination = target(Identity, Access, is_deleted_file: Bool) | descriptor(Int, Int)
-
 // Where data can end up after it has gone through this stream of `pid`. The places that pipes alone
-// lead to come first. Each destination is there once for each way in which it's opened.
+// lead to come first. Each place is there once for each way in which it's opened.
 pub fn exits(
   snapshot: Snapshot,
   pipes: Pipes,
@@ -41,21 +39,21 @@ pub fn exits(
   if not across { return plain }
 
   all = nearest_exits(snapshot, pipes, far_ends, pid, stream_number, may_cross: true)
-  with_new_destinations(plain, all)
+  with_new_entries(plain, all)
 }
 
-fn with_new_destinations(plain: [Exit], all: [Exit]) -> List<Exit> {
+fn with_new_entries(plain: [Exit], all: [Exit]) -> List<Exit> {
   proved require every exit in plain { exit.route.size > 0 }
   proved require every exit in all { exit.route.size > 0 }
 
   claim begins_with(result, plain)
   claim every exit in result { plain.has(exit) or all.has(exit) }
   claim every exit in all {
-    any kept in result { kept.destination() == exit.destination() }
+    any kept in result { kept.entry_key() == exit.entry_key() }
   }
 
-  listed = Set.of(plain.map(exit => exit.destination()))
-  plain + all.filter(exit => not listed.has(exit.destination()))
+  listed = Set.of(plain.map(exit => exit.entry_key()))
+  plain + all.filter(exit => not listed.has(exit.entry_key()))
 }
 
 spec fn begins_with(all: [Exit], first: [Exit]) -> Bool {
@@ -115,18 +113,18 @@ pub spec fn misses_nothing(
   }
 }
 
-// Exits that have the same destinations are the same entries, and either will do for a stream.
-pub proof fn destinations_suffice(
+// Exits that have the same keys are the same entries, and either will do for a stream.
+pub proof fn keys_suffice(
   snapshot: Snapshot,
   pid: Int,
   number: Int,
   across: Bool,
   own: [Exit],
   others: [Exit],
-  destinations: [Destination],
+  keys: [EntryKey],
 ) {
   require misses_nothing(snapshot, pid, number, across, own)
-  require are_destinations_of(own, destinations), are_destinations_of(others, destinations)
+  require are_keys_of(own, keys), are_keys_of(others, keys)
   require every exit in own { is_held(snapshot, exit) }
   require every exit in others { is_held(snapshot, exit) }
 
@@ -247,13 +245,11 @@ fn exits_among(snapshot: Snapshot, pipes: Pipes, came_from: Map<Node, Node>) -> 
 
   claim every exit in result { is_held(snapshot, exit) }
 
-  var found = Map<Destination, Exit>()
+  var found = Map<EntryKey, Exit>()
   for node, _ in came_from {
     invariant every key, exit in found { is_filed_under(snapshot, key, exit) }
     invariant every done, _ in came_from {
-      if not _rest.has(done) and done is :process(pid, _) {
-        has_destinations_of(snapshot, pid, found)
-      }
+      if not _rest.has(done) and done is :process(pid, _) { has_keys_of(snapshot, pid, found) }
     }
 
     :process(holder, _) = node else continue
@@ -263,13 +259,14 @@ fn exits_among(snapshot: Snapshot, pipes: Pipes, came_from: Map<Node, Node>) -> 
       invariant every key, _ in earlier { found.has(key) }
       invariant every done, output in held {
         if not _rest.has(done) and is_way_out(snapshot, done, output) {
-          found.has(destination_of(holder, done, output))
+          found.has(places.entry_key(holder, done, output))
         }
       }
 
       proof gaps_are_real(pipes, snapshot, holder, number, descriptor)
-      key = destination_of(holder, number, descriptor)
-      if not is_exit(pipes, number, descriptor) or found.has(key) { continue }
+      if not is_exit(pipes, number, descriptor) { continue }
+      key = places.entry_key(holder, number, descriptor)
+      if found.has(key) { continue }
       found[key] = Exit { route: route_to(node, came_from), number, descriptor }
     }
   }
@@ -277,29 +274,17 @@ fn exits_among(snapshot: Snapshot, pipes: Pipes, came_from: Map<Node, Node>) -> 
   found.values()
 }
 
-// What couldn't be examined has no identity, and most of the kernel's objects have the same one.
-// A gateway has one identity for all the places that it leads to.
-fn destination_of(pid: Int, number: Int, output: Descriptor) -> Destination {
-  if output.target.kind is :unknown | :kernel_object or output.target.is_gateway {
-    return :descriptor(pid, number)
-  }
-
-  :target(output.target.identity, output.access, output.target.is_deleted_file())
+fn Exit.entry_key(self) -> EntryKey {
+  places.entry_key(@route[@route.size - 1], @number, @descriptor)
 }
 
-pub fn Exit.destination(self) -> Destination {
-  destination_of(@route[@route.size - 1], @number, @descriptor)
-}
+// The order depends only on the keys, and means nothing.
+pub fn sorted_keys(found: [Exit]) -> List<EntryKey> {
+  claim are_keys_of(found, result)
 
-// The order depends only on the destinations, and means nothing.
-pub fn sorted_destinations(found: [Exit]) -> List<Destination> {
-  claim are_destinations_of(found, result)
-
-  found.map(exit => exit.destination()).sorted_by(destination => match destination {
-    :target(identity, access, is_deleted_file) =>
-      (0, identity.device, identity.inode, Int(access), 0, is_deleted_file)
-    :descriptor(pid, number) => (1, u64(0), u64(0), pid, number, false)
-  })
+  var keys = found.map(exit => exit.entry_key())
+  keys.sort_with((a, b) => places.comes_before(a, b))
+  keys
 }
 
 fn feeds_pipe(descriptor: Descriptor) -> Bool {

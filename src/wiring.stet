@@ -30,6 +30,8 @@ pub table Kind  | noun: Str {
 // name can be given to a new pipe while the old one is still open.
 pub data Identity { device: u64, inode: u64 }
 
+Identity is Ordered
+
 // A pseudo-terminal. Each devpts file system numbers its own from 0, and is known by its device.
 pub data Pty { devpts: u64, number: Int }
 
@@ -44,9 +46,6 @@ pub data Target {
   peer: Identity? = none,  // if it's a Unix-domain socket that's known to be connected
   pty: Pty? = none,        // if it's a terminal or a master that may be matched with the other
 }
-
-// When following, a regular file's deleted names are one place, and its living ones are another.
-pub fn Target.is_deleted_file(self) -> Bool { @kind is :file and @is_deleted }
 
 // The claims' own definition of what following may take for one place.
 pub spec fn Target.is_same_place(self, other: Target) -> Bool {

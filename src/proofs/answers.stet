@@ -10,9 +10,8 @@ spec fn is_summary(
 ) -> Bool {
   open_stream(snapshot, pid, number) is some(stream)
     and place_of(stream) == summary.place
-    and stream.target.is_deleted_file() == summary.is_deleted_file
     and stream.access == summary.access
-    and flow.are_destinations_of(exits, summary.destinations)
+    and flow.are_keys_of(exits, summary.entries)
     and every exit in exits { flow.is_held(snapshot, exit) }
 }
 
@@ -46,7 +45,7 @@ proof fn summary_suffices(
   claim flow.are_same_entries(answer.exits, exits)
 
   if summary is some(both) {
-    flow.destinations_suffice(snapshot, pid, number, across, exits, answer.exits, both.destinations)
+    flow.keys_suffice(snapshot, pid, number, across, exits, answer.exits, both.entries)
   }
 }
 

@@ -26,10 +26,10 @@ spec fn is_finished(snapshot: Snapshot, came_from: Map<Node, Node>) -> Bool {
   }
 }
 
-spec fn is_filed_under(snapshot: Snapshot, key: Destination, exit: Exit) -> Bool {
+spec fn is_filed_under(snapshot: Snapshot, key: EntryKey, exit: Exit) -> Bool {
   is_held(snapshot, exit)
     and exit.route.last() is some(pid)
-    and key == destination_of(pid, exit.number, exit.descriptor)
+    and key == places.entry_key(pid, exit.number, exit.descriptor)
 }
 
 pub spec fn is_held(snapshot: Snapshot, exit: Exit) -> Bool {
@@ -38,23 +38,23 @@ pub spec fn is_held(snapshot: Snapshot, exit: Exit) -> Bool {
     and process.descriptors.get(exit.number) == exit.descriptor
 }
 
-pub spec fn are_destinations_of(found: [Exit], destinations: [Destination]) -> Bool {
+pub spec fn are_keys_of(found: [Exit], keys: [EntryKey]) -> Bool {
   (every exit in found {
-    any each in destinations { exit.has_destination(each) }
+    any each in keys { exit.has_key(each) }
   })
-    and every each in destinations {
-      any exit in found { exit.has_destination(each) }
+    and every each in keys {
+      any exit in found { exit.has_key(each) }
     }
 }
 
-spec fn Exit.has_destination(self, destination: Destination) -> Bool {
-  @route.last() is some(pid) and destination == destination_of(pid, @number, @descriptor)
+spec fn Exit.has_key(self, key: EntryKey) -> Bool {
+  @route.last() is some(pid) and key == places.entry_key(pid, @number, @descriptor)
 }
 
-spec fn has_destinations_of(snapshot: Snapshot, pid: Int, found: Map<Destination, Exit>) -> Bool {
+spec fn has_keys_of(snapshot: Snapshot, pid: Int, found: Map<EntryKey, Exit>) -> Bool {
   if snapshot.get(pid) is some(process) {
     every number, output in process.descriptors {
-      if is_way_out(snapshot, number, output) { found.has(destination_of(pid, number, output)) }
+      if is_way_out(snapshot, number, output) { found.has(places.entry_key(pid, number, output)) }
     }
   }
 }
