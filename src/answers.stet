@@ -1,11 +1,9 @@
 // Gives one answer for all the followed processes that share a stream.
 part proofs/answers
 
-import ./far_ends { FarEnds }
 import ./flow { Exit }
-import ./follow { Description }
+import ./follow { Description, Follower }
 import ./names
-import ./pipes { Pipes }
 import ./places { EntryKey, Place, place_of }
 import ./wiring { Access, Descriptor, Process, Snapshot }
 
@@ -32,17 +30,7 @@ data Summary { place: Place, access: Access, entries: List<EntryKey> }
 
 // Lists each process below the first one whose answer has the same summary, if there is one. Being
 // on one place isn't enough, since what a process reads goes on to its own outputs.
-pub fn gather(
-  snapshot: Snapshot,
-  pipes: Pipes,
-  far_ends: FarEnds,
-  pids: [Int],
-  number: Int,
-  across: Bool,
-) -> Answers {
-  proved require wiring.is_keyed_by_pid(snapshot)
-  proved require pipes.are_those_of(snapshot), far_ends.are_those_of(snapshot)
-
+pub fn gather(follower: Follower, pids: [Int]) -> Answers {
   // Each process comes just as often as it's followed, at the head of an answer or in a list.
   claim every pid: Int {
     appearances(result.all, pid) == pids.count(each => each == pid)
@@ -50,20 +38,17 @@ pub fn gather(
 
   // An answer is the one that its head would have alone.
   claim every answer in result.all {
-    snapshot.get(answer.head) is some(head)
-      and answer.is_from(follow.describe(snapshot, pipes, far_ends, head, number, across))
+    follower.snapshot.get(answer.head) is some(head) and answer.is_from(follower.describe(head))
   }
 
   // A listed process has the stream where the head has, and loses no way out by being listed.
   claim every answer in result.all {
-    every pid in answer.listed { answer.goes_for(snapshot, pid, number, across) }
+    every pid in answer.listed { answer.goes_for(follower, pid) }
   }
 
   // An answer's entries are just those that each listed process would have alone.
   claim every answer in result.all {
-    every pid in answer.listed {
-      answer.has_entries_of(snapshot, pipes, far_ends, pid, number, across)
-    }
+    every pid in answer.listed { answer.has_entries_of(follower, pid) }
   }
 
   var all = List<Answer>(), by_summary = Map<Summary, Int>(), by_output = Map<Descriptor, Int>()
@@ -74,51 +59,46 @@ pub fn gather(
     }
 
     invariant every answer in all {
-      snapshot.get(answer.head) is some(head)
-        and answer.is_from(follow.describe(snapshot, pipes, far_ends, head, number, across))
+      follower.snapshot.get(answer.head) is some(head) and answer.is_from(follower.describe(head))
     }
 
     invariant every answer in all {
-      every each in answer.listed { answer.goes_for(snapshot, each, number, across) }
+      every each in answer.listed { answer.goes_for(follower, each) }
     }
 
     invariant every answer in all {
-      every each in answer.listed {
-        answer.has_entries_of(snapshot, pipes, far_ends, each, number, across)
-      }
+      every each in answer.listed { answer.has_entries_of(follower, each) }
     }
 
     invariant every summary, at in by_summary {
-      0 <= at < all.size and is_summary(snapshot, all[at].head, number, all[at].exits, summary)
+      0 <= at < all.size and is_summary(follower, all[at].head, all[at].exits, summary)
     }
 
     invariant every stream, at in by_output {
-      0 <= at < all.size and all[at].goes_for_holders(snapshot, stream, number, across)
+      0 <= at < all.size and all[at].goes_for_holders(follower, stream)
     }
 
     invariant every stream, at in by_output {
-      every each, _ in snapshot {
-        if open_stream(snapshot, each, number) == stream {
-          all[at].has_entries_of(snapshot, pipes, far_ends, each, number, across)
-        }
+      every each, _ in follower.snapshot {
+        if open_stream(follower, each) == stream { all[at].has_entries_of(follower, each) }
       }
     }
 
-    process = snapshot[pid]
-    output = shared_output(process, number)
+    process = follower.snapshot[pid]
+    output = shared_output(process, follower.number)
     if output is some(stream) and by_output.get(stream) is some(at) {
       all[at].listed.push(pid)
       continue
     }
 
-    description = follow.describe(snapshot, pipes, far_ends, process, number, across)
+    description = follower.describe(process)
     for exit in description.exits { along_routes.extend(exit.route) }
     if description.has_open_ended_socket { has_open_ended_socket = true }
 
-    summary = summary_of(process, number, description.exits)
+    summary = summary_of(process, follower.number, description.exits)
     earlier = if summary is some(key) { by_summary.get(key) } else { none }
     if earlier is some(at) {
-      proof summary_suffices(snapshot, all[at], pid, number, across, description.exits, summary)
+      proof summary_suffices(follower, all[at], pid, description.exits, summary)
       all[at].listed.push(pid)
     } else {
       if description.lists_exits { lists_exits = true }
@@ -132,13 +112,11 @@ pub fn gather(
 
     if output is some(stream) {
       at = earlier else (all.size - 1)
-      proof holders_share(snapshot, all[at], pid, stream, number, across)
-      prove every each, holder in snapshot {
-        if open_stream(snapshot, each, number) == stream {
-          all[at].has_entries_of(snapshot, pipes, far_ends, each, number, across)
-        }
+      proof holders_share(follower, all[at], pid, stream)
+      prove every each, holder in follower.snapshot {
+        if open_stream(follower, each) == stream { all[at].has_entries_of(follower, each) }
       } by {
-        follow.holder_is_irrelevant(snapshot, pipes, far_ends, process, holder, number, across)
+        follow.holder_is_irrelevant(follower, process, holder)
       }
 
       by_output[stream] = at
@@ -158,34 +136,21 @@ spec fn Answer.is_from(self, description: Description) -> Bool {
   @text == description.text and @exits == description.exits
 }
 
-spec fn Answer.goes_for(self, snapshot: Snapshot, pid: Int, number: Int, across: Bool) -> Bool {
-  open_stream(snapshot, @head, number) is some(first)
-    and open_stream(snapshot, pid, number) is some(own)
+spec fn Answer.goes_for(self, follower: Follower, pid: Int) -> Bool {
+  open_stream(follower, @head) is some(first)
+    and open_stream(follower, pid) is some(own)
     and are_alike(first, own)
-    and flow.misses_nothing(snapshot, pid, number, across, @exits)
+    and flow.misses_nothing(follower.snapshot, pid, follower.number, follower.across, @exits)
 }
 
-spec fn Answer.has_entries_of(
-  self,
-  snapshot: Snapshot,
-  pipes: Pipes,
-  far_ends: FarEnds,
-  pid: Int,
-  number: Int,
-  across: Bool,
-) -> Bool {
-  require wiring.is_keyed_by_pid(snapshot)
-  require pipes.are_those_of(snapshot), far_ends.are_those_of(snapshot)
-
-  snapshot.get(pid) is some(process)
-    and if follow.describe(snapshot, pipes, far_ends, process, number, across) returns alone {
-      flow.are_same_entries(@exits, alone.exits)
-    }
+spec fn Answer.has_entries_of(self, follower: Follower, pid: Int) -> Bool {
+  follower.snapshot.get(pid) is some(process)
+    and if follower.describe(process) returns alone { flow.are_same_entries(@exits, alone.exits) }
 }
 
-spec fn open_stream(snapshot: Snapshot, pid: Int, number: Int) -> Descriptor? {
-  process = try snapshot.get(pid)
-  if process.state is :visible { process.descriptors.get(number) } else { none }
+spec fn open_stream(follower: Follower, pid: Int) -> Descriptor? {
+  process = try follower.snapshot.get(pid)
+  if process.state is :visible { process.descriptors.get(follower.number) } else { none }
 }
 
 // The claims' own definition of being on one place, with the same direction and append mode.

@@ -12,7 +12,7 @@ fn followed(processes: [Process], number: Int) -> Text {
 // The pids in each answer, with its head first.
 fn groups(processes: [Process], number: Int, across: Bool = false) -> List<List<Int>> {
   all = snapshot(processes)
-  found = gather(all, Pipes.of(all), FarEnds.of(all), all.keys(), number, across)
+  found = gather(Follower(all, number, across), all.keys())
   found.all.map(answer => [answer.head] + answer.listed)
 }
 

@@ -53,17 +53,20 @@ spec fn holds_far_end(snapshot: Snapshot, pid: Int, near: Descriptor) -> Bool {
 
 pub type FarEnds {
   holders: Map<Side, List<Int>>,
-  reading: Map<Side, List<Int>>,          // the holders that count as readers
-  pub readonly programs: Map<Int, Text>,  // each process's, ready to print
+  reading: Map<Side, List<Int>>,  // the holders that count as readers
+  programs: Map<Int, Text>,       // those of the holders that a remark can name
 }
 
 pub fn FarEnds.of(snapshot: Snapshot) -> FarEnds {
   claim result.are_those_of(snapshot)
 
+  holders = rising(pids_by_side(snapshot, as_reader: false))
+  var named = Set<Int>()
+  for _, pids in holders { named.extend(pids.first_items(max_named)) }
   FarEnds {
-    holders: rising(pids_by_side(snapshot, as_reader: false)),
+    holders,
     reading: rising(pids_by_side(snapshot, as_reader: true)),
-    programs: Map.of(snapshot.keys(), pid => (pid, names.program(snapshot[pid]))),
+    programs: names.programs(snapshot, named.keys()),
   }
 }
 

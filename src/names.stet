@@ -1,7 +1,7 @@
 // Words for programs and commands. All text from other processes goes through `quote`.
 import shlex
 import system
-import ./wiring { Process }
+import ./wiring { Process, Snapshot }
 
 // A shell wouldn't take these as the name of a program.
 const keywords: List<Text> = [
@@ -38,6 +38,10 @@ pub fn quote(word: Str) -> Text {
 pub fn program(process: Process) -> Text {
   name = process.words.first() else return "?"
   if keywords.has(name) { "'{name}'" } else { quote(name) }
+}
+
+pub fn programs(snapshot: Snapshot, pids: [Int]) -> Map<Int, Text> {
+  Map.of(pids, pid => (pid, program(snapshot[pid])))
 }
 
 pub fn command(process: Process) -> Text {

@@ -8,6 +8,7 @@ import ./command_line
 import ./diagram
 import ./far_ends { FarEnds }
 import ./file_notes
+import ./follow { Follower }
 import ./housekeeping
 import ./job { Part }
 import ./pipes { Pipes }
@@ -87,15 +88,17 @@ spec fn has_real_gaps(seen: Snapshot, group: [Part], index: Pipes) -> Bool {
 
 // Follows one stream of each named process, and of each of their descendants.
 pub fn destinations_of(
-  snapshot: Snapshot,
+  take seen: Snapshot,
   named: [Int],
   number: Int,
   across: Bool = false,
 ) -> Report {
-  proved require wiring.is_keyed_by_pid(snapshot)
+  proved require wiring.is_keyed_by_pid(seen)
 
+  follower = Follower(seen, number, across)
+  snapshot = follower.snapshot
   pids = job.family(snapshot, named)
-  found = answers.gather(snapshot, Pipes.of(snapshot), FarEnds.of(snapshot), pids, number, across)
+  found = answers.gather(follower, pids)
   var blocks = List<Text>()
   for answer in take found.all { blocks.push(answer.with_list(snapshot)) }
   shown = pids.map(pid => snapshot[pid])
