@@ -5,7 +5,7 @@ import ./flow { Exit }
 import ./follow { Description, Follower }
 import ./names
 import ./places { EntryKey, Place, place_of }
-import ./wiring { Access, Descriptor, Process, Snapshot }
+import ./wiring { Access, Descriptor, Snapshot }
 
 // What's said of the head's stream goes for the listed processes too.
 pub data Answer {
@@ -15,44 +15,34 @@ pub data Answer {
   listed: List<Int> = [],
 }
 
-// The last three fields are for the closing notes, and the last two cover the listed processes' own
-// routes too.
-pub data Answers {
-  all: List<Answer>,
-  lists_exits: Bool,  // whether any of the texts does
-  along_routes: Set<Int>,
-  has_open_ended_socket: Bool,
-}
-
 // What an answer says, apart from names and routes: where the stream is, how it's opened and where
 // it can end up. The entries are sorted, so that their order doesn't count.
 data Summary { place: Place, access: Access, entries: List<EntryKey> }
 
 // Lists each process below the first one whose answer has the same summary, if there is one. Being
 // on one place isn't enough, since what a process reads goes on to its own outputs.
-pub fn gather(follower: Follower, pids: [Int]) -> Answers {
+//
+// `on_exit` is shown the exits of all the processes, since a listed one's routes aren't kept.
+pub fn gather(follower: Follower, pids: [Int], on_exit: fn(Exit)) -> List<Answer> {
   // Each process comes just as often as it's followed, at the head of an answer or in a list.
-  claim every pid: Int {
-    appearances(result.all, pid) == pids.count(each => each == pid)
-  }
+  claim every pid: Int { appearances(result, pid) == pids.count(each => each == pid) }
 
   // An answer is the one that its head would have alone.
-  claim every answer in result.all {
+  claim every answer in result {
     follower.snapshot.get(answer.head) is some(head) and answer.is_from(follower.describe(head))
   }
 
   // A listed process has the stream where the head has, and loses no way out by being listed.
-  claim every answer in result.all {
+  claim every answer in result {
     every pid in answer.listed { answer.goes_for(follower, pid) }
   }
 
   // An answer's entries are just those that each listed process would have alone.
-  claim every answer in result.all {
+  claim every answer in result {
     every pid in answer.listed { answer.has_entries_of(follower, pid) }
   }
 
   var all = List<Answer>(), by_summary = Map<Summary, Int>(), by_output = Map<Descriptor, Int>()
-  var lists_exits = false, along_routes = Set<Int>(), has_open_ended_socket = false
   for done, pid in pids {
     invariant every each: Int {
       appearances(all, each) == pids[..done].count(other => other == each)
@@ -85,23 +75,21 @@ pub fn gather(follower: Follower, pids: [Int]) -> Answers {
     }
 
     process = follower.snapshot[pid]
-    output = shared_output(process, follower.number)
+    output = shared_output(follower, pid)
     if output is some(stream) and by_output.get(stream) is some(at) {
       all[at].listed.push(pid)
       continue
     }
 
     description = follower.describe(process)
-    for exit in description.exits { along_routes.extend(exit.route) }
-    if description.has_open_ended_socket { has_open_ended_socket = true }
+    for exit in description.exits { on_exit(exit) }
 
-    summary = summary_of(process, follower.number, description.exits)
+    summary = summary_of(follower, pid, description.exits)
     earlier = if summary is some(key) { by_summary.get(key) } else { none }
     if earlier is some(at) {
       proof summary_suffices(follower, all[at], pid, description.exits, summary)
       all[at].listed.push(pid)
     } else {
-      if description.lists_exits { lists_exits = true }
       if summary is some(key) { by_summary[key] = all.size }
       all.push(Answer {
         head: pid,
@@ -123,7 +111,7 @@ pub fn gather(follower: Follower, pids: [Int]) -> Answers {
     }
   }
 
-  Answers { all, lists_exits, along_routes, has_open_ended_socket }
+  all
 }
 
 spec fn appearances(answers: [Answer], pid: Int) -> Int {
@@ -165,20 +153,20 @@ spec fn are_alike(a: Descriptor, b: Descriptor) -> Bool {
     }
 }
 
-fn stream_of(process: Process, number: Int) -> Descriptor? {
-  if process.state is :visible { process.descriptors.get(number) } else { none }
-}
-
 // A stream on a known place that isn't read. It leads the same way whoever holds it, so it's
 // followed just once.
-fn shared_output(process: Process, number: Int) -> Descriptor? {
-  stream = try stream_of(process, number)
-  if wiring.is_input(number, stream.access) or place_of(stream) is none { none } else { stream }
+fn shared_output(follower: Follower, pid: Int) -> Descriptor? {
+  stream = try follower.stream_of(pid)
+  if wiring.is_input(follower.number, stream.access) or place_of(stream) is none {
+    none
+  } else {
+    stream
+  }
 }
 
 // There's none if the stream isn't on a known place, and so can't be shared.
-fn summary_of(process: Process, number: Int, exits: [Exit]) -> Summary? {
-  stream = try stream_of(process, number)
+fn summary_of(follower: Follower, pid: Int, exits: [Exit]) -> Summary? {
+  stream = try follower.stream_of(pid)
   Summary { place: try place_of(stream), access: stream.access, entries: flow.sorted_keys(exits) }
 }
 

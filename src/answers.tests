@@ -2,7 +2,7 @@ import ./report
 import ./samples {
   appending, from_pipe, master, open, process, snapshot, socket, terminal, to_pipe,
 }
-import ./wiring { Opening }
+import ./wiring { Opening, Process }
 
 fn followed(processes: [Process], number: Int) -> Text {
   all = snapshot(processes)
@@ -12,8 +12,8 @@ fn followed(processes: [Process], number: Int) -> Text {
 // The pids in each answer, with its head first.
 fn groups(processes: [Process], number: Int, across: Bool = false) -> List<List<Int>> {
   all = snapshot(processes)
-  found = gather(Follower(all, number, across), all.keys())
-  found.all.map(answer => [answer.head] + answer.listed)
+  found = gather(Follower(all, number, across), all.keys(), _ => {})
+  found.map(answer => [answer.head] + answer.listed)
 }
 
 fn with_errors_on(streams: [Descriptor]) -> List<Process> {

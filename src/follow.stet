@@ -8,13 +8,8 @@ import ./pipes { Pipes }
 import ./targets
 import ./wiring { Descriptor, Process, Snapshot }
 
-// What's said of one stream.
-pub data Description {
-  text: Text,
-  lists_exits: Bool = false,  // even if it only says that none was found
-  exits: List<Exit> = [],
-  has_open_ended_socket: Bool = false,
-}
+// What's said of one stream, and the exits that it has entries for.
+pub data Description { text: Text, exits: List<Exit> = [] }
 
 // All that it takes to follow one of the streams of any process in a snapshot.
 pub type Follower {
@@ -22,7 +17,7 @@ pub type Follower {
   pub readonly number: Int,
   pub readonly across: Bool,
   pipes: Pipes,
-  far_ends: FarEnds,
+  pub readonly far_ends: FarEnds,
   programs: Map<Int, Text>,  // quoted just once, since a long chain's routes name each many times
 }
   claim wiring.is_keyed_by_pid(@snapshot)
@@ -90,29 +85,27 @@ pub fn Follower.describe(self, process: Process) -> Description {
     else return Description { text: "{subject} is closed\n" }
   first_step = "{subject} {stream.access.verb} {targets.name_with_ends(stream, @pipes, @far_ends)}"
   proof routes_go_on(@snapshot, @pipes, @far_ends, process.pid, @number, @across, stream)
-  has_open_ended_socket = @far_ends.is_open_ended(stream)
-  if not (goes_on(@pipes, @number, stream) or (@across and has_reader_beyond(@far_ends, stream))) {
-    return Description { text: "{first_step}\n", has_open_ended_socket }
-  }
+  if not @searches_from(stream) { return Description { text: "{first_step}\n" } }
 
   exits = flow.exits(@snapshot, @pipes, @far_ends, process.pid, @number, @across)
   if exits.is_empty() {
-    return Description {
-      text: "{first_step}, and no way out was found from there\n",
-      lists_exits: true,
-      has_open_ended_socket,
-    }
+    return Description { text: "{first_step}, and no way out was found from there\n" }
   }
 
   text = listing("{first_step}, and can end up in:\n", exits.map(exit => @entry_text(exit)))
+  Description { text, exits }
+}
 
-  Description {
-    text,
-    lists_exits: true,
-    has_open_ended_socket: has_open_ended_socket
-      or exits.any(exit => @far_ends.is_open_ended(exit.descriptor)),
-    exits,
-  }
+// There's none if it's closed, or the process has exited or couldn't be examined.
+pub fn Follower.stream_of(self, pid: Int) -> Descriptor? {
+  process = @snapshot[pid]
+  if process.state is :visible { process.descriptors.get(@number) } else { none }
+}
+
+// Whether this stream's answer rests on a search for exits, which may find none. Any other answer
+// only names what the stream is open on.
+pub fn Follower.searches_from(self, stream: Descriptor) -> Bool {
+  goes_on(@pipes, @number, stream) or (@across and has_reader_beyond(@far_ends, stream))
 }
 
 // A stream that isn't read has the same exits whoever holds it.

@@ -2,12 +2,13 @@
 // kernel more.
 part proofs/report
 
-import ./answers
+import ./answers { Answer }
 import ./chain
 import ./command_line
 import ./diagram
 import ./far_ends { FarEnds }
 import ./file_notes
+import ./flow { Exit }
 import ./follow { Follower }
 import ./housekeeping
 import ./job { Part }
@@ -98,16 +99,37 @@ pub fn destinations_of(
   follower = Follower(seen, number, across)
   snapshot = follower.snapshot
   pids = job.family(snapshot, named)
-  found = answers.gather(follower, pids)
-  var blocks = List<Text>()
-  for answer in take found.all { blocks.push(answer.with_list(snapshot)) }
-  shown = pids.map(pid => snapshot[pid])
-  mentioned = Set.of(pids).union(found.along_routes)
+  var mentions = Mentions.of(follower, pids)
+  found = answers.gather(follower, pids, exit => mentions.add(follower.far_ends, exit))
+
   var notes = List<Text>()
-  if found.lists_exits { notes.push(only_open_note) }
-  notes.append(path_notes(mentioned.map(pid => snapshot[pid])))
-  may_miss_far_end = across or found.has_open_ended_socket
-  finish(blocks, notes, shown, snapshot, may_miss_far_end)
+  if found.any(answer => rests_on_search(follower, answer)) { notes.push(only_open_note) }
+  notes.append(path_notes(mentions.pids.map(pid => snapshot[pid])))
+
+  var blocks = List<Text>()
+  for answer in take found { blocks.push(answer.with_list(snapshot)) }
+  shown = pids.map(pid => snapshot[pid])
+  finish(blocks, notes, shown, snapshot, may_miss_far_end: across or mentions.has_open_ended_socket)
+}
+
+fn rests_on_search(follower: Follower, answer: Answer) -> Bool {
+  follower.stream_of(answer.head) is some(stream) and follower.searches_from(stream)
+}
+
+// What the answers would mention if each followed process had its own.
+data Mentions { pids: Set<Int>, has_open_ended_socket: Bool }
+
+fn Mentions.of(follower: Follower, pids: [Int]) -> Mentions {
+  has_open_ended_socket = pids.any(
+    pid => follower.stream_of(pid) is some(stream) and follower.far_ends.is_open_ended(stream)
+  )
+
+  Mentions { pids: Set.of(pids), has_open_ended_socket }
+}
+
+fn Mentions.add(edit self, far_ends: FarEnds, exit: Exit) {
+  @pids.extend(exit.route)
+  if far_ends.is_open_ended(exit.descriptor) { @has_open_ended_socket = true }
 }
 
 fn finish(
