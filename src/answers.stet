@@ -19,6 +19,16 @@ pub data Answer {
 // it can end up. The entries are sorted, so that their order doesn't count.
 data Summary { place: Place, access: Access, entries: List<EntryKey> }
 
+// The answers so far, with two ways to the index of the one that a process belongs to.
+data Gathering {
+  answers: List<Answer> = [],
+  // This one decides. Processes share an answer just if they have the same summary.
+  by_summary: Map<Summary, Int> = Map(),
+  // This one only saves time. A stream that isn't read has the same summary whoever holds it, so
+  // this remembers where `by_summary` led, and the stream needn't be followed again.
+  by_output: Map<Descriptor, Int> = Map(),
+}
+
 // Lists each process below the first one whose answer has the same summary, if there is one. Being
 // on one place isn't enough, since what a process reads goes on to its own outputs.
 //
@@ -42,76 +52,71 @@ pub fn gather(follower: Follower, pids: [Int], on_exit: fn(Exit)) -> List<Answer
     every pid in answer.listed { answer.has_entries_of(follower, pid) }
   }
 
-  var all = List<Answer>(), by_summary = Map<Summary, Int>(), by_output = Map<Descriptor, Int>()
+  var gathering = Gathering {}
   for done, pid in pids {
+    invariant gathering.is_right(follower)
     invariant every each: Int {
-      appearances(all, each) == pids[..done].count(other => other == each)
+      appearances(gathering.answers, each) == pids[..done].count(other => other == each)
     }
 
-    invariant every answer in all {
-      follower.snapshot.get(answer.head) is some(head) and answer.is_from(follower.describe(head))
-    }
-
-    invariant every answer in all {
-      every each in answer.listed { answer.goes_for(follower, each) }
-    }
-
-    invariant every answer in all {
-      every each in answer.listed { answer.has_entries_of(follower, each) }
-    }
-
-    invariant every summary, at in by_summary {
-      0 <= at < all.size and is_summary(follower, all[at].head, all[at].exits, summary)
-    }
-
-    invariant every stream, at in by_output {
-      0 <= at < all.size and all[at].goes_for_holders(follower, stream)
-    }
-
-    invariant every stream, at in by_output {
-      every each, _ in follower.snapshot {
-        if open_stream(follower, each) == stream { all[at].has_entries_of(follower, each) }
-      }
-    }
-
-    process = follower.snapshot[pid]
-    output = shared_output(follower, pid)
-    if output is some(stream) and by_output.get(stream) is some(at) {
-      all[at].listed.push(pid)
-      continue
-    }
-
-    description = follower.describe(process)
+    if gathering.list_by_output(follower, pid) { continue }
+    description = follower.describe(follower.snapshot[pid])
     for exit in description.exits { on_exit(exit) }
-
-    summary = summary_of(follower, pid, description.exits)
-    earlier = if summary is some(key) { by_summary.get(key) } else { none }
-    if earlier is some(at) {
-      proof summary_suffices(follower, all[at], pid, description.exits, summary)
-      all[at].listed.push(pid)
-    } else {
-      if summary is some(key) { by_summary[key] = all.size }
-      all.push(Answer {
-        head: pid,
-        exits: proof_only(description.exits),
-        text: take description.text,
-      })
-    }
-
-    if output is some(stream) {
-      at = earlier else (all.size - 1)
-      proof holders_share(follower, all[at], pid, stream)
-      prove every each, holder in follower.snapshot {
-        if open_stream(follower, each) == stream { all[at].has_entries_of(follower, each) }
-      } by {
-        follow.holder_is_irrelevant(follower, process, holder)
-      }
-
-      by_output[stream] = at
-    }
+    at = gathering.add_by_summary(follower, pid, description)
+    gathering.remember_output(follower, pid, at)
   }
 
-  all
+  take gathering.answers
+}
+
+// Returns false, and lists nothing, unless this process's stream has been followed from another.
+fn Gathering.list_by_output(edit self, follower: Follower, pid: Int) -> Bool {
+  proved require @is_right(follower)
+
+  claim @is_right(follower)
+  claim if result { adds(old @answers, @answers, pid) } else { identical(self, old self) }
+
+  stream = shared_output(follower, pid) else return false
+  at = @by_output.get(stream) else return false
+  @answers[at].listed.push(pid)
+  true
+}
+
+// Lists a process below the answer that has its summary, or else gives it its own. Returns that
+// answer's index.
+fn Gathering.add_by_summary(edit self, follower: Follower, pid: Int, take own: Description) -> Int {
+  proved require @is_right(follower)
+  proved require follower.snapshot.get(pid) is some(process)
+    and follower.describe(process) returns _
+    and follower.describe(process) == own
+
+  claim @is_right(follower) and adds(old @answers, @answers, pid)
+  claim 0 <= result < @answers.size
+  claim if shared_output(follower, pid) is not none { @answers[result].suits(follower, pid) }
+
+  summary = summary_of(follower, pid, own.exits)
+  if summary is some(key) and @by_summary.get(key) is some(at) {
+    proof summary_suffices(follower, @answers[at], pid, own.exits, key)
+    @answers[at].listed.push(pid)
+    return at
+  }
+
+  at = @answers.size
+  if summary is some(key) { @by_summary[key] = at }
+  @answers.push(Answer { head: pid, exits: proof_only(own.exits), text: take own.text })
+  at
+}
+
+fn Gathering.remember_output(edit self, follower: Follower, pid: Int, at: Int) {
+  proved require @is_right(follower), 0 <= at < @answers.size
+  proved require was_described(follower, pid)
+  proved require if shared_output(follower, pid) is not none { @answers[at].suits(follower, pid) }
+
+  claim @is_right(follower) and identical(@answers, old @answers)
+
+  stream = shared_output(follower, pid) else return
+  proof holders_share(follower, @answers[at], pid, stream)
+  @by_output[stream] = at
 }
 
 spec fn appearances(answers: [Answer], pid: Int) -> Int {
