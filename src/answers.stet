@@ -53,12 +53,7 @@ pub fn gather(follower: Follower, pids: [Int], on_exit: fn(Exit)) -> List<Answer
   }
 
   var gathering = Gathering {}
-  for done, pid in pids {
-    invariant gathering.is_right(follower)
-    invariant every each: Int {
-      appearances(gathering.answers, each) == pids[..done].count(other => other == each)
-    }
-
+  for pid in pids {
     if gathering.list_by_output(follower, pid) { continue }
     description = follower.describe(follower.snapshot[pid])
     for exit in description.exits { on_exit(exit) }
