@@ -1,36 +1,71 @@
 # redraw
 
-Shows where every stream of a running Linux job comes from and ends up, from its processes'
-descriptors and not from its script. It only looks, and takes nothing from the job's streams.
-
-    redraw PID...                   # draw the job that these processes belong to
-    redraw --follow STREAM PID...   # say where stdin, stdout, stderr or a numbered descriptor
-                                    # can end up, for these processes and their descendants
-    redraw --follow STREAM --across PID...   # go on across one local socket or terminal too
-
-Name the job's script or any of its stages, as in `redraw $(pgrep -f cleanup.sh)`. Run it as the
-job's owner, or as root. It exits with 0, with 1 if a process is missing or couldn't be examined,
-or with 2 for a wrong argument.
+redraw finds out where a running Linux job's errors go, and where its other streams come from and end
+up. It reads the descriptors of the job's processes, so it's right even if the script has been edited
+since the job began. It only looks, and takes nothing from the job's streams.
 
 To build it, with a C compiler installed, run `stet release -o out/redraw`. Keep the folder out/
 together, and put it on your PATH.
 
-## Examples
-These were run in /tmp/job, on the terminal /dev/pts/0. A simple chain is a command line:
+## Find where a job's errors go
+Give `redraw --follow stderr` the process ID of the job's script, as in
+`redraw --follow stderr $(pgrep -f cleanup.sh)`. Run it as the job's owner, or as root.
 
-    $ sleep 600 2>/dev/null | tr a-z A-Z 2>>errors.log | sort >clean.csv 2>&1 &
+You can try that by typing these commands into bash, one at a time. They start a small job, whose
+process ID is `$!`. Your numbers will differ, and a last line may say that other users' processes
+couldn't be examined.
+
+    $ mkdir -p /tmp/job && cd /tmp/job
+    $ echo 'sleep 600 2>&1 | tr a-z A-Z | uniq 2>/dev/null | sort >clean.csv' >cleanup.sh
+    $ bash cleanup.sh </dev/null >/dev/null 2>>errors.log &
+    [1] 30480
+    $ redraw --follow stderr $!
+    stderr of bash cleanup.sh (pid 30480) appends to /tmp/job/errors.log (file)
+    The same goes for:
+      tr a-z A-Z (pid 30482)
+      sort (pid 30484)
+
+    stderr of sleep 600 (pid 30481) writes to pipe 427550, and can end up in:
+      /tmp/job/errors.log (file)
+        via tr (pid 30482), whose stderr appends to it
+      /dev/null (discarded)
+        via tr (pid 30482) → uniq (pid 30483), whose stderr writes to it
+      /tmp/job/clean.csv (file)
+        via tr (pid 30482) → uniq (pid 30483) → sort (pid 30484), whose stdout writes to it
+
+    stderr of uniq (pid 30483) writes to /dev/null (discarded)
+
+    # Only what's open now is listed, so a file that's opened for each write may be missing.
+
+Most of this job's errors go to errors.log, but those of uniq are thrown away. Those of sleep go into
+a pipe. What a process reads may come out of any of its outputs, so redraw lists every place that they
+can reach, with the route to it.
+
+If a file is marked `deleted`, you can still read it at /proc/PID/fd/NUMBER.
+
+## Draw a job
+Without `--follow`, redraw draws the whole job. You can name its script or any of its stages. A simple
+chain, such as the one above, comes out as a command line:
+
     $ redraw $!
-    sleep 600 </dev/pts/0 2>/dev/null |    # pid 30481
-      tr a-z A-Z 2>>/tmp/job/errors.log |  # pid 30482
-      sort >/tmp/job/clean.csv 2>&1        # pid 30483
-    # /dev/pts/0 is a terminal, far end: xterm pid 912
+    bash cleanup.sh </dev/null >/dev/null 2>>/tmp/job/errors.log  # pid 30480
+    # /dev/null discards what's written to it
+    # pid 30480 also reads /tmp/job/cleanup.sh (file) on fd 255
+
+    sleep 600 </dev/null 2>&1 |                        # pid 30481
+      tr a-z A-Z 2>>/tmp/job/errors.log |              # pid 30482
+      uniq 2>/dev/null |                               # pid 30483
+      sort >/tmp/job/clean.csv 2>>/tmp/job/errors.log  # pid 30484
     # /dev/null discards what's written to it
 
-Anything else is a diagram. Each line in the margin is a pipe, and a `?` marks an open-ended one.
+Anything else comes out as a diagram. Each line in the margin is a pipe, and a `?` marks one that's
+open-ended, which means that its other end wasn't found.
 
     $ mkfifo queue
-    $ sort <queue >>sorted.csv &
-    $ true | sleep 600 2>&1 | tee queue | wc -l >count &
+    $ sort <queue >>sorted.csv 2>/dev/null &
+    [2] 30488
+    $ true | sleep 600 2>&1 | tee queue 2>/dev/null | wc -l >count 2>/dev/null &
+    [3] 30492
     $ redraw $!
            ┌ sleep 600  (pid 30490)
       ?───►┤ stdin  reads      pipe 427560 (open-ended: no writer found)
@@ -40,76 +75,43 @@ Anything else is a diagram. Each line in the margin is a pipe, and a `?` marks a
       │    ┌ tee queue  (pid 30491)
       ╰───►┤ stdin  reads      pipe 427562
       ╭─◄──┤ stdout writes to  pipe 427563
-      │    │ stderr writes to  /dev/pts/0 (terminal, far end: xterm pid 912)
+      │    │ stderr writes to  /dev/null (discarded)
     ╭─│─◄──┴ fd 3   writes to  /tmp/job/queue (named pipe)
     │ │
     │ │    ┌ sort  (pid 30488)
     ╰─│───►┤ stdin  reads      /tmp/job/queue (named pipe)
       │    │ stdout appends to /tmp/job/sorted.csv (file)
-      │    └ stderr writes to  /dev/pts/0 (terminal, far end: xterm pid 912)
+      │    └ stderr writes to  /dev/null (discarded)
       │
       │    ┌ wc -l  (pid 30492)
       ╰───►┤ stdin  reads      pipe 427563
            │ stdout writes to  /tmp/job/count (file)
-           └ stderr writes to  /dev/pts/0 (terminal, far end: xterm pid 912)
+           └ stderr writes to  /dev/null (discarded)
 
-A note says if processes share one input, as when a command can swallow the lines of its loop:
+Notes below a drawing say if the writers of a file can overwrite each other, or if processes share one
+input. Here, the command in a loop could swallow the loop's lines:
 
-    $ while read x; do sleep 600; done <list &
+    $ seq 3 >list
+    $ bash -c 'while read x; do sleep 600; done' <list >/dev/null 2>&1 &
+    [4] 30501
     $ redraw $!
-    ...
+    bash -c 'while read x; do sleep 600; done' </tmp/job/list >/dev/null 2>&1  # pid 30501
+    # /dev/null discards what's written to it
+
+    sleep 600 </tmp/job/list >/dev/null 2>&1  # pid 30502
+    # /dev/null discards what's written to it
+
     # One position in /tmp/job/list is shared by stdin of pid 30501, stdin of pid 30502, so what one reads, the others miss.
 
-Only the job's own processes are compared, so name the loop's script and not just its command.
+## Follow errors across a terminal or a socket
+Following stops at a terminal or a socket, and names the processes at its far end. The far end of a
+connected Unix-domain socket is its peer, and a pseudo-terminal and its master are each other's. With
+`--across`, the stream goes on into the processes that can read the far end. Here, that finds the log
+that `script` keeps of its child's terminal:
 
-In place of a deleted name, a note on readers or writers gives the first living name that a drawn stream
-has for that very file. If there's none, it gives the first drawn stream on the file. First means lowest
-pid, and then lowest descriptor.
-
-    # /tmp/job/log (deleted, on stderr of pid 30503) was opened more than once, so its writers can overwrite each other.
-
-What a process reads may come out of any of its outputs, so following a stream lists them all:
-
-    $ redraw --follow stderr $(pgrep -n -x sleep)
-    stderr of sleep 600 (pid 30490) writes to pipe 427562, and can end up in:
-      /dev/pts/0 (terminal, far end: xterm pid 912)
-        via tee (pid 30491), whose stderr writes to it
-      /tmp/job/count (file)
-        via tee (pid 30491) → wc (pid 30492), whose stdout writes to it
-      /tmp/job/sorted.csv (file)
-        via tee (pid 30491) → sort (pid 30488), whose stdout appends to it
-
-    # Only what's open now is listed, so a file that's opened for each write may be missing.
-
-If stdout or stderr writes to anything but a pipe or a named pipe, the answer is just that place:
-
-    stderr of sort (pid 27291) reads and writes socket 185752 (far end: node pid 27280)
-
-Processes share the answer of the lowest pid among them if they have the stream on one place, with the
-same direction and append mode, and would have the same entries if each were followed alone. So the
-odd one stands out:
-
-    $ sleep 30 2>>log | cat 2>>log | uniq 2>/dev/null | sort -n 2>>log &
-    $ redraw --follow stderr $(pgrep -g $(jobs -p %+))
-    stderr of sleep 30 (pid 30505) appends to /tmp/job/log (file)
-    The same goes for:
-      cat (pid 30506)
-      sort -n (pid 30508)
-
-    stderr of uniq (pid 30507) writes to /dev/null (discarded)
-
-Entries are the same if they have the same places, opened alike, whatever the routes and their order.
-That matters for a stream that's read, such as stdin, since it leads to each reader's own outputs.
-
-When following, a regular file's deleted name and its living one are different places, as after
-`ln log keep; rm log`. They share neither an answer nor an entry. Two living names of one file do share,
-and so do two deleted ones.
-
-The far end of a connected Unix-domain socket is its peer, and a pseudo-terminal and its master are
-each other's. With `--across`, the stream goes on into the processes that can read the far end:
-
-    $ script -q -c 'sleep 600' session.log </dev/null >/dev/null 2>&1 &
-    $ redraw --follow stderr --across $(pgrep -n -x sleep)
+    $ script -q -c 'exec sleep 600' session.log </dev/null >/dev/null 2>&1 &
+    [5] 30510
+    $ redraw --follow stderr --across $(pgrep -P $!)
     stderr of sleep 600 (pid 30512) writes to /dev/pts/3 (terminal, far end: script pid 30510), and can end up in:
       /dev/null (discarded)
         via script (pid 30510), whose stdout writes to it
@@ -122,37 +124,78 @@ each other's. With `--across`, the stream goes on into the processes that can re
 
     # Only what's open now is listed, so a file that's opened for each write may be missing.
 
-What plain following lists comes first, and then the new places, nearest first.
+To stop the examples' jobs, run `kill %1 %2 %3 %4 %5`.
 
-A last line says so if other users' processes couldn't be examined, as they may hold ends too. It's
-given for processes that have pipes, whenever an open-ended socket is shown, and with `--across`.
-If a stream goes to a file that's marked `deleted`, you can still read it at /proc/PID/fd/NUMBER.
+## Commands and exit codes
+- `redraw PID...` draws the job that these processes belong to.
+- `redraw --follow STREAM PID...` says where a stream can end up, for these processes and their
+  descendants. The stream is `stdin`, `stdout`, `stderr` or a descriptor's number, and `-f` is short
+  for `--follow`.
+- `redraw --follow STREAM --across PID...` also goes on across one local socket or terminal. The
+  places that plain following lists come first, and then the new ones, nearest first.
 
-Paths are printed as each process sees them. If one has another mount namespace, as in a container
-or a service with a private /tmp, a note names it:
+redraw exits with 0, with 1 if a process is missing or couldn't be examined, or with 2 for a wrong
+argument. A single stream that couldn't be examined leaves the code at 0, since the answer says so.
 
-    # Paths are as seen by pid 41, pid 42, and may name other files for you. Try /proc/PID/fd/NUMBER.
+## The finer points of an answer
+**Shared answers.** Processes share the answer of the lowest pid among them if they have the stream on
+one place, with the same direction and append mode, and would have the same entries if each were
+followed alone. Entries are the same if they have the same places, opened alike, whatever their names,
+routes and order. A stream that's read, such as stdin, leads to its reader's own outputs, so readers
+of one input often don't share. A shared answer has its first process's routes and names, so follow a
+listed process alone to see its own.
+
+**Deleted names.** When following, a regular file's deleted name and its living one are different
+places, as after `ln log keep; rm log`. They share neither an answer nor an entry. Two living names of
+one file do share, and so do two deleted ones.
+
+In place of a deleted name, a note on readers or writers gives the first living name that a drawn
+stream has for that very file. If there's none, it points to the first drawn stream on the file, and
+gives that stream's deleted name, as in `/tmp/job/log (deleted, on stderr of pid 41)`. The first
+stream is the one with the lowest pid, and then the lowest descriptor.
+
+**Other users' processes.** A last line says if any processes couldn't be examined, as they may hold
+ends too. It's given for processes that have pipes, whenever an open-ended socket is shown, and with
+`--across`.
+
+**Containers.** Paths are printed as each process sees them. If one has another mount namespace, as in
+a container or a service with a private /tmp, a note names it, since its paths may name other files
+for you.
 
 ## Limits
+What can't be seen:
 - Only what's open now can be seen. A file that's opened for each write, as errors.log is in
   `while read l; do echo "$l" >>errors.log; done`, is missing unless it's caught open. The first closing
   note warns of that if any answer says "can end up in" or "no way out was found".
-- Nothing can tell whether a pipe's end that's open both ways is really read. On stdout or stderr it
-  counts only as a writer. On stdin or a descriptor above 2 it counts as a reader too, so after
-  `exec 3<>q`, errors that are stuck in q may be said to go on through whoever inherited fd 3.
-- One stream that couldn't be examined leaves the exit code at 0, since the answer says so. Only a
-  whole process makes it 1.
+- If a thread has descriptors of its own, apart from its process's, they're passed over.
 - A program that sets its title, as `npm run` does, pads it with what look like empty arguments. So if
   a command's first word is followed by two or more arguments, all empty, they're left out, even if
   they're real: `printf '' ''` is shown as `printf`.
-- If a thread has descriptors of its own, apart from its process's, they're passed over.
+
+Drawings and large jobs:
+- A pool whose workers inherit each other's pipes is slow to look at, and its diagram is huge. With 512
+  workers, following stdin takes 30 to 40 seconds.
+- A stray pipe on a high descriptor, as some editors and CI runners leak, can't be told from real
+  wiring, so it makes the job a diagram.
+- The notes on overwriting count only the job's own writers, and those on a shared input only its own
+  readers. So name a loop's script, and not just its command.
+- An ancestor that reads a stage's pipe is drawn without its files, unless it's named too.
+
+Following:
+- Nothing can tell whether a pipe's end that's open both ways is really read. On stdout or stderr it
+  counts only as a writer. On stdin or a descriptor above 2 it counts as a reader too, so after
+  `exec 3<>q`, errors that are stuck in q may be said to go on through whoever inherited fd 3.
+- A stdout or stderr that's open only for reading is followed as an input.
+- A pipe of tokens, as under `make -j`, joins unrelated outputs.
+- /dev/tty, /dev/ptmx and unfamiliar character devices can be a different place for each opening. So
+  each output on one has an entry of its own, and streams on one share an answer only if they're known
+  to be one opening, as an inherited stderr is.
+
+Sockets and terminals:
 - A route crosses only once. To go further, as to the log of tmux's `pipe-pane`, follow the
   descriptor that the route ends at. Writing to a master is typing, and is never crossed.
 - Every way out of the far end's reader is listed, in each answer. A daemon may have thousands, and
   most will have nothing to do with your job.
-- A shared answer has its first process's routes and names. Follow a listed process alone to see its own.
-- /dev/tty and unfamiliar character devices can be a different place for each opening, so streams on
-  them share an answer only if they're known to be one opening, as an inherited stderr is.
 - A connected socket is `open-ended: no far end found` if its peer has been closed, hasn't been
   accepted yet, or is held only by processes that you can't examine. Asking about sockets needs no
   privilege, but seeing that a system's service manager holds the peer usually takes root.
@@ -165,11 +208,12 @@ or a service with a private /tmp, a note names it:
   master can be mistaken for the new one with its number, when the new one's holder can't be seen.
 
 ## What's proved, and what's only tested
-The proofs start from a snapshot of the processes, and hold for any snapshot. They say nothing of
-a file that wasn't open just then, of what a process holds if it couldn't be examined, or of a run
-that panics.
+redraw takes a snapshot of the processes, works out their wiring, and puts that into words. Much of the
+middle step is proved, for any snapshot. Taking the snapshot, and nearly all of the wording, are only
+tested. The proofs say nothing of a file that wasn't open just then, of what a process holds if it
+couldn't be examined, or of a run that panics.
 
-**Proved of a drawing,** up to the point where it's turned into text:
+**This is proved of a drawing,** up to the point where it's turned into text:
 - Each process that you name, and each other that's chosen for the job, is in exactly one block,
   once, with its standard streams as they were seen. Its other descriptors are kept too, except for
   folders, kernel objects, those that neither read nor write, and unnamed pipes to itself.
@@ -189,13 +233,13 @@ that panics.
   one end, unless they lead from its stdout or stderr to its stdin.
 - A pipe that only stdouts and stderrs hold, all of them open for writing, is found to lack a reader.
 
-**Proved of far ends,** up to the point where they're turned into text:
+**This is proved of far ends,** up to the point where they're turned into text:
 - The processes that are found at a far end are just those that the snapshot shows holding that peer,
   terminal or master. A socket is found to be open-ended just if it's connected and there are none.
 - If a process was seen to have another mount namespace, its terminals and masters are marked as not
   to be matched.
 
-**Proved of following a stream:**
+**This is proved of following a stream:**
 - If pipes can carry the stream to a process, through ends that count as readers, the answer has an
   entry for each of that process's ways out. A way out is anything that it can write to or that
   couldn't be examined, except for a pipe that isn't open-ended, or a kernel object on a descriptor
@@ -208,7 +252,7 @@ that panics.
   just that place and how it was opened, apart from any list of those who share it. That leaves out
   sockets and terminals with `--across`.
 
-**Proved of shared answers,** up to the point where they're joined and printed:
+**This is proved of shared answers,** up to the point where they're joined and printed:
 - Each process that's followed comes exactly once, at the head of an answer or in one list, and each
   one that you name is followed. An answer is the one that its head would have alone.
 - A listed process and its head were both seen with the stream open, on one place and with the same
@@ -216,7 +260,7 @@ that panics.
   could reach, as above. The places that were found for the head are just those that would be found
   for the listed process alone, and are opened alike.
 
-**Only tested:**
+**These jobs are only tested:**
 - Reading /proc, telling which devices can be many places and which processes have another mount
   namespace, leaving out a title's padding, and leaving the job undisturbed.
 - Learning from the kernel which peer a socket has, and which terminal a master has.
@@ -232,13 +276,15 @@ that panics.
 - Turning all of it into text: the words of an entry, which three holders of a far end are named, a
   diagram's lines, quoting and the notes, including what they call a deleted file.
 
-The tests read that text back and compare it with generated wiring, which has every kind of target,
-and processes that are hidden, exited or outside the job. Scripts have bash rebuild real jobs from
-it, and look at jobs of a thousand processes, jobs that keep changing, and a stage whose descriptors
-the kernel won't show. Being denied a process's status is tested only against a fake, and so is
-being denied the list of its descriptors, if the tests run as root. Another mount namespace and a
-second devpts are tested only against fakes too, since no real ones could be had where the tests were
-written. Run as root, the tests stand in for an ordinary user by giving up capabilities.
+The tests in src/read_back/ read that text back and compare it with generated wiring, which has every
+kind of target, and processes that are hidden, exited or outside the job. The scripts in test/ have
+bash rebuild real jobs from it, and look at jobs of a thousand processes, jobs that keep changing, and
+a stage whose descriptors the kernel won't show.
+
+Being denied a process's status is tested only against a fake, and so is being denied the list of
+its descriptors, if the tests run as root. Another mount namespace and a second devpts are tested
+only against fakes too, since no real ones could be had where the tests were written. Run as root,
+the tests stand in for an ordinary user by giving up capabilities.
 
 Four calls to the kernel are in C, in src/kernel.c, which the proofs and the limits in package.stet
 don't cover.
